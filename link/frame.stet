@@ -1,0 +1,139 @@
+// The frames on the cable. Silence marks where each one ends, and numbers are little-endian.
+//
+//   kind          1 byte  1 byte     body                       4 bytes
+//   1 urgent      from    to         the payload                CRC-32C of all that's before it
+//   2 bulk        from    to         the payload
+//   3 token       from    to         booked (4), counted (4)
+//   4 farewell    from    to         booked (4), counted (4)
+//   5 invitation  from    successor  reach (1), room (4)
+//   6 roll call   from    reach
+//   7 answer      from    to
+
+import crc
+import ./address { Address }
+import ./ledger { Ledger }
+import ./timing { Span, answer_size, envelope_size, invitation_size, token_size }
+
+pub const header_size = 3
+const checksum_size = envelope_size - header_size
+
+// Stands for a ledger's total that isn't known.
+const unknown: u32 = 0xffff_ffff
+
+// A kind's code is its position here, counting from 1, so this order is part of the format.
+type Kind = urgent | bulk | token | farewell | invitation | roll_call | answer
+
+pub type Priority = urgent | bulk
+
+// The payload is borrowed from the bytes that were received. `to` is an address, or `everyone`.
+pub data Message { from: Address, to: u8, priority: Priority, payload: [u8] }
+
+// A farewell is a token whose sender is leaving the circle.
+pub data Token { to: Address, ledger: Ledger, is_farewell: Bool = false }
+
+// Asks the outsiders between its sender and that station's successor to answer, if they're within
+// `reach` addresses of the sender and their share fits in `room`.
+pub data Invitation { successor: Address, reach: u8, room: Span }
+
+// A roll call asks the members within that many addresses of its sender to answer.
+pub type Control = token(Token) | invitation(Invitation) | roll_call(u8) | answer(Address)
+
+pub type Frame = message(Message) | control(Address, Control)
+
+// Makes a frame around a payload that's already at out[header_size..], and returns its size.
+pub fn seal_message(
+  from: Address,
+  to: u8,
+  priority: Priority,
+  payload_size: Size,
+  edit out: [u8],
+) -> Size {
+  require envelope_size + payload_size <= out.size
+  claim result == envelope_size + payload_size
+
+  kind: Kind = match priority {
+    :urgent => :urgent
+    :bulk => :bulk
+  }
+
+  seal(kind, from, to, envelope_size + payload_size, edit out)
+}
+
+// Writes a frame at the start of `out`, and returns its size.
+pub fn write_control(from: Address, control: Control, edit out: [u8]) -> Size {
+  require out.size >= token_size
+  claim result == control.size()
+
+  match control {
+    :token(token) => {
+      out.store_le32(header_size, total_to_wire(token.ledger.booked))
+      out.store_le32(header_size + 4, total_to_wire(token.ledger.counted))
+      kind: Kind = if token.is_farewell { :farewell } else { :token }
+      seal(kind, from, token.to, token_size, edit out)
+    }
+    :invitation(invitation) => {
+      out[header_size] = invitation.reach
+      out.store_le32(header_size + 1, u32(invitation.room))
+      seal(:invitation, from, invitation.successor, invitation_size, edit out)
+    }
+    :roll_call(reach) => seal(:roll_call, from, reach, envelope_size, edit out)
+    :answer(to) => seal(:answer, from, to, answer_size, edit out)
+  }
+}
+
+pub fn Control.size(self) -> Size {
+  match self {
+    :token(_) => token_size
+    :invitation(_) => invitation_size
+    :roll_call(_) => envelope_size
+    :answer(_) => answer_size
+  }
+}
+
+// Returns none for anything but one whole, undamaged frame.
+pub fn read(bytes: [u8]) -> Frame? {
+  if bytes.size < envelope_size { return none }
+  end = bytes.size - checksum_size
+  if bytes.load_le32(end) != crc.crc32c(0, bytes[..end]) { return none }
+
+  kind = try Kind.all.get(Int(bytes[0]) - 1)
+  from = try Address.of(bytes[1])
+  (to, body) = (bytes[2], bytes[header_size..end])
+  match kind {
+    :urgent => :message(Message { from, to, priority: :urgent, payload: body })
+    :bulk => :message(Message { from, to, priority: :bulk, payload: body })
+    else => :control(from, try read_control(kind, to, body))
+  }
+}
+
+fn read_control(kind: Kind, to: u8, body: [u8]) -> Control? {
+  size = envelope_size + body.size
+  match kind {
+    :token | :farewell if size == token_size => {
+      ledger = Ledger { booked: Span.of(body.load_le32(0)), counted: Span.of(body.load_le32(4)) }
+      :token(Token { to: try Address.of(to), ledger, is_farewell: kind == :farewell })
+    }
+    :invitation if size == invitation_size => {
+      room = try Span.of(body.load_le32(1))
+      :invitation(Invitation { successor: try Address.of(to), reach: body[0], room })
+    }
+    :roll_call if size == envelope_size => :roll_call(to)
+    :answer if size == answer_size => :answer(try Address.of(to))
+    else => none
+  }
+}
+
+fn total_to_wire(total: Span?) -> u32 {
+  if total is some(span) { u32(span) } else { unknown }
+}
+
+fn seal(kind: Kind, from: Address, to: u8, size: Size, edit out: [u8]) -> Size {
+  require envelope_size <= size <= out.size
+
+  out[0] = u8(Int(kind) + 1)
+  out[1] = from
+  out[2] = to
+  end = size - checksum_size
+  out.store_le32(end, crc.crc32c(0, out[..end]))
+  size
+}
