@@ -1,0 +1,36 @@
+// Returns the distance of the station that's found, and how many calls that took.
+fn find(distances: [Int]) -> (Int?, Int) {
+  var search = Search.within(255), calls = 0
+  loop {
+    calls += 1
+    answers = distances.filter(distance => distance <= search.reach)
+    if answers.size == 1 { return (answers[0], calls) }
+    next = if answers.is_empty() { search.after_silence() } else { search.after_noise() }
+    search = next else return (none, calls)
+  }
+}
+
+test "one call finds a single station, or shows that there's none" {
+  expect find([200]) == (200, 1)
+  expect find([]) == (none, 1)
+}
+
+test "the nearest of any two is found within nine calls" {
+  for near in 1..=255 {
+    for far in near + 1..=255 {
+      (found, calls) = find([far, near])
+      expect found == near and calls <= 9
+    }
+  }
+}
+
+test "the nearest of a crowd is found" {
+  for near in 1..=255 {
+    expect find(List.filled_by(256 - near, i => near + i)).0 == near
+  }
+}
+
+test "two stations with one address can't keep the search going" {
+  (found, calls) = find([77, 77])
+  expect found is none and calls <= 10
+}
