@@ -11,6 +11,8 @@ pub type Span = Int where 0 <= it < 0xffff_ffff
 // A queue stores each payload's size in two bytes.
 pub type PayloadSize = Int where 0 <= it <= 0xffff
 
+pub type Rotations = Int where 1 <= it <= 0xffff
+
 // The silence that separates one frame from the next.
 pub const gap = 1
 
@@ -28,6 +30,8 @@ pub data Settings {
   // can be late in calling its station.
   slot: Span = 4,
   max_payload: PayloadSize = 256,
+  // A member invites newcomers at most once in this many target rotations.
+  invite_every: Rotations = 4,
 }
 
 // The longest that can pass between the end of one frame and the start of the next.
@@ -58,8 +62,11 @@ pub fn Settings.capacity(self) -> Int { @target - @overrun() }
 // The size of a buffer that can hold any frame.
 pub fn Settings.longest_frame(self) -> Int { max(envelope_size + @max_payload, token_size) }
 
-// What a station may still spend while it holds the token. The default allows nothing.
-pub type Turn { pub readonly reserved: Span = 0, pub readonly spare: Span = 0 }
+// What a station may still spend while it holds the token.
+pub type Turn { pub readonly reserved: Span, pub readonly spare: Span }
+
+// Allows nothing but passing the token on.
+pub fn Turn.empty() -> Turn { Turn { reserved: 0, spare: 0 } }
 
 // `previous` is when this station last got the token, if it has had it since it joined.
 pub fn Turn.begin(settings: Settings, reservation: Span, previous: Time?, now: Time) -> Turn {
@@ -74,7 +81,7 @@ pub fn Turn.begin(settings: Settings, reservation: Span, previous: Time?, now: T
     return Turn { reserved: reservation, spare: settings.target - (now - then) }
   }
 
-  Turn { reserved: reservation }
+  Turn { reserved: reservation, spare: 0 }
 }
 
 // An urgent frame has to fit in what's left of the reservation.

@@ -1,0 +1,279 @@
+// Decides when a station may speak, and what it says to keep the circle going. This is the whole
+// protocol, without the bytes and the queues.
+
+import ./address { Address, addresses_between, distance, is_between }
+import ./frame { Control, Invitation, Priority, Token }
+import ./ledger { Ledger }
+import ./search { Search }
+import ./timing { PayloadSize, Settings, Span, Time, Turn, envelope_size, gap }
+
+pub type Standing =
+  | waiting  // It's outside the circle, and will answer an invitation.
+  | refused  // It's waiting too, but the circle had no room for its reservation.
+  | invited  // It has answered an invitation, and hopes for the token.
+  | member
+
+pub type Action = send_queued(Priority) | send(Control)
+
+// A reading of the clock, or a timer that's set from one.
+type Instant = Int where 0 <= it <= (1 << 62) + (1 << 50)
+
+type Phase =
+  | idle
+  | holding
+  | answering(Address, Instant)  // It owes this caller an answer, from this time on.
+  | collecting(Call)
+
+// A call that this station has made, and what it has heard back so far.
+type Call { purpose: Purpose, search: Search, closes: Instant, answers: Answers = :silence }
+type Purpose = found_circle | fill_gap
+type Answers = silence | noise | nearest(Address)
+
+// A member's progress in inviting newcomers into the gap between it and its successor.
+type Invitations = due(Instant) | narrowing(Search) | finished
+
+pub type Access {
+  pub readonly settings: Settings,
+  pub readonly address: Address,
+  pub readonly reservation: Span,
+  share: Span,
+  capacity: Span,
+  pub readonly standing: Standing = :waiting,
+  pub readonly successor: Address,
+  phase: Phase = :idle,
+  is_cable_busy: Bool = false,
+  // When the last signal ended, or when this station's own frame will.
+  quiet_since: Instant,
+  // When the token last arrived, if it has since this station joined.
+  pub readonly arrived: Time? = none,
+  pub readonly turn: Turn = Turn.empty(),
+  ledger: Ledger = Ledger {},
+  invitations: Invitations = :due(0),
+  founding_rank: u16,
+}
+
+// Returns none if the reservation would overrun the target even on an empty cable.
+pub fn Access.new(settings: Settings, address: Address, reservation: Span, now: Time) -> Access? {
+  claim (result is none) == (settings.share(reservation) > settings.capacity())
+
+  capacity = try Span.of(settings.capacity())
+  share = settings.share(reservation)
+  if share > capacity { return none }
+  Access {
+    settings,
+    address,
+    reservation,
+    share,
+    capacity,
+    successor: address,
+    quiet_since: now,
+    founding_rank: address,
+  }
+}
+
+// Listening
+
+pub fn Access.signal_began(edit self) { @is_cable_busy = true }
+
+// The signal was noise, or a frame that was damaged.
+pub fn Access.hear_noise(edit self, now: Time) {
+  @end_signal(now)
+  if edit @phase is :collecting(call) { call.answers = :noise }
+}
+
+pub fn Access.hear_message(edit self, now: Time) { @end_signal(now) }
+
+pub fn Access.hear_control(edit self, now: Time, from: Address, control: Control) {
+  @end_signal(now)
+  match control {
+    :token(token) => @hear_token(now, from, token)
+    :invitation(invitation) => @hear_invitation(now, from, invitation)
+    :roll_call(_) => {}
+    :answer(to) => @hear_answer(from, to)
+  }
+}
+
+fn Access.end_signal(edit self, now: Time) {
+  @is_cable_busy = false
+  @quiet_since = max(@quiet_since, now)
+}
+
+fn Access.hear_token(edit self, now: Time, from: Address, token: Token) {
+  if token.to != @address or @standing is :waiting | :refused { return }
+
+  @ledger = token.ledger
+  if from > @address { @ledger.start_lap() }
+  has_room = if @standing is :member {
+    @ledger.count(@share, @capacity)
+  } else {
+    @ledger.admit(@share, @capacity)
+  }
+
+  if not has_room { return }
+  if @standing is :invited { @enter_circle() }
+  @turn = Turn.begin(@settings, @reservation, @arrived, now)
+  @arrived = now
+  @phase = :holding
+}
+
+fn Access.enter_circle(edit self) {
+  @standing = :member
+  @arrived = none
+  @invitations = :due(0)
+}
+
+fn Access.hear_invitation(edit self, now: Time, from: Address, invitation: Invitation) {
+  if @standing is :member or not is_between(from, @address, invitation.successor) { return }
+
+  // Outsiders take turns to try founding a circle, so one that fits with nobody can't block the
+  // rest.
+  if @phase is :idle { @founding_rank = distance(from, @address) }
+
+  if @share > invitation.room {
+    @standing = :refused
+  } else if distance(from, @address) <= invitation.reach {
+    @standing = :invited
+    @successor = invitation.successor
+    @phase = :answering(from, now + gap)
+  }
+}
+
+fn Access.hear_answer(edit self, from: Address, to: Address) {
+  if edit @phase is :collecting(call) and to == @address {
+    // On a long cable, several answers can arrive one after another, all undamaged.
+    call.answers = match call.answers {
+      :noise => :noise
+      :nearest(other) if distance(to, other) < distance(to, from) => :nearest(other)
+      :nearest(_) | :silence => :nearest(from)
+    }
+  }
+}
+
+// Speaking
+
+// When `poll` will next have something to do, unless a signal begins or ends first.
+pub fn Access.deadline(self) -> Int? {
+  match @phase {
+    // An answer doesn't give way to another, or the caller might miss the nearest station.
+    :answering(_, due) => due
+    _ if @is_cable_busy => none
+    :idle => @quiet_since + try @silence_limit()
+    :holding => @quiet_since + gap
+    :collecting(call) => max(call.closes, @quiet_since + gap)
+  }
+}
+
+// How long the cable has to be silent before this station speaks without the token. Each rank waits
+// long enough to hear the one before it begin.
+fn Access.silence_limit(self) -> Int? {
+  if @standing is :member { return none }
+  @settings.answer_window() + (1 + Int(@founding_rank)) * @settings.reply_time()
+}
+
+// `urgent` and `bulk` are the sizes of the payloads that are first in the queues.
+pub fn Access.poll(edit self, now: Time, urgent: PayloadSize?, bulk: PayloadSize?) -> Action? {
+  if now < try @deadline() { return none }
+
+  match @phase {
+    :idle => @found_circle(now, Search.within(255))
+    :holding => @use_turn(now, urgent, bulk)
+    :answering(caller, _) => @send(now, :answer(caller), :idle)
+    :collecting(call) => match call.purpose {
+      :found_circle => @finish_founding(now, call)
+      :fill_gap => {
+        @finish_invitation(call)
+        @use_turn(now, urgent, bulk)
+      }
+    }
+  }
+}
+
+// Urgent messages go first, then an invitation if one is due, then bulk messages, and then the
+// token.
+fn Access.use_turn(edit self, now: Time, urgent: PayloadSize?, bulk: PayloadSize?) -> Action {
+  if urgent is some(size) and @turn.spend_reserved(@settings.message_cost(size)) {
+    return @send_queued(now, :urgent, size)
+  }
+
+  if @turn.spare > 0 and @invite(now) is some(invitation) { return invitation }
+  if bulk is some(size) and @turn.spend_spare(@settings.message_cost(size)) {
+    return @send_queued(now, :bulk, size)
+  }
+
+  @pass_token(now)
+}
+
+fn Access.pass_token(edit self, now: Time) -> Action {
+  @send(now, :token(Token { to: @successor, ledger: @ledger }), :idle)
+}
+
+// Spends spare time on one call of an invitation. A search that runs out of time goes on next turn.
+fn Access.invite(edit self, now: Time) -> Action? {
+  vacancies = addresses_between(@address, @successor)
+  if vacancies == 0 { return none }
+  search = match @invitations {
+    :due(time) => if now >= time { Search.within(vacancies) } else { return none }
+    :narrowing(unfinished) => unfinished
+    // The pause starts only now, when there's time for bulk, so that invitations can't take it all.
+    :finished => {
+      @invitations = :due(now + @settings.invite_every * @settings.target)
+      return none
+    }
+  }
+
+  room = try @ledger.room(@capacity)
+  if not @turn.spend_spare(@settings.invitation_cost()) { return none }
+  invitation = Invitation { successor: @successor, reach: search.reach, room }
+  @call(now, :invitation(invitation), :fill_gap, search)
+}
+
+fn Access.finish_invitation(edit self, call: Call) {
+  if call.answers is :nearest(newcomer) { @successor = newcomer }
+  @invitations = if call.next_search() is some(search) { :narrowing(search) } else { :finished }
+}
+
+// An outsider that hears no circle invites the whole cable to form one with it.
+fn Access.found_circle(edit self, now: Time, search: Search) -> Action {
+  // Two founders that spoke at once won't do so again, since no two addresses give the same rank.
+  @founding_rank = 256 + u16(@address)
+  invitation = Invitation { successor: @address, reach: search.reach, room: @capacity - @share }
+  @call(now, :invitation(invitation), :found_circle, search)
+}
+
+fn Access.finish_founding(edit self, now: Time, call: Call) -> Action? {
+  if call.answers is :nearest(partner) {
+    @enter_circle()
+    @successor = partner
+    @ledger = Ledger.founded(@share)
+    return @pass_token(now)
+  }
+
+  @phase = :idle
+  @found_circle(now, try call.next_search())
+}
+
+// Returns none if the search is over, whether or not it found anyone.
+fn Call.next_search(self) -> Search? {
+  match @answers {
+    :silence => @search.after_silence()
+    :noise => @search.after_noise()
+    :nearest(_) => none
+  }
+}
+
+fn Access.call(edit self, now: Time, control: Control, purpose: Purpose, search: Search) -> Action {
+  closes = now + control.size() + @settings.answer_window()
+  @send(now, control, :collecting(Call { purpose, search, closes }))
+}
+
+fn Access.send(edit self, now: Time, control: Control, next: Phase) -> Action {
+  @quiet_since = now + control.size()
+  @phase = next
+  :send(control)
+}
+
+fn Access.send_queued(edit self, now: Time, priority: Priority, size: PayloadSize) -> Action {
+  @quiet_since = now + envelope_size + size
+  @phase = :holding
+  :send_queued(priority)
+}

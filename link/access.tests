@@ -1,0 +1,104 @@
+// These tests play the rest of the circle to station 20, whose share is 70 of a capacity of 888.
+const settings = Settings { target: 1000, slot: 4, max_payload: 100 }
+
+fn outsider() -> Access {
+  Access.new(settings, 20, 50, 0) else panic("the reservation fits")
+}
+
+fn token(to: Address, booked: Span, counted: Span) -> Control {
+  :token(Token { to, ledger: Ledger { booked, counted } })
+}
+
+fn invitation(successor: Address, reach: u8, room: Span) -> Control {
+  :invitation(Invitation { successor, reach, room })
+}
+
+// Waits for the deadline, and polls.
+fn Access.next(edit self, urgent: PayloadSize? = none, bulk: PayloadSize? = none) -> Action? {
+  @poll(try @deadline(), urgent, bulk)
+}
+
+// Returns the station between 10 and `successor`, just after its first turn, which was at time 200.
+fn member(successor: Address) -> Access {
+  var access = outsider()
+  access.hear_control(100, 10, invitation(successor, 10, 500))
+  _ = access.next()
+  access.hear_control(200, 10, token(20, 300, 100))
+  _ = access.next()
+  access
+}
+
+test "an outsider answers an invitation, and joins when the token comes" {
+  var access = outsider()
+  access.hear_control(100, 10, invitation(30, 19, 70))
+  expect access.poll(100, none, none) is none
+  expect access.next() == :send(:answer(10))
+
+  // A first turn has no rotation to time, so it has no bulk.
+  access.hear_control(200, 10, token(20, 818, 100))
+  expect access.standing is :member
+  expect access.next(bulk: 1) == :send(token(30, 888, 170))
+}
+
+test "an outsider keeps quiet if the invitation is for others, or has no room for it" {
+  var access = outsider()
+  access.hear_control(100, 10, each(invitation(15, 255, 500), invitation(30, 9, 500)))
+  expect access.standing is :waiting and access.phase is :idle
+
+  access.hear_control(200, 10, invitation(30, 19, 69))
+  expect access.standing is :refused and access.phase is :idle
+}
+
+test "an outsider ignores a token that it didn't ask for" {
+  var access = outsider()
+  access.hear_control(200, 10, token(20, 300, 100))
+  expect access.standing is :waiting and access.phase is :idle
+}
+
+test "a silent cable leads an outsider to found a circle with the nearest that answers" {
+  var access = outsider()
+  expect access.next() == :send(invitation(20, 255, 818))
+  access.hear_noise(access.quiet_since + 9)
+  expect access.next() == :send(invitation(20, 127, 818))
+  access.hear_control(access.quiet_since + 8, 40, :answer(20))
+  access.hear_control(access.quiet_since + 8, 90, :answer(20))
+  expect access.next() == :send(token(40, 70, 70))
+  expect access.standing is :member
+}
+
+test "a turn has urgent frames up to the reservation, then bulk while the token is early" {
+  var access = member(21)
+  access.hear_control(1050, 10, token(20, 370, 100))
+  expect access.next(13, 100) == :send_queued(:urgent)
+  expect access.next(13, 100) == :send_queued(:urgent)
+  expect access.next(13, 100) == :send_queued(:bulk)
+  expect access.next(13, 100) == :send_queued(:bulk)
+  expect access.next(13, 100) == :send(token(21, 370, 170))
+}
+
+test "a late token allows urgent frames, but no bulk or invitation" {
+  var access = member(30)
+  access.hear_control(1200, 10, token(20, 370, 100))
+  expect access.next(38, 1) == :send_queued(:urgent)
+  expect access.next(none, 1) == :send(token(30, 370, 170))
+}
+
+test "a member invites newcomers in its spare time, and passes the token to one that answers" {
+  var access = member(30)
+  access.hear_control(300, 10, token(20, 370, 100))
+  expect access.next() == :send(invitation(30, 9, 518))
+  access.hear_control(access.quiet_since + 9, 25, :answer(20))
+  expect access.next() == :send(token(25, 370, 170))
+}
+
+test "invitations leave some spare time for bulk, however little there is" {
+  var access = member(30)
+  access.hear_control(1199, 10, token(20, 370, 100))
+  expect access.next(bulk: 1) is :send(:invitation(_))
+  expect access.next(bulk: 1) is :send(:token(_))
+
+  access.hear_control(50_000, 10, token(20, 370, 100))
+  expect access.next(bulk: 1) is :send(:token(_))
+  access.hear_control(50_999, 10, token(20, 370, 100))
+  expect access.next(bulk: 1) == :send_queued(:bulk)
+}
