@@ -9,10 +9,10 @@ pub const entry_overhead = 3
 pub type Queue<n> { bytes: [u8; n] = [0; n], start: Size = 0, pub readonly used: Size = 0 }
   where start <= n and used <= n
 
-pub fn Queue.new<n>() -> Queue<n> { Queue {} }
+pub fn Queue.new() -> Queue<n> { Queue {} }
 
 // Returns false, and changes nothing, if there's no room.
-pub fn Queue.push<n>(edit self, to: u8, payload: [u8]) -> Bool {
+pub fn Queue.push(edit self, to: u8, payload: [u8]) -> Bool {
   require payload.size <= 0xffff
   claim result == (old @used + entry_overhead + payload.size <= n)
   claim if not result { identical(self, old self) }
@@ -25,13 +25,13 @@ pub fn Queue.push<n>(edit self, to: u8, payload: [u8]) -> Bool {
 }
 
 // The size of the oldest payload.
-pub fn Queue.next_size<n>(self) -> PayloadSize? {
+pub fn Queue.next_size(self) -> PayloadSize? {
   if @used < entry_overhead { return none }
   Int(@bytes[@position(0)]) + 256 * Int(@bytes[@position(1)])
 }
 
 // Moves the oldest payload into `out`, which has to be just its size, and returns who it's for.
-pub fn Queue.pop<n>(edit self, edit out: [u8]) -> u8 {
+pub fn Queue.pop(edit self, edit out: [u8]) -> u8 {
   require @next_size() == out.size
 
   size = entry_overhead + out.size
@@ -46,7 +46,7 @@ pub fn Queue.pop<n>(edit self, edit out: [u8]) -> u8 {
   to
 }
 
-fn Queue.append<n>(edit self, piece: [u8]) {
+fn Queue.append(edit self, piece: [u8]) {
   require @used + piece.size <= n
 
   to = @position(@used)
@@ -57,7 +57,7 @@ fn Queue.append<n>(edit self, piece: [u8]) {
 }
 
 // Where in the ring the byte is that comes `offset` bytes after the oldest.
-fn Queue.position<n>(self, offset: Size) -> Size {
+fn Queue.position(self, offset: Size) -> Size {
   require offset <= n
 
   if @start + offset < n { @start + offset } else { @start + offset - n }

@@ -1,0 +1,59 @@
+const test_settings = Settings { target: 1000, slot: 4, max_payload: 100 }
+
+type Small = Station<32, 128>
+
+// Two stations on a cable with no delay. Each step lets the one with the earlier deadline speak.
+type Pair { stations: List<Small>, received: List<Text> = [] }
+
+fn Pair.new() -> Pair {
+  Pair { stations: [Small(test_settings, 1, 20, 0), Small(test_settings, 2, 20, 0)] }
+}
+
+fn Pair.step(edit self) {
+  speaker = @stations.find_min_by(station => station.deadline() else Int.max_value()) else return
+  now = @stations[speaker].deadline() else return
+  var out = [u8(0); 107]
+  size = @stations[speaker].poll(now, edit out) else return
+  edit listener = @stations[1 - speaker]
+  listener.signal_began()
+  if listener.signal_ended(now + size, out[..size]) is some(message) {
+    @received.push("{message.from} {message.priority.name} {message.payload.utf8_lossy()}")
+  }
+}
+
+test "two stations form a circle, and deliver urgent messages ahead of bulk" {
+  var pair = Pair()
+  pair.stations[0].send(:bulk, 2, "list")
+  pair.stations[0].send(:urgent, 3, "not you")
+  pair.stations[1].send(:bulk, 1, "report")
+  pair.stations[1].send(:urgent, everyone, "stop")
+  for _ in 0..20 { pair.step() }
+
+  expect pair.stations.all(station => station.standing() is :member)
+  expect pair.received == ["2 urgent stop", "2 bulk report", "1 bulk list"]
+  expect not pair.stations[0].has_queued(:urgent) and not pair.stations[0].has_queued(:bulk)
+}
+
+test "a reservation that could never fit is refused at once" {
+  expect Small(test_settings, 1, 868, 0) succeeds
+  expect Small(test_settings, 1, 869, 0) fails ReservationTooLarge {}
+  expect Small(Settings { target: 0 }, 1, 0, 0) fails ReservationTooLarge {}
+}
+
+test "a message that could never be sent is refused, so that it can't block its queue" {
+  var station = Small(test_settings, 1, 20, 0)
+  expect station.send(:bulk, 2, [0; 101]) fails :over_max_payload
+  expect station.send(:urgent, 2, [0; 9]) fails :over_reservation
+  expect station.send(:urgent, 2, [0; 8]) succeeds
+
+  station = Small(test_settings, 1, 200, 0)
+  expect station.send(:urgent, 2, [0; 30]) fails :over_queue_size
+  expect station.send(:urgent, 2, [0; 29]) succeeds
+}
+
+test "a full bulk queue doesn't hold up urgent messages" {
+  var station = Small(test_settings, 1, 20, 0)
+  station.send(:bulk, 2, [0; 100])
+  expect station.send(:bulk, 2, [0; 23]) fails :queue_full
+  expect station.send(:urgent, 2, "stop") succeeds
+}
