@@ -1,0 +1,221 @@
+// A simulated cable with real Stations on it, to try a factory's settings before it's wired.
+//
+// A signal takes time to travel. A station hears nothing while it sends, and signals that overlap
+// where it stands reach it as noise. The same calls always give the same run.
+
+pub module
+
+import ./tokenbus { Address, Message, Settings, Span, Standing, Station, Time }
+
+pub data Machine {
+  address: Address,
+  reservation: Span,
+  // The time that a signal takes to reach it from the start of the cable.
+  place: Span = 0,
+  // How long after each deadline its host polls.
+  lateness: Span = 0,
+}
+
+pub data Event { time: Time, station: Address, what: Happening }
+
+pub type Happening =
+  | sent([u8])  // It began to send this frame.
+  | received(Message)
+  | got_token(Int?)  // This long after it last did, unless this is its first turn since it joined.
+  | became(Standing)
+
+pub type BadMachine = address_in_use | off_the_cable | too_slow_for_slot
+
+BadMachine is Shown {
+  fn text(self) -> Text {
+    match self {
+      :address_in_use => "another machine has that address"
+      :off_the_cable => "the machine's place is past the end of the cable"
+      :too_slow_for_slot => "the cable's length and the machine's lateness add up to over a slot"
+    }
+  }
+}
+
+// The sizes are those of each station's queues.
+pub type Bus<urgent_bytes, bulk_bytes> {
+  settings: Settings,
+  cable: Cable,
+  pub readonly now: Time = 0,
+  nodes: List<Node<urgent_bytes, bulk_bytes>> = [],
+  // When each node next needs attention. This is apart from the nodes so that it's quick to scan.
+  wakes: List<Int> = [],
+  frame_buffer: List<u8>,
+}
+
+type Node<urgent_bytes, bulk_bytes> {
+  machine: Machine,
+  station: Station<urgent_bytes, bulk_bytes>,
+  hearing: Hearing = :silence,
+  sending_until: Int = 0,
+}
+
+// A station can only make out a signal that it has heard alone, and from its first byte.
+type Hearing = silence | signal(SignalId) | noise
+type SignalId = Int
+
+type Cable { length: Span, signals: List<Signal> = [], next_id: SignalId = 0 }
+type Signal { id: SignalId, sender: Address, place: Span, start: Int, end: Int, bytes: List<u8> }
+
+const no_wake = Int.max_value()
+
+// `length` is the time that a signal takes from one end of the cable to the other.
+pub fn Bus.new(settings: Settings, length: Span) -> Bus<urgent_bytes, bulk_bytes> {
+  frame_buffer = List.filled(settings.longest_frame(), u8(0))
+  Bus { settings, cable: Cable { length }, frame_buffer }
+}
+
+// Adds a machine, with a new station and empty queues.
+pub fn Bus.switch_on(edit self, machine: Machine) fails BadMachine | tokenbus.ReservationTooLarge {
+  if @find(machine.address) is not none { fail BadMachine.address_in_use }
+  if machine.place > @cable.length { fail BadMachine.off_the_cable }
+  if delay(0, @cable.length) + machine.lateness > @settings.slot {
+    fail BadMachine.too_slow_for_slot
+  }
+
+  station = Station<urgent_bytes, bulk_bytes>(@settings, machine.address, machine.reservation, @now)
+  @nodes.push(Node { machine, station })
+  @wakes.push(@now)
+}
+
+// The station of a machine that's on, to queue messages at or to look at.
+pub fn Bus.station(self, address: Address) -> edit Station<urgent_bytes, bulk_bytes>? {
+  @nodes[try @find(address)].station
+}
+
+// The addresses of the stations that take themselves to be in the circle, lowest first.
+pub fn Bus.members(self) -> List<Address> {
+  @nodes
+    .filter_map(node => if node.station.standing() is :member {
+      node.machine.address
+    } else {
+      none
+    })
+    .sorted()
+}
+
+fn Bus.find(self, address: Address) -> Int? {
+  @nodes.find_where(node => node.machine.address == address)
+}
+
+// Lets time pass, and reports all that happens, in order.
+pub fn Bus.run<urgent_bytes, bulk_bytes, E>(edit self, duration: Span, observe: fn(Event) fails E)
+    fails E {
+  until = @now + duration
+
+  // The caller may have changed any station since the last run.
+  @wakes.fill(@now)
+  while @wakes.min() is some(next) and next < until {
+    @now = next
+    @cable.forget_signals_before(next)
+    for index in 0..@wakes.size {
+      if @wakes[index] <= next { @attend(index, observe) }
+    }
+  }
+
+  @now = until
+}
+
+// Plays the host of one station, for the present moment.
+fn Bus.attend<urgent_bytes, bulk_bytes, E>(edit self, index: Int, observe: fn(Event) fails E)
+    fails E {
+  now = @now
+  edit node = @nodes[index]
+  if now < node.sending_until {
+    @wakes[index] = node.sending_until
+    return
+  }
+
+  (machine, standing, last_turn) = (node.machine, node.station.standing(), node.station.last_turn())
+  next_change = node.listen(@cable, now, observe)
+  if node.station.last_turn() != last_turn and node.station.last_turn() == now {
+    rotation = if standing is :member { last_turn.map(then => now - then) } else { none }
+    observe(Event { time: now, station: machine.address, what: :got_token(rotation) })
+  }
+
+  size = if node.poll_time() <= now { node.station.poll(now, edit @frame_buffer) } else { none }
+  if node.station.standing() != standing {
+    observe(Event { time: now, station: machine.address, what: :became(node.station.standing()) })
+  }
+
+  sent = size else {
+    @wakes[index] = min(next_change, node.poll_time())
+    return
+  }
+
+  node.sending_until = now + sent
+  if node.hearing is :signal(_) { node.hearing = :noise }
+  @cable.carry(machine, now, @frame_buffer[..sent])
+  for other, listener in @nodes {
+    @wakes[other] = min(@wakes[other], now + delay(machine.place, listener.machine.place))
+  }
+
+  @wakes[index] = now + sent
+  observe(Event { time: now, station: machine.address, what: :sent(@frame_buffer[..sent]) })
+}
+
+fn Node.poll_time(self) -> Int {
+  if @station.deadline() is some(deadline) { deadline + @machine.lateness } else { no_wake }
+}
+
+// Tells the station of any change on the cable, and returns when the next one will reach it.
+fn Node.listen<urgent_bytes, bulk_bytes, E>(
+  edit self,
+  cable: Cable,
+  now: Time,
+  observe: fn(Event) fails E,
+) -> Int fails E {
+  var heard = Hearing.silence, next_change = no_wake
+  for signal in cable.signals {
+    if signal.sender == @machine.address { continue }
+    lag = delay(signal.place, @machine.place)
+    if now < signal.start + lag {
+      next_change = min(next_change, signal.start + lag)
+    } else if now < signal.end + lag {
+      next_change = min(next_change, signal.end + lag)
+      is_whole =
+        @hearing == :signal(signal.id) or (@hearing is :silence and now == signal.start + lag)
+      heard = if heard is :silence and is_whole { :signal(signal.id) } else { :noise }
+    }
+  }
+
+  match (replace(edit @hearing, heard), heard) {
+    (:silence, :signal(_) | :noise) => @station.signal_began()
+    (:noise, :silence) => _ = @station.signal_ended(now, [])
+    (:signal(id), :silence) => {
+      signal =
+        cable.signals.first_where(each => each.id == id) else panic("a signal is kept until heard")
+      if @station.signal_ended(now, signal.bytes) is some(message) {
+        observe(Event { time: now, station: @machine.address, what: :received(message) })
+      }
+    }
+    else => {}
+  }
+
+  next_change
+}
+
+fn Cable.carry(edit self, sender: Machine, now: Time, bytes: [u8]) {
+  @signals.push(Signal {
+    id: @next_id,
+    sender: sender.address,
+    place: sender.place,
+    start: now,
+    end: now + bytes.size,
+    bytes,
+  })
+
+  @next_id += 1
+}
+
+fn Cable.forget_signals_before(edit self, now: Time) {
+  longest_delay = delay(0, @length)
+  @signals.retain(signal => signal.end + longest_delay >= now)
+}
+
+// Even neighbors are a byte time apart, so two that start to send together do collide.
+fn delay(from: Span, to: Span) -> Int { max(1, (from - to).abs()) }
