@@ -1,0 +1,151 @@
+// A simulated factory under random traffic, with the referee and the mail's checks watching it.
+
+import random
+import ../simulation { Bus, Machine }
+import ../tokenbus { Priority, Settings }
+import ./mail { Letter, Mail }
+import ./referee { Referee, fits, travel_time }
+
+pub type Load = quiet | light | flood
+
+pub type Trial {
+  pub settings: Settings,
+  pub length: Int,
+  pub bus: Bus<200, 1000>,
+  pub rng: random.Rng,
+  // Every machine that has ever been on, and the addresses of those that are on now.
+  pub machines: Map<u8, Machine> = Map(),
+  pub running: List<u8> = [],
+  pub mail: Mail = Mail.new(),
+  pub referee: Referee?,
+}
+
+pub fn Trial.new(settings: Settings, length: Int, seed: Int) -> Trial {
+  bus = Bus<200, 1000>(settings, length)
+  Trial { settings, length, bus, rng: random.new(seed), referee: Referee(settings) }
+}
+
+// The cable is often longer than a token, and the target often too short for all the machines.
+pub fn Trial.random(seed: Int) -> Trial {
+  var rng = random.new(seed)
+  slot = rng.between(1, if rng.chance(0.3) { 40 } else { 5 })
+  max_payload = rng.between(0, 200)
+  target = 8 * (slot + 30) + max_payload + rng.below(1000)
+  settings = Settings { target, slot, max_payload, invite_every: rng.between(1, 4) }
+  Trial(settings, rng.between(0, slot), rng.below(1 << 32))
+}
+
+pub fn Trial.switch_on(edit self, machine: Machine) {
+  @bus.switch_on(machine)
+  @machines[machine.address] = machine
+  @running.push(machine.address)
+}
+
+// Neighboring addresses, the ends of the cable and the latest hosts are all likely.
+pub fn Trial.switch_on_random(edit self) {
+  address = u8(if @rng.chance(0.5) { @rng.below(255) } else { (251 + @rng.below(8)) % 255 })
+  if @machines.has(address) { return }
+  reservation = @up_to(@settings.target / 3)
+  lateness = @up_to(@settings.slot - max(1, @length))
+  @switch_on(Machine { address, reservation, place: @up_to(@length), lateness })
+}
+
+fn Trial.up_to(edit self, most: Int) -> Int {
+  match @rng.below(4) {
+    0 => 0
+    1 => most
+    else => @rng.between(0, most)
+  }
+}
+
+// Runs for this many target rotations.
+pub fn Trial.run(edit self, rotations: Int, load: Load) {
+  for _ in 0..2 * rotations {
+    for address in copy @running {
+      for priority in Priority.all {
+        match load {
+          :quiet => {}
+          :light => if @rng.chance(0.2) { _ = @offer(address, priority) }
+          :flood => while @offer(address, priority) {}
+        }
+      }
+    }
+
+    @watch(@settings.target / 2)
+  }
+}
+
+// Tries to queue one random message.
+fn Trial.offer(edit self, from: u8, priority: Priority) -> Bool {
+  reservation = @machines.get(from)?.reservation else 0
+  longest = if priority is :urgent { min(reservation - @settings.slot - 8, 190) } else { 200 }
+  if longest < 0 { return false }
+  payload = @rng.bytes(@up_to(min(longest, @settings.max_payload)))
+  to = if @rng.chance(0.3) { 255 } else { @rng.choice(@running) else 255 }
+  edit station = @bus.station(from) else panic("it's running")
+  station.send(priority, to, payload) catch :queue_full { return false }
+  @mail.queue(from, Letter { priority, to, payload })
+  true
+}
+
+pub fn Trial.watch(edit self, duration: Int) {
+  @bus.run(duration, event => match event.what {
+    :sent(frame) => {
+      if edit @referee is some(judge) {
+        judge.see(event.time, frame, @machines, @mail.next_urgent_size(event.station))
+      }
+
+      @mail.see_sent(event.time, frame)
+    }
+    :received(message) => {
+      sender = @machines.get(message.from) else panic("only machines send")
+      receiver = @machines.get(event.station) else panic("only machines receive")
+      @mail.see_received(event.time - travel_time(sender, receiver), event.station, message)
+    }
+    :got_token(_) | :became(_) => {}
+  })
+
+  if @referee is some(judge) { judge.check_waits(@bus.now) }
+}
+
+// Whether each machine is either in the circle, or refused and too large to join it.
+pub fn Trial.is_settled(self) -> Bool {
+  members = @bus.members()
+  running = @machines.values().filter(machine => @running.has(machine.address))
+  circle = running.filter(machine => members.has(machine.address))
+  if circle.is_empty() {
+    return running.all(a => running.all(b => a == b or not fits(@settings, [a, b])))
+  }
+
+  circle.size >= 2 and fits(@settings, circle) and running.all(machine => {
+    members.has(machine.address)
+      or (@bus.station(machine.address)?.standing() == :refused
+        and not fits(@settings, circle + [machine]))
+  })
+}
+
+// Runs until the circle has been settled for ten rotations, which has to happen within `limit`.
+pub fn Trial.settle(edit self, limit: Int, load: Load) {
+  var streak = 0
+  for _ in 0..limit + 10 {
+    @run(1, load)
+    streak = if @is_settled() { streak + 1 } else { 0 }
+    if streak == 10 { break }
+  }
+
+  expect streak == 10
+}
+
+// Runs under changing loads and then drains the queues. Every member's messages have to arrive.
+pub fn Trial.check_delivery(edit self) {
+  since = @bus.now
+  for load in [Load.light, :quiet, :flood] { @run(4, load) }
+  for _ in 0..200 {
+    if @bus.members().all(address => @mail.is_all_sent(address)) { break }
+    @run(1, :quiet)
+  }
+
+  @run(1, :quiet)
+  expect @bus.members().all(address => @mail.is_all_sent(address))
+  @mail.check_none_lost(since, @bus.now - @settings.slot - 1, @running)
+}
