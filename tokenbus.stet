@@ -109,7 +109,7 @@ pub fn Station.signal_ended(edit self, now: Time, bytes: [u8]) -> Message? {
 }
 
 // When to call `poll`, or none if there's nothing to do until a signal ends. Ask again after each
-// call of `poll`, `signal_began` or `signal_ended`. To poll early does no harm.
+// call that changes the station, apart from `send`. To poll early does no harm.
 pub fn Station.deadline(self) -> Int? { @link.deadline() }
 
 // If it's time to speak, writes a frame at the start of `out`, and returns its size.
@@ -135,6 +135,13 @@ fn write_next<n>(
   to = messages.pop(edit out[header_size..header_size + size])
   frame.seal_message(from, to, priority, size, edit out)
 }
+
+// Gives up the station's place. A member takes one more turn, and then closes the circle behind it,
+// so that nobody has to wait. Messages that are still queued are kept until it rejoins.
+pub fn Station.leave(edit self) { @link.leave() }
+
+// Undoes `leave`. If the station has already gone, it has to be admitted again.
+pub fn Station.rejoin(edit self) { @link.rejoin() }
 
 pub fn Station.settings(self) -> Settings { @link.settings }
 pub fn Station.address(self) -> Address { @link.address }

@@ -12,6 +12,7 @@ pub type Standing =
   | refused  // It's waiting too, but the circle had no room for its reservation.
   | invited  // It has answered an invitation, and hopes for the token.
   | member
+  | left  // Its host has taken it out of the circle. It still receives messages.
 
 pub type Action = send_queued(Priority) | send(Control)
 
@@ -39,6 +40,7 @@ pub type Access {
   share: Span,
   capacity: Span,
   pub readonly standing: Standing = :waiting,
+  wants_place: Bool = true,
   pub readonly successor: Address,
   phase: Phase = :idle,
   is_cable_busy: Bool = false,
@@ -71,6 +73,24 @@ pub fn Access.new(settings: Settings, address: Address, reservation: Span, now: 
   }
 }
 
+// A station that's in the circle, or is about to be, says farewell on its next turn.
+pub fn Access.leave(edit self) {
+  @wants_place = false
+  if @standing is :waiting | :refused {
+    @standing = :left
+    @phase = :idle
+  }
+}
+
+pub fn Access.rejoin(edit self) {
+  @wants_place = true
+  if @standing is :left { @standing = :waiting }
+}
+
+fn Access.stand_outside(edit self, reason: Standing) {
+  @standing = if @wants_place { reason } else { :left }
+}
+
 // Listening
 
 pub fn Access.signal_began(edit self) { @is_cable_busy = true }
@@ -99,9 +119,22 @@ fn Access.end_signal(edit self, now: Time) {
 }
 
 fn Access.hear_token(edit self, now: Time, from: Address, token: Token) {
-  if token.to != @address or @standing is :waiting | :refused { return }
+  if @standing is not :member | :invited { return }
 
-  @ledger = token.ledger
+  // The circle goes on without this station, which has to be invited and booked anew.
+  if is_between(from, @address, token.to) { return @stand_outside(:waiting) }
+
+  if token.is_farewell and from == @successor { @successor = token.to }
+  if token.to != @address { return }
+
+  // The only other member has left, and a circle needs two.
+  if @successor == @address { return @stand_outside(:waiting) }
+  @take_token(now, from, token.ledger)
+}
+
+fn Access.take_token(edit self, now: Time, from: Address, ledger: Ledger) {
+  @phase = :holding
+  @ledger = ledger
   if from > @address { @ledger.start_lap() }
   has_room = if @standing is :member {
     @ledger.count(@share, @capacity)
@@ -109,11 +142,18 @@ fn Access.hear_token(edit self, now: Time, from: Address, token: Token) {
     @ledger.admit(@share, @capacity)
   }
 
-  if not has_room { return }
+  // With no room, it still has to pass the token on, which it does with a farewell.
+  if not has_room {
+    @stand_outside(
+      if @ledger.booked is none and @standing is :invited { :waiting } else { :refused }
+    )
+    @turn = Turn.empty()
+    return
+  }
+
   if @standing is :invited { @enter_circle() }
   @turn = Turn.begin(@settings, @reservation, @arrived, now)
   @arrived = now
-  @phase = :holding
 }
 
 fn Access.enter_circle(edit self) {
@@ -123,7 +163,8 @@ fn Access.enter_circle(edit self) {
 }
 
 fn Access.hear_invitation(edit self, now: Time, from: Address, invitation: Invitation) {
-  if @standing is :member or not is_between(from, @address, invitation.successor) { return }
+  if @standing is :member or not @wants_place { return }
+  if not is_between(from, @address, invitation.successor) { return }
 
   // Outsiders take turns to try founding a circle, so one that fits with nobody can't block the
   // rest.
@@ -166,7 +207,7 @@ pub fn Access.deadline(self) -> Int? {
 // How long the cable has to be silent before this station speaks without the token. Each rank waits
 // long enough to hear the one before it begin.
 fn Access.silence_limit(self) -> Int? {
-  if @standing is :member { return none }
+  if @standing is :member | :left { return none }
   @settings.answer_window() + (1 + Int(@founding_rank)) * @settings.reply_time()
 }
 
@@ -204,7 +245,9 @@ fn Access.use_turn(edit self, now: Time, urgent: PayloadSize?, bulk: PayloadSize
 }
 
 fn Access.pass_token(edit self, now: Time) -> Action {
-  @send(now, :token(Token { to: @successor, ledger: @ledger }), :idle)
+  if not @wants_place { @standing = :left }
+  token = Token { to: @successor, ledger: @ledger, is_farewell: @standing is not :member }
+  @send(now, :token(token), :idle)
 }
 
 // Spends spare time on one call of an invitation. A search that runs out of time goes on next turn.
@@ -233,7 +276,10 @@ fn Access.finish_invitation(edit self, call: Call) {
 }
 
 // An outsider that hears no circle invites the whole cable to form one with it.
-fn Access.found_circle(edit self, now: Time, search: Search) -> Action {
+fn Access.found_circle(edit self, now: Time, search: Search) -> Action? {
+  if @standing is :invited { @stand_outside(:waiting) }
+  if @standing is :left { return none }
+
   // Two founders that spoke at once won't do so again, since no two addresses give the same rank.
   @founding_rank = 256 + u16(@address)
   invitation = Invitation { successor: @address, reach: search.reach, room: @capacity - @share }

@@ -102,3 +102,55 @@ test "invitations leave some spare time for bulk, however little there is" {
   access.hear_control(50_999, 10, token(20, 370, 100))
   expect access.next(bulk: 1) == :send_queued(:bulk)
 }
+
+fn farewell(to: Address, booked: Span?, counted: Span?) -> Control {
+  :token(Token { to, ledger: Ledger { booked, counted }, is_farewell: true })
+}
+
+test "a member that leaves takes a last turn, and then ignores invitations until it rejoins" {
+  var access = member(21)
+  access.leave()
+  access.hear_control(300, 10, token(20, 370, 100))
+  expect access.next(urgent: 1) == :send_queued(:urgent)
+  expect access.next() == :send(farewell(21, 370, 170))
+
+  access.hear_control(400, 10, invitation(21, 10, 500))
+  expect access.standing is :left and access.deadline() is none
+  access.rejoin()
+  access.hear_control(500, 10, invitation(21, 10, 500))
+  expect access.next() == :send(:answer(10))
+}
+
+test "a member closes the gap that its successor leaves" {
+  var access = member(30)
+  access.hear_control(250, 30, farewell(40, 370, 200))
+  expect access.successor == 40
+
+  access.hear_control(280, 40, farewell(20, 370, 300))
+  expect access.standing is :waiting and access.phase is :idle
+}
+
+test "a station that the token has no room for passes it straight on" {
+  var newcomer = outsider()
+  newcomer.hear_control(100, 10, invitation(30, 19, 70))
+  _ = newcomer.next()
+  newcomer.hear_control(200, 10, token(20, 819, 100))
+  expect newcomer.next(1, 1) == :send(farewell(30, 819, 100))
+  expect newcomer.standing is :refused
+
+  var access = member(30)
+  access.hear_control(300, 10, token(20, 819, 819))
+  expect access.next(1, 1) == :send(farewell(30, 819, 819))
+  expect access.standing is :refused
+}
+
+test "a station that answered, but wasn't chosen, is outside once the token passes over it" {
+  var access = outsider()
+  access.hear_control(100, 10, invitation(30, 19, 70))
+  _ = access.next()
+  access.leave()
+  access.hear_control(200, 10, token(15, 300, 100))
+  expect access.standing is :invited
+  access.hear_control(220, 15, token(30, 350, 150))
+  expect access.standing is :left
+}

@@ -13,8 +13,7 @@ pub type Referee {
   pub readonly longest_rotation: Int = 0,
 }
 
-// `is_early` is none if this is the first turn that the referee has seen the station take.
-type SeenTurn { holder: u8, is_early: Bool?, urgent_time: Int = 0 }
+type SeenTurn { holder: u8, is_early: Bool, urgent_time: Int = 0 }
 
 pub fn Referee.new(settings: Settings) -> Referee { Referee { settings } }
 
@@ -38,7 +37,7 @@ pub fn Referee.see(
     pause = 1 + @settings.slot
     if kind == 1 { turn.urgent_time += pause + frame.size }
     expect turn.urgent_time <= sender.reservation
-    if kind == 2 { expect turn.is_early != false }
+    if kind == 2 { expect turn.is_early }
 
     // Nothing else is sent while an urgent message that fits the reservation is waiting.
     if kind != 1 and next_urgent is some(size) {
@@ -47,7 +46,18 @@ pub fn Referee.see(
   }
 
   @busy_until = max(@busy_until, time + frame.size)
-  if kind == 3 {
+  if kind == 4 {
+    _ = @arrivals.swap_remove(from)
+
+    // The circle ends if only one station is left in it.
+    if @arrivals.all((address, _) => address == frame[2]) {
+      @arrivals.clear()
+      @turn = none
+      return
+    }
+  }
+
+  if kind == 3 or kind == 4 {
     receiver = machines.get(frame[2]) else panic("the token went to no machine")
     @see_arrival(receiver.address, time + frame.size + travel_time(sender, receiver))
     @check_bookings(machines)
@@ -58,7 +68,7 @@ fn Referee.see_arrival(edit self, holder: u8, time: Int) {
   @check_waits(time)
   rotation = @arrivals.get(holder).map(previous => time - previous)
   @longest_rotation = max(@longest_rotation, rotation else 0)
-  @turn = SeenTurn { holder, is_early: rotation.map(length => length < @settings.target) }
+  @turn = SeenTurn { holder, is_early: rotation is some(length) and length < @settings.target }
   @arrivals[holder] = time
 }
 

@@ -70,3 +70,28 @@ test "a machine that's alone keeps its messages until another comes" {
   trial.settle(10, :quiet)
   expect trial.mail.is_all_sent(10)
 }
+
+test "machines that leave and come back at any time keep the rules" (seed: u32, load: Load) {
+  var trial = Trial.random(seed)
+  for _ in 0..trial.rng.between(2, 9) { trial.switch_on_random() }
+  trial.settle(400, load)
+  for _ in 0..20 {
+    trial.leave_or_rejoin(trial.rng.choice(trial.running) else panic("one machine is on"))
+    trial.watch(trial.rng.below(100))
+    trial.run(trial.rng.below(4), load)
+  }
+
+  trial.settle(400, load)
+  trial.check_delivery()
+}
+
+test "a refused machine gets in when another leaves" {
+  var trial = Trial(Settings { target: 1000, slot: 4, max_payload: 100 }, 3, 1)
+  for address in [u8(10), 20, 30, 40] { trial.switch_on(Machine { address, reservation: 250 }) }
+  trial.settle(40, :flood)
+  expect trial.bus.members() == [10, 20, 30]
+
+  trial.leave_or_rejoin(20)
+  trial.settle(40, :flood)
+  expect trial.bus.members() == [10, 30, 40]
+}

@@ -16,6 +16,7 @@ pub type Trial {
   // Every machine that has ever been on, and the addresses of those that are on now.
   pub machines: Map<u8, Machine> = Map(),
   pub running: List<u8> = [],
+  pub absent: Set<u8> = Set(),  // Those that have been told to leave.
   pub mail: Mail = Mail.new(),
   pub referee: Referee?,
 }
@@ -48,6 +49,17 @@ pub fn Trial.switch_on_random(edit self) {
   reservation = @up_to(@settings.target / 3)
   lateness = @up_to(@settings.slot - max(1, @length))
   @switch_on(Machine { address, reservation, place: @up_to(@length), lateness })
+}
+
+pub fn Trial.leave_or_rejoin(edit self, address: u8) {
+  edit station = @bus.station(address) else panic("it's running")
+  if @absent.has(address) {
+    _ = @absent.swap_remove(address)
+    station.rejoin()
+  } else {
+    @absent.add(address)
+    station.leave()
+  }
 }
 
 fn Trial.up_to(edit self, most: Int) -> Int {
@@ -111,7 +123,11 @@ pub fn Trial.watch(edit self, duration: Int) {
 // Whether each machine is either in the circle, or refused and too large to join it.
 pub fn Trial.is_settled(self) -> Bool {
   members = @bus.members()
-  running = @machines.values().filter(machine => @running.has(machine.address))
+  if @absent.any(address => @bus.station(address)?.standing() != :left) { return false }
+  running = @machines.values().filter(machine => {
+    @running.has(machine.address) and not @absent.has(machine.address)
+  })
+
   circle = running.filter(machine => members.has(machine.address))
   if circle.is_empty() {
     return running.all(a => running.all(b => a == b or not fits(@settings, [a, b])))
