@@ -82,6 +82,22 @@ pub fn Bus.switch_on(edit self, machine: Machine) fails BadMachine | tokenbus.Re
   @wakes.push(@now)
 }
 
+// Cuts a machine's power without warning, even partway through a frame. Returns false if it was
+// off.
+pub fn Bus.switch_off(edit self, address: Address) -> Bool {
+  index = @find(address) else return false
+  _ = @nodes.remove(index)
+  _ = @wakes.remove(index)
+  for edit signal in @cable.signals {
+    if signal.sender == address and signal.end > @now {
+      signal.end = @now
+      signal.bytes.truncate(@now - signal.start)
+    }
+  }
+
+  true
+}
+
 // The station of a machine that's on, to queue messages at or to look at.
 pub fn Bus.station(self, address: Address) -> edit Station<urgent_bytes, bulk_bytes>? {
   @nodes[try @find(address)].station

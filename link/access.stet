@@ -22,12 +22,15 @@ type Instant = Int where 0 <= it <= (1 << 62) + (1 << 50)
 type Phase =
   | idle
   | holding
+  | passing(Attempt)  // It has sent the token, and is listening for its successor to begin.
   | answering(Address, Instant)  // It owes this caller an answer, from this time on.
   | collecting(Call)
 
+type Attempt = first | second
+
 // A call that this station has made, and what it has heard back so far.
 type Call { purpose: Purpose, search: Search, closes: Instant, answers: Answers = :silence }
-type Purpose = found_circle | fill_gap
+type Purpose = found_circle | fill_gap | skip_dead
 type Answers = silence | noise | nearest(Address)
 
 // A member's progress in inviting newcomers into the gap between it and its successor.
@@ -93,7 +96,10 @@ fn Access.stand_outside(edit self, reason: Standing) {
 
 // Listening
 
-pub fn Access.signal_began(edit self) { @is_cable_busy = true }
+pub fn Access.signal_began(edit self) {
+  @is_cable_busy = true
+  if @phase is :passing(_) { @phase = :idle }
+}
 
 // The signal was noise, or a frame that was damaged.
 pub fn Access.hear_noise(edit self, now: Time) {
@@ -108,12 +114,15 @@ pub fn Access.hear_control(edit self, now: Time, from: Address, control: Control
   match control {
     :token(token) => @hear_token(now, from, token)
     :invitation(invitation) => @hear_invitation(now, from, invitation)
-    :roll_call(_) => {}
+    :roll_call(reach) => if @standing is :member and distance(from, @address) <= reach {
+      @phase = :answering(from, now + gap)
+    }
     :answer(to) => @hear_answer(from, to)
   }
 }
 
 fn Access.end_signal(edit self, now: Time) {
+  @signal_began()
   @is_cable_busy = false
   @quiet_since = max(@quiet_since, now)
 }
@@ -200,6 +209,7 @@ pub fn Access.deadline(self) -> Int? {
     _ if @is_cable_busy => none
     :idle => @quiet_since + try @silence_limit()
     :holding => @quiet_since + gap
+    :passing(_) => @quiet_since + @settings.reply_time()
     :collecting(call) => max(call.closes, @quiet_since + gap)
   }
 }
@@ -218,9 +228,12 @@ pub fn Access.poll(edit self, now: Time, urgent: PayloadSize?, bulk: PayloadSize
   match @phase {
     :idle => @found_circle(now, Search.within(255))
     :holding => @use_turn(now, urgent, bulk)
+    :passing(:first) => @pass_token(now, :second)
+    :passing(:second) => @call_roll(now, Search.within(255))
     :answering(caller, _) => @send(now, :answer(caller), :idle)
     :collecting(call) => match call.purpose {
       :found_circle => @finish_founding(now, call)
+      :skip_dead => @finish_roll_call(now, call)
       :fill_gap => {
         @finish_invitation(call)
         @use_turn(now, urgent, bulk)
@@ -241,13 +254,30 @@ fn Access.use_turn(edit self, now: Time, urgent: PayloadSize?, bulk: PayloadSize
     return @send_queued(now, :bulk, size)
   }
 
-  @pass_token(now)
+  @pass_token(now, :first)
 }
 
-fn Access.pass_token(edit self, now: Time) -> Action {
+fn Access.pass_token(edit self, now: Time, attempt: Attempt) -> Action {
   if not @wants_place { @standing = :left }
   token = Token { to: @successor, ledger: @ledger, is_farewell: @standing is not :member }
-  @send(now, :token(token), :idle)
+  @send(now, :token(token), if token.is_farewell { :idle } else { :passing(attempt) })
+}
+
+// The successor has missed the token twice, so this looks for the next member that's alive.
+fn Access.call_roll(edit self, now: Time, search: Search) -> Action {
+  @call(now, :roll_call(search.reach), :skip_dead, search)
+}
+
+fn Access.finish_roll_call(edit self, now: Time, call: Call) -> Action? {
+  if call.answers is :nearest(survivor) {
+    @successor = survivor
+    return @pass_token(now, :first)
+  }
+
+  // Every other member is dead, or this station has been cut off from them.
+  if call.answers is :silence and call.search.reach == 255 { @stand_outside(:waiting) }
+  @phase = :idle
+  @call_roll(now, try call.next_search())
 }
 
 // Spends spare time on one call of an invitation. A search that runs out of time goes on next turn.
@@ -291,7 +321,7 @@ fn Access.finish_founding(edit self, now: Time, call: Call) -> Action? {
     @enter_circle()
     @successor = partner
     @ledger = Ledger.founded(@share)
-    return @pass_token(now)
+    return @pass_token(now, :first)
   }
 
   @phase = :idle

@@ -154,3 +154,32 @@ test "a station that answered, but wasn't chosen, is outside once the token pass
   access.hear_control(220, 15, token(30, 350, 150))
   expect access.standing is :left
 }
+
+test "a successor that's silent gets the token twice, and is then skipped" {
+  var access = member(30)
+  expect access.next() == :send(token(30, 370, 170))
+  expect access.next() == :send(:roll_call(255))
+  access.hear_noise(access.quiet_since + 9)
+  expect access.next() == :send(:roll_call(127))
+  access.hear_control(access.quiet_since + 9, 60, :answer(20))
+  expect access.next() == :send(token(60, 370, 170))
+}
+
+test "a member whose roll call nobody answers is no longer in a circle" {
+  var access = member(30)
+  _ = access.next()
+  expect access.next() == :send(:roll_call(255))
+  expect access.next() is none
+  expect access.standing is :waiting
+}
+
+test "only the members within its reach answer a roll call, even if another answer has begun" {
+  var access = member(30), stranger = outsider()
+  access.hear_control(300, 5, :roll_call(14))
+  stranger.hear_control(300, 5, :roll_call(255))
+  expect access.phase is :idle and stranger.phase is :idle
+
+  access.hear_control(400, 5, :roll_call(15))
+  access.signal_began()
+  expect access.next() == :send(:answer(5))
+}

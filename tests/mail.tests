@@ -18,6 +18,8 @@ pub fn Mail.queue(edit self, from: u8, take letter: Letter) {
   @queues.get_or_insert((from, letter.priority), []).push(letter)
 }
 
+pub fn Mail.forget_queues(edit self, from: u8) { @queues.retain((key, _) => key.0 != from) }
+
 pub fn Mail.next_urgent_size(self, from: u8) -> Int? {
   (try (try @queues.get((from, :urgent))).first()).payload.size
 }

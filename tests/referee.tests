@@ -17,6 +17,11 @@ type SeenTurn { holder: u8, is_early: Bool, urgent_time: Int = 0 }
 
 pub fn Referee.new(settings: Settings) -> Referee { Referee { settings } }
 
+// Starts to watch a circle that's already going, given when each member last got the token.
+pub fn Referee.resume(settings: Settings, take arrivals: Map<u8, Int>) -> Referee {
+  Referee { settings, arrivals }
+}
+
 pub fn travel_time(from: Machine, to: Machine) -> Int { max(1, (from.place - to.place).abs()) }
 
 // `next_urgent` is the size of the payload that's first in the sender's urgent queue.

@@ -51,6 +51,14 @@ pub fn Trial.switch_on_random(edit self) {
   @switch_on(Machine { address, reservation, place: @up_to(@length), lateness })
 }
 
+pub fn Trial.switch_off(edit self, address: u8) {
+  @referee = none
+  expect @bus.switch_off(address)
+  @running.retain(other => other != address)
+  _ = @absent.swap_remove(address)
+  @mail.forget_queues(address)
+}
+
 pub fn Trial.leave_or_rejoin(edit self, address: u8) {
   edit station = @bus.station(address) else panic("it's running")
   if @absent.has(address) {
@@ -164,4 +172,16 @@ pub fn Trial.check_delivery(edit self) {
   @run(1, :quiet)
   expect @bus.members().all(address => @mail.is_all_sent(address))
   @mail.check_none_lost(since, @bus.now - @settings.slot - 1, @running)
+}
+
+// Once the faults are over, the circle has to settle, and then keep every rule again.
+pub fn Trial.check_recovery(edit self, limit: Int, load: Load) {
+  @settle(limit, load)
+  var arrivals = Map<u8, Int>()
+  for address in @bus.members() {
+    arrivals[address] = @bus.station(address)?.last_turn() else panic("each member has had a turn")
+  }
+
+  @referee = Referee.resume(@settings, arrivals)
+  @check_delivery()
 }
