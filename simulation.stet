@@ -5,6 +5,7 @@
 
 pub module
 
+import random
 import ./tokenbus { Address, Message, Settings, Span, Standing, Station, Time }
 
 pub data Machine {
@@ -23,6 +24,8 @@ pub type Happening =
   | received(Message)
   | got_token(Int?)  // This long after it last did, unless this is its first turn since it joined.
   | became(Standing)
+
+pub type Probability = F64 where 0.0 <= it <= 1.0
 
 pub type BadMachine = address_in_use | off_the_cable | too_slow_for_slot
 
@@ -58,8 +61,17 @@ type Node<urgent_bytes, bulk_bytes> {
 type Hearing = silence | signal(SignalId) | noise
 type SignalId = Int
 
-type Cable { length: Span, signals: List<Signal> = [], next_id: SignalId = 0 }
-type Signal { id: SignalId, sender: Address, place: Span, start: Int, end: Int, bytes: List<u8> }
+type Cable {
+  length: Span,
+  signals: List<Signal> = [],
+  next_id: SignalId = 0,
+  damage: Damage? = none,
+}
+
+type Damage { rate: Probability, rng: random.Rng }
+
+// Interference has no sender, and no bytes.
+type Signal { id: SignalId, sender: Address?, place: Span, start: Int, end: Int, bytes: List<u8> }
 
 const no_wake = Int.max_value()
 
@@ -97,6 +109,20 @@ pub fn Bus.switch_off(edit self, address: Address) -> Bool {
 
   true
 }
+
+// Puts a burst of interference on the cable, as from a welder's arc at that place.
+pub fn Bus.jam(edit self, place: Span, duration: Span) {
+  require place <= @length()
+
+  @cable.carry(none, place, @now, duration, [])
+}
+
+// From now on, each station has this chance of finding a bit flipped in each frame that it hears.
+pub fn Bus.damage_frames(edit self, rate: Probability, seed: Int) {
+  @cable.damage = if rate > 0.0 { Damage { rate, rng: random.new(seed) } } else { none }
+}
+
+pub fn Bus.length(self) -> Span { @cable.length }
 
 // The station of a machine that's on, to queue messages at or to look at.
 pub fn Bus.station(self, address: Address) -> edit Station<urgent_bytes, bulk_bytes>? {
@@ -147,7 +173,7 @@ fn Bus.attend<urgent_bytes, bulk_bytes, E>(edit self, index: Int, observe: fn(Ev
   }
 
   (machine, standing, last_turn) = (node.machine, node.station.standing(), node.station.last_turn())
-  next_change = node.listen(@cable, now, observe)
+  next_change = node.listen(edit @cable, now, observe)
   if node.station.last_turn() != last_turn and node.station.last_turn() == now {
     rotation = if standing is :member { last_turn.map(then => now - then) } else { none }
     observe(Event { time: now, station: machine.address, what: :got_token(rotation) })
@@ -165,7 +191,7 @@ fn Bus.attend<urgent_bytes, bulk_bytes, E>(edit self, index: Int, observe: fn(Ev
 
   node.sending_until = now + sent
   if node.hearing is :signal(_) { node.hearing = :noise }
-  @cable.carry(machine, now, @frame_buffer[..sent])
+  @cable.carry(machine.address, machine.place, now, sent, @frame_buffer[..sent])
   for other, listener in @nodes {
     @wakes[other] = min(@wakes[other], now + delay(machine.place, listener.machine.place))
   }
@@ -181,7 +207,7 @@ fn Node.poll_time(self) -> Int {
 // Tells the station of any change on the cable, and returns when the next one will reach it.
 fn Node.listen<urgent_bytes, bulk_bytes, E>(
   edit self,
-  cable: Cable,
+  edit cable: Cable,
   now: Time,
   observe: fn(Event) fails E,
 ) -> Int fails E {
@@ -205,7 +231,9 @@ fn Node.listen<urgent_bytes, bulk_bytes, E>(
     (:signal(id), :silence) => {
       signal =
         cable.signals.first_where(each => each.id == id) else panic("a signal is kept until heard")
-      if @station.signal_ended(now, signal.bytes) is some(message) {
+      damaged = if edit cable.damage is some(damage) { damage.strike(signal.bytes) } else { none }
+      bytes = if damaged is some(changed) { changed[..] } else { signal.bytes[..] }
+      if @station.signal_ended(now, bytes) is some(message) {
         observe(Event { time: now, station: @machine.address, what: :received(message) })
       }
     }
@@ -215,22 +243,22 @@ fn Node.listen<urgent_bytes, bulk_bytes, E>(
   next_change
 }
 
-fn Cable.carry(edit self, sender: Machine, now: Time, bytes: [u8]) {
-  @signals.push(Signal {
-    id: @next_id,
-    sender: sender.address,
-    place: sender.place,
-    start: now,
-    end: now + bytes.size,
-    bytes,
-  })
-
+fn Cable.carry(edit self, sender: Address?, place: Span, now: Time, duration: Size, bytes: [u8]) {
+  @signals.push(Signal { id: @next_id, sender, place, start: now, end: now + duration, bytes })
   @next_id += 1
 }
 
 fn Cable.forget_signals_before(edit self, now: Time) {
   longest_delay = delay(0, @length)
   @signals.retain(signal => signal.end + longest_delay >= now)
+}
+
+// Returns a copy with one bit flipped, or none if the frame is spared.
+fn Damage.strike(edit self, bytes: [u8]) -> List<u8>? {
+  if bytes.is_empty() or not @rng.chance(@rate) { return none }
+  var damaged = copy bytes
+  damaged[@rng.below(bytes.size)] ^= u8(1) << @rng.below(8)
+  damaged
 }
 
 // Even neighbors are a byte time apart, so two that start to send together do collide.

@@ -215,10 +215,16 @@ pub fn Access.deadline(self) -> Int? {
 }
 
 // How long the cable has to be silent before this station speaks without the token. Each rank waits
-// long enough to hear the one before it begin.
+// long enough to hear the one before it begin. All members rank before all outsiders, so that a
+// lost token doesn't cost the circle its bookings.
 fn Access.silence_limit(self) -> Int? {
-  if @standing is :member | :left { return none }
-  @settings.answer_window() + (1 + Int(@founding_rank)) * @settings.reply_time()
+  rank = match @standing {
+    :member => Int(@address)
+    :waiting | :refused | :invited => 255 + Int(@founding_rank)
+    :left => return none
+  }
+
+  @settings.answer_window() + (1 + rank) * @settings.reply_time()
 }
 
 // `urgent` and `bulk` are the sizes of the payloads that are first in the queues.
@@ -226,6 +232,10 @@ pub fn Access.poll(edit self, now: Time, urgent: PayloadSize?, bulk: PayloadSize
   if now < try @deadline() { return none }
 
   match @phase {
+    :idle if @standing is :member => {
+      @replace_lost_token(now)
+      @use_turn(now, urgent, bulk)
+    }
     :idle => @found_circle(now, Search.within(255))
     :holding => @use_turn(now, urgent, bulk)
     :passing(:first) => @pass_token(now, :second)
@@ -240,6 +250,13 @@ pub fn Access.poll(edit self, now: Time, urgent: PayloadSize?, bulk: PayloadSize
       }
     }
   }
+}
+
+// A new token hasn't come back from anywhere, so it isn't early.
+fn Access.replace_lost_token(edit self, now: Time) {
+  @ledger = Ledger {}
+  @turn = Turn.begin(@settings, @reservation, none, now)
+  @arrived = now
 }
 
 // Urgent messages go first, then an invitation if one is due, then bulk messages, and then the

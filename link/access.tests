@@ -183,3 +183,11 @@ test "only the members within its reach answer a roll call, even if another answ
   access.signal_began()
   expect access.next() == :send(:answer(5))
 }
+
+test "a member replaces a lost token, with no spare time and no knowledge of the bookings" {
+  var access = member(30)
+  access.hear_noise(220)
+  expect access.deadline() == 220 + 17 + 21 * 10
+  expect access.next(1, 1) == :send_queued(:urgent)
+  expect access.next(none, 1) == :send(:token(Token { to: 30, ledger: Ledger {} }))
+}

@@ -2,7 +2,7 @@
 
 import ../simulation { Machine }
 import ../tokenbus { Settings }
-import ./trial { Trial }
+import ./trial { Load, Trial }
 
 const settings = Settings { target: 1000, slot: 4, max_payload: 100 }
 const addresses: [u8] = [10, 20, 30, 40, 50]
@@ -21,7 +21,7 @@ fn workshop() -> Trial {
 // Runs until the token has just reached this station.
 fn run_until_turn(edit trial: Trial, address: u8) {
   trial.watch(1)
-  while trial.bus.station(address)?.last_turn() != trial.bus.now - 1 { trial.watch(1) }
+  while not trial.has_just_got_token(address) { trial.watch(1) }
 }
 
 // Runs without traffic, and expects that no station's standing changes.
@@ -68,4 +68,55 @@ test "a dead station's share goes to one that was refused" {
   trial.switch_off(50)
   trial.check_recovery(10, :quiet)
   expect trial.bus.members() == [10, 20, 30, 35, 40]
+}
+
+test "a token that dies with its holder is replaced, and the others keep their places" {
+  var trial = workshop()
+
+  // This one has the lowest address, and would take a place if the circle had to start afresh.
+  trial.switch_on(Machine { address: 0, reservation: 700 })
+  trial.settle(10, :quiet)
+
+  victim = addresses[each(0..5)]
+  run_until_turn(edit trial, victim)
+  trial.watch(each(0, 8))
+  trial.switch_off(victim)
+  failed_at = trial.bus.now
+  expect_no_change(edit trial, 1000)
+  trial.switch_off(0)
+  expect have_all_had_turns_since(trial, failed_at)
+  trial.check_recovery(0, :light)
+}
+
+test "a burst of noise at any point in a rotation costs nobody their place" {
+  var trial = workshop()
+  trial.referee = none
+  trial.watch(each(0..100))
+  trial.bus.jam(1, each(1, 40))
+  failed_at = trial.bus.now + 50
+  expect_no_change(edit trial, 1000)
+  expect have_all_had_turns_since(trial, failed_at)
+}
+
+test "when all but one die, the last waits for company" {
+  var trial = workshop()
+  for address in addresses[1..] { trial.switch_off(address) }
+  trial.run(2, :quiet)
+  expect trial.bus.members().is_empty()
+
+  trial.switch_on(Machine { address: 20, reservation: 100 })
+  trial.check_recovery(10, :light)
+  expect trial.bus.members() == [10, 20]
+}
+
+test "no damaged message gets through a noisy cable, and the circle outlasts it" (
+  seed: u32,
+  load: Load,
+) {
+  var trial = workshop()
+  trial.referee = none
+  trial.bus.damage_frames(each(0.01, 0.3), seed)
+  trial.run(20, load)
+  trial.bus.damage_frames(0.0, seed)
+  trial.check_recovery(40, load)
 }

@@ -174,11 +174,22 @@ pub fn Trial.check_delivery(edit self) {
   @mail.check_none_lost(since, @bus.now - @settings.slot - 1, @running)
 }
 
+pub fn Trial.has_just_got_token(self, address: u8) -> Bool {
+  @bus.station(address)?.last_turn() == @bus.now - 1
+}
+
 // Once the faults are over, the circle has to settle, and then keep every rule again.
 pub fn Trial.check_recovery(edit self, limit: Int, load: Load) {
   @settle(limit, load)
+
+  // The referee would miss a token that's already on its way, so it starts just after one arrives.
+  members = @bus.members()
+  while not members.is_empty() and members.all(address => not @has_just_got_token(address)) {
+    @watch(1)
+  }
+
   var arrivals = Map<u8, Int>()
-  for address in @bus.members() {
+  for address in members {
     arrivals[address] = @bus.station(address)?.last_turn() else panic("each member has had a turn")
   }
 
