@@ -55,6 +55,7 @@ type Node<urgent_bytes, bulk_bytes> {
   station: Station<urgent_bytes, bulk_bytes>,
   hearing: Hearing = :silence,
   sending_until: Int = 0,
+  is_deaf: Bool = false,
 }
 
 // A station can only make out a signal that it has heard alone, and from its first byte.
@@ -66,6 +67,7 @@ type Cable {
   signals: List<Signal> = [],
   next_id: SignalId = 0,
   damage: Damage? = none,
+  cut_after: Span? = none,
 }
 
 type Damage { rate: Probability, rng: random.Rng }
@@ -120,6 +122,19 @@ pub fn Bus.jam(edit self, place: Span, duration: Span) {
 // From now on, each station has this chance of finding a bit flipped in each frame that it hears.
 pub fn Bus.damage_frames(edit self, rate: Probability, seed: Int) {
   @cable.damage = if rate > 0.0 { Damage { rate, rng: random.new(seed) } } else { none }
+}
+
+// Cuts the cable just past this place, and mends any earlier cut. Each side then forms a circle of
+// its own, so that there are two tokens when it's mended.
+pub fn Bus.cut(edit self, place: Span) { @cable.cut_after = place }
+
+pub fn Bus.mend(edit self) { @cable.cut_after = none }
+
+// Breaks or repairs a machine's receiver. It can still send. Returns false if the machine is off.
+pub fn Bus.set_deaf(edit self, address: Address, is_deaf: Bool) -> Bool {
+  index = @find(address) else return false
+  @nodes[index].is_deaf = is_deaf
+  true
 }
 
 pub fn Bus.length(self) -> Span { @cable.length }
@@ -213,7 +228,8 @@ fn Node.listen<urgent_bytes, bulk_bytes, E>(
 ) -> Int fails E {
   var heard = Hearing.silence, next_change = no_wake
   for signal in cable.signals {
-    if signal.sender == @machine.address { continue }
+    if signal.sender == @machine.address or @is_deaf { continue }
+    if cable.is_cut_between(signal.place, @machine.place) { continue }
     lag = delay(signal.place, @machine.place)
     if now < signal.start + lag {
       next_change = min(next_change, signal.start + lag)
@@ -231,8 +247,12 @@ fn Node.listen<urgent_bytes, bulk_bytes, E>(
     (:signal(id), :silence) => {
       signal =
         cable.signals.first_where(each => each.id == id) else panic("a signal is kept until heard")
-      damaged = if edit cable.damage is some(damage) { damage.strike(signal.bytes) } else { none }
-      bytes = if damaged is some(changed) { changed[..] } else { signal.bytes[..] }
+
+      // A fault may have cut the signal short.
+      heard_for = now - signal.start - delay(signal.place, @machine.place)
+      arrived = signal.bytes.first_items(heard_for)
+      damaged = if edit cable.damage is some(damage) { damage.strike(arrived) } else { none }
+      bytes = if damaged is some(changed) { changed[..] } else { arrived }
       if @station.signal_ended(now, bytes) is some(message) {
         observe(Event { time: now, station: @machine.address, what: :received(message) })
       }
@@ -246,6 +266,10 @@ fn Node.listen<urgent_bytes, bulk_bytes, E>(
 fn Cable.carry(edit self, sender: Address?, place: Span, now: Time, duration: Size, bytes: [u8]) {
   @signals.push(Signal { id: @next_id, sender, place, start: now, end: now + duration, bytes })
   @next_id += 1
+}
+
+fn Cable.is_cut_between(self, a: Span, b: Span) -> Bool {
+  @cut_after is some(cut) and (a <= cut) != (b <= cut)
 }
 
 fn Cable.forget_signals_before(edit self, now: Time) {

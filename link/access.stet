@@ -96,9 +96,11 @@ fn Access.stand_outside(edit self, reason: Standing) {
 
 // Listening
 
+// A station that was passing the token takes any signal to be its successor's. One that holds the
+// token takes it to be a second token's, and drops its own. If that leaves none, it's replaced.
 pub fn Access.signal_began(edit self) {
   @is_cable_busy = true
-  if @phase is :passing(_) { @phase = :idle }
+  if @phase is :passing(_) | :holding { @phase = :idle }
 }
 
 // The signal was noise, or a frame that was damaged.
@@ -107,13 +109,26 @@ pub fn Access.hear_noise(edit self, now: Time) {
   if edit @phase is :collecting(call) { call.answers = :noise }
 }
 
-pub fn Access.hear_message(edit self, now: Time) { @end_signal(now) }
+pub fn Access.hear_message(edit self, now: Time) {
+  @end_signal(now)
+  @phase = :idle
+}
 
 pub fn Access.hear_control(edit self, now: Time, from: Address, control: Control) {
   @end_signal(now)
+  was_idle = @phase is :idle
+
+  // Only a token's holder sends anything but an answer, so any call of this station's is over.
+  if control is not :answer(_) { @phase = :idle }
+
   match control {
     :token(token) => @hear_token(now, from, token)
-    :invitation(invitation) => @hear_invitation(now, from, invitation)
+    :invitation(invitation) => {
+      // Outsiders take turns to try founding a circle, so one that fits with nobody can't block the
+      // rest. Two that have just tried at once keep their ranks, which are sure to differ.
+      if was_idle { @founding_rank = distance(from, @address) }
+      @hear_invitation(now, from, invitation)
+    }
     :roll_call(reach) => if @standing is :member and distance(from, @address) <= reach {
       @phase = :answering(from, now + gap)
     }
@@ -174,10 +189,6 @@ fn Access.enter_circle(edit self) {
 fn Access.hear_invitation(edit self, now: Time, from: Address, invitation: Invitation) {
   if @standing is :member or not @wants_place { return }
   if not is_between(from, @address, invitation.successor) { return }
-
-  // Outsiders take turns to try founding a circle, so one that fits with nobody can't block the
-  // rest.
-  if @phase is :idle { @founding_rank = distance(from, @address) }
 
   if @share > invitation.room {
     @standing = :refused

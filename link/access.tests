@@ -191,3 +191,26 @@ test "a member replaces a lost token, with no spare time and no knowledge of the
   expect access.next(1, 1) == :send_queued(:urgent)
   expect access.next(none, 1) == :send(:token(Token { to: 30, ledger: Ledger {} }))
 }
+
+test "a holder that hears anyone else drops its token" {
+  var access = member(21)
+  access.hear_control(300, 10, token(20, 370, 100))
+  expect access.next(bulk: 10) == :send_queued(:bulk)
+  access.signal_began()
+  expect access.deadline() is none
+  access.hear_noise(400)
+  expect access.phase is :idle and access.standing is :member
+}
+
+test "a caller that hears another holder, and not an answer, drops its token" {
+  var access = member(30)
+  access.hear_control(300, 10, token(20, 370, 100))
+  expect access.next() is :send(:invitation(_))
+  if each(true, false) {
+    access.hear_message(325)
+  } else {
+    access.hear_control(325, 40, token(50, 0, 0))
+  }
+
+  expect access.phase is :idle and access.standing is :member
+}

@@ -30,9 +30,7 @@ fn expect_no_change(edit trial: Trial, duration: Int) {
 }
 
 fn have_all_had_turns_since(trial: Trial, time: Int) -> Bool {
-  trial.running.all(
-    address => trial.bus.station(address)?.last_turn() is some(turn) and turn >= time
-  )
+  trial.running.all(address => trial.has_had_turn_since(address, time))
 }
 
 test "dead stations are skipped within a rotation, and the others keep their places" {
@@ -119,4 +117,95 @@ test "no damaged message gets through a noisy cable, and the circle outlasts it"
   trial.run(20, load)
   trial.bus.damage_frames(0.0, seed)
   trial.check_recovery(40, load)
+}
+
+test "the two circles of a cut cable become one when it's mended" {
+  var trial = workshop()
+  trial.referee = none
+  trial.bus.cut(1)
+  trial.run(3, :quiet)
+  failed_at = trial.bus.now
+  trial.run(1, :quiet)
+  expect have_all_had_turns_since(trial, failed_at)
+
+  trial.watch(each(0..60))
+  trial.bus.mend()
+  trial.check_recovery(10, :quiet)
+  expect trial.bus.members() == addresses
+}
+
+test "two full circles that merge refuse what no longer fits" {
+  var trial = Trial(settings, 3, 1)
+  trial.referee = none
+  trial.bus.cut(1)
+  for index in 0..4 {
+    trial.switch_on(Machine { address: u8(index), reservation: 400, place: 3 * (index % 2) })
+  }
+
+  trial.run(10, :quiet)
+  expect trial.bus.members().size == 4
+  trial.watch(each(0..40))
+  trial.bus.mend()
+  trial.check_recovery(20, each(Load.all))
+  expect trial.bus.members().size == 2
+}
+
+test "a station that doesn't hear its successor doubles the token, and one token is left" {
+  var trial = workshop()
+  trial.referee = none
+  trial.run(2, each(Load.all))
+  run_until_turn(edit trial, 20)
+  expect trial.bus.set_deaf(20, true)
+  trial.watch(each(40, 80, 200, 600, 5000))
+  expect trial.bus.set_deaf(20, false)
+  trial.check_recovery(20, :quiet)
+  expect trial.bus.members() == addresses
+}
+
+test "founders that start at the same moment sort themselves out" {
+  // These are half the circle apart, and each hears the other's whole invitation after its own.
+  var trial = Trial(Settings { target: 2000, slot: 30 }, 30, 1)
+  trial.referee = none
+  trial.switch_on(Machine { address: 128, reservation: 100 })
+  trial.watch(128 * 62 + each(-30..=30))
+  trial.switch_on(Machine { address: 0, reservation: 100, place: each(0, 5, 30) })
+  trial.check_recovery(40, :quiet)
+  expect trial.bus.members() == [0, 128]
+}
+
+fn strike(edit trial: Trial) {
+  victim = trial.rng.choice(trial.machines.keys()) else panic("there's a machine")
+  if not trial.running.has(victim) {
+    return trial.switch_on(trial.machines.get(victim) else panic("it was just chosen"))
+  }
+
+  place = trial.rng.between(0, trial.length)
+  match trial.rng.below(8) {
+    0 => trial.switch_off(victim)
+    1 => trial.leave_or_rejoin(victim)
+    2 => trial.bus.jam(place, trial.rng.below(300))
+    3 => trial.bus.cut(place)
+    4 => trial.bus.mend()
+    5 => _ = trial.bus.set_deaf(victim, trial.rng.chance(0.5))
+    6 => trial.bus.damage_frames(0.2 * trial.rng.float(), trial.rng.below(1000))
+    else => trial.switch_on_random()
+  }
+}
+
+test "the circle comes back after any run of faults" (seed: u32, load: Load) {
+  var trial = Trial.random(seed)
+  for _ in 0..trial.rng.between(2, 8) { trial.switch_on_random() }
+  trial.settle(400, load)
+
+  trial.referee = none
+  for _ in 0..trial.rng.between(1, 20) {
+    strike(edit trial)
+    trial.watch(trial.rng.below(200))
+    trial.run(trial.rng.below(if trial.rng.chance(0.2) { 60 } else { 3 }), load)
+  }
+
+  trial.bus.mend()
+  trial.bus.damage_frames(0.0, 0)
+  for address in trial.running { _ = trial.bus.set_deaf(address, false) }
+  trial.check_recovery(400, load)
 }

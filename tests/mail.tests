@@ -59,6 +59,6 @@ pub fn Mail.check_none_lost(self, since: Int, until: Int, listeners: [u8]) {
   }
 }
 
-pub fn Mail.is_all_sent(self, from: u8) -> Bool {
-  @queues.all(((sender, _), letters) => sender != from or letters.is_empty())
+pub fn Mail.backlog(self, from: u8) -> Int {
+  Priority.all.sum(priority => @queues.get((from, priority))?.size else 0)
 }

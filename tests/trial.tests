@@ -128,9 +128,14 @@ pub fn Trial.watch(edit self, duration: Int) {
   if @referee is some(judge) { judge.check_waits(@bus.now) }
 }
 
-// Whether each machine is either in the circle, or refused and too large to join it.
+// Whether each machine is either in the circle and getting turns, or refused and too large to join
+// it.
 pub fn Trial.is_settled(self) -> Bool {
   members = @bus.members()
+  if not members.all(address => @has_had_turn_since(address, @bus.now - 2 * @settings.target)) {
+    return false
+  }
+
   if @absent.any(address => @bus.station(address)?.standing() != :left) { return false }
   running = @machines.values().filter(machine => {
     @running.has(machine.address) and not @absent.has(machine.address)
@@ -164,18 +169,26 @@ pub fn Trial.settle(edit self, limit: Int, load: Load) {
 pub fn Trial.check_delivery(edit self) {
   since = @bus.now
   for load in [Load.light, :quiet, :flood] { @run(4, load) }
-  for _ in 0..200 {
-    if @bus.members().all(address => @mail.is_all_sent(address)) { break }
-    @run(1, :quiet)
+
+  // How long the queues take to drain depends on the spare time, but no member may be starved of
+  // it. It moves on by at least one station in each rotation, and an invitation may take it first.
+  members = @bus.members()
+  while members.any(address => @mail.backlog(address) > 0) {
+    before = members.map(address => @mail.backlog(address))
+    @run(4 * (members.size + 1), :quiet)
+    for index, address in members { expect @mail.backlog(address) < max(before[index], 1) }
   }
 
   @run(1, :quiet)
-  expect @bus.members().all(address => @mail.is_all_sent(address))
   @mail.check_none_lost(since, @bus.now - @settings.slot - 1, @running)
 }
 
+pub fn Trial.has_had_turn_since(self, address: u8, time: Int) -> Bool {
+  @bus.station(address)?.last_turn() is some(turn) and turn >= time
+}
+
 pub fn Trial.has_just_got_token(self, address: u8) -> Bool {
-  @bus.station(address)?.last_turn() == @bus.now - 1
+  @has_had_turn_since(address, @bus.now - 1)
 }
 
 // Once the faults are over, the circle has to settle, and then keep every rule again.
