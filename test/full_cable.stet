@@ -1,0 +1,50 @@
+// Floods the largest cable that the settings allow: all 255 addresses, switched on together, with
+// the longest payload, and reservations that fill the target rotation to the last byte time.
+
+import ../simulation { Bus, Machine }
+import ../tokenbus { Settings }
+
+const stations = 255
+const longest_payload = 65_535
+const reservation = 200
+
+// Each station adds a token pass of 20 to its reservation, and the longest frame costs 12 more than
+// its payload.
+const target = stations * (reservation + 20) + longest_payload + 12
+
+fn main() -> u8 {
+  var bus = Bus<512, 65_538>(Settings { target, max_payload: longest_payload }, 3)
+  for index in 0..stations {
+    bus.switch_on(Machine { address: u8(index), reservation, place: index % 4, lateness: 1 })
+  }
+
+  bus.run(10 * target, _ => {})
+  members = bus.members().size
+
+  list = List.filled_by(longest_payload, i => u8(i % 251))
+  var longest_rotation = 0, lists_from = Set<u8>(), wrong_lists = 0
+
+  // The spare time moves on by a station in each rotation, which may take twice the target.
+  for _ in 0..2 * (stations + 1) {
+    for index in 0..stations {
+      edit station = bus.station(u8(index)) else panic("it was switched on")
+      to = u8((index + 100) % stations)
+      station.send(:urgent, to, list[..reservation - 12]) catch :queue_full {}
+      station.send(:bulk, to, list) catch :queue_full {}
+    }
+
+    bus.run(target, event => match event.what {
+      :got_token(rotation) => longest_rotation = max(longest_rotation, rotation else 0)
+      :received(message) => if message.priority is :bulk {
+        lists_from.add(message.from)
+        if message.payload != list { wrong_lists += 1 }
+      }
+      :sent(_) | :became(_) => {}
+    })
+  }
+
+  Console.print("{members} members, of which {lists_from.size} sent lists ({wrong_lists} wrong)")
+  Console.print("longest rotation {longest_rotation}, with a target of {target}")
+  is_right = members == stations and lists_from.size == stations and wrong_lists == 0
+  if is_right and longest_rotation <= 2 * target { 0 } else { 1 }
+}
