@@ -96,7 +96,10 @@ pub fn Station.signal_began(edit self) { @link.signal_began() }
 pub fn Station.signal_ended(edit self, now: Time, bytes: [u8]) -> Message? {
   claim if result is some(message) { message.to == @address() or message.to == everyone }
 
-  match frame.read(bytes) {
+  // An idle station treats noise and other stations' messages alike, so it can skip their
+  // checksums. One that's waiting for answers can't, since garbled answers may look like anything.
+  is_skipped = @link.is_idle() and frame.looks_like_message_for_other(bytes, @link.address)
+  match if is_skipped { none } else { frame.read(bytes) } {
     none => @link.hear_noise(now)
     some(:control(from, control)) => @link.hear_control(now, from, control)
     some(:message(message)) => {

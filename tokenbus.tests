@@ -57,3 +57,13 @@ test "a full bulk queue doesn't hold up urgent messages" {
   expect station.send(:bulk, 2, [0; 23]) fails :queue_full
   expect station.send(:urgent, 2, "stop") succeeds
 }
+
+test "garbled answers that look like a message for another station still count as noise" {
+  var station = Small(test_settings, 1, 20, 0), out = [u8(0); 107]
+  expect station.poll(5000, edit out) == 12 and out[3] == 255
+  station.signal_began()
+  expect station.signal_ended(5020, [2, 9, 9, 0, 0, 0, 0]) is none
+
+  // It asks again, with half the reach.
+  expect station.poll(5029, edit out) == 12 and out[3] == 127
+}

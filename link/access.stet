@@ -96,6 +96,8 @@ fn Access.stand_outside(edit self, reason: Standing) {
 
 // Listening
 
+pub fn Access.is_idle(self) -> Bool { @phase is :idle }
+
 // A station that was passing the token takes any signal to be its successor's. One that holds the
 // token takes it to be a second token's, and drops its own. If that leaves none, it's replaced.
 pub fn Access.signal_began(edit self) {
@@ -116,7 +118,7 @@ pub fn Access.hear_message(edit self, now: Time) {
 
 pub fn Access.hear_control(edit self, now: Time, from: Address, control: Control) {
   @end_signal(now)
-  was_idle = @phase is :idle
+  was_idle = @is_idle()
 
   // Only a token's holder sends anything but an answer, so any call of this station's is over.
   if control is not :answer(_) { @phase = :idle }

@@ -10,7 +10,7 @@
 //   7 answer      from    to
 
 import crc
-import ./address { Address }
+import ./address { Address, everyone }
 import ./ledger { Ledger }
 import ./timing { Span, answer_size, envelope_size, invitation_size, token_size }
 
@@ -90,13 +90,24 @@ pub fn Control.size(self) -> Size {
   }
 }
 
+// Whether the header is that of a message for some other station. It may be damaged, since this
+// doesn't read the checksum.
+pub fn looks_like_message_for_other(bytes: [u8], own_address: Address) -> Bool {
+  bytes.size >= envelope_size
+    and read_kind(bytes[0]) is some(:urgent | :bulk)
+    and bytes[2] != own_address
+    and bytes[2] != everyone
+}
+
+fn read_kind(code: u8) -> Kind? { Kind.all.get(Int(code) - 1) }
+
 // Returns none for anything but one whole, undamaged frame.
 pub fn read(bytes: [u8]) -> Frame? {
   if bytes.size < envelope_size { return none }
   end = bytes.size - checksum_size
   if bytes.load_le32(end) != crc.crc32c(0, bytes[..end]) { return none }
 
-  kind = try Kind.all.get(Int(bytes[0]) - 1)
+  kind = try read_kind(bytes[0])
   from = try Address.of(bytes[1])
   (to, body) = (bytes[2], bytes[header_size..end])
   match kind {
