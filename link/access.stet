@@ -5,7 +5,7 @@ import ./address { Address, addresses_between, distance, is_between }
 import ./frame { Control, Invitation, Priority, Token }
 import ./ledger { Ledger }
 import ./search { Search }
-import ./timing { PayloadSize, Settings, Span, Time, Turn, envelope_size, gap }
+import ./timing { PayloadSize, Settings, Span, Time, Turn, envelope_size, gap, is_early }
 
 pub type Standing =
   | waiting  // It's outside the circle, and will answer an invitation.
@@ -55,7 +55,13 @@ pub type Access {
   ledger: Ledger = Ledger {},
   invitations: Invitations = :due(0),
   founding_rank: u16,
-}
+} where share == settings.share(reservation) and share <= capacity == settings.capacity()
+  // Spare time only comes with a token that has arrived, and doesn't outlast it.
+  claim every pub method except [hear_control] {
+    if @has_token() and @turn.spare > 0 {
+      (old self).has_token() and @turn.spare <= old @turn.spare
+    }
+  }
 
 // Returns none if the reservation would overrun the target even on an empty cable.
 pub fn Access.new(settings: Settings, address: Address, reservation: Span, now: Time) -> Access? {
@@ -117,6 +123,29 @@ pub fn Access.hear_message(edit self, now: Time) {
 }
 
 pub fn Access.hear_control(edit self, now: Time, from: Address, control: Control) {
+  spec is_own_token = control is :token(token) and token.to == (old @address)
+
+  // Nothing that it hears starts a turn, or adds to one, but a token that's addressed to it.
+  claim if @has_token() and not is_own_token { (old self).has_token() and @turn == old @turn }
+
+  // A turn has the whole reservation, and has spare time only if the token has come back early.
+  claim if is_own_token and @standing is :member {
+    @has_token()
+      and @arrived == now
+      and @turn.reserved == @reservation
+      and (@turn.spare > 0) == (old @standing is :member and is_early(@settings, old @arrived, now))
+  }
+
+  claim if @has_token() and @standing is not :member and is_own_token { @turn == Turn.empty() }
+
+  // A newcomer gets in only if the bookings, its own share and the longest overrun fit the target.
+  claim if @standing is :member and old @standing is not :member {
+    control is :token(token)
+      and @ledger.booked is some(booked)
+      and booked_on_arrival(from, token) == booked - @settings.share(@reservation)
+      and booked + @settings.overrun() <= @settings.target
+  }
+
   @end_signal(now)
   was_idle = @is_idle()
 
@@ -242,6 +271,23 @@ fn Access.silence_limit(self) -> Int? {
 
 // `urgent` and `bulk` are the sizes of the payloads that are first in the queues.
 pub fn Access.poll(edit self, now: Time, urgent: PayloadSize?, bulk: PayloadSize?) -> Action? {
+  claim if result == :send_queued(:bulk) { (old self).has_token() and old @turn.spare > 0 }
+
+  // An urgent message goes ahead of anything else, just when it fits what's left of the
+  // reservation.
+  claim if (old self).has_token() and (old self).deadline() is some(due) and due <= now {
+    (result == :send_queued(:urgent))
+      == (urgent is some(size) and @settings.message_cost(size) <= old @turn.reserved)
+  }
+
+  // All that a holder sends, apart from the token, is charged to its turn.
+  claim if (old self).has_token()
+      and result is some(action)
+      and (bulk else 0) <= @settings.max_payload {
+    charge(@settings, action, urgent, bulk) is some(cost)
+      and @turn.time_left(@settings) + cost <= (old @turn).time_left(@settings)
+  }
+
   if now < try @deadline() { return none }
 
   match @phase {
@@ -382,4 +428,33 @@ fn Access.send_queued(edit self, now: Time, priority: Priority, size: PayloadSiz
   @quiet_since = now + envelope_size + size
   @phase = :holding
   :send_queued(priority)
+}
+
+// The claims above are written in terms of these definitions, which are never compiled.
+
+// Whether the station is partway through a turn.
+pub spec fn Access.has_token(self) -> Bool {
+  @phase is :holding or (@phase is :collecting(call) and call.purpose is :fill_gap)
+}
+
+// The bookings that a token stands for at its receiver, where a new lap may start.
+spec fn booked_on_arrival(from: Address, token: Token) -> Int? {
+  if from > token.to { token.ledger.counted } else { token.ledger.booked }
+}
+
+// What an action takes from a turn, or none if it's no part of one. The token is paid for by the
+// station's share.
+spec fn charge(
+  settings: Settings,
+  action: Action,
+  urgent: PayloadSize?,
+  bulk: PayloadSize?,
+) -> Int? {
+  match action {
+    :send_queued(:urgent) => settings.message_cost(try urgent)
+    :send_queued(:bulk) => settings.message_cost(try bulk)
+    :send(:invitation(_)) => settings.invitation_cost()
+    :send(:token(_)) => 0
+    :send(:roll_call(_) | :answer(_)) => none
+  }
 }

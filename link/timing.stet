@@ -106,6 +106,11 @@ pub fn Turn.spend_spare(edit self, cost: Size) -> Bool {
   true
 }
 
+// The most time that the rest of the turn can take, before the token is passed on.
+pub spec fn Turn.time_left(self, settings: Settings) -> Int {
+  @reserved + if @spare > 0 { @spare + settings.overrun() } else { 0 }
+}
+
 // Whether the token has come back, and in less than the target time.
 pub spec fn is_early(settings: Settings, previous: Time?, now: Time) -> Bool {
   previous is some(then) and 0 <= now - then < settings.target
