@@ -7,6 +7,9 @@
 
 pub module
 
+// Every index and sum in a station has to be proved safe, whatever comes down the cable.
+must only panic explicitly
+
 import ./link/access { Access }
 import ./link/address
 import ./link/frame { header_size }
@@ -64,12 +67,19 @@ pub fn Station.new(
   reservation: Span,
   now: Time,
 ) -> Station<urgent_bytes, bulk_bytes> fails ReservationTooLarge {
+  claim never allocates
+  claim fails == (settings.share(reservation) + settings.overrun() > settings.target)
+
   link = Access.new(settings, own_address, reservation, now) else fail ReservationTooLarge {}
   Station { link, urgent: Queue.new(), bulk: Queue.new() }
 }
 
 // Queues a message, which is sent once, on one of the station's turns.
 pub fn Station.send(edit self, priority: Priority, to: u8, payload: [u8]) fails NotQueued {
+  claim never allocates
+  claim never panics
+  claim if fails { identical(self, old self) }
+
   if payload.size > @link.settings.max_payload { fail :over_max_payload }
   match priority {
     :urgent => {
@@ -89,11 +99,19 @@ fn push<n>(edit messages: Queue<n>, to: u8, payload: [u8]) fails NotQueued {
 
 // Call this when another station's signal, or noise, reaches this one. If that was while this one
 // was sending, call it when the sending ends. Don't report the station's own echo.
-pub fn Station.signal_began(edit self) { @link.signal_began() }
+pub fn Station.signal_began(edit self) {
+  claim never allocates
+  claim never panics
+
+  @link.signal_began()
+}
 
 // Call this when the cable falls silent again, with whatever bytes were received. It returns the
 // message, if they hold an undamaged one for this station.
 pub fn Station.signal_ended(edit self, now: Time, bytes: [u8]) -> Message? {
+  claim never allocates
+  claim never panics
+  claim terminates
   claim if result is some(message) { message.to == @address() or message.to == everyone }
 
   // An idle station treats noise and other stations' messages alike, so it can skip their
@@ -118,6 +136,9 @@ pub fn Station.deadline(self) -> Int? { @link.deadline() }
 // If it's time to speak, writes a frame at the start of `out`, and returns its size.
 pub fn Station.poll(edit self, now: Time, edit out: [u8]) -> Size? {
   require out.size >= @settings().longest_frame()
+  claim never allocates
+  claim never panics except [write_next, Queue.pop]
+  claim terminates
 
   from = @link.address
   match try @link.poll(now, @urgent.next_size(), @bulk.next_size()) {
