@@ -214,3 +214,10 @@ test "a caller that hears another holder, and not an answer, drops its token" {
 
   expect access.phase is :idle and access.standing is :member
 }
+
+test "the last member replaces a lost token before the first outsider founds a rival circle" {
+  var last = Access.new(settings, 254, 50, 0) else panic("the reservation fits")
+  last.enter_circle()
+  first = Access.new(settings, 0, 50, 0) else panic("the reservation fits")
+  expect last.deadline() == 2567 and first.deadline() == 2577
+}
