@@ -13,3 +13,15 @@
 5. After a machine dies, or the token is lost or doubled, the circle comes back by itself, with one token and every live machine that fits.
 6. A message never arrives damaged, twice, out of order within its queue, or at the wrong machine. Without faults, none is lost.
 7. A station never needs more memory than its timers and two fixed queues, and nothing on the cable can crash it.
+
+## Other rules
+- Urgent messages use only the reservation, and never spare time. One that could never fit it is refused by `send`.
+- Bulk has no guaranteed time. When every station has some waiting, each gets the spare time about once in as many rotations as there are stations.
+- Invitations use spare time too, so joining takes longer under a flood. But between one search for newcomers and the next, a station always gets to send some bulk.
+- A station's first turn has no spare time, and nor does the turn in which it replaces a lost token.
+- A refused station keeps listening, and joins when there's room. Of several that fit, the first to be invited wins, with no regard to how long they've waited.
+- The share of a station that has left or died is free again after one whole lap without it.
+- A station outside the circle still receives messages, and keeps those that it has queued until it's let in. A message for an address that nobody else has is sent, and lost.
+- The member with the lowest address replaces a lost token, after a silence of about `2 * (slot + 1) * (address + 2)`. So low addresses make for a quick recovery. On a cable with no circle, the first invitation comes after about `2 * (slot + 1) * (address + 257)`.
+- After a fault, a live station may be passed over. It then has to be admitted again, and may find that its place has gone. When two circles merge, those that no longer fit are refused.
+- Stations don't detect different settings, or a shared address. The simulated cable rules out both.
