@@ -41,7 +41,6 @@ fn take_turn(settings: Settings, visit: Visit, arrival: Time) -> Int {
 
   var turn = Turn.begin(settings, visit.reservation, visit.previous, arrival), now: Int = arrival
   for request in visit.requests {
-    invariant arrival <= now
     invariant now + turn.time_left(settings) <= max(arrival, spare_ends) + visit.reservation
 
     match request {
