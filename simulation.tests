@@ -70,3 +70,95 @@ test "answers that collide are sorted out, and everyone joins" {
   bus.run(10_000, _ => {})
   expect bus.members() == [0, 7, 8, 200, 254]
 }
+
+// Stations 0 and 1 are in a circle at the start of the cable. Those at places 2 and 3, which have
+// those addresses, only listen.
+fn bus_with_listeners() -> SmallBus {
+  var bus = SmallBus(test_settings, 3)
+  for place in 0..4 {
+    bus.switch_on(Machine { address: u8(place), reservation: 50, place })
+  }
+
+  for address in [Address(2), 3] {
+    if edit bus.station(address) is some(station) { station.leave() }
+  }
+
+  bus.run(10_000, _ => {})
+  bus
+}
+
+// Has station 0 send to everyone, and returns who received it.
+fn broadcast(edit bus: SmallBus) -> List<Address> {
+  if edit bus.station(0) is some(station) { station.send(:urgent, tokenbus.everyone, "stop") }
+  var receivers = List<Address>(), arrived_by = Int.max_value()
+  while bus.now <= arrived_by {
+    bus.run(50, event => match event.what {
+      :sent([1, ..]) => arrived_by = event.time + 11 + 3
+      :received(_) => receivers.push(event.station)
+      else => {}
+    })
+  }
+
+  receivers
+}
+
+test "a burst of noise reaches a station after the cable's delay, and lasts as long as was asked" {
+  var bus = SmallBus(test_settings, 3), busy_at = List<Int>()
+  bus.switch_on(Machine { address: 1, reservation: 50, place: 3 })
+  bus.run(100, _ => {})
+  duration = each(0, 1, 40)
+  bus.jam(1, duration)
+  for time in 100..200 {
+    bus.run(1, _ => {})
+    if bus.station(1)?.deadline() is none { busy_at.push(time) }
+  }
+
+  expect busy_at == List.filled_by(duration, i => 102 + i)
+}
+
+test "frames are damaged at about the rate that was asked" {
+  var bus = bus_with_listeners(), lost = 0
+  (rate, fewest, most) = each((0.0, 0, 0), (0.01, 2, 20), (0.3, 250, 350), (0.9, 865, 935))
+  bus.damage_frames(1.0, 1)
+  bus.damage_frames(rate, 1)
+  for _ in 0..500 {
+    lost += 2 - broadcast(edit bus).count(address => address >= 2)
+  }
+
+  expect fewest <= lost <= most
+}
+
+test "a station hears nothing from when it goes deaf until it's repaired" {
+  var bus = bus_with_listeners()
+  expect broadcast(edit bus) == [1, 2, 3]
+  expect bus.set_deaf(2, true)
+  expect broadcast(edit bus) == [1, 3]
+  expect bus.set_deaf(2, false)
+  expect broadcast(edit bus) == [1, 2, 3]
+}
+
+test "nothing crosses a cut until it's mended" {
+  var bus = bus_with_listeners()
+  bus.cut(1)
+  expect broadcast(edit bus) == [1]
+  bus.cut(2)
+  expect broadcast(edit bus) == [1, 2]
+  bus.mend()
+  expect broadcast(edit bus) == [1, 2, 3]
+}
+
+test "a machine that's switched off stops partway through its frame" {
+  var bus = bus_with_listeners()
+  if edit bus.station(0) is some(station) { station.send(:urgent, tokenbus.everyone, "stop") }
+  while bus.station(0)?.has_queued(:urgent) == true {
+    bus.run(1, _ => {})
+  }
+
+  bytes_sent = each(10, 11)
+  bus.run(bytes_sent - 1, _ => {})
+  expect bus.switch_off(0)
+  var received = 0
+  bus.run(100, event => if event.what is :received(_) { received += 1 })
+  expect received == if bytes_sent == 11 { 3 } else { 0 }
+  expect not bus.switch_off(0) and not bus.set_deaf(0, true)
+}

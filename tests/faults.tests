@@ -2,6 +2,7 @@
 
 import ../simulation { Machine }
 import ../tokenbus { Settings }
+import ./fault_log { Symptoms }
 import ./trial { Load, Trial }
 
 const settings = Settings { target: 1000, slot: 4, max_payload: 100 }
@@ -15,6 +16,7 @@ fn workshop() -> Trial {
   }
 
   trial.settle(10, :quiet)
+  expect trial.faults.symptoms == Symptoms {}
   trial
 }
 
@@ -26,7 +28,9 @@ fn run_until_turn(edit trial: Trial, address: u8) {
 
 // Runs without traffic, and expects that no station's standing changes.
 fn expect_no_change(edit trial: Trial, duration: Int) {
-  trial.bus.run(duration, event => { expect event.what is not :became(_) })
+  before = trial.standing_changes
+  trial.watch(duration)
+  expect trial.standing_changes == before
 }
 
 fn have_all_had_turns_since(trial: Trial, time: Int) -> Bool {
@@ -42,6 +46,7 @@ test "dead stations are skipped within a rotation, and the others keep their pla
 
   failed_at = trial.bus.now
   expect_no_change(edit trial, 1000)
+  expect trial.faults.symptoms.repeated_tokens > 0 and trial.faults.symptoms.roll_calls > 0
   expect have_all_had_turns_since(trial, failed_at)
   trial.check_recovery(0, :light)
 }
@@ -77,10 +82,15 @@ test "a token that dies with its holder is replaced, and the others keep their p
 
   victim = addresses[each(0..5)]
   run_until_turn(edit trial, victim)
-  trial.watch(each(0, 8))
+  held_for = each(0, 8)
+  trial.watch(held_for)
   trial.switch_off(victim)
   failed_at = trial.bus.now
   expect_no_change(edit trial, 1000)
+
+  // If it died before it began to speak, its predecessor still has the token.
+  expect trial.faults.symptoms.replaced_tokens == if held_for == 0 { 0 } else { 1 }
+  expect trial.faults.symptoms.roll_calls > 0
   trial.switch_off(0)
   expect have_all_had_turns_since(trial, failed_at)
   trial.check_recovery(0, :light)
@@ -90,10 +100,25 @@ test "a burst of noise at any point in a rotation costs nobody their place" {
   var trial = workshop()
   trial.referee = none
   trial.watch(each(0..100))
-  trial.bus.jam(1, each(1, 40))
+  duration = each(1, 40)
+  trial.jam(1, duration)
   failed_at = trial.bus.now + 50
   expect_no_change(edit trial, 1000)
   expect have_all_had_turns_since(trial, failed_at)
+
+  // A short burst may fall between two frames.
+  if duration == 40 { expect trial.faults.symptoms.replaced_tokens == 1 }
+}
+
+test "the shortest burst of noise destroys a token that it falls on, which is sent again" {
+  var trial = workshop()
+  run_until_turn(edit trial, addresses[each(0..5)])
+  trial.referee = none
+  trial.watch(8)
+  trial.jam(1, 1)
+  expect_no_change(edit trial, 1000)
+  expect trial.faults.symptoms == Symptoms { repeated_tokens: 1 }
+  trial.check_recovery(0, :light)
 }
 
 test "when all but one die, the last waits for company" {
@@ -115,6 +140,13 @@ test "no damaged message gets through a noisy cable, and the circle outlasts it"
   trial.referee = none
   trial.bus.damage_frames(each(0.01, 0.3), seed)
   trial.run(20, load)
+
+  // At the low rate, it can take longer than that for a token to be hit.
+  for _ in 0..1000 {
+    if trial.faults.symptoms.repeated_tokens == 0 { trial.run(1, load) }
+  }
+
+  expect trial.faults.symptoms.repeated_tokens > 0
   trial.bus.damage_frames(0.0, seed)
   trial.check_recovery(40, load)
 }
@@ -122,14 +154,15 @@ test "no damaged message gets through a noisy cable, and the circle outlasts it"
 test "the two circles of a cut cable become one when it's mended" {
   var trial = workshop()
   trial.referee = none
-  trial.bus.cut(1)
+  trial.cut(1)
   trial.run(3, :quiet)
   failed_at = trial.bus.now
   trial.run(1, :quiet)
   expect have_all_had_turns_since(trial, failed_at)
+  expect trial.faults.symptoms.overlaps > 0
 
   trial.watch(each(0..60))
-  trial.bus.mend()
+  trial.mend()
   trial.check_recovery(10, :quiet)
   expect trial.bus.members() == addresses
 }
@@ -137,15 +170,15 @@ test "the two circles of a cut cable become one when it's mended" {
 test "two full circles that merge refuse what no longer fits" {
   var trial = Trial(settings, 3, 1)
   trial.referee = none
-  trial.bus.cut(1)
+  trial.cut(1)
   for index in 0..4 {
     trial.switch_on(Machine { address: u8(index), reservation: 400, place: 3 * (index % 2) })
   }
 
   trial.run(10, :quiet)
-  expect trial.bus.members().size == 4
+  expect trial.bus.members().size == 4 and trial.faults.symptoms.overlaps > 0
   trial.watch(each(0..40))
-  trial.bus.mend()
+  trial.mend()
   trial.check_recovery(20, each(Load.all))
   expect trial.bus.members().size == 2
 }
@@ -155,9 +188,29 @@ test "a station that doesn't hear its successor doubles the token, and one token
   trial.referee = none
   trial.run(2, each(Load.all))
   run_until_turn(edit trial, 20)
-  expect trial.bus.set_deaf(20, true)
+  trial.set_deaf(20, true)
+
+  // Under load, a short deafness can be over before the station's turn is, and then does no harm.
+  outlasts_turn = each(true, false)
+  if outlasts_turn { run_until_turn(edit trial, 30) }
   trial.watch(each(40, 80, 200, 600, 5000))
-  expect trial.bus.set_deaf(20, false)
+  if outlasts_turn { expect trial.faults.symptoms.overlaps > 0 }
+  trial.set_deaf(20, false)
+  trial.check_recovery(20, :quiet)
+  expect trial.bus.members() == addresses
+}
+
+test "a station that stays deaf talks over its successor, and drops out until it can hear" {
+  var trial = workshop()
+  trial.referee = none
+  trial.run(2, each(Load.all))
+  run_until_turn(edit trial, 20)
+  trial.set_deaf(20, true)
+  trial.watch(2000)
+  expect trial.faults.symptoms.overlaps > 0
+  expect trial.bus.station(20)?.standing() == :waiting
+
+  trial.set_deaf(20, false)
   trial.check_recovery(20, :quiet)
   expect trial.bus.members() == addresses
 }
@@ -183,10 +236,10 @@ fn strike(edit trial: Trial) {
   match trial.rng.below(8) {
     0 => trial.switch_off(victim)
     1 => trial.leave_or_rejoin(victim)
-    2 => trial.bus.jam(place, trial.rng.below(300))
-    3 => trial.bus.cut(place)
-    4 => trial.bus.mend()
-    5 => _ = trial.bus.set_deaf(victim, trial.rng.chance(0.5))
+    2 => trial.jam(place, trial.rng.below(300))
+    3 => trial.cut(place)
+    4 => trial.mend()
+    5 => trial.set_deaf(victim, trial.rng.chance(0.5))
     6 => trial.bus.damage_frames(0.2 * trial.rng.float(), trial.rng.below(1000))
     else => trial.switch_on_random()
   }
@@ -204,8 +257,8 @@ test "the circle comes back after any run of faults" (seed: u32, load: Load) {
     trial.run(trial.rng.below(if trial.rng.chance(0.2) { 60 } else { 3 }), load)
   }
 
-  trial.bus.mend()
+  trial.mend()
   trial.bus.damage_frames(0.0, 0)
-  for address in trial.running { _ = trial.bus.set_deaf(address, false) }
+  for address in copy trial.running { trial.set_deaf(address, false) }
   trial.check_recovery(400, load)
 }

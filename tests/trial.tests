@@ -3,6 +3,7 @@
 import random
 import ../simulation { Bus, Machine }
 import ../tokenbus { Priority, Settings }
+import ./fault_log { Burst, FaultLog }
 import ./mail { Letter, Mail }
 import ./referee { Referee, fits, travel_time }
 
@@ -18,7 +19,9 @@ pub type Trial {
   pub running: List<u8> = [],
   pub absent: Set<u8> = Set(),  // Those that have been told to leave.
   pub mail: Mail = Mail.new(),
+  pub faults: FaultLog = FaultLog.new(),
   pub referee: Referee?,
+  pub readonly standing_changes: Int = 0,
 }
 
 pub fn Trial.new(settings: Settings, length: Int, seed: Int) -> Trial {
@@ -56,7 +59,31 @@ pub fn Trial.switch_off(edit self, address: u8) {
   expect @bus.switch_off(address)
   @running.retain(other => other != address)
   _ = @absent.swap_remove(address)
+  _ = @faults.deaf_since.swap_remove(address)
   @mail.forget_queues(address)
+}
+
+pub fn Trial.jam(edit self, place: Int, duration: Int) {
+  @bus.jam(place, duration)
+  @faults.bursts.push(Burst { place, start: @bus.now, end: @bus.now + duration })
+}
+
+pub fn Trial.cut(edit self, place: Int) {
+  @bus.cut(place)
+  @faults.cut_after = place
+  @faults.rewired_at = @bus.now
+}
+
+pub fn Trial.mend(edit self) {
+  @bus.mend()
+  @faults.cut_after = none
+  @faults.rewired_at = @bus.now
+}
+
+pub fn Trial.set_deaf(edit self, address: u8, is_deaf: Bool) {
+  expect @bus.set_deaf(address, is_deaf)
+  _ = @faults.deaf_since.swap_remove(address)
+  if is_deaf { @faults.deaf_since[address] = @bus.now }
 }
 
 pub fn Trial.leave_or_rejoin(edit self, address: u8) {
@@ -116,13 +143,16 @@ pub fn Trial.watch(edit self, duration: Int) {
       }
 
       @mail.see_sent(event.time, frame)
+      @faults.see_sent(event.time, frame)
     }
     :received(message) => {
       sender = @machines.get(message.from) else panic("only machines send")
       receiver = @machines.get(event.station) else panic("only machines receive")
       @mail.see_received(event.time - travel_time(sender, receiver), event.station, message)
+      @faults.check_unhindered(event.time, 7 + message.payload.size, sender, receiver)
     }
-    :got_token(_) | :became(_) => {}
+    :became(_) => @standing_changes += 1
+    :got_token(_) => {}
   })
 
   if @referee is some(judge) { judge.check_waits(@bus.now) }
