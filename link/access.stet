@@ -146,6 +146,11 @@ pub fn Access.hear_control(edit self, now: Time, from: Address, control: Control
       and booked + @settings.overrun() <= @settings.target
   }
 
+  // A station is only told that it's refused by a frame that shows too little room for it.
+  claim if @standing is :refused and old @standing is not :refused {
+    room_shown(@settings, from, control) is some(room) and room < @settings.share(@reservation)
+  }
+
   @end_signal(now)
   was_idle = @is_idle()
 
@@ -200,7 +205,7 @@ fn Access.take_token(edit self, now: Time, from: Address, ledger: Ledger) {
   // With no room, it still has to pass the token on, which it does with a farewell.
   if not has_room {
     @stand_outside(
-      if @ledger.booked is none and @standing is :invited { :waiting } else { :refused }
+      if @standing is :invited and not @ledger.is_known() { :waiting } else { :refused }
     )
     @turn = Turn.empty()
     return
@@ -286,6 +291,11 @@ pub fn Access.poll(edit self, now: Time, urgent: PayloadSize?, bulk: PayloadSize
       and (bulk else 0) <= @settings.max_payload {
     charge(@settings, action, urgent, bulk) is some(cost)
       and @turn.time_left(@settings) + cost <= (old @turn).time_left(@settings)
+  }
+
+  // A turn with a new token has no spare time, and the next rotation is measured from its start.
+  claim if (old self).is_idle() and old @standing is :member and result is not none {
+    @arrived == now and @turn.spare == 0
   }
 
   if now < try @deadline() { return none }
@@ -440,6 +450,16 @@ pub spec fn Access.has_token(self) -> Bool {
 // The bookings that a token stands for at its receiver, where a new lap may start.
 spec fn booked_on_arrival(from: Address, token: Token) -> Int? {
   if from > token.to { token.ledger.counted } else { token.ledger.booked }
+}
+
+// The largest share that a frame has room for at its receiver, if it says.
+spec fn room_shown(settings: Settings, from: Address, control: Control) -> Int? {
+  match control {
+    :invitation(invitation) => invitation.room
+    :token(token) =>
+      settings.capacity() - max(booked_on_arrival(from, token) else 0, try token.ledger.counted)
+    :roll_call(_) | :answer(_) => none
+  }
 }
 
 // What an action takes from a turn, or none if it's no part of one. The token is paid for by the

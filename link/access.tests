@@ -1,8 +1,8 @@
 // These tests play the rest of the circle to station 20, whose share is 70 of a capacity of 888.
 const settings = Settings { target: 1000, slot: 4, max_payload: 100 }
 
-fn outsider() -> Access {
-  Access.new(settings, 20, 50, 0) else panic("the reservation fits")
+fn outsider(invite_every: timing.Rotations = 4) -> Access {
+  Access.new(Settings { ..settings, invite_every }, 20, 50, 0) else panic("the reservation fits")
 }
 
 fn token(to: Address, booked: Span, counted: Span) -> Control {
@@ -19,8 +19,8 @@ fn Access.next(edit self, urgent: PayloadSize? = none, bulk: PayloadSize? = none
 }
 
 // Returns the station between 10 and `successor`, just after its first turn, which was at time 200.
-fn member(successor: Address) -> Access {
-  var access = outsider()
+fn member(successor: Address, invite_every: timing.Rotations = 4) -> Access {
+  var access = outsider(invite_every)
   access.hear_control(100, 10, invitation(successor, 10, 500))
   _ = access.next()
   access.hear_control(200, 10, token(20, 300, 100))
@@ -103,6 +103,22 @@ test "invitations leave some spare time for bulk, however little there is" {
   expect access.next(bulk: 1) == :send_queued(:bulk)
 }
 
+test "a member invites again after just `invite_every` target rotations" {
+  invite_every = each(1, 2, 4, 65_535)
+  var access = member(30, invite_every)
+  access.hear_control(300, 10, token(20, 370, 100))
+  expect access.next() is :send(:invitation(_))
+  expect access.poll(330, none, none) is :send(:token(_))
+
+  // The second of these tokens is early, so it has time for an invitation.
+  due = 330 + 1000 * invite_every
+  access.hear_control(due - 100, 10, token(20, 370, 100))
+  expect access.next() is :send(:token(_))
+  access.hear_control(due - 2, 10, token(20, 370, 100))
+  now = each(due - 1, due)
+  expect (access.poll(now, none, none) is :send(:invitation(_))) == (now == due)
+}
+
 fn farewell(to: Address, booked: Span?, counted: Span?) -> Control {
   :token(Token { to, ledger: Ledger { booked, counted }, is_farewell: true })
 }
@@ -141,6 +157,22 @@ test "a station that the token has no room for passes it straight on" {
   var access = member(30)
   access.hear_control(300, 10, token(20, 819, 819))
   expect access.next(1, 1) == :send(farewell(30, 819, 819))
+  expect access.standing is :refused
+}
+
+test "a newcomer whose token has unknown bookings passes it on, and is waiting but not refused" {
+  var access = outsider()
+  access.hear_control(100, 10, invitation(30, 19, 70))
+  _ = access.next()
+  ledger = each(Ledger {}, Ledger { counted: 100 }, Ledger { booked: 100 })
+  access.hear_control(200, 10, :token(Token { to: 20, ledger }))
+  expect access.next(1, 1) == :send(farewell(30, ledger.booked, ledger.counted))
+  expect access.standing is :waiting
+}
+
+test "a member that the lap has no room for is refused, even if the bookings are unknown" {
+  var access = member(30)
+  access.hear_control(300, 10, :token(Token { to: 20, ledger: Ledger { counted: 819 } }))
   expect access.standing is :refused
 }
 
@@ -190,6 +222,17 @@ test "a member replaces a lost token, with no spare time and no knowledge of the
   expect access.deadline() == 220 + 17 + 21 * 10
   expect access.next(1, 1) == :send_queued(:urgent)
   expect access.next(none, 1) == :send(:token(Token { to: 30, ledger: Ledger {} }))
+}
+
+test "a member that replaces a lost token times its next rotation from then" {
+  var access = member(21)
+  access.hear_noise(5000)
+  expect access.poll(5227, none, none) is :send(:token(_))
+  expect access.arrived == 5227
+
+  rotation = each(999, 1000)
+  access.hear_control(5227 + rotation, 10, token(20, 370, 100))
+  expect (access.next(bulk: 1) == :send_queued(:bulk)) == (rotation == 999)
 }
 
 test "a holder that hears anyone else drops its token" {

@@ -26,6 +26,8 @@ pub fn Ledger.start_lap(edit self) {
   @counted = 0
 }
 
+pub fn Ledger.is_known(self) -> Bool { @booked is not none and @counted is not none }
+
 // The largest share that a newcomer could be given, if that's known.
 pub fn Ledger.room(self, capacity: Span) -> Span? { Span.of(capacity - try @booked) }
 
