@@ -16,6 +16,7 @@
 
 ## Other rules
 - Urgent messages use only the reservation, and never spare time. One that could never fit it is refused by `send`.
+- Spare time doesn't run while a station sends urgent messages, so its bulk may start after the target has passed, by as long as those took.
 - Bulk has no guaranteed time. When every station has some waiting, each gets the spare time about once in as many rotations as there are stations.
 - Invitations use spare time too, so joining takes longer under a flood. But between one search for newcomers and the next, a station always gets to send some bulk.
 - A station's first turn has no spare time, and nor does the turn in which it replaces a lost token.

@@ -20,8 +20,8 @@ pub fn Mail.queue(edit self, from: u8, take letter: Letter) {
 
 pub fn Mail.forget_queues(edit self, from: u8) { @queues.retain((key, _) => key.0 != from) }
 
-pub fn Mail.next_urgent_size(self, from: u8) -> Int? {
-  (try (try @queues.get((from, :urgent))).first()).payload.size
+pub fn Mail.next_size(self, from: u8, priority: Priority) -> Int? {
+  (try (try @queues.get((from, priority))).first()).payload.size
 }
 
 // Each queue's messages go out once each, in order.

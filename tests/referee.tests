@@ -3,6 +3,7 @@
 
 import ../simulation { Machine }
 import ../tokenbus { Settings }
+import ./mail { Mail }
 
 pub type Referee {
   settings: Settings,
@@ -13,7 +14,8 @@ pub type Referee {
   pub readonly longest_rotation: Int = 0,
 }
 
-type SeenTurn { holder: u8, is_early: Bool, urgent_time: Int = 0 }
+// `spare` is how early the token came back. Each frame is counted with the longest pause before it.
+type SeenTurn { holder: u8, start: Int, spare: Int, urgent_time: Int = 0, spare_used: Int = 0 }
 
 pub fn Referee.new(settings: Settings) -> Referee { Referee { settings } }
 
@@ -24,14 +26,8 @@ pub fn Referee.resume(settings: Settings, take arrivals: Map<u8, Int>) -> Refere
 
 pub fn travel_time(from: Machine, to: Machine) -> Int { max(1, (from.place - to.place).abs()) }
 
-// `next_urgent` is the size of the payload that's first in the sender's urgent queue.
-pub fn Referee.see(
-  edit self,
-  time: Int,
-  frame: [u8],
-  machines: Map<u8, Machine>,
-  next_urgent: Int?,
-) {
+// `mail` says what's waiting in the sender's queues.
+pub fn Referee.see(edit self, time: Int, frame: [u8], machines: Map<u8, Machine>, mail: Mail) {
   (kind, from) = (frame[0], frame[1])
   sender = machines.get(from) else panic("only machines send")
   is_answer = kind == 7
@@ -40,14 +36,8 @@ pub fn Referee.see(
     expect from == turn.holder and time > @busy_until
 
     pause = 1 + @settings.slot
-    if kind == 1 { turn.urgent_time += pause + frame.size }
-    expect turn.urgent_time <= sender.reservation
-    if kind == 2 { expect turn.is_early }
-
-    // Nothing else is sent while an urgent message that fits the reservation is waiting.
-    if kind != 1 and next_urgent is some(size) {
-      expect turn.urgent_time + pause + 7 + size > sender.reservation
-    }
+    turn.check_reservation(frame, pause, sender.reservation, mail.next_size(from, :urgent))
+    turn.check_spare_time(time, frame, pause, mail.next_size(from, :bulk) is not none)
   }
 
   @busy_until = max(@busy_until, time + frame.size)
@@ -69,11 +59,46 @@ pub fn Referee.see(
   }
 }
 
+fn SeenTurn.check_reservation(
+  edit self,
+  frame: [u8],
+  pause: Int,
+  reservation: Int,
+  next_urgent: Int?,
+) {
+  if frame[0] == 1 {
+    @urgent_time += pause + frame.size
+    expect @urgent_time <= reservation
+  } else if next_urgent is some(size) {
+    // Nothing else is sent while an urgent message that fits the reservation is waiting.
+    expect @urgent_time + pause + 7 + size > reservation
+  }
+}
+
+fn SeenTurn.check_spare_time(edit self, time: Int, frame: [u8], pause: Int, is_bulk_waiting: Bool) {
+  match frame[0] {
+    // Bulk and invitations start within the spare time, both by their costs and by the clock.
+    2 | 5 => {
+      expect @spare_used < @spare
+      expect time - pause - @urgent_time < @start + @spare
+      @spare_used += pause + frame.size + if frame[0] == 5 { 2 * pause + 7 } else { 0 }
+    }
+
+    // No spare time is given away while bulk is waiting, and the turn took no more than it cost.
+    3 | 4 => {
+      if is_bulk_waiting { expect @spare_used >= @spare }
+      expect time - pause <= @start + @urgent_time + @spare_used
+    }
+    else => {}
+  }
+}
+
 fn Referee.see_arrival(edit self, holder: u8, time: Int) {
   @check_waits(time)
   rotation = @arrivals.get(holder).map(previous => time - previous)
   @longest_rotation = max(@longest_rotation, rotation else 0)
-  @turn = SeenTurn { holder, is_early: rotation is some(length) and length < @settings.target }
+  spare = if rotation is some(length) { max(@settings.target - length, 0) } else { 0 }
+  @turn = SeenTurn { holder, start: time, spare }
   @arrivals[holder] = time
 }
 

@@ -138,9 +138,7 @@ fn Trial.offer(edit self, from: u8, priority: Priority) -> Bool {
 pub fn Trial.watch(edit self, duration: Int) {
   @bus.run(duration, event => match event.what {
     :sent(frame) => {
-      if edit @referee is some(judge) {
-        judge.see(event.time, frame, @machines, @mail.next_urgent_size(event.station))
-      }
+      if edit @referee is some(judge) { judge.see(event.time, frame, @machines, @mail) }
 
       @mail.see_sent(event.time, frame)
       @faults.see_sent(event.time, frame)
