@@ -18,7 +18,7 @@
 - Urgent messages use only the reservation, and never spare time. One that could never fit it is refused by `send`.
 - Spare time doesn't run while a station sends urgent messages, so its bulk may start after the target has passed, by as long as those took.
 - Bulk has no guaranteed time. When every station has some waiting, each gets the spare time about once in as many rotations as there are stations.
-- Invitations use spare time too, so joining takes longer under a flood. But between one search for newcomers and the next, a station always gets to send some bulk.
+- Invitations use spare time too, so joining takes longer under a flood. But between one search for newcomers and the next, a station always gets to send some bulk. The pause of `invite_every` is forgotten when a station joins a circle anew.
 - A station's first turn has no spare time, and nor does the turn in which it replaces a lost token.
 - A refused station keeps listening, and joins when there's room. Of several that fit, the first to be invited wins, with no regard to how long they've waited.
 - A station is `refused` only when a frame has shown too little room for it. A newcomer whose token has unknown bookings, as after a lost token, is `waiting` again.

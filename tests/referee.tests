@@ -11,11 +11,18 @@ pub type Referee {
   arrivals: Map<u8, Int> = Map(),
   turn: SeenTurn? = none,
   busy_until: Int = 0,
+  laps_since_farewell: Int = 0,
+  call: SeenCall? = none,
+  // When each member's last search for newcomers was seen to be over.
+  searches_ended: Map<u8, Int> = Map(),
   pub readonly longest_rotation: Int = 0,
 }
 
 // `spare` is how early the token came back. Each frame is counted with the longest pause before it.
 type SeenTurn { holder: u8, start: Int, spare: Int, urgent_time: Int = 0, spare_used: Int = 0 }
+
+// A holder's invitation, while it waits for the answers.
+type SeenCall { asks_whole_gap: Bool, answers: Int = 0 }
 
 pub fn Referee.new(settings: Settings) -> Referee { Referee { settings } }
 
@@ -40,13 +47,17 @@ pub fn Referee.see(edit self, time: Int, frame: [u8], machines: Map<u8, Machine>
     turn.check_spare_time(time, frame, pause, mail.next_size(from, :bulk) is not none)
   }
 
+  if @turn is not none { @check_invitations(time, frame) }
   @busy_until = max(@busy_until, time + frame.size)
   if kind == 4 {
     _ = @arrivals.swap_remove(from)
+    _ = @searches_ended.swap_remove(from)
+    @laps_since_farewell = 0
 
     // The circle ends if only one station is left in it.
     if @arrivals.all((address, _) => address == frame[2]) {
       @arrivals.clear()
+      @searches_ended.clear()
       @turn = none
       return
     }
@@ -54,6 +65,7 @@ pub fn Referee.see(edit self, time: Int, frame: [u8], machines: Map<u8, Machine>
 
   if kind == 3 or kind == 4 {
     receiver = machines.get(frame[2]) else panic("the token went to no machine")
+    @check_token(frame, machines)
     @see_arrival(receiver.address, time + frame.size + travel_time(sender, receiver))
     @check_bookings(machines)
   }
@@ -93,6 +105,40 @@ fn SeenTurn.check_spare_time(edit self, time: Int, frame: [u8], pause: Int, is_b
   }
 }
 
+// A member leaves `invite_every` target rotations between one search and the next.
+fn Referee.check_invitations(edit self, time: Int, frame: [u8]) {
+  (kind, from) = (frame[0], frame[1])
+  if kind == 7 {
+    if edit @call is some(call) { call.answers += 1 }
+    return
+  }
+
+  if @call.take() is some(call)
+      and (call.answers == 1 or (call.answers == 0 and call.asks_whole_gap)) {
+    @searches_ended[from] = time
+  }
+
+  if kind != 5 { return }
+  if @searches_ended.get(from) is some(ended) {
+    expect time - ended >= @settings.invite_every * @settings.target
+  }
+
+  @call = SeenCall { asks_whole_gap: from +% frame[3] +% 1 == frame[2] }
+}
+
+// A token's bookings cover the whole circle. Once a lap has gone by with nobody leaving, they cover
+// nothing else.
+fn Referee.check_token(edit self, frame: [u8], machines: Map<u8, Machine>) {
+  (from, to, booked) = (frame[1], frame[2], Int(frame.load_le32(3)))
+  circle = machines.values().filter(machine => {
+    @arrivals.has(machine.address) or (machine.address == from and frame[0] == 3)
+  })
+
+  expect shares(@settings, circle) <= booked <= @settings.target
+  if @laps_since_farewell >= 2 { expect booked == shares(@settings, circle) }
+  if to < from { @laps_since_farewell += 1 }
+}
+
 fn Referee.see_arrival(edit self, holder: u8, time: Int) {
   @check_waits(time)
   rotation = @arrivals.get(holder).map(previous => time - previous)
@@ -116,5 +162,9 @@ fn Referee.check_bookings(self, machines: Map<u8, Machine>) {
 pub fn fits(settings: Settings, machines: [Machine]) -> Bool {
   pause = 1 + settings.slot
   overrun = max(pause + 7 + settings.max_payload, 3 * pause + 12 + 7)
-  machines.sum(machine => machine.reservation + pause + 15) + overrun <= settings.target
+  shares(settings, machines) + overrun <= settings.target
+}
+
+fn shares(settings: Settings, machines: [Machine]) -> Int {
+  machines.sum(machine => machine.reservation + 1 + settings.slot + 15)
 }
