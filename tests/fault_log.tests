@@ -28,7 +28,7 @@ pub type FaultLog {
 
 pub fn FaultLog.new() -> FaultLog { FaultLog {} }
 
-pub fn FaultLog.see_sent(edit self, time: Int, frame: [u8]) {
+pub fn FaultLog.see_sent(edit self, time: Int, take frame: List<u8>) {
   kind = frame[0]
   if kind == 6 { @symptoms.roll_calls += 1 }
   if kind == 3 {

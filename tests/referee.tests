@@ -18,6 +18,15 @@ pub type Referee {
   pub readonly longest_rotation: Int = 0,
 }
 
+// These are in the order of their codes, from 1.
+type Kind = urgent | bulk | token | farewell | invitation | roll_call | answer
+type SeenFrame { kind: Kind, from: u8, to: u8, body: [u8], size: Int }
+
+fn SeenFrame.of(bytes: [u8]) -> SeenFrame {
+  (kind, size) = (Kind.all[bytes[0] - 1], bytes.size)
+  SeenFrame { kind, from: bytes[1], to: bytes[2], body: bytes[3..size - 4], size }
+}
+
 // `spare` is how early the token came back. Each frame is counted with the longest pause before it.
 type SeenTurn { holder: u8, start: Int, spare: Int, urgent_time: Int = 0, spare_used: Int = 0 }
 
@@ -34,11 +43,11 @@ pub fn Referee.resume(settings: Settings, take arrivals: Map<u8, Int>) -> Refere
 pub fn travel_time(from: Machine, to: Machine) -> Int { max(1, (from.place - to.place).abs()) }
 
 // `mail` says what's waiting in the sender's queues.
-pub fn Referee.see(edit self, time: Int, frame: [u8], machines: Map<u8, Machine>, mail: Mail) {
-  (kind, from) = (frame[0], frame[1])
+pub fn Referee.see(edit self, time: Int, bytes: [u8], machines: Map<u8, Machine>, mail: Mail) {
+  frame = SeenFrame.of(bytes)
+  (kind, from) = (frame.kind, frame.from)
   sender = machines.get(from) else panic("only machines send")
-  is_answer = kind == 7
-  if edit @turn is some(turn) and not is_answer {
+  if edit @turn is some(turn) and kind is not :answer {
     // Only the holder speaks, and never over anyone else.
     expect from == turn.holder and time > @busy_until
 
@@ -49,13 +58,13 @@ pub fn Referee.see(edit self, time: Int, frame: [u8], machines: Map<u8, Machine>
 
   if @turn is not none { @check_invitations(time, frame) }
   @busy_until = max(@busy_until, time + frame.size)
-  if kind == 4 {
+  if kind is :farewell {
     _ = @arrivals.swap_remove(from)
     _ = @searches_ended.swap_remove(from)
     @laps_since_farewell = 0
 
     // The circle ends if only one station is left in it.
-    if @arrivals.all((address, _) => address == frame[2]) {
+    if @arrivals.all((address, _) => address == frame.to) {
       @arrivals.clear()
       @searches_ended.clear()
       @turn = none
@@ -63,8 +72,8 @@ pub fn Referee.see(edit self, time: Int, frame: [u8], machines: Map<u8, Machine>
     }
   }
 
-  if kind == 3 or kind == 4 {
-    receiver = machines.get(frame[2]) else panic("the token went to no machine")
+  if kind is :token | :farewell {
+    receiver = machines.get(frame.to) else panic("the token went to no machine")
     @check_token(frame, machines)
     @see_arrival(receiver.address, time + frame.size + travel_time(sender, receiver))
     @check_bookings(machines)
@@ -73,12 +82,12 @@ pub fn Referee.see(edit self, time: Int, frame: [u8], machines: Map<u8, Machine>
 
 fn SeenTurn.check_reservation(
   edit self,
-  frame: [u8],
+  frame: SeenFrame,
   pause: Int,
   reservation: Int,
   next_urgent: Int?,
 ) {
-  if frame[0] == 1 {
+  if frame.kind is :urgent {
     @urgent_time += pause + frame.size
     expect @urgent_time <= reservation
   } else if next_urgent is some(size) {
@@ -87,17 +96,23 @@ fn SeenTurn.check_reservation(
   }
 }
 
-fn SeenTurn.check_spare_time(edit self, time: Int, frame: [u8], pause: Int, is_bulk_waiting: Bool) {
-  match frame[0] {
+fn SeenTurn.check_spare_time(
+  edit self,
+  time: Int,
+  frame: SeenFrame,
+  pause: Int,
+  is_bulk_waiting: Bool,
+) {
+  match frame.kind {
     // Bulk and invitations start within the spare time, both by their costs and by the clock.
-    2 | 5 => {
+    :bulk | :invitation => {
       expect @spare_used < @spare
       expect time - pause - @urgent_time < @start + @spare
-      @spare_used += pause + frame.size + if frame[0] == 5 { 2 * pause + 7 } else { 0 }
+      @spare_used += pause + frame.size + if frame.kind is :invitation { 2 * pause + 7 } else { 0 }
     }
 
     // No spare time is given away while bulk is waiting, and the turn took no more than it cost.
-    3 | 4 => {
+    :token | :farewell => {
       if is_bulk_waiting { expect @spare_used >= @spare }
       expect time - pause <= @start + @urgent_time + @spare_used
     }
@@ -106,9 +121,9 @@ fn SeenTurn.check_spare_time(edit self, time: Int, frame: [u8], pause: Int, is_b
 }
 
 // A member leaves `invite_every` target rotations between one search and the next.
-fn Referee.check_invitations(edit self, time: Int, frame: [u8]) {
-  (kind, from) = (frame[0], frame[1])
-  if kind == 7 {
+fn Referee.check_invitations(edit self, time: Int, frame: SeenFrame) {
+  (kind, from) = (frame.kind, frame.from)
+  if kind is :answer {
     if edit @call is some(call) { call.answers += 1 }
     return
   }
@@ -118,20 +133,20 @@ fn Referee.check_invitations(edit self, time: Int, frame: [u8]) {
     @searches_ended[from] = time
   }
 
-  if kind != 5 { return }
+  if kind is not :invitation { return }
   if @searches_ended.get(from) is some(ended) {
     expect time - ended >= @settings.invite_every * @settings.target
   }
 
-  @call = SeenCall { asks_whole_gap: from +% frame[3] +% 1 == frame[2] }
+  @call = SeenCall { asks_whole_gap: from +% frame.body[0] +% 1 == frame.to }
 }
 
 // A token's bookings cover the whole circle. Once a lap has gone by with nobody leaving, they cover
 // nothing else.
-fn Referee.check_token(edit self, frame: [u8], machines: Map<u8, Machine>) {
-  (from, to, booked) = (frame[1], frame[2], Int(frame.load_le32(3)))
+fn Referee.check_token(edit self, frame: SeenFrame, machines: Map<u8, Machine>) {
+  (from, to, booked) = (frame.from, frame.to, Int(frame.body.load_le32(0)))
   circle = machines.values().filter(machine => {
-    @arrivals.has(machine.address) or (machine.address == from and frame[0] == 3)
+    @arrivals.has(machine.address) or (machine.address == from and frame.kind is :token)
   })
 
   expect shares(@settings, circle) <= booked <= @settings.target
