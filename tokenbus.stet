@@ -13,7 +13,7 @@ must only panic explicitly
 import ./link/access { Access }
 import ./link/address
 import ./link/frame { header_size }
-import ./link/queue { Queue, entry_overhead }
+import ./link/queue { Entry, Queue, entry_overhead, room_taken }
 import ./link/timing
 
 pub type Rotations = timing.Rotations
@@ -37,6 +37,12 @@ pub type Station<urgent_bytes, bulk_bytes> {
   urgent: Queue<urgent_bytes>,
   bulk: Queue<bulk_bytes>,
 }
+  // No message that could never be sent is blocking a queue.
+  claim every entry in @bulk.entries { entry.payload.size <= @link.settings.max_payload }
+  claim every entry in @urgent.entries {
+    entry.payload.size <= @link.settings.max_payload
+      and @link.settings.message_cost(entry.payload.size) <= @link.reservation
+  }
 
 // The reservation would overrun the target rotation even with no other station on the cable.
 pub data ReservationTooLarge {}
@@ -69,6 +75,9 @@ pub fn Station.new(
 ) -> Station<urgent_bytes, bulk_bytes> fails ReservationTooLarge {
   claim never allocates
   claim fails == (settings.share(reservation) + settings.overrun() > settings.target)
+  claim if succeeds {
+    result.queued(:urgent).size == 0 and result.queued(:bulk).size == 0
+  }
 
   link = Access.new(settings, own_address, reservation, now) else fail ReservationTooLarge {}
   Station { link, urgent: Queue.new(), bulk: Queue.new() }
@@ -79,6 +88,22 @@ pub fn Station.send(edit self, priority: Priority, to: u8, payload: [u8]) fails 
   claim never allocates
   claim never panics
   claim if fails { identical(self, old self) }
+
+  // It takes every message that it has room for and could send.
+  claim succeeds
+    == (payload.size <= @link.settings.max_payload
+      and (priority is :bulk or @link.settings.message_cost(payload.size) <= @link.reservation)
+      and entry_overhead + payload.size <= (old self).room_left(priority))
+
+  // The message goes to the back of its own queue, and nothing else changes.
+  claim identical(@link, old @link)
+  claim every queue: Priority {
+    if succeeds and queue == priority {
+      @queued(queue) == (old self).queued(queue) + [Entry { to, payload }]
+    } else {
+      @queued(queue) == (old self).queued(queue)
+    }
+  }
 
   if payload.size > @link.settings.max_payload { fail :over_max_payload }
   match priority {
@@ -137,7 +162,7 @@ pub fn Station.deadline(self) -> Int? { @link.deadline() }
 pub fn Station.poll(edit self, now: Time, edit out: [u8]) -> Size? {
   require out.size >= @settings().longest_frame()
   claim never allocates
-  claim never panics except [write_next, Queue.pop]
+  claim never panics
   claim terminates
 
   from = @link.address
@@ -177,7 +202,22 @@ pub fn Station.last_turn(self) -> Time? { @link.arrived }
 // Whether any message of this priority is yet to be sent.
 pub fn Station.has_queued(self, priority: Priority) -> Bool {
   match priority {
-    :urgent => @urgent.used > 0
-    :bulk => @bulk.used > 0
+    :urgent => @urgent.next_size() is not none
+    :bulk => @bulk.next_size() is not none
   }
+}
+
+// The claims above are written in terms of these definitions, which are never compiled.
+
+// The messages that `send` has taken and `poll` is yet to send, oldest first.
+internal spec fn Station.queued(self, priority: Priority) -> [Entry] {
+  match priority {
+    :urgent => @urgent.entries
+    :bulk => @bulk.entries
+  }
+}
+
+spec fn Station.room_left(self, priority: Priority) -> Int {
+  size = if priority is :urgent { urgent_bytes } else { bulk_bytes }
+  size - room_taken(@queued(priority))
 }

@@ -1,64 +1,75 @@
 // A queue of messages in a fixed ring of bytes. A message takes only the room that it needs, so one
 // queue holds many short signals or a few long lists.
 
+import ./ring { Ring }
 import ./timing { PayloadSize }
 
 // Each payload follows its size, in two bytes, and the address that it's for.
 pub const entry_overhead = 3
 
-pub type Queue<n> { bytes: [u8; n] = [0; n], start: Size = 0, pub readonly used: Size = 0 }
-  where start <= n and used <= n
+pub spec data Entry { to: u8, payload: List<u8> } where payload.size <= 0xffff
 
-pub fn Queue.new() -> Queue<n> { Queue {} }
+// `entries` is what has been pushed and not yet popped, oldest first.
+pub type Queue<n> { ring: Ring<n>, pub readonly entries: ProofOnly<List<Entry>> }
+  claim @ring.contents() == stored(@entries)
+
+pub fn Queue.new() -> Queue<n> {
+  claim result.entries.size == 0
+
+  Queue { ring: Ring.new(), entries: proof_only([]) }
+}
 
 // Returns false, and changes nothing, if there's no room.
 pub fn Queue.push(edit self, to: u8, payload: [u8]) -> Bool {
   require payload.size <= 0xffff
-  claim result == (old @used + entry_overhead + payload.size <= n)
+  claim result == (room_taken(old @entries) + entry_overhead + payload.size <= n)
+  claim if result { @entries == old @entries + [Entry { to, payload }] }
   claim if not result { identical(self, old self) }
 
-  if payload.size > n - @used - entry_overhead { return false }
-  [low, high] = u16(payload.size).le_bytes()
-  @append([low, high, to])
-  @append(payload)
+  if payload.size > n - @ring.used - entry_overhead { return false }
+  @ring.append([u8(payload.size % 256), u8(payload.size / 256), to])
+  @ring.append(payload)
+  proof stored_last(@entries, Entry { to, payload })
+  @entries = proof_only(@entries + [Entry { to, payload }])
   true
 }
 
 // The size of the oldest payload.
 pub fn Queue.next_size(self) -> PayloadSize? {
-  if @used < entry_overhead { return none }
-  Int(@bytes[@position(0)]) + 256 * Int(@bytes[@position(1)])
+  claim if @entries.size == 0 { result is none } else { result == @entries[0].payload.size }
+
+  if @ring.used < entry_overhead { return none }
+  Int(@ring.byte_at(0)) + 256 * Int(@ring.byte_at(1))
 }
 
 // Moves the oldest payload into `out`, which has to be just its size, and returns who it's for.
 pub fn Queue.pop(edit self, edit out: [u8]) -> u8 {
   require @next_size() == out.size
+  claim old @entries.size > 0 and @entries == (old @entries)[1..]
+  claim result == (old @entries)[0].to and out == (old @entries)[0].payload
 
-  size = entry_overhead + out.size
-  if size > @used { panic("a queue's entry is longer than the queue") }
-  to = @bytes[@position(2)]
-  from = @position(entry_overhead)
-  before_wrap = min(out.size, n - from)
-  out[..before_wrap].copy_from(@bytes[from..from + before_wrap])
-  out[before_wrap..].copy_from(@bytes[..out.size - before_wrap])
-  @start = @position(size)
-  @used -= size
+  to = @ring.byte_at(2)
+  @ring.remove(entry_overhead, edit out)
+  @entries = proof_only(@entries[1..])
   to
 }
 
-fn Queue.append(edit self, piece: [u8]) {
-  require @used + piece.size <= n
-
-  to = @position(@used)
-  before_wrap = min(piece.size, n - to)
-  @bytes[to..to + before_wrap].copy_from(piece[..before_wrap])
-  @bytes[..piece.size - before_wrap].copy_from(piece[before_wrap..])
-  @used += piece.size
+pub spec fn room_taken(entries: [Entry]) -> Int {
+  entries.sum(entry => entry_overhead + entry.payload.size)
 }
 
-// Where in the ring the byte is that comes `offset` bytes after the oldest.
-fn Queue.position(self, offset: Size) -> Size {
-  require offset <= n
+spec fn stored(entries: [Entry]) -> [u8] {
+  claim result.size == room_taken(entries)
 
-  if @start + offset < n { @start + offset } else { @start + offset - n }
+  if entries.size == 0 { [] } else { entries[0].bytes() + stored(entries[1..]) }
+}
+
+spec fn Entry.bytes(self) -> [u8] {
+  [u8(@payload.size % 256), u8(@payload.size / 256), @to] + @payload
+}
+
+proof fn stored_last(entries: [Entry], last: Entry) {
+  claim stored(entries + [last]) == stored(entries) + last.bytes()
+
+  if entries.size > 0 { stored_last(entries[1..], last) }
 }

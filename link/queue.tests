@@ -28,7 +28,7 @@ test "a queue agrees with a plain list" (steps: List<Step>) {
 test "the longest payload fills a queue of just its size, wherever that starts" {
   var queue = Queue<65_538>.new(), out = List.filled(65_535, u8(0))
   expect queue.push(1, out[..each(0, 1000, 65_533, 65_534)])
-  _ = queue.pop(edit out[..queue.used - 3])
+  _ = queue.pop(edit out[..queue.ring.used - 3])
 
   payload = List.filled_by(65_535, i => u8(i % 251))
   expect queue.push(9, payload)
