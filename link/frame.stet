@@ -50,6 +50,7 @@ pub fn seal_message(
 ) -> Size {
   require envelope_size + payload_size <= out.size
   claim result == envelope_size + payload_size
+  claim is_message(out[..result], from, to, priority, (old out)[header_size..][..payload_size])
 
   kind: Kind = match priority {
     :urgent => :urgent
@@ -63,6 +64,7 @@ pub fn seal_message(
 pub fn write_control(from: Address, control: Control, edit out: [u8]) -> Size {
   require out.size >= token_size
   claim result == control.size()
+  claim is_control(out[..result], from, control)
 
   match control {
     :token(token) => {
@@ -103,6 +105,11 @@ fn read_kind(code: u8) -> Kind? { Kind.all.get(Int(code) - 1) }
 
 // Returns none for anything but one whole, undamaged frame.
 pub fn read(bytes: [u8]) -> Frame? {
+  claim if result is some(frame) { is_frame(bytes, frame) }
+  claim every frame: Frame {
+    if is_frame(bytes, frame) { result == frame }
+  }
+
   if bytes.size < envelope_size { return none }
   end = bytes.size - checksum_size
   if bytes.load_le32(end) != crc.crc32c(0, bytes[..end]) { return none }
@@ -140,6 +147,8 @@ fn total_to_wire(total: Span?) -> u32 {
 
 fn seal(kind: Kind, from: Address, to: u8, size: Size, edit out: [u8]) -> Size {
   require envelope_size <= size <= out.size
+  claim result == size and is_sealed(out[..size], Int(kind) + 1, from, to)
+  claim body_of(out[..size]) == body_of((old out)[..size])
 
   out[0] = u8(Int(kind) + 1)
   out[1] = from
@@ -147,4 +156,71 @@ fn seal(kind: Kind, from: Address, to: u8, size: Size, edit out: [u8]) -> Size {
   end = size - checksum_size
   out.store_le32(end, crc.crc32c(0, out[..end]))
   size
+}
+
+// The format again, as the table at the top gives it. The claims are written in terms of this,
+// which is never compiled, and shares no code with the reader or the writers.
+
+pub spec fn is_frame(bytes: [u8], frame: Frame) -> Bool {
+  match frame {
+    :message(message) =>
+      is_message(bytes, message.from, message.to, message.priority, message.payload)
+    :control(from, control) => is_control(bytes, from, control)
+  }
+}
+
+pub spec fn is_message(
+  bytes: [u8],
+  from: Address,
+  to: u8,
+  priority: Priority,
+  payload: [u8],
+) -> Bool {
+  is_sealed(bytes, if priority is :urgent { 1 } else { 2 }, from, to) and body_of(bytes) == payload
+}
+
+pub spec fn is_control(bytes: [u8], from: Address, control: Control) -> Bool {
+  match control {
+    :token(token) => bytes.size == 15
+      and is_sealed(bytes, if token.is_farewell { 4 } else { 3 }, from, token.to)
+      and bytes.load_le32(3) == (token.ledger.booked else 0xffff_ffff)
+      and bytes.load_le32(7) == (token.ledger.counted else 0xffff_ffff)
+    :invitation(invitation) => bytes.size == 12
+      and is_sealed(bytes, 5, from, invitation.successor)
+      and bytes[3] == invitation.reach
+      and bytes.load_le32(4) == invitation.room
+    :roll_call(reach) => bytes.size == 7 and is_sealed(bytes, 6, from, reach)
+    :answer(to) => bytes.size == 7 and is_sealed(bytes, 7, from, to)
+  }
+}
+
+spec fn is_sealed(bytes: [u8], code: Int, from: u8, to: u8) -> Bool {
+  has_good_checksum(bytes) and bytes[0] == code and bytes[1] == from and bytes[2] == to
+}
+
+spec fn has_good_checksum(bytes: [u8]) -> Bool {
+  bytes.size >= 7 and bytes.load_le32(bytes.size - 4) == crc.crc32c_of(0, bytes[..bytes.size - 4])
+}
+
+spec fn body_of(bytes: [u8]) -> [u8] {
+  require bytes.size >= 7
+
+  bytes[3..bytes.size - 4]
+}
+
+// No damage within one byte goes unnoticed, whichever byte it is, and however long the frame.
+pub proof fn damaged_byte_is_noticed(sent: [u8], heard: [u8], frame: Frame, at: Size, byte: u8) {
+  require is_frame(sent, frame), at < sent.size, byte != sent[at]
+  require heard == sent.with_item_at(at, byte)
+  claim read(heard) is none
+
+  end = sent.size - 4
+  if at < end {
+    crc.crc32c_shows_change(0, sent[..end], at, byte)
+    prove heard[..end] == sent[..end].with_item_at(at, byte)
+  } else {
+    prove heard[..end] == sent[..end]
+  }
+
+  prove not has_good_checksum(heard)
 }
