@@ -12,7 +12,7 @@ must only panic explicitly
 
 import ./link/access { Access }
 import ./link/address
-import ./link/frame { header_size }
+import ./link/frame { header_size, is_frame, is_message }
 import ./link/queue { Entry, Queue, entry_overhead, room_taken }
 import ./link/timing
 
@@ -42,6 +42,11 @@ pub type Station<urgent_bytes, bulk_bytes> {
   claim every entry in @urgent.entries {
     entry.payload.size <= @link.settings.max_payload
       and @link.settings.message_cost(entry.payload.size) <= @link.reservation
+  }
+
+  // Nothing that it hears, and no leaving or joining, loses a queued message or adds one.
+  claim every pub method except [send, poll] {
+    every priority: Priority { @queued(priority) == (old self).queued(priority) }
   }
 
 // The reservation would overrun the target rotation even with no other station on the cable.
@@ -139,6 +144,14 @@ pub fn Station.signal_ended(edit self, now: Time, bytes: [u8]) -> Message? {
   claim terminates
   claim if result is some(message) { message.to == @address() or message.to == everyone }
 
+  // It returns just what the bytes say, and misses no message that's for this station.
+  claim if result is some(message) { is_frame(bytes, :message(message)) }
+  claim every message: Message {
+    if is_frame(bytes, :message(message)) and (message.to == @address() or message.to == everyone) {
+      result == message
+    }
+  }
+
   // An idle station treats noise and other stations' messages alike, so it can skip their
   // checksums. One that's waiting for answers can't, since garbled answers may look like anything.
   is_skipped = @link.is_idle() and frame.looks_like_message_for_other(bytes, @link.address)
@@ -164,6 +177,31 @@ pub fn Station.poll(edit self, now: Time, edit out: [u8]) -> Size? {
   claim never allocates
   claim never panics
   claim terminates
+  claim if result is some(size) { timing.envelope_size <= size <= @settings().longest_frame() }
+
+  // A message leaves its queue just when it's written, whole, and the oldest goes first.
+  claim every priority: Priority {
+    before = (old self).queued(priority)
+    if priority_of(out[..result else 0]) == priority {
+      before.size > 0
+        and is_message(out[..result else 0], @address(), before[0].to, priority, before[0].payload)
+        and @queued(priority) == before[1..]
+    } else {
+      @queued(priority) == before
+    }
+  }
+
+  // Bulk is written only in spare time. The oldest urgent message is written just when it fits
+  // what's left of the reservation.
+  claim if priority_of(out[..result else 0]) == :bulk {
+    (old @link).has_token() and old @link.turn.spare > 0
+  }
+
+  claim if (old @link).has_token() and (old self).deadline() is some(due) and due <= now {
+    (priority_of(out[..result else 0]) == :urgent)
+      == ((old self).queued(:urgent).first() is some(entry)
+        and @settings().message_cost(entry.payload.size) <= old @link.turn.reserved)
+  }
 
   from = @link.address
   match try @link.poll(now, @urgent.next_size(), @bulk.next_size()) {
@@ -179,6 +217,11 @@ fn write_next<n>(
   priority: Priority,
   edit out: [u8],
 ) -> Size {
+  spec before = old messages.entries
+  claim before.size > 0 and messages.entries == before[1..]
+  claim result == timing.envelope_size + before[0].payload.size <= out.size
+  claim is_message(out[..result], from, before[0].to, priority, before[0].payload)
+
   size = messages.next_size() else panic("a message was chosen from an empty queue")
   if timing.envelope_size + size > out.size { panic("a queued message is over max_payload") }
   to = messages.pop(edit out[header_size..header_size + size])
@@ -220,4 +263,13 @@ internal spec fn Station.queued(self, priority: Priority) -> [Entry] {
 spec fn Station.room_left(self, priority: Priority) -> Int {
   size = if priority is :urgent { urgent_bytes } else { bulk_bytes }
   size - room_taken(@queued(priority))
+}
+
+// Which kind of message a frame's first byte makes it, if any.
+spec fn priority_of(bytes: [u8]) -> Priority? {
+  match try bytes.first() {
+    1 => :urgent
+    2 => :bulk
+    else => none
+  }
 }
