@@ -33,7 +33,7 @@ pub const everyone: u8 = address.everyone
 
 // The sizes are those of the two queues, in bytes. A message takes three more than its payload.
 pub type Station<urgent_bytes, bulk_bytes> {
-  link: Access,
+  internal readonly link: Access,
   urgent: Queue<urgent_bytes>,
   bulk: Queue<bulk_bytes>,
 }
@@ -201,6 +201,20 @@ pub fn Station.poll(edit self, now: Time, edit out: [u8]) -> Size? {
     (priority_of(out[..result else 0]) == :urgent)
       == ((old self).queued(:urgent).first() is some(entry)
         and @settings().message_cost(entry.payload.size) <= old @link.turn.reserved)
+  }
+
+  // No frame of a turn puts off the time by which it has to end, if the host is within its slot.
+  claim if (old @link).can_speak()
+      and (old self).deadline() is some(due)
+      and due <= now <= due + @settings().slot {
+    result is some(size)
+      and @link.quiet_since == now + size
+      and if @link.has_token() { @link.turn_ends() <= (old @link).turn_ends() }
+  }
+
+  // To poll early does no harm.
+  claim if now < ((old self).deadline() else now + 1) {
+    result is none and identical(self, old self)
   }
 
   from = @link.address

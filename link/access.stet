@@ -17,7 +17,7 @@ pub type Standing =
 pub type Action = send_queued(Priority) | send(Control)
 
 // A reading of the clock, or a timer that's set from one.
-type Instant = Int where 0 <= it <= (1 << 62) + (1 << 50)
+pub type Instant = Int where 0 <= it <= (1 << 62) + (1 << 50)
 
 type Phase =
   | idle
@@ -48,11 +48,11 @@ pub type Access {
   phase: Phase = :idle,
   is_cable_busy: Bool = false,
   // When the last signal ended, or when this station's own frame will.
-  quiet_since: Instant,
+  pub readonly quiet_since: Instant,
   // When the token last arrived, if it has since this station joined.
   pub readonly arrived: Time? = none,
   pub readonly turn: Turn = Turn.empty(),
-  ledger: Ledger = Ledger {},
+  pub readonly ledger: Ledger = Ledger {},
   invitations: Invitations = :due(0),
   founding_rank: u16,
 } where share == settings.share(reservation) and share <= capacity == settings.capacity()
@@ -443,8 +443,21 @@ fn Access.send_queued(edit self, now: Time, priority: Priority, size: PayloadSiz
 // The claims above are written in terms of these definitions, which are never compiled.
 
 // Whether the station is partway through a turn.
-pub spec fn Access.has_token(self) -> Bool {
-  @phase is :holding or (@phase is :collecting(call) and call.purpose is :fill_gap)
+pub spec fn Access.has_token(self) -> Bool { @phase is :holding or @is_inviting() }
+
+pub spec fn Access.is_inviting(self) -> Bool {
+  @phase is :collecting(call) and call.purpose is :fill_gap
+}
+
+// Whether it's a member's turn, and the cable is free for it.
+pub spec fn Access.can_speak(self) -> Bool {
+  @has_token() and @standing is :member and not @is_cable_busy
+}
+
+// The latest that a holder's deadline for passing the token can come to be.
+pub spec fn Access.turn_ends(self) -> Int {
+  closes = if @phase is :collecting(call) { call.closes } else { 0 }
+  max(closes, @quiet_since + gap) + @turn.time_left(@settings)
 }
 
 // The bookings that a token stands for at its receiver, where a new lap may start.

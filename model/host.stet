@@ -1,0 +1,144 @@
+// Hosts a real Station through one turn without faults, to prove how long its frames keep the
+// cable. Whatever isn't up to the station is an argument, so the proof covers every choice of it.
+
+import ../link/access { Access }
+import ../link/frame { Token, is_control }
+import ../link/timing { token_size }
+import ../tokenbus { Address, Priority, Span, Station, Time }
+
+pub type Node = Station<64, 4096>
+
+const last_time = 1 << 62
+
+// What happens around one frame of a turn. By default, nothing is asked for and nothing is late.
+pub data Step {
+  requests: List<Request> = [],
+  // How long after the deadline the host polls, and how much longer a token then takes to be heard.
+  // Over a slot in all would be a fault, so they're cut down to that.
+  lateness: Span = 0,
+  delay: Span = 0,
+  // What comes back, if the frame is an invitation.
+  replies: List<Reply> = [],
+}
+
+pub type Request = send(Priority, u8, List<u8>) | leave | rejoin
+
+// An answer, or noise, which ends this long before the last moment that the invitation allows.
+pub data Reply { margin: Span = 0, bytes: List<u8> }
+
+// A token on the cable, and when it will have been heard.
+pub data Pass { bytes: List<u8>, from: Address, token: Token, arrival: Time }
+
+// Polls the holder until it passes the token on.
+pub fn hold_token(edit station: Node, steps: [Step]) -> Pass {
+  spec before = old station.link
+  proved require station.link.can_speak() and heard_by(before) <= last_time
+  claim terminates
+  claim never panics
+  claim is_same_turn(before, station.link)
+  claim is_passed_by(result, station.link)
+  claim before.quiet_since <= result.arrival <= heard_by(before)
+
+  var rest = steps
+  loop {
+    invariant station.link.can_speak() and is_same_turn(before, station.link)
+    invariant station.link.turn_ends() <= before.turn_ends()
+    decreases station.link.turn.time_left(station.settings())
+
+    step = rest.first() else Step {}
+    rest = rest[min(1, rest.size)..]
+    make_requests(edit station, step.requests)
+    if speak(edit station, step) is some(pass) { return pass }
+  }
+}
+
+fn make_requests(edit station: Node, requests: [Request]) {
+  proved require station.link.can_speak()
+  claim is_undisturbed(old station.link, station.link)
+
+  for request in requests {
+    invariant is_undisturbed(old station.link, station.link)
+
+    match request {
+      :send(priority, to, payload) => station.send(priority, to, payload) catch _ {}
+      :leave => station.leave()
+      :rejoin => station.rejoin()
+    }
+  }
+}
+
+// Sends one frame, and returns it if it's the token.
+fn speak(edit station: Node, step: Step) -> Pass? {
+  spec before = old station.link
+  proved require station.link.can_speak() and heard_by(before) <= last_time
+  claim never panics
+  claim is_same_turn(before, station.link)
+  claim if result is some(pass) {
+    is_passed_by(pass, station.link) and pass.arrival <= heard_by(before)
+  } else {
+    station.link.can_speak()
+      and station.link.turn_ends() <= before.turn_ends()
+      and station.link.turn.time_left(before.settings) < before.turn.time_left(before.settings)
+  }
+
+  slot = station.settings().slot
+  due = station.deadline() else panic("a holder has a deadline")
+  var out = List.filled(station.settings().longest_frame(), u8(0))
+  size = station.poll(due + min(step.lateness, slot), edit out) else panic("a holder speaks")
+  match frame.read(out[..size]) {
+    some(:control(from, :token(token))) => {
+      arrival = due + min(step.lateness + step.delay, slot) + size
+      return Pass { bytes: out[..size], from, token, arrival }
+    }
+    some(:control(_, :invitation(_))) => hear_replies(edit station, step.replies)
+    else => {}
+  }
+
+  none
+}
+
+fn hear_replies(edit station: Node, replies: [Reply]) {
+  proved require station.link.can_speak() and station.link.is_inviting()
+  claim is_undisturbed(old station.link, station.link)
+
+  for reply in replies {
+    invariant is_undisturbed(old station.link, station.link) and station.link.is_inviting()
+
+    // Any other frame would have to come from a second token.
+    if frame.read(reply.bytes) is none | some(:control(_, :answer(_))) {
+      closes = station.deadline() else panic("a holder has a deadline")
+      station.signal_began()
+      _ = station.signal_ended(max(closes - 1 - reply.margin, 0), reply.bytes)
+    }
+  }
+}
+
+// The latest that the next station can hear the token.
+spec fn heard_by(holder: Access) -> Int { holder.turn_ends() + holder.settings.slot + token_size }
+
+spec fn is_same_turn(before: Access, after: Access) -> Bool {
+  is_same_machine(before, after)
+    and after.arrived == before.arrived
+    and after.ledger == before.ledger
+    and after.quiet_since >= before.quiet_since
+}
+
+pub spec fn is_same_machine(before: Access, after: Access) -> Bool {
+  after.settings == before.settings
+    and after.address == before.address
+    and after.reservation == before.reservation
+}
+
+spec fn is_undisturbed(before: Access, after: Access) -> Bool {
+  is_same_turn(before, after)
+    and after.can_speak()
+    and after.turn == before.turn
+    and after.turn_ends() == before.turn_ends()
+}
+
+spec fn is_passed_by(pass: Pass, sender: Access) -> Bool {
+  is_control(pass.bytes, pass.from, :token(pass.token))
+    and pass.from == sender.address
+    and pass.token.ledger == sender.ledger
+    and pass.arrival >= sender.quiet_since
+}
