@@ -114,7 +114,9 @@ fn hear_replies(edit station: Node, replies: [Reply]) {
 }
 
 // The latest that the next station can hear the token.
-spec fn heard_by(holder: Access) -> Int { holder.turn_ends() + holder.settings.slot + token_size }
+pub spec fn heard_by(holder: Access) -> Int {
+  holder.turn_ends() + holder.settings.slot + token_size
+}
 
 spec fn is_same_turn(before: Access, after: Access) -> Bool {
   is_same_machine(before, after)
