@@ -146,6 +146,27 @@ pub fn Access.hear_control(edit self, now: Time, from: Address, control: Control
       and booked + @settings.overrun() <= @settings.target
   }
 
+  // One that fits answers an invitation that reaches it, and gets in when the token comes.
+  claim if control is :invitation(invitation)
+      and old @standing is not :member
+      and old @wants_place
+      and is_between(from, @address, invitation.successor)
+      and (@address - from + 256) % 256 <= invitation.reach
+      and @settings.share(@reservation) <= invitation.room {
+    @standing is :invited
+      and @successor == invitation.successor
+      and @phase == :answering(from, now + gap)
+  }
+
+  claim if control is :token(token)
+      and is_own_token
+      and old @standing is :invited
+      and @successor != @address
+      and token.ledger.is_known()
+      and room_shown(@settings, from, control) is some(room) {
+    (@standing is :member) == (@settings.share(@reservation) <= room)
+  }
+
   // A station is only told that it's refused by a frame that shows too little room for it.
   claim if @standing is :refused and old @standing is not :refused {
     room_shown(@settings, from, control) is some(room) and room < @settings.share(@reservation)
@@ -291,6 +312,17 @@ pub fn Access.poll(edit self, now: Time, urgent: PayloadSize?, bulk: PayloadSize
       and (bulk else 0) <= @settings.max_payload {
     charge(@settings, action, urgent, bulk) is some(cost)
       and @turn.time_left(@settings) + cost <= (old @turn).time_left(@settings)
+  }
+
+  // A holder passes the token with spare time left only if no bulk is waiting.
+  claim if (old self).has_token() and result is some(:send(:token(_))) {
+    bulk is none or @turn.spare == 0
+  }
+
+  // A member's invitation offers all the room that the bookings leave.
+  claim if (old self).has_token() and result is some(:send(:invitation(invitation))) {
+    @ledger.booked is some(booked)
+      and booked + invitation.room + @settings.overrun() == @settings.target
   }
 
   // A turn with a new token has no spare time, and the next rotation is measured from its start.
