@@ -147,12 +147,17 @@ test "nothing crosses a cut until it's mended" {
   expect broadcast(edit bus) == [1, 2, 3]
 }
 
-test "a machine that's switched off stops partway through its frame" {
-  var bus = bus_with_listeners()
+// Runs until station 0 has sent the first byte of a message to everyone.
+fn start_broadcast(edit bus: SmallBus) {
   if edit bus.station(0) is some(station) { station.send(:urgent, tokenbus.everyone, "stop") }
   while bus.station(0)?.has_queued(:urgent) == true {
     bus.run(1, _ => {})
   }
+}
+
+test "a machine that's switched off stops partway through its frame" {
+  var bus = bus_with_listeners()
+  start_broadcast(edit bus)
 
   bytes_sent = each(10, 11)
   bus.run(bytes_sent - 1, _ => {})
@@ -161,4 +166,37 @@ test "a machine that's switched off stops partway through its frame" {
   bus.run(100, event => if event.what is :received(_) { received += 1 })
   expect received == if bytes_sent == 11 { 3 } else { 0 }
   expect not bus.switch_off(0) and not bus.set_deaf(0, true)
+}
+
+test "the cable falls silent as soon as a sender is switched off" {
+  var bus = bus_with_listeners()
+  start_broadcast(edit bus)
+  expect bus.switch_off(0)
+  bus.run(4, _ => {})
+  expect bus.station(1)?.deadline() is not none
+}
+
+test "a station that misses the start of a frame can't make it out" {
+  var bus = bus_with_listeners(), receivers = List<Address>()
+  expect bus.set_deaf(2, true)
+  start_broadcast(edit bus)
+  bus.run(2, _ => {})
+  expect bus.set_deaf(2, false)
+  bus.run(100, event => if event.what is :received(_) { receivers.push(event.station) })
+  expect receivers == [1, 3]
+}
+
+test "a station's first turn after it rejoins has no rotation to report" {
+  var bus = bus_with_listeners()
+  for _ in 0..2 {
+    var rotations = List<Int?>()
+    if edit bus.station(2) is some(station) { station.rejoin() }
+    bus.run(10_000, event => if event.station == 2 and event.what is :got_token(rotation) {
+      rotations.push(rotation)
+    })
+
+    expect rotations[0] is none and rotations[1] is not none
+    if edit bus.station(2) is some(station) { station.leave() }
+    bus.run(1000, _ => {})
+  }
 }

@@ -67,3 +67,19 @@ test "garbled answers that look like a message for another station still count a
   // It asks again, with half the reach.
   expect station.poll(5029, edit out) == 12 and out[3] == 127
 }
+
+test "a whole message, unlike noise, makes a caller give way" {
+  var station = Small(test_settings, 1, 20, 0), out = [u8(0); 107]
+  expect station.poll(5000, edit out) == 12
+  size = frame.seal_message(9, each(1, 8), :bulk, 0, edit out)
+  station.signal_began()
+  _ = station.signal_ended(5020, out[..size])
+  expect station.poll(5029, edit out) is none
+}
+
+test "each queue says whether it has a message, even an empty one" {
+  var station = Small(test_settings, 1, 20, 0)
+  priority = each(Priority.all)
+  station.send(priority, 2, "")
+  for other in Priority.all { expect station.has_queued(other) == (other == priority) }
+}

@@ -18,6 +18,14 @@ fn Access.next(edit self, urgent: PayloadSize? = none, bulk: PayloadSize? = none
   @poll(try @deadline(), urgent, bulk)
 }
 
+// Returns an outsider that has answered an invitation from 10, whose successor is 30.
+fn invited() -> Access {
+  var access = outsider()
+  access.hear_control(100, 10, invitation(30, 19, 70))
+  _ = access.next()
+  access
+}
+
 // Returns the station between 10 and `successor`, just after its first turn, which was at time 200.
 fn member(successor: Address, invite_every: timing.Rotations = 4) -> Access {
   var access = outsider(invite_every)
@@ -147,9 +155,7 @@ test "a member closes the gap that its successor leaves" {
 }
 
 test "a station that the token has no room for passes it straight on" {
-  var newcomer = outsider()
-  newcomer.hear_control(100, 10, invitation(30, 19, 70))
-  _ = newcomer.next()
+  var newcomer = invited()
   newcomer.hear_control(200, 10, token(20, 819, 100))
   expect newcomer.next(1, 1) == :send(farewell(30, 819, 100))
   expect newcomer.standing is :refused
@@ -161,9 +167,7 @@ test "a station that the token has no room for passes it straight on" {
 }
 
 test "a newcomer whose token has unknown bookings passes it on, and is waiting but not refused" {
-  var access = outsider()
-  access.hear_control(100, 10, invitation(30, 19, 70))
-  _ = access.next()
+  var access = invited()
   ledger = each(Ledger {}, Ledger { counted: 100 }, Ledger { booked: 100 })
   access.hear_control(200, 10, :token(Token { to: 20, ledger }))
   expect access.next(1, 1) == :send(farewell(30, ledger.booked, ledger.counted))
@@ -177,9 +181,7 @@ test "a member that the lap has no room for is refused, even if the bookings are
 }
 
 test "a station that answered, but wasn't chosen, is outside once the token passes over it" {
-  var access = outsider()
-  access.hear_control(100, 10, invitation(30, 19, 70))
-  _ = access.next()
+  var access = invited()
   access.leave()
   access.hear_control(200, 10, token(15, 300, 100))
   expect access.standing is :invited
@@ -263,4 +265,75 @@ test "the last member replaces a lost token before the first outsider founds a r
   last.enter_circle()
   first = Access.new(settings, 0, 50, 0) else panic("the reservation fits")
   expect last.deadline() == 2567 and first.deadline() == 2577
+}
+
+test "a station waits just a reply time for its successor, even if a signal ends as it sends" {
+  var access = member(30)
+  expect access.deadline() == 201 + 15 + 10
+  access.hear_noise(210)
+  expect access.deadline() == 201 + 15 + 17 + 21 * 10
+}
+
+test "a farewell is sent only once, and the station then keeps quiet" {
+  var access = member(21)
+  access.leave()
+  access.hear_control(300, 10, token(20, 370, 100))
+  expect access.next() == :send(farewell(21, 370, 170))
+  expect access.deadline() is none
+}
+
+test "a founder that's told to leave doesn't found a circle, even if it has been answered" {
+  var access = outsider()
+  _ = access.next()
+  access.hear_control(access.quiet_since + 8, 40, :answer(20))
+  access.leave()
+  expect access.deadline() is none and access.standing is :left
+}
+
+test "an invited station that's told to leave doesn't answer again, or invite" {
+  var access = invited()
+  access.leave()
+  access.hear_control(150, 10, invitation(30, 19, 70))
+  expect access.next() is none
+  expect access.standing is :left
+}
+
+test "an invited station whose token never comes goes back to waiting, and invites" {
+  var access = invited()
+  expect access.next() == :send(invitation(20, 255, 818))
+  expect access.standing is :waiting
+}
+
+test "a caller doesn't take an answer that's for another, or one that follows garbled ones" {
+  var access = outsider()
+  _ = access.next()
+  access.hear_control(access.quiet_since + 8, 40, :answer(21))
+  expect access.next() is none
+
+  // The noise may have hidden a nearer station.
+  _ = access.next()
+  access.hear_noise(access.quiet_since + 8)
+  access.hear_control(access.quiet_since + 8, 40, :answer(20))
+  expect access.next() == :send(invitation(20, 127, 818))
+}
+
+test "a caller leaves a gap after noise that outlasts its call" {
+  var access = outsider()
+  _ = access.poll(5000, none, none)
+  access.hear_noise(5100)
+  expect access.deadline() == 5101
+}
+
+test "a member that's admitted anew invites at its first chance" {
+  var access = member(30)
+  for start in [300, 800] {
+    access.hear_control(start, 10, token(20, 370, 100))
+    expect access.next() is :send(:invitation(_))
+    expect access.next() is :send(:token(_))
+
+    access.hear_control(start + 100, 10, token(30, 370, 100))
+    access.hear_control(start + 200, 10, invitation(30, 19, 70))
+    access.hear_control(start + 300, 10, token(20, 300, 100))
+    expect access.next() is :send(:token(_))
+  }
 }
