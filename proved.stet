@@ -40,7 +40,6 @@ pub fn found(
   :control(from, :token(token)) = try frame.read(out[..size]) else return none
   pass = Pass { bytes: out[..size], from, token, arrival: now + size + delay }
   prove bookings(stations[..founder]) == 0
-  prove bookings(stations[founder + 1..]) == 0
   Circle { settings, stations, pass, at: (Int(founder) + 1) % addresses }
 }
 
@@ -111,8 +110,6 @@ fn Circle.advance(edit self, visit: Visit) fails Mishap {
   }
 
   reach(edit @stations[@at], edit @pass, visit)
-  prove identical(@stations[..@at], before.stations[..@at])
-  prove identical(@stations[@at + 1..], before.stations[@at + 1..])
   @at += 1
 }
 

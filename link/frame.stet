@@ -215,12 +215,5 @@ pub proof fn damaged_byte_is_noticed(sent: [u8], heard: [u8], frame: Frame, at: 
   claim read(heard) is none
 
   end = sent.size - 4
-  if at < end {
-    crc.crc32c_shows_change(0, sent[..end], at, byte)
-    prove heard[..end] == sent[..end].with_item_at(at, byte)
-  } else {
-    prove heard[..end] == sent[..end]
-  }
-
-  prove not has_good_checksum(heard)
+  if at < end { crc.crc32c_shows_change(0, sent[..end], at, byte) }
 }

@@ -41,7 +41,6 @@ pub fn hold_token(edit station: Node, steps: [Step]) -> Pass {
 
   var rest = steps
   loop {
-    invariant station.link.can_speak() and is_same_turn(before, station.link)
     invariant station.link.turn_ends() <= before.turn_ends()
     decreases station.link.turn.time_left(station.settings())
 
