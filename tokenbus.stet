@@ -152,6 +152,11 @@ pub fn Station.signal_ended(edit self, now: Time, bytes: [u8]) -> Message? {
     }
   }
 
+  // Every token and call reaches the protocol, so what's claimed of `hear_control` holds here too.
+  claim if frame.read(bytes) is some(:control(from, control)) {
+    identical(@link, after_hearing(old @link, now, from, control))
+  }
+
   // An idle station treats noise and other stations' messages alike, so it can skip their
   // checksums. One that's waiting for answers can't, since garbled answers may look like anything.
   is_skipped = @link.is_idle() and frame.looks_like_message_for_other(bytes, @link.address)
@@ -201,6 +206,11 @@ pub fn Station.poll(edit self, now: Time, edit out: [u8]) -> Size? {
     (priority_of(out[..result else 0]) == :urgent)
       == ((old self).queued(:urgent).first() is some(entry)
         and @settings().message_cost(entry.payload.size) <= old @link.turn.reserved)
+  }
+
+  // A turn doesn't end with spare time left and bulk waiting.
+  claim if (old @link).has_token() and not @link.has_token() {
+    @queued(:bulk).size == 0 or @link.turn.spare == 0
   }
 
   // No frame of a turn puts off the time by which it has to end, if the host is within its slot.
@@ -277,6 +287,12 @@ internal spec fn Station.queued(self, priority: Priority) -> [Entry] {
 spec fn Station.room_left(self, priority: Priority) -> Int {
   size = if priority is :urgent { urgent_bytes } else { bulk_bytes }
   size - room_taken(@queued(priority))
+}
+
+spec fn after_hearing(before: Access, now: Time, from: Address, control: frame.Control) -> Access {
+  var link = before
+  link.hear_control(now, from, control)
+  link
 }
 
 // Which kind of message a frame's first byte makes it, if any.

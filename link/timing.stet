@@ -66,7 +66,11 @@ pub fn Settings.longest_frame(self) -> Int { max(envelope_size + @max_payload, t
 pub type Turn { pub readonly reserved: Span, pub readonly spare: Span }
 
 // Allows nothing but passing the token on.
-pub fn Turn.empty() -> Turn { Turn { reserved: 0, spare: 0 } }
+pub fn Turn.empty() -> Turn {
+  claim result.reserved == 0 and result.spare == 0
+
+  Turn { reserved: 0, spare: 0 }
+}
 
 // `previous` is when this station last got the token, if it has had it since it joined.
 pub fn Turn.begin(settings: Settings, reservation: Span, previous: Time?, now: Time) -> Turn {

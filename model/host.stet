@@ -98,6 +98,8 @@ fn speak(edit station: Node, step: Step) -> Pass? {
 
 fn hear_replies(edit station: Node, replies: [Reply]) {
   proved require station.link.can_speak() and station.link.is_inviting()
+  proved require heard_by(station.link) <= last_time
+  claim never panics
   claim is_undisturbed(old station.link, station.link)
 
   for reply in replies {
