@@ -39,6 +39,10 @@ pub fn hold_token(edit station: Node, steps: [Step]) -> Pass {
   claim is_passed_by(result, station.link)
   claim before.quiet_since <= result.arrival <= heard_by(before)
 
+  // No room is promised twice. A newcomer isn't booked until the token reaches it, so a holder only
+  // waits for answers while it has let nobody in.
+  claim before hear_replies(holder, _) { holder.link.successor == old station.link.successor }
+
   var rest = steps
   loop {
     invariant station.link.turn_ends() <= before.turn_ends()
