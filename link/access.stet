@@ -34,7 +34,11 @@ type Purpose = found_circle | fill_gap | skip_dead
 type Answers = silence | noise | nearest(Address)
 
 // A member's progress in inviting newcomers into the gap between it and its successor.
-type Invitations = due(Instant) | narrowing(Search) | finished
+type Invitations =
+  | due(Instant)
+  | narrowing(Search)
+  | admitting  // It has chosen a newcomer, and is yet to pass it the token.
+  | finished
 
 pub type Access {
   pub readonly settings: Settings,
@@ -377,6 +381,7 @@ fn Access.use_turn(edit self, now: Time, urgent: PayloadSize?, bulk: PayloadSize
 
 fn Access.pass_token(edit self, now: Time, attempt: Attempt) -> Action {
   if not @wants_place { @standing = :left }
+  if @invitations is :admitting { @invitations = :finished }
   token = Token { to: @successor, ledger: @ledger, is_farewell: @standing is not :member }
   @send(now, :token(token), if token.is_farewell { :idle } else { :passing(attempt) })
 }
@@ -405,6 +410,8 @@ fn Access.invite(edit self, now: Time) -> Action? {
   search = match @invitations {
     :due(time) => if now >= time { Search.within(vacancies) } else { return none }
     :narrowing(unfinished) => unfinished
+    // The newcomer isn't in the bookings yet, so the room that they show isn't free.
+    :admitting => return none
     // The pause starts only now, when there's time for bulk, so that invitations can't take it all.
     :finished => {
       @invitations = :due(now + @settings.invite_every * @settings.target)
@@ -419,8 +426,12 @@ fn Access.invite(edit self, now: Time) -> Action? {
 }
 
 fn Access.finish_invitation(edit self, call: Call) {
-  if call.answers is :nearest(newcomer) { @successor = newcomer }
-  @invitations = if call.next_search() is some(search) { :narrowing(search) } else { :finished }
+  if call.answers is :nearest(newcomer) {
+    @successor = newcomer
+    @invitations = :admitting
+  } else {
+    @invitations = if call.next_search() is some(search) { :narrowing(search) } else { :finished }
+  }
 }
 
 // An outsider that hears no circle invites the whole cable to form one with it.
@@ -480,6 +491,8 @@ pub spec fn Access.has_token(self) -> Bool { @phase is :holding or @is_inviting(
 pub spec fn Access.is_inviting(self) -> Bool {
   @phase is :collecting(call) and call.purpose is :fill_gap
 }
+
+pub spec fn Access.is_admitting(self) -> Bool { @phase is :holding and @invitations is :admitting }
 
 // Whether it's a member's turn, and the cable is free for it.
 pub spec fn Access.can_speak(self) -> Bool {

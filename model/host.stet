@@ -41,11 +41,14 @@ pub fn hold_token(edit station: Node, steps: [Step]) -> Pass {
 
   // No room is promised twice. A newcomer isn't booked until the token reaches it, so a holder only
   // waits for answers while it has let nobody in.
-  claim before hear_replies(holder, _) { holder.link.successor == old station.link.successor }
+  claim before speak(holder, _) {
+    if holder.link.is_inviting() { holder.link.successor == old station.link.successor }
+  }
 
   var rest = steps
   loop {
     invariant station.link.turn_ends() <= before.turn_ends()
+    invariant station.link.successor == before.successor or station.link.is_admitting()
     decreases station.link.turn.time_left(station.settings())
 
     step = rest.first() else Step {}
@@ -82,6 +85,11 @@ fn speak(edit station: Node, step: Step) -> Pass? {
     station.link.can_speak()
       and station.link.turn_ends() <= before.turn_ends()
       and station.link.turn.time_left(before.settings) < before.turn.time_left(before.settings)
+  }
+
+  claim if result is none
+      and (before.is_admitting() or station.link.successor != before.successor) {
+    station.link.is_admitting()
   }
 
   slot = station.settings().slot
@@ -140,6 +148,8 @@ spec fn is_undisturbed(before: Access, after: Access) -> Bool {
   is_same_turn(before, after)
     and after.can_speak()
     and after.turn == before.turn
+    and after.successor == before.successor
+    and after.is_admitting() == before.is_admitting()
     and after.turn_ends() == before.turn_ends()
 }
 
