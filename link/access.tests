@@ -337,3 +337,15 @@ test "a member that's admitted anew invites at its first chance" {
     expect access.next() is :send(:token(_))
   }
 }
+
+test "a station that's told to leave still passes on a token that had no room for it" {
+  var access = invited()
+  ledger = each(Ledger {}, Ledger { booked: 819, counted: 100 })
+  access.hear_control(200, 10, :token(Token { to: 20, ledger }))
+  access.leave()
+
+  // Its host may switch it off as soon as it has left.
+  expect access.standing is not :left
+  expect access.next() == :send(farewell(30, ledger.booked, ledger.counted))
+  expect access.standing is :left
+}
