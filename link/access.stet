@@ -67,6 +67,16 @@ pub type Access {
     }
   }
 
+  // Nothing that the host asks for loses the token, changes a turn or unseats a member. Only what
+  // the station sends or hears can.
+  claim every pub method except [poll, signal_began, hear_noise, hear_message, hear_control] {
+    if old @phase is :holding or old @standing is :member {
+      @phase == old @phase
+        and @turn == old @turn
+        and (@standing is :member) == (old @standing is :member)
+    }
+  }
+
 // Returns none if the reservation would overrun the target even on an empty cable.
 pub fn Access.new(settings: Settings, address: Address, reservation: Span, now: Time) -> Access? {
   claim (result is none) == (settings.share(reservation) > settings.capacity())
