@@ -252,8 +252,9 @@ fn write_next<n>(
   frame.seal_message(from, to, priority, size, edit out)
 }
 
-// Gives up the station's place. A member takes one more turn, and then closes the circle behind it,
-// so that nobody has to wait. Messages that are still queued are kept until it rejoins.
+// Gives up the station's place. A member finishes the turn that it's in, or else takes one more,
+// and then closes the circle behind it, so that nobody has to wait. Go on hosting it until it has
+// `left`. Messages that are still queued are kept until it rejoins.
 pub fn Station.leave(edit self) { @link.leave() }
 
 // Undoes `leave`. If the station has already gone, it has to be admitted again.

@@ -96,10 +96,10 @@ pub fn Access.new(settings: Settings, address: Address, reservation: Span, now: 
   }
 }
 
-// A station that's in the circle, or is about to be, says farewell on its next turn.
+// A station that's in the circle, is about to be, or holds the token, leaves as it passes that on.
 pub fn Access.leave(edit self) {
   @wants_place = false
-  if @standing is :waiting | :refused {
+  if @standing is :waiting | :refused and @phase is not :holding {
     @standing = :left
     @phase = :idle
   }
