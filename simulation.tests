@@ -200,3 +200,24 @@ test "a station's first turn after it rejoins has no rotation to report" {
     bus.run(1000, _ => {})
   }
 }
+
+test "a station that leaves or comes back between two runs is reported" {
+  var bus = bus_with_listeners(), standings = List<Standing>()
+  for is_back in [true, false] {
+    edit station = bus.station(2) else panic("it's switched on")
+    if is_back { station.rejoin() } else { station.leave() }
+    bus.run(1, event => if event.what is :became(standing) { standings.push(standing) })
+  }
+
+  expect standings == [:waiting, :left]
+}
+
+test "a station that replaces a lost token reports how long it waited" {
+  var bus = bus_with_listeners(), longest = [0, 0]
+  bus.jam(1, 5000)
+  bus.run(6000, event => if event.what is :got_token(rotation) {
+    longest[event.station] = max(longest[event.station], rotation else 0)
+  })
+
+  expect longest[0] > 5000 and longest[1] > 5000
+}
