@@ -6,6 +6,7 @@ import ../tokenbus { Priority, Settings }
 import ./fault_log { Burst, FaultLog }
 import ./mail { Letter, Mail }
 import ./referee { Referee, fits, travel_time }
+import ./reports { Report }
 
 pub type Load = quiet | light | flood
 
@@ -21,6 +22,7 @@ pub type Trial {
   pub mail: Mail = Mail.new(),
   pub faults: FaultLog = FaultLog.new(),
   pub referee: Referee?,
+  reports: Map<u8, Report> = Map(),
   pub readonly standing_changes: Int = 0,
 }
 
@@ -43,6 +45,7 @@ pub fn Trial.switch_on(edit self, machine: Machine) {
   @bus.switch_on(machine)
   @machines[machine.address] = machine
   @running.push(machine.address)
+  @reports[machine.address] = Report()
 }
 
 // Neighboring addresses, the ends of the cable and the latest hosts are all likely.
@@ -149,11 +152,24 @@ pub fn Trial.watch(edit self, duration: Int) {
       @mail.see_received(event.time - travel_time(sender, receiver), event.station, message)
       @faults.check_unhindered(event.time, 7 + message.payload.size, sender, receiver)
     }
-    :became(_) => @standing_changes += 1
-    :got_token(_) => {}
+    :became(standing) => {
+      @standing_changes += 1
+      report_of(edit @reports, event.station).see_standing(standing)
+    }
+    :got_token(rotation) => report_of(edit @reports, event.station).see_token(event.time, rotation)
   })
 
+  for address, report in @reports {
+    if @bus.station(address) is some(station) {
+      report.check(station.standing(), station.last_turn())
+    }
+  }
+
   if @referee is some(judge) { judge.check_waits(@bus.now) }
+}
+
+fn report_of(reports: Map<u8, Report>, address: u8) -> edit Report {
+  reports.get(address) else panic("only machines have events")
 }
 
 // Whether each machine is either in the circle and getting turns, or refused and too large to join
