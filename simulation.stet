@@ -22,7 +22,9 @@ pub data Event { time: Time, station: Address, what: Happening }
 pub type Happening =
   | sent([u8])  // It began to send this frame.
   | received(Message)
-  | got_token(Int?)  // This long after it last did, unless this is its first turn since it joined.
+  // It was passed the token, or replaced a lost one, this long after its last turn. A first turn
+  // since it joined has no such time.
+  | got_token(Int?)
   | became(Standing)
 
 pub type Probability = F64 where 0.0 <= it <= 1.0
@@ -56,6 +58,8 @@ type Node<urgent_bytes, bulk_bytes> {
   hearing: Hearing = :silence,
   sending_until: Int = 0,
   is_deaf: Bool = false,
+  reported_standing: Standing = :waiting,
+  reported_turn: Time? = none,
 }
 
 // A station can only make out a signal that it has heard alone, and from its first byte.
@@ -166,6 +170,8 @@ pub fn Bus.run<urgent_bytes, bulk_bytes, E>(edit self, duration: Span, observe: 
 
   // The caller may have changed any station since the last run.
   @wakes.fill(@now)
+  for edit node in @nodes { node.report(@now, observe) }
+
   while @wakes.min() is some(next) and next < until {
     @now = next
     @cable.forget_signals_before(next)
@@ -187,17 +193,10 @@ fn Bus.attend<urgent_bytes, bulk_bytes, E>(edit self, index: Int, observe: fn(Ev
     return
   }
 
-  (machine, standing, last_turn) = (node.machine, node.station.standing(), node.station.last_turn())
+  machine = node.machine
   next_change = node.listen(edit @cable, now, observe)
-  if node.station.last_turn() != last_turn and node.station.last_turn() == now {
-    rotation = if standing is :member { last_turn.map(then => now - then) } else { none }
-    observe(Event { time: now, station: machine.address, what: :got_token(rotation) })
-  }
-
   size = if node.poll_time() <= now { node.station.poll(now, edit @frame_buffer) } else { none }
-  if node.station.standing() != standing {
-    observe(Event { time: now, station: machine.address, what: :became(node.station.standing()) })
-  }
+  node.report(now, observe)
 
   sent = size else {
     @wakes[index] = min(next_change, node.poll_time())
@@ -213,6 +212,26 @@ fn Bus.attend<urgent_bytes, bulk_bytes, E>(edit self, index: Int, observe: fn(Ev
 
   @wakes[index] = now + sent
   observe(Event { time: now, station: machine.address, what: :sent(@frame_buffer[..sent]) })
+}
+
+// Tells the observer what has changed in the station since it was last told.
+fn Node.report<urgent_bytes, bulk_bytes, E>(edit self, now: Time, observe: fn(Event) fails E)
+    fails E {
+  (address, standing, last_turn) = (@machine.address, @station.standing(), @station.last_turn())
+  previous_turn = replace(edit @reported_turn, last_turn)
+  if last_turn != previous_turn and last_turn is some(turn) {
+    rotation = if @reported_standing is :member {
+      previous_turn.map(then => turn - then)
+    } else {
+      none
+    }
+
+    observe(Event { time: now, station: address, what: :got_token(rotation) })
+  }
+
+  if replace(edit @reported_standing, standing) != standing {
+    observe(Event { time: now, station: address, what: :became(standing) })
+  }
 }
 
 fn Node.poll_time(self) -> Int {
