@@ -221,3 +221,15 @@ test "a station that replaces a lost token reports how long it waited" {
 
   expect longest[0] > 5000 and longest[1] > 5000
 }
+
+data Stop {}
+
+test "an observer that stops the run when a station has left doesn't destroy its farewell" {
+  var bus = bus_with_listeners()
+  if edit bus.station(1) is some(station) { station.leave() }
+  expect bus.run(1000, event => if event.what is :became(:left) { fail Stop {} }) fails Stop {}
+
+  // That takes 15 to send and 1 to arrive, and ends the circle.
+  bus.run(17, _ => {})
+  expect bus.members().is_empty()
+}
