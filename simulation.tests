@@ -1,3 +1,5 @@
+import codec
+
 const test_settings = Settings { target: 1000, slot: 4, max_payload: 100 }
 
 type SmallBus = Bus<64, 256>
@@ -232,4 +234,46 @@ test "an observer that stops the run when a station has left doesn't destroy its
   // That takes 15 to send and 1 to arrive, and ends the circle.
   bus.run(17, _ => {})
   expect bus.members().is_empty()
+}
+
+// Plays a morning with traffic, noise and comings and goings, and returns its events. The observer
+// has this chance of stopping the run at each, which is then resumed.
+fn morning(seed: Int, stop_rate: Probability) -> List<Text> {
+  var bus = SmallBus(test_settings, 3), plot = random.new(seed), stops = random.new(seed + 1)
+  for place in 0..4 {
+    bus.switch_on(Machine { address: u8(place), reservation: 50, place })
+  }
+
+  bus.damage_frames(0.02, seed)
+
+  var log = List<Text>()
+  for until in 2500..6000 by 250 {
+    edit station = bus.station(u8(plot.below(4))) else panic("it's switched on")
+    station.send(tokenbus.Priority.all[plot.below(2)], tokenbus.everyone, [u8(plot.below(256))])
+    if plot.chance(0.2) { station.leave() } else { station.rejoin() }
+    if plot.chance(0.1) { bus.jam(1, 40) }
+    while bus.now < until {
+      bus.run(until - bus.now, event => {
+        log.push(describe(event))
+        if stops.chance(stop_rate) { fail Stop {} }
+      }) catch Stop(_) {}
+    }
+  }
+
+  log
+}
+
+fn describe(event: Event) -> Text {
+  what = match event.what {
+    :sent(bytes) => "sent {codec.hex(bytes)}"
+    :received(message) => "received {codec.hex(message.payload)}"
+    :got_token(rotation) => "got the token after {rotation else 0}"
+    :became(standing) => "became {standing.name}"
+  }
+
+  "{event.time}: {event.station} {what}"
+}
+
+test "a run that's stopped and resumed at any events is the same run" (seed: u32) {
+  expect morning(seed, each(0.1, 1.0)) == morning(seed, 0.0)
 }
