@@ -60,6 +60,7 @@ type Node<urgent_bytes, bulk_bytes> {
   is_deaf: Bool = false,
   reported_standing: Standing = :waiting,
   reported_turn: Time? = none,
+  unreported_frame: SignalId? = none,
 }
 
 // A station can only make out a signal that it has heard alone, and from its first byte.
@@ -120,7 +121,7 @@ pub fn Bus.switch_off(edit self, address: Address) -> Bool {
 pub fn Bus.jam(edit self, place: Span, duration: Span) {
   require place <= @length()
 
-  @cable.carry(none, place, @now, duration, [])
+  _ = @cable.carry(none, place, @now, duration, [])
 }
 
 // From now on, each station has this chance of finding a bit flipped in each frame that it hears.
@@ -163,14 +164,15 @@ fn Bus.find(self, address: Address) -> Int? {
   @nodes.find_where(node => node.machine.address == address)
 }
 
-// Lets time pass, and reports all that happens, in order.
+// Lets time pass, and reports all that happens, in order. To stop at an event, fail in `observe`.
+// The next run goes on from there.
 pub fn Bus.run<urgent_bytes, bulk_bytes, E>(edit self, duration: Span, observe: fn(Event) fails E)
     fails E {
   until = @now + duration
 
   // The caller may have changed any station since the last run.
   @wakes.fill(@now)
-  for edit node in @nodes { node.report(@now, observe) }
+  for edit node in @nodes { node.report(@cable, @now, observe) }
 
   while @wakes.min() is some(next) and next < until {
     @now = next
@@ -196,27 +198,31 @@ fn Bus.attend<urgent_bytes, bulk_bytes, E>(edit self, index: Int, observe: fn(Ev
   machine = node.machine
   next_change = node.listen(edit @cable, now, observe)
   size = if node.poll_time() <= now { node.station.poll(now, edit @frame_buffer) } else { none }
-  node.report(now, observe)
+  if size is some(sent) {
+    node.sending_until = now + sent
+    if node.hearing is :signal(_) { node.hearing = :noise }
+    node.unreported_frame =
+      @cable.carry(machine.address, machine.place, now, sent, @frame_buffer[..sent])
+    for other, listener in @nodes {
+      @wakes[other] = min(@wakes[other], now + delay(machine.place, listener.machine.place))
+    }
 
-  sent = size else {
+    @wakes[index] = now + sent
+  } else {
     @wakes[index] = min(next_change, node.poll_time())
-    return
   }
 
-  node.sending_until = now + sent
-  if node.hearing is :signal(_) { node.hearing = :noise }
-  @cable.carry(machine.address, machine.place, now, sent, @frame_buffer[..sent])
-  for other, listener in @nodes {
-    @wakes[other] = min(@wakes[other], now + delay(machine.place, listener.machine.place))
-  }
-
-  @wakes[index] = now + sent
-  observe(Event { time: now, station: machine.address, what: :sent(@frame_buffer[..sent]) })
+  // This comes last, since the observer may stop the run.
+  @nodes[index].report(@cable, now, observe)
 }
 
-// Tells the observer what has changed in the station since it was last told.
-fn Node.report<urgent_bytes, bulk_bytes, E>(edit self, now: Time, observe: fn(Event) fails E)
-    fails E {
+// Tells the observer what the station has done or become since it was last told.
+fn Node.report<urgent_bytes, bulk_bytes, E>(
+  edit self,
+  cable: Cable,
+  now: Time,
+  observe: fn(Event) fails E,
+) fails E {
   (address, standing, last_turn) = (@machine.address, @station.standing(), @station.last_turn())
   previous_turn = replace(edit @reported_turn, last_turn)
   if last_turn != previous_turn and last_turn is some(turn) {
@@ -231,6 +237,14 @@ fn Node.report<urgent_bytes, bulk_bytes, E>(edit self, now: Time, observe: fn(Ev
 
   if replace(edit @reported_standing, standing) != standing {
     observe(Event { time: now, station: address, what: :became(standing) })
+  }
+
+  if @unreported_frame.take() is some(id) {
+    observe(Event {
+      time: now,
+      station: address,
+      what: :sent(find_signal(cable.signals, id).bytes),
+    })
   }
 }
 
@@ -264,8 +278,7 @@ fn Node.listen<urgent_bytes, bulk_bytes, E>(
     (:silence, :signal(_) | :noise) => @station.signal_began()
     (:noise, :silence) => _ = @station.signal_ended(now, [])
     (:signal(id), :silence) => {
-      signal =
-        cable.signals.first_where(each => each.id == id) else panic("a signal is kept until heard")
+      signal = find_signal(cable.signals, id)
 
       // A fault may have cut the signal short.
       heard_for = now - signal.start - delay(signal.place, @machine.place)
@@ -282,9 +295,22 @@ fn Node.listen<urgent_bytes, bulk_bytes, E>(
   next_change
 }
 
-fn Cable.carry(edit self, sender: Address?, place: Span, now: Time, duration: Size, bytes: [u8]) {
-  @signals.push(Signal { id: @next_id, sender, place, start: now, end: now + duration, bytes })
+fn Cable.carry(
+  edit self,
+  sender: Address?,
+  place: Span,
+  now: Time,
+  duration: Size,
+  bytes: [u8],
+) -> SignalId {
+  id = @next_id
+  @signals.push(Signal { id, sender, place, start: now, end: now + duration, bytes })
   @next_id += 1
+  id
+}
+
+fn find_signal(signals: [Signal], id: SignalId) -> read Signal {
+  signals.first_where(each => each.id == id) else panic("a signal is kept until heard")
 }
 
 fn Cable.is_cut_between(self, a: Span, b: Span) -> Bool {
