@@ -30,7 +30,9 @@ pub data Settings {
   // can be late in calling its station.
   slot: Span = 4,
   max_payload: PayloadSize = 256,
-  // A member invites newcomers at most once in this many target rotations.
+  // A member invites newcomers at most once in this many target rotations. Recovery can take that
+  // long too, since a station that a fault has put out has to be invited back. And on a cable
+  // that's many frames long, a second token may go unnoticed until then.
   invite_every: Rotations = 4,
 }
 

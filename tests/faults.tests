@@ -215,6 +215,39 @@ test "a station that stays deaf talks over its successor, and drops out until it
   expect trial.bus.members() == addresses
 }
 
+// Whether a station is seen to pass the token, though the one before went to another.
+fn sees_two_tokens(trial: Trial) -> Bool {
+  var bus = copy trial.bus, holder: u8? = none, is_doubled = false
+  bus.run(trial.settings.target, event => if event.what is :sent([3, from, to, ..]) {
+    if (holder else from) != from { is_doubled = true }
+    holder = to
+  })
+
+  is_doubled
+}
+
+// A holder only notices a second token if it hears a signal in its turn. Here the turns are much
+// shorter than the cable, so that takes an invitation, after which it listens.
+test "two tokens that never meet on a long cable are one within `invite_every` rotations" {
+  var trial =
+    Trial(Settings { target: 5000, slot: 250, max_payload: 100, invite_every: 100 }, 250, 1)
+  for address, place in [80, 10, 210] {
+    trial.switch_on(Machine { address: u8(address), reservation: 400, place })
+  }
+
+  trial.watch(200_000)
+  trial.referee = none
+  trial.cut(200)
+  trial.watch(1900)
+  trial.mend()
+  trial.run(2, :quiet)
+  expect sees_two_tokens(trial)
+
+  trial.run(100, :quiet)
+  expect not sees_two_tokens(trial)
+  trial.check_recovery(0, :light)
+}
+
 test "founders that start at the same moment sort themselves out" {
   // These are half the circle apart, and each hears the other's whole invitation after its own.
   var trial = Trial(Settings { target: 2000, slot: 30 }, 30, 1)
