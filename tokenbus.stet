@@ -84,6 +84,14 @@ pub fn Station.new(
     result.queued(:urgent).size == 0 and result.queued(:bulk).size == 0
   }
 
+  // The other claims are about the settings, the address and the reservation that were asked for.
+  claim if succeeds {
+    result.settings() == settings
+      and result.address() == own_address
+      and result.link.reservation == reservation
+      and result.standing() is :waiting
+  }
+
   link = Access.new(settings, own_address, reservation, now) else fail ReservationTooLarge {}
   Station { link, urgent: Queue.new(), bulk: Queue.new() }
 }

@@ -77,6 +77,11 @@ pub type Access {
     }
   }
 
+  // Noise and messages neither put a station in the circle nor take it out.
+  claim every pub method except [poll, hear_control] {
+    (@standing is :member) == (old @standing is :member)
+  }
+
 // Returns none if the reservation would overrun the target even on an empty cable.
 pub fn Access.new(settings: Settings, address: Address, reservation: Span, now: Time) -> Access? {
   claim (result is none) == (settings.share(reservation) > settings.capacity())
@@ -148,6 +153,24 @@ pub fn Access.hear_control(edit self, now: Time, from: Address, control: Control
       and @arrived == now
       and @turn.reserved == @reservation
       and (@turn.spare > 0) == (old @standing is :member and is_early(@settings, old @arrived, now))
+  }
+
+  // The spare time is all of the time by which the token was early.
+  claim if is_own_token and @standing is :member and @turn.spare > 0 {
+    old @arrived is some(then) and now + @turn.spare == then + @settings.target
+  }
+
+  // A member only loses its place to a token that passes over it, that has no room for it, or that
+  // leaves it alone in the circle.
+  claim if old @standing is :member and @standing is not :member {
+    control is :token(token)
+      and if is_own_token {
+        (token.is_farewell and from == old @successor)
+          or old @successor == @address
+          or (token.ledger.counted else 0) + @settings.share(@reservation) > @settings.capacity()
+      } else {
+        is_between(from, @address, token.to)
+      }
   }
 
   claim if @has_token() and @standing is not :member and is_own_token { @turn == Turn.empty() }
@@ -326,6 +349,24 @@ pub fn Access.poll(edit self, now: Time, urgent: PayloadSize?, bulk: PayloadSize
       and (bulk else 0) <= @settings.max_payload {
     charge(@settings, action, urgent, bulk) is some(cost)
       and @turn.time_left(@settings) + cost <= (old @turn).time_left(@settings)
+  }
+
+  // Each frame costs the turn just what it takes, so no reserved or spare time is thrown away.
+  claim if (old self).has_token() {
+    cost = if result is some(action) { charge(@settings, action, urgent, bulk) else 0 } else { 0 }
+    if result == :send_queued(:urgent) {
+      @turn.reserved == old @turn.reserved - cost and @turn.spare == old @turn.spare
+    } else {
+      @turn.reserved == old @turn.reserved and @turn.spare == max(old @turn.spare - cost, 0)
+    }
+  }
+
+  // A member only gives up its place if it's told to, or if nobody answers its roll call.
+  claim if old @standing is :member and @standing is not :member and @wants_place {
+    old @phase is :collecting(call)
+      and call.purpose is :skip_dead
+      and call.answers is :silence
+      and call.search.reach == 255
   }
 
   // A holder passes the token with spare time left only if no bulk is waiting.
