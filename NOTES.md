@@ -3,10 +3,13 @@
 ## Open questions
 - **What counts against the target rotation?** SPEC.md names only reservations. But passing the token takes time, and a bulk frame that starts in time may end late, so the bound of twice the target would break if reservations alone could fill it. A station is refused if the reservations, one token pass for each station and one longest frame would together exceed the target.
 - **Should a frame that noise destroys be sent again?** SPEC.md only asks to recover tokens. A message is sent once, and acknowledging it is left to the program above the link.
-- **Does a station that's alone get turns?** It doesn't: a circle needs two. It keeps its queues and invites others now and then. If it passed a token to itself, a machine that was plugged back in would talk over the working circle.
+- **Does a station that's alone get turns?** It doesn't: a circle needs two. It keeps its queues and invites others now and then. If it passed a token to itself, a machine that was plugged back in would talk over the working circle. So when the only other member leaves, a station loses its place with no fault. It can't send even to machines that are still listening, and two that were refused may found the next circle without it.
+- **May recovery take as long as `invite_every`?** SPEC.md sets no time for it. A station that a fault has put out waits to be invited. And on a quiet cable that's many frames long, two tokens can go around unnoticed until an invitation, and a message that's sent meanwhile may be lost. That's 4 target rotations by default, but the setting allows 65,535. The alternatives are a lower limit, or a member that spends some spare time listening every few rotations.
+- **May bulk start after the target has passed, if the token came back early?** It may. Spare time doesn't run while a station sends urgent messages, so its bulk may start after the target by as long as those took. The bound allows for that. Stopping at the target would leave a busy station less bulk.
+- **Should stations detect a shared address, or different settings?** They don't, and `Bus.switch_on` rules out both. Two outsiders with one address garble each other's answers, which keeps them out, and also every newcomer after them in the same gap, all `waiting`. A station with a longer target breaks the others' bound. The search could skip such an address, and an invitation could carry a checksum of the settings.
 
 ## Rules that must always hold
-1. Without faults, my machine gets the token back within twice the target time, whatever the others send, and whoever joins or leaves.
+1. Without faults, my machine gets the token back within twice the target time, whatever the others send, and whoever joins or leaves, as long as another member remains.
 2. On each turn, my urgent signals get the time that I reserved. No machine takes more than it reserved for them.
 3. A bulk frame starts only when the token has come back early.
 4. A machine whose reservation would overrun the target rotation is refused, and one that fits is let in.
@@ -16,9 +19,8 @@
 
 ## Other rules
 - Urgent messages use only the reservation, and never spare time. One that could never fit it is refused by `send`.
-- Spare time doesn't run while a station sends urgent messages, so its bulk may start after the target has passed, by as long as those took.
-- Bulk has no guaranteed time. When every station has some waiting, each gets the spare time about once in as many rotations as there are stations.
-- Invitations use spare time too, so joining takes longer under a flood. But between one search for newcomers and the next, a station always gets to send some bulk. The pause of `invite_every` is forgotten when a station joins a circle anew.
+- Bulk has no guaranteed time. When every station has some waiting, each gets the spare time about once in as many rotations as there are stations. Urgent traffic that comes and goes can make a wait several times longer.
+- Invitations use spare time too, so joining takes longer under a flood. But between one search for newcomers and the next, a station always gets to send some bulk. A station lets in at most one newcomer on each turn. The pause of `invite_every` is forgotten when a station joins a circle anew.
 - A station's first turn has no spare time, and nor does the turn in which it replaces a lost token.
 - A refused station keeps listening, and joins when there's room. Of several that fit, the first to be invited wins, with no regard to how long they've waited.
 - A station is `refused` only when a frame has shown too little room for it. A newcomer whose token has unknown bookings, as after a lost token, is `waiting` again.
@@ -26,4 +28,3 @@
 - A station outside the circle still receives messages, and keeps those that it has queued until it's let in. A message for an address that nobody else has is sent, and lost.
 - The member with the lowest address replaces a lost token, after a silence of about `2 * (slot + 1) * (address + 2)`. So low addresses make for a quick recovery. On a cable with no circle, the first invitation comes after about `2 * (slot + 1) * (address + 257)`.
 - After a fault, a live station may be passed over. It then has to be admitted again, and may find that its place has gone. When two circles merge, those that no longer fit are refused.
-- Stations don't detect different settings, or a shared address. The simulated cable rules out both.
