@@ -77,6 +77,9 @@ pub type Access {
     }
   }
 
+  // A station wants a place until it's told to leave.
+  claim every pub method except [leave] { @wants_place or not old @wants_place }
+
   // Noise and messages neither put a station in the circle nor take it out.
   claim every pub method except [poll, hear_control] {
     (@standing is :member) == (old @standing is :member)
@@ -85,6 +88,7 @@ pub type Access {
 // Returns none if the reservation would overrun the target even on an empty cable.
 pub fn Access.new(settings: Settings, address: Address, reservation: Span, now: Time) -> Access? {
   claim (result is none) == (settings.share(reservation) > settings.capacity())
+  claim if result is some(access) { access.wants_place }
 
   capacity = try Span.of(settings.capacity())
   share = settings.share(reservation)
@@ -111,6 +115,8 @@ pub fn Access.leave(edit self) {
 }
 
 pub fn Access.rejoin(edit self) {
+  claim @wants_place
+
   @wants_place = true
   if @standing is :left { @standing = :waiting }
 }
@@ -167,7 +173,9 @@ pub fn Access.hear_control(edit self, now: Time, from: Address, control: Control
       and if is_own_token {
         (token.is_farewell and from == old @successor)
           or old @successor == @address
-          or (token.ledger.counted else 0) + @settings.share(@reservation) > @settings.capacity()
+          or (from <= @address
+            and (token.ledger.counted else 0) + @settings.share(@reservation)
+              > @settings.capacity())
       } else {
         is_between(from, @address, token.to)
       }
