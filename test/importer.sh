@@ -18,3 +18,35 @@ sed -n '/^```stet$/,/^```$/p' "$package/README.md" | grep -v '^```' >src/main.st
 stet run src/main.stet >printed
 printf '2 got stop\n2 got sash;oak;1180 mm\n' | diff - printed
 expect_no_warning_in_package
+
+# An importer is only warned about what it uses, so this calls everything.
+cat >src/main.stet <<'END'
+import factory/tokenbus { Settings, Station }
+import factory/tokenbus/simulation { Bus, Machine }
+
+fn main() {
+  settings = Settings { target: 2500 }
+  var station = Station<32, 300>(settings, 1, settings.message_cost(8), 0)
+  var out = List.filled(station.settings().longest_frame(), u8(0))
+  station.send(:urgent, tokenbus.everyone, "stop")
+  station.leave()
+  station.rejoin()
+  station.signal_began()
+  _ = station.signal_ended(10, out)
+  _ = station.poll(5000, edit out)
+  _ = (station.address(), station.standing(), station.deadline(), station.last_turn())
+
+  var bus = Bus<32, 300>(settings, 3)
+  bus.switch_on(Machine { address: 1, reservation: 40 })
+  bus.jam(bus.length(), 10)
+  bus.damage_frames(0.1, 1)
+  bus.cut(1)
+  bus.mend()
+  bus.run(10_000, _ => {})
+  if edit bus.station(1) is some(first) { first.leave() }
+  _ = (bus.members(), bus.station(1)?.has_queued(:bulk))
+  _ = bus.set_deaf(1, true)
+  _ = bus.switch_off(1)
+}
+END
+expect_no_warning_in_package
