@@ -146,7 +146,7 @@ pub fn Bus.length(self) -> Span { @cable.length }
 
 // The station of a machine that's on, to queue messages at or to look at.
 pub fn Bus.station(self, address: Address) -> edit Station<urgent_bytes, bulk_bytes>? {
-  @nodes[try @find(address)].station
+  (try @nodes.first_where(node => node.machine.address == address)).station
 }
 
 // The addresses of the stations that take themselves to be in the circle, lowest first.
