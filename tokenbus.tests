@@ -83,3 +83,13 @@ test "each queue says whether it has a message, even an empty one" {
   station.send(priority, 2, "")
   for other in Priority.all { expect station.has_queued(other) == (other == priority) }
 }
+
+test "`invite_every` runs from 1 to 16, so that recovery can't take longer" {
+  for rotations in [1, 16] {
+    invite_every = Rotations.of(rotations) else panic("it's in range")
+    expect Small(Settings { ..test_settings, invite_every }, 1, 20, 0) succeeds
+  }
+
+  expect Rotations.of(each(0, 17, 100)) is none
+  expect Settings { target: 1000 }.invite_every == 4
+}
