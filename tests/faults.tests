@@ -1,7 +1,7 @@
 // Runs with faults. The mail is checked throughout, and the referee comes back after the recovery.
 
 import ../simulation { Machine }
-import ../tokenbus { Settings }
+import ../tokenbus { Rotations, Settings }
 import ./fault_log { Symptoms }
 import ./trial { Load, Trial }
 
@@ -226,25 +226,40 @@ fn sees_two_tokens(trial: Trial) -> Bool {
   is_doubled
 }
 
-// A holder only notices a second token if it hears a signal in its turn. Here the turns are much
-// shorter than the cable, so that takes an invitation, after which it listens.
-test "two tokens that never meet on a long cable are one within `invite_every` rotations" {
-  var trial =
-    Trial(Settings { target: 5000, slot: 250, max_payload: 100, invite_every: 100 }, 250, 1)
+// Three machines on a long, quiet cable, just as a short cut in it is mended.
+fn after_short_cut(invite_every: Rotations, cut_at: Int) -> Trial {
+  var trial = Trial(Settings { target: 5000, slot: 250, max_payload: 100, invite_every }, 250, 1)
   for address, place in [80, 10, 210] {
     trial.switch_on(Machine { address: u8(address), reservation: 400, place })
   }
 
-  trial.watch(200_000)
+  trial.watch(cut_at)
   trial.referee = none
   trial.cut(200)
   trial.watch(1900)
   trial.mend()
+  trial
+}
+
+// A holder only notices a second token if it hears a signal in its turn. Here the turns are much
+// shorter than the cable, so that takes an invitation, after which it listens.
+test "two tokens that never meet on a long cable are one within `invite_every` rotations" {
+  var trial = after_short_cut(100, 200_000)
   trial.run(2, :quiet)
   expect sees_two_tokens(trial)
 
   trial.run(100, :quiet)
   expect not sees_two_tokens(trial)
+  trial.check_recovery(0, :light)
+}
+
+test "whatever `invite_every` is, a short cut does no harm from 20 rotations after its mend" (
+  invite_every: Rotations,
+  wait: u16,
+) {
+  var trial = after_short_cut(invite_every, 200_000 + Int(wait))
+  trial.run(20, :quiet)
+  expect trial.bus.members() == [0, 1, 2] and not sees_two_tokens(trial)
   trial.check_recovery(0, :light)
 }
 
