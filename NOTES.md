@@ -1,11 +1,6 @@
 # Notes
 
 ## Open questions
-- **What counts against the target rotation?** SPEC.md names only reservations. But passing the token takes time, and a bulk frame that starts in time may end late, so the bound of twice the target would break if reservations alone could fill it. A station is refused if the reservations, one token pass for each station and one longest frame would together exceed the target.
-- **Should a frame that noise destroys be sent again?** SPEC.md only asks to recover tokens. A message is sent once, and acknowledging it is left to the program above the link.
-- **Does a station that's alone get turns?** It doesn't: a circle needs two. It keeps its queues and invites others now and then. If it passed a token to itself, a machine that was plugged back in would talk over the working circle. So when the only other member leaves, a station loses its place with no fault. It can't send even to machines that are still listening, and two that were refused may found the next circle without it.
-- **May recovery take as long as `invite_every`?** SPEC.md sets no time for it. A station that a fault has put out waits to be invited. And on a quiet cable that's many frames long, two tokens can go around unnoticed until an invitation, and a message that's sent meanwhile may be lost. That's 4 target rotations by default, but the setting allows 65,535. The alternatives are a lower limit, or a member that spends some spare time listening every few rotations.
-- **May bulk start after the target has passed, if the token came back early?** It may. Spare time doesn't run while a station sends urgent messages, so its bulk may start after the target by as long as those took. The bound allows for that. Stopping at the target would leave a busy station less bulk.
 - **Should stations detect a shared address, or different settings?** They don't, and `Bus.switch_on` rules out both. Two outsiders with one address garble each other's answers, which keeps them out, and also every newcomer after them in the same gap, all `waiting`. A station with a longer target breaks the others' bound. The search could skip such an address, and an invitation could carry a checksum of the settings.
 
 ## Rules that must always hold
@@ -18,6 +13,11 @@
 7. A station never needs more memory than its timers and two fixed queues, and nothing on the cable can crash it.
 
 ## Other rules
+- A station is refused if the reservations, one token pass for each station and one longest frame would together exceed the target. If reservations alone could fill it, the bound of twice the target would break.
+- A message is sent once, even if noise destroys it. Acknowledging it is left to the program above the link.
+- A station that's alone gets no turns, since a circle needs two. It keeps its queues and invites others now and then. So when the only other member leaves, a station loses its place with no fault, and two that were refused may found the next circle without it.
+- Spare time doesn't run while a station sends urgent messages, so if the token came back early, its bulk may start after the target by as long as those took.
+- Recovery may take as long as `invite_every`. A station that a fault has put out waits to be invited. On a quiet cable that's many frames long, two tokens can go around unnoticed until an invitation, and a message that's sent meanwhile may be lost.
 - Urgent messages use only the reservation, and never spare time. One that could never fit it is refused by `send`.
 - Bulk has no guaranteed time. When every station has some waiting, each gets the spare time about once in as many rotations as there are stations. Urgent traffic that comes and goes can make a wait several times longer.
 - Invitations use spare time too, so joining takes longer under a flood. But between one search for newcomers and the next, a station always gets to send some bulk. A station lets in at most one newcomer on each turn. The pause of `invite_every` is forgotten when a station joins a circle anew.

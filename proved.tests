@@ -5,7 +5,7 @@ import ./link/frame { Control, Invitation, Token }
 import ./link/ledger { Ledger }
 import ./model/host { Reply, Request }
 
-const test_settings = Settings { target: 1000, slot: 4, max_payload: 100, invite_every: 1000 }
+const test_settings = Settings { target: 1000, slot: 4, max_payload: 100, invite_every: 16 }
 
 fn on_cable(from: Address, control: Control) -> List<u8> {
   var out = [u8(0); 15]

@@ -2,7 +2,7 @@
 
 import ../tokenbus { Settings, Station }
 
-const settings = Settings { target: 100_000, max_payload: 1500, invite_every: 65_535 }
+const settings = Settings { target: 100_000, max_payload: 1500, invite_every: 16 }
 const frames = 5_000_000
 
 type Node = Station<64, 8192>

@@ -112,7 +112,7 @@ test "invitations leave some spare time for bulk, however little there is" {
 }
 
 test "a member invites again after just `invite_every` target rotations" {
-  invite_every = each(1, 2, 4, 65_535)
+  invite_every = each(1..=16)
   var access = member(30, invite_every)
   access.hear_control(300, 10, token(20, 370, 100))
   expect access.next() is :send(:invitation(_))

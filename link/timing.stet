@@ -11,7 +11,8 @@ pub type Span = Int where 0 <= it < 0xffff_ffff
 // A queue stores each payload's size in two bytes.
 pub type PayloadSize = Int where 0 <= it <= 0xffff
 
-pub type Rotations = Int where 1 <= it <= 0xffff
+// Recovery from a fault can take this many target rotations, so it can't be large.
+pub type Rotations = Int where 1 <= it <= 16
 
 // The silence that separates one frame from the next.
 pub const gap = 1

@@ -244,13 +244,32 @@ fn after_short_cut(invite_every: Rotations, cut_at: Int) -> Trial {
 // A holder only notices a second token if it hears a signal in its turn. Here the turns are much
 // shorter than the cable, so that takes an invitation, after which it listens.
 test "two tokens that never meet on a long cable are one within `invite_every` rotations" {
-  var trial = after_short_cut(100, 200_000)
+  var trial = after_short_cut(16, 200_000)
   trial.run(2, :quiet)
   expect sees_two_tokens(trial)
 
-  trial.run(100, :quiet)
+  trial.run(16, :quiet)
   expect not sees_two_tokens(trial)
   trial.check_recovery(0, :light)
+}
+
+test "every urgent message arrives from 20 rotations after a short cut" {
+  var trial = after_short_cut(16, 200_000)
+  trial.run(20, :quiet)
+  for index in 0..100 {
+    expect trial.bus.members() == [0, 1, 2] and not sees_two_tokens(trial)
+    (from, to, payload) = (u8(index % 3), u8((index + 1 + index % 2) % 3), [u8(index); 100])
+    edit sender = trial.bus.station(from) else panic("it's switched on")
+    sender.send(:urgent, to, payload)
+
+    var receivers = List<u8>()
+    trial.bus.run(10_000, event => if event.what is :received(message) {
+      expect message.from == from and message.payload == payload
+      receivers.push(event.station)
+    })
+
+    expect receivers == [to]
+  }
 }
 
 test "whatever `invite_every` is, a short cut does no harm from 20 rotations after its mend" (
