@@ -15,6 +15,8 @@ pub data Machine {
   place: Span = 0,
   // How long after each deadline its host polls.
   lateness: Span = 0,
+  // Its own settings, if they aren't the cable's.
+  settings: Settings? = none,
 }
 
 pub data Event { time: Time, station: Address, what: Happening }
@@ -88,7 +90,8 @@ pub fn Bus.new(settings: Settings, length: Span) -> Bus<urgent_bytes, bulk_bytes
   Bus { settings, cable: Cable { length }, frame_buffer }
 }
 
-// Adds a machine, with a new station and empty queues.
+// Adds a machine, with a new station and empty queues. Its host has to be quick enough for the
+// cable's slot, and its own may be any, so that a wrong one can be tried.
 pub fn Bus.switch_on(edit self, machine: Machine) fails BadMachine | tokenbus.ReservationTooLarge {
   if @find(machine.address) is not none { fail BadMachine.address_in_use }
   if machine.place > @cable.length { fail BadMachine.off_the_cable }
@@ -96,7 +99,9 @@ pub fn Bus.switch_on(edit self, machine: Machine) fails BadMachine | tokenbus.Re
     fail BadMachine.too_slow_for_slot
   }
 
-  station = Station<urgent_bytes, bulk_bytes>(@settings, machine.address, machine.reservation, @now)
+  settings = machine.settings else @settings
+  station = Station<urgent_bytes, bulk_bytes>(settings, machine.address, machine.reservation, @now)
+  @frame_buffer.grow_to(settings.longest_frame(), 0)
   @nodes.push(Node { machine, station })
   @wakes.push(@now)
 }

@@ -26,6 +26,21 @@ test "a machine that the cable can't take is refused" {
   }) fails tokenbus.ReservationTooLarge {}
 }
 
+test "a machine can have its own settings, even for longer frames than the cable's" {
+  var bus = SmallBus(test_settings, 3), sizes = List<Int>()
+  settings = Settings { target: 3000, max_payload: 200 }
+  for address in [Address(1), 2] {
+    bus.switch_on(Machine { address, reservation: 1000, settings })
+  }
+
+  bus.switch_on(Machine { address: 3, reservation: 800 })
+  expect bus.station(1)?.settings() == settings and bus.station(3)?.settings() == test_settings
+
+  if edit bus.station(1) is some(station) { station.send(:bulk, 2, [0; 200]) }
+  bus.run(10_000, event => if event.what is :received(message) { sizes.push(message.payload.size) })
+  expect sizes == [200]
+}
+
 test "the first moments of a circle, worked by hand" {
   var bus = SmallBus(test_settings, 3), log = List<Text>()
   bus.switch_on(Machine { address: 0, reservation: 50 })
