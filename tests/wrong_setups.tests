@@ -1,0 +1,61 @@
+// Runs with machines that were set wrongly when they were installed. They mustn't harm the others.
+
+import ../simulation { Bus, Machine }
+import ../tokenbus { Address, Settings, Standing, everyone }
+
+const right = Settings { target: 2500, slot: 4, max_payload: 256, invite_every: 4 }
+const long_target = Settings { ..right, target: 25_000 }
+
+type Factory = Bus<64, 4096>
+
+fn machine(address: Address, settings: Settings = right, place: Int = 0) -> Machine {
+  Machine { address, reservation: 40, place, settings }
+}
+
+// Machines 1 and 2, in a circle.
+fn running_factory() -> Factory {
+  var bus = Factory(right, 3)
+  bus.switch_on(machine(1))
+  bus.switch_on(machine(2, place: 1))
+  bus.run(50_000, _ => {})
+  bus
+}
+
+// Keeps machine 3's bulk queue full for 250,000, and returns the standings that it took. It may
+// neither send nor delay anyone.
+fn watch_outsider(edit bus: Factory) -> List<Standing> {
+  var standings = List<Standing>(), longest_rotation = 0, frames_sent = 0
+  for _ in 0..100 {
+    edit outsider = bus.station(3) else panic("it's switched on")
+    for _ in 0..16 {
+      outsider.send(:bulk, 1, [0; 256]) catch :queue_full {}
+    }
+
+    bus.run(2500, event => match event.what {
+      :got_token(rotation) => longest_rotation = max(longest_rotation, rotation else 0)
+      :became(standing) if event.station == 3 => standings.push(standing)
+      :sent(_) if event.station == 3 => frames_sent += 1
+      else => {}
+    })
+  }
+
+  expect 0 < longest_rotation <= 5000
+  expect frames_sent == 0
+  standings
+}
+
+test "a machine with a longer target stays out, and delays nobody" {
+  var bus = running_factory()
+  bus.switch_on(machine(3, long_target))
+  expect not watch_outsider(edit bus).has(:member)
+
+  var receivers = List<Address>()
+  if edit bus.station(1) is some(station) { station.send(:urgent, everyone, "stop") }
+  bus.run(5000, event => if event.what is :received(_) { receivers.push(event.station) })
+  expect receivers.sorted() == [2, 3] and bus.station(3)?.has_queued(:bulk) == true
+
+  expect bus.switch_off(3)
+  bus.switch_on(machine(3))
+  bus.run(25_000, _ => {})
+  expect bus.members() == [1, 2, 3]
+}
