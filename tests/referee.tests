@@ -74,6 +74,7 @@ pub fn Referee.see(edit self, time: Int, bytes: [u8], machines: Map<u8, Machine>
 
   if kind is :token | :farewell {
     receiver = machines.get(frame.to) else panic("the token went to no machine")
+    expect receiver.settings == sender.settings
     @check_token(frame, machines)
     @see_arrival(receiver.address, time + frame.size + travel_time(sender, receiver))
     @check_bookings(machines)

@@ -49,12 +49,27 @@ pub fn Trial.switch_on(edit self, machine: Machine) {
 }
 
 // Neighboring addresses, the ends of the cable and the latest hosts are all likely.
-pub fn Trial.switch_on_random(edit self) {
+pub fn Trial.switch_on_random(edit self, settings: Settings? = none) {
   address = u8(if @rng.chance(0.5) { @rng.below(255) } else { (251 + @rng.below(8)) % 255 })
   if @machines.has(address) { return }
   reservation = @up_to(@settings.target / 3)
   lateness = @up_to(@settings.slot - max(1, @length))
-  @switch_on(Machine { address, reservation, place: @up_to(@length), lateness })
+  @switch_on(Machine { address, reservation, place: @up_to(@length), lateness, settings })
+}
+
+// Adds a machine with one wrong setting, so that it matches no other.
+pub fn Trial.switch_on_mismatched(edit self) {
+  var wrong = @settings
+  match @rng.below(4) {
+    0 => wrong.target += @rng.between(-wrong.target / 10, wrong.target)
+    1 => wrong.slot += @up_to(wrong.slot)
+    2 => wrong.max_payload = @up_to(wrong.max_payload + 20)
+    else => wrong.invite_every = @rng.between(1, 16)
+  }
+
+  if wrong != @settings and @machines.all((_, other) => other.settings != wrong) {
+    @switch_on_random(wrong)
+  }
 }
 
 pub fn Trial.switch_off(edit self, address: u8) {
@@ -130,7 +145,8 @@ fn Trial.offer(edit self, from: u8, priority: Priority) -> Bool {
   reservation = @machines.get(from)?.reservation else 0
   longest = if priority is :urgent { min(reservation - @settings.slot - 8, 190) } else { 200 }
   if longest < 0 { return false }
-  payload = @rng.bytes(@up_to(min(longest, @settings.max_payload)))
+  settings = @bus.station(from)?.settings() else panic("it's running")
+  payload = @rng.bytes(@up_to(min(longest, settings.max_payload)))
   to = if @rng.chance(0.3) { 255 } else { @rng.choice(@running) else 255 }
   edit station = @bus.station(from) else panic("it's running")
   station.send(priority, to, payload) catch :queue_full { return false }
@@ -172,8 +188,8 @@ fn report_of(reports: Map<u8, Report>, address: u8) -> edit Report {
   reports.get(address) else panic("only machines have events")
 }
 
-// Whether each machine is either in the circle and getting turns, or refused and too large to join
-// it.
+// Whether each correctly set machine is either in the circle and getting turns, or refused and too
+// large to join it.
 pub fn Trial.is_settled(self) -> Bool {
   members = @bus.members()
   if not members.all(address => @has_had_turn_since(address, @bus.now - 2 * @settings.target)) {
@@ -182,7 +198,7 @@ pub fn Trial.is_settled(self) -> Bool {
 
   if @absent.any(address => @bus.station(address)?.standing() != :left) { return false }
   running = @machines.values().filter(machine => {
-    @running.has(machine.address) and not @absent.has(machine.address)
+    @running.has(machine.address) and not @absent.has(machine.address) and machine.settings is none
   })
 
   circle = running.filter(machine => members.has(machine.address))

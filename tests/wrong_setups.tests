@@ -2,6 +2,7 @@
 
 import ../simulation { Bus, Machine }
 import ../tokenbus { Address, Settings, Standing, everyone }
+import ./trial { Load, Trial }
 
 const right = Settings { target: 2500, slot: 4, max_payload: 256, invite_every: 4 }
 const long_target = Settings { ..right, target: 25_000 }
@@ -58,4 +59,18 @@ test "a machine with a longer target stays out, and delays nobody" {
   bus.switch_on(machine(3))
   bus.run(25_000, _ => {})
   expect bus.members() == [1, 2, 3]
+}
+
+test "machines with any wrong setting stay out, and the rest get in and keep the rules" (
+  seed: u32,
+  load: Load,
+) {
+  var trial = Trial.random(seed)
+  for _ in 0..trial.rng.between(3, 10) {
+    if trial.rng.chance(0.4) { trial.switch_on_mismatched() } else { trial.switch_on_random() }
+    trial.run(trial.rng.below(8), load)
+  }
+
+  trial.settle(400, load)
+  trial.check_delivery()
 }
