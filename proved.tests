@@ -8,7 +8,7 @@ import ./model/host { Reply, Request }
 const test_settings = Settings { target: 1000, slot: 4, max_payload: 100, invite_every: 16 }
 
 fn on_cable(from: Address, control: Control) -> List<u8> {
-  var out = [u8(0); 15]
+  var out = [u8(0); 107]
   size = frame.write_control(from, control, edit out)
   copy out[..size]
 }
@@ -18,9 +18,9 @@ fn pair() -> Circle {
   var stations = List<Node>(), out = [u8(0); 107]
   for address in 0..addresses { stations.push(Node(test_settings, u8(address), 276, 0)) }
   size = stations[10].poll(5000, edit out) else panic("it has waited long enough to invite")
-  _ = stations[20].signal_ended(5012, out[..size])
-  _ = stations[10].signal_ended(5020, on_cable(20, :answer(10)))
-  var circle = found(test_settings, stations, 10, 5029, 4) else panic("it has been answered")
+  _ = stations[20].signal_ended(5023, out[..size])
+  _ = stations[10].signal_ended(5031, on_cable(20, :answer(10)))
+  var circle = found(test_settings, stations, 10, 5040, 4) else panic("it has been answered")
   while circle.at < 20 { circle.advance(Visit {}) }
   circle
 }
@@ -40,7 +40,13 @@ fn Circle.members(self) -> List<Address> {
 // Has a member invite a newcomer into the gap before station 10.
 fn Circle.invite(edit self, member: Address, newcomer: Address) {
   reply = Reply { bytes: on_cable(newcomer, :answer(member)) }
-  invitation = on_cable(member, :invitation(Invitation { successor: 10, reach: 200, room: 296 }))
+  invitation = on_cable(member, :invitation(Invitation {
+    successor: 10,
+    reach: 200,
+    room: 296,
+    settings: test_settings,
+  }))
+
   _ = @time_rotation([
     (member, Visit { steps: [Step { replies: [reply] }] }),
     (newcomer, Visit { overheard: [invitation] }),

@@ -61,20 +61,20 @@ test "the first moments of a circle, worked by hand" {
   })
 
   expect log[..14] == [
-    "0: 0 sent 12",
-    "15: 1 became invited",
-    "17: 1 sent 7",
-    "29: 0 became member",
-    "29: 0 sent 15",
-    "47: 1 got the token after 0",
-    "47: 1 became member",
-    "49: 1 sent 11",
-    "62: 1 sent 15",
-    "63: 0 received stop",
-    "80: 0 got the token after 0",
-    "81: 0 sent 15",
-    "99: 1 got the token after 52",
-    "101: 1 sent 12",
+    "0: 0 sent 23",
+    "26: 1 became invited",
+    "28: 1 sent 7",
+    "40: 0 became member",
+    "40: 0 sent 15",
+    "58: 1 got the token after 0",
+    "58: 1 became member",
+    "60: 1 sent 11",
+    "73: 1 sent 15",
+    "74: 0 received stop",
+    "91: 0 got the token after 0",
+    "92: 0 sent 15",
+    "110: 1 got the token after 52",
+    "112: 1 sent 23",
   ]
 }
 

@@ -112,6 +112,7 @@ fn Tally.note(edit self, event: Event) {
     }
     :became(:member) => announce(event, "joins")
     :became(:refused) => announce(event, "is refused")
+    :became(:mismatched) => announce(event, "has other settings")
     :became(:left) => announce(event, "leaves")
     :became(:waiting | :invited) | :sent(_) => {}
   }

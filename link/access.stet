@@ -8,9 +8,10 @@ import ./search { Search }
 import ./timing { PayloadSize, Settings, Span, Time, Turn, envelope_size, gap, is_early }
 
 pub type Standing =
-  | waiting  // It's outside the circle, and will answer an invitation.
-  | refused  // It's waiting too, but the circle had no room for its reservation.
-  | invited  // It has answered an invitation, and hopes for the token.
+  | waiting     // It's outside the circle, and will answer an invitation.
+  | refused     // It's waiting too, but the circle had no room for its reservation.
+  | mismatched  // It's waiting too, but was invited by a station with other settings.
+  | invited     // It has answered an invitation, and hopes for the token.
   | member
   | left  // Its host has taken it out of the circle. It still receives messages.
 
@@ -108,7 +109,7 @@ pub fn Access.new(settings: Settings, address: Address, reservation: Span, now: 
 // A station that's in the circle, is about to be, or holds the token, leaves as it passes that on.
 pub fn Access.leave(edit self) {
   @wants_place = false
-  if @standing is :waiting | :refused and @phase is not :holding {
+  if @standing is :waiting | :refused | :mismatched and @phase is not :holding {
     @standing = :left
     @phase = :idle
   }
@@ -191,8 +192,10 @@ pub fn Access.hear_control(edit self, now: Time, from: Address, control: Control
       and booked + @settings.overrun() <= @settings.target
   }
 
-  // One that fits answers an invitation that reaches it, and gets in when the token comes.
+  // One that matches and fits answers an invitation that reaches it, and gets in when the token
+  // comes.
   claim if control is :invitation(invitation)
+      and invitation.settings == @settings
       and old @standing is not :member
       and old @wants_place
       and is_between(from, @address, invitation.successor)
@@ -292,7 +295,9 @@ fn Access.hear_invitation(edit self, now: Time, from: Address, invitation: Invit
   if @standing is :member or not @wants_place { return }
   if not is_between(from, @address, invitation.successor) { return }
 
-  if @share > invitation.room {
+  if invitation.settings != @settings {
+    @standing = :mismatched
+  } else if @share > invitation.room {
     @standing = :refused
   } else if distance(from, @address) <= invitation.reach {
     @standing = :invited
@@ -333,7 +338,7 @@ pub fn Access.deadline(self) -> Int? {
 fn Access.silence_limit(self) -> Int? {
   rank = match @standing {
     :member => Int(@address)
-    :waiting | :refused | :invited => 255 + Int(@founding_rank)
+    :waiting | :refused | :mismatched | :invited => 255 + Int(@founding_rank)
     :left => return none
   }
 
@@ -480,8 +485,11 @@ fn Access.invite(edit self, now: Time) -> Action? {
 
   room = try @ledger.room(@capacity)
   if not @turn.spend_spare(@settings.invitation_cost()) { return none }
-  invitation = Invitation { successor: @successor, reach: search.reach, room }
-  @call(now, :invitation(invitation), :fill_gap, search)
+  @call(now, @invitation(@successor, search, room), :fill_gap, search)
+}
+
+fn Access.invitation(self, successor: Address, search: Search, room: Span) -> Control {
+  :invitation(Invitation { successor, reach: search.reach, room, settings: @settings })
 }
 
 fn Access.finish_invitation(edit self, call: Call) {
@@ -500,8 +508,7 @@ fn Access.found_circle(edit self, now: Time, search: Search) -> Action? {
 
   // Two founders that spoke at once won't do so again, since no two addresses give the same rank.
   @founding_rank = 256 + u16(@address)
-  invitation = Invitation { successor: @address, reach: search.reach, room: @capacity - @share }
-  @call(now, :invitation(invitation), :found_circle, search)
+  @call(now, @invitation(@address, search, @capacity - @share), :found_circle, search)
 }
 
 fn Access.finish_founding(edit self, now: Time, call: Call) -> Action? {

@@ -9,8 +9,13 @@ fn token(to: Address, booked: Span, counted: Span) -> Control {
   :token(Token { to, ledger: Ledger { booked, counted } })
 }
 
-fn invitation(successor: Address, reach: u8, room: Span) -> Control {
-  :invitation(Invitation { successor, reach, room })
+fn invitation(
+  successor: Address,
+  reach: u8,
+  room: Span,
+  sender_settings: Settings = settings,
+) -> Control {
+  :invitation(Invitation { successor, reach, room, settings: sender_settings })
 }
 
 // Waits for the deadline, and polls.
@@ -29,7 +34,7 @@ fn invited() -> Access {
 // Returns the station between 10 and `successor`, just after its first turn, which was at time 200.
 fn member(successor: Address, invite_every: timing.Rotations = 4) -> Access {
   var access = outsider(invite_every)
-  access.hear_control(100, 10, invitation(successor, 10, 500))
+  access.hear_control(100, 10, invitation(successor, 10, 500, access.settings))
   _ = access.next()
   access.hear_control(200, 10, token(20, 300, 100))
   _ = access.next()
@@ -55,6 +60,15 @@ test "an outsider keeps quiet if the invitation is for others, or has no room fo
 
   access.hear_control(200, 10, invitation(30, 19, 69))
   expect access.standing is :refused and access.phase is :idle
+}
+
+test "an outsider with other settings is mismatched, room or not, until one that matches invites it" {
+  var access = outsider()
+  access.hear_control(100, 10, invitation(30, 19, each(0, 500), Settings { ..settings, slot: 5 }))
+  expect access.standing is :mismatched and access.phase is :idle
+
+  access.hear_control(200, 10, invitation(30, 19, 500))
+  expect access.next() == :send(:answer(10))
 }
 
 test "an outsider ignores a token that it didn't ask for" {
@@ -116,10 +130,10 @@ test "a member invites again after just `invite_every` target rotations" {
   var access = member(30, invite_every)
   access.hear_control(300, 10, token(20, 370, 100))
   expect access.next() is :send(:invitation(_))
-  expect access.poll(330, none, none) is :send(:token(_))
+  expect access.poll(341, none, none) is :send(:token(_))
 
   // The second of these tokens is early, so it has time for an invitation.
-  due = 330 + 1000 * invite_every
+  due = 341 + 1000 * invite_every
   access.hear_control(due - 100, 10, token(20, 370, 100))
   expect access.next() is :send(:token(_))
   access.hear_control(due - 2, 10, token(20, 370, 100))

@@ -5,14 +5,18 @@
 //   2 bulk        from    to         the payload
 //   3 token       from    to         booked (4), counted (4)
 //   4 farewell    from    to         booked (4), counted (4)
-//   5 invitation  from    successor  reach (1), room (4)
+//   5 invitation  from    successor  reach (1), room (4), settings
 //   6 roll call   from    reach
 //   7 answer      from    to
+//
+// The settings are target (4), slot (4), max_payload (2) and invite_every (1).
 
 import crc
 import ./address { Address, everyone }
 import ./ledger { Ledger }
-import ./timing { Span, answer_size, envelope_size, invitation_size, token_size }
+import ./timing {
+  Rotations, Settings, Span, answer_size, envelope_size, invitation_size, token_size,
+}
 
 pub const header_size = 3
 const checksum_size = envelope_size - header_size
@@ -32,8 +36,8 @@ pub data Message { from: Address, to: u8, priority: Priority, payload: [u8] }
 pub data Token { to: Address, ledger: Ledger, is_farewell: Bool = false }
 
 // Asks the outsiders between its sender and that station's successor to answer, if they're within
-// `reach` addresses of the sender and their share fits in `room`.
-pub data Invitation { successor: Address, reach: u8, room: Span }
+// `reach` addresses of the sender, their share fits in `room`, and they have the same settings.
+pub data Invitation { successor: Address, reach: u8, room: Span, settings: Settings }
 
 // A roll call asks the members within that many addresses of its sender to answer.
 pub type Control = token(Token) | invitation(Invitation) | roll_call(u8) | answer(Address)
@@ -62,7 +66,7 @@ pub fn seal_message(
 
 // Writes a frame at the start of `out`, and returns its size.
 pub fn write_control(from: Address, control: Control, edit out: [u8]) -> Size {
-  require out.size >= token_size
+  require out.size >= invitation_size
   claim result == control.size()
   claim is_control(out[..result], from, control)
 
@@ -76,6 +80,10 @@ pub fn write_control(from: Address, control: Control, edit out: [u8]) -> Size {
     :invitation(invitation) => {
       out[header_size] = invitation.reach
       out.store_le32(header_size + 1, u32(invitation.room))
+      out.store_le32(header_size + 5, u32(invitation.settings.target))
+      out.store_le32(header_size + 9, u32(invitation.settings.slot))
+      out.store_le16(header_size + 13, u16(invitation.settings.max_payload))
+      out[header_size + 15] = u8(invitation.settings.invite_every)
       seal(:invitation, from, invitation.successor, invitation_size, edit out)
     }
     :roll_call(reach) => seal(:roll_call, from, reach, envelope_size, edit out)
@@ -133,7 +141,14 @@ fn read_control(kind: Kind, to: u8, body: [u8]) -> Control? {
     }
     :invitation if size == invitation_size => {
       room = try Span.of(body.load_le32(1))
-      :invitation(Invitation { successor: try Address.of(to), reach: body[0], room })
+      settings = Settings {
+        target: try Span.of(body.load_le32(5)),
+        slot: try Span.of(body.load_le32(9)),
+        max_payload: body.load_le16(13),
+        invite_every: try Rotations.of(body[15]),
+      }
+
+      :invitation(Invitation { successor: try Address.of(to), reach: body[0], room, settings })
     }
     :roll_call if size == envelope_size => :roll_call(to)
     :answer if size == answer_size => :answer(try Address.of(to))
@@ -185,10 +200,14 @@ pub spec fn is_control(bytes: [u8], from: Address, control: Control) -> Bool {
       and is_sealed(bytes, if token.is_farewell { 4 } else { 3 }, from, token.to)
       and bytes.load_le32(3) == (token.ledger.booked else 0xffff_ffff)
       and bytes.load_le32(7) == (token.ledger.counted else 0xffff_ffff)
-    :invitation(invitation) => bytes.size == 12
+    :invitation(invitation) => bytes.size == 23
       and is_sealed(bytes, 5, from, invitation.successor)
       and bytes[3] == invitation.reach
       and bytes.load_le32(4) == invitation.room
+      and bytes.load_le32(8) == invitation.settings.target
+      and bytes.load_le32(12) == invitation.settings.slot
+      and bytes.load_le16(16) == invitation.settings.max_payload
+      and bytes[18] == invitation.settings.invite_every
     :roll_call(reach) => bytes.size == 7 and is_sealed(bytes, 6, from, reach)
     :answer(to) => bytes.size == 7 and is_sealed(bytes, 7, from, to)
   }

@@ -1,5 +1,5 @@
 fn control_bytes(from: Address, control: Control) -> List<u8> {
-  var out = [u8(0); token_size]
+  var out = [u8(0); invitation_size]
   size = write_control(from, control, edit out)
   copy out[..size]
 }
@@ -29,8 +29,10 @@ test "the format, worked by hand" {
   expect control_bytes(7, :token(token)) == with_checksum([3, 7, 9, 2, 1, 0, 0, 255, 255, 255, 255])
   expect control_bytes(7, :token(Token { ..token, is_farewell: true }))[0] == 4
 
-  invitation = Invitation { successor: 20, reach: 6, room: 300 }
-  expect control_bytes(7, :invitation(invitation)) == with_checksum([5, 7, 20, 6, 44, 1, 0, 0])
+  settings = Settings { target: 0x0a0b_0c0d, slot: 0x0102, max_payload: 0x0304, invite_every: 16 }
+  invitation = Invitation { successor: 20, reach: 6, room: 300, settings }
+  expect control_bytes(7, :invitation(invitation))
+    == with_checksum([5, 7, 20, 6, 44, 1, 0, 0, 13, 12, 11, 10, 2, 1, 0, 0, 4, 3, 16])
   expect control_bytes(7, :roll_call(128)) == with_checksum([6, 7, 128])
   expect control_bytes(9, :answer(7)) == with_checksum([7, 9, 7])
   expect message_bytes(7, 255, :urgent, "hi") == with_checksum([1, 7, 255, 'h', 'i'])

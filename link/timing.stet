@@ -20,10 +20,10 @@ pub const gap = 1
 // Sizes on the cable. Every frame has an envelope, which is its header and its checksum.
 pub const envelope_size = 7
 pub const token_size = envelope_size + 8
-pub const invitation_size = envelope_size + 5
+pub const invitation_size = envelope_size + 16
 pub const answer_size = envelope_size
 
-// Every station on a cable has to be given the same settings.
+// Two stations share a circle only if all four of their settings are equal.
 pub data Settings {
   // The rotation that the stations aim for. Without faults, none takes over twice as long.
   target: Span,
@@ -63,7 +63,7 @@ pub fn Settings.overrun(self) -> Int { max(@message_cost(@max_payload), @invitat
 pub fn Settings.capacity(self) -> Int { @target - @overrun() }
 
 // The size of a buffer that can hold any frame.
-pub fn Settings.longest_frame(self) -> Int { max(envelope_size + @max_payload, token_size) }
+pub fn Settings.longest_frame(self) -> Int { max(envelope_size + @max_payload, invitation_size) }
 
 // What a station may still spend while it holds the token.
 pub type Turn { pub readonly reserved: Span, pub readonly spare: Span }

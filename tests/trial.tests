@@ -143,9 +143,9 @@ pub fn Trial.run(edit self, rotations: Int, load: Load) {
 // Tries to queue one random message.
 fn Trial.offer(edit self, from: u8, priority: Priority) -> Bool {
   reservation = @machines.get(from)?.reservation else 0
-  longest = if priority is :urgent { min(reservation - @settings.slot - 8, 190) } else { 200 }
-  if longest < 0 { return false }
   settings = @bus.station(from)?.settings() else panic("it's running")
+  longest = if priority is :urgent { min(reservation - settings.slot - 8, 190) } else { 200 }
+  if longest < 0 { return false }
   payload = @rng.bytes(@up_to(min(longest, settings.max_payload)))
   to = if @rng.chance(0.3) { 255 } else { @rng.choice(@running) else 255 }
   edit station = @bus.station(from) else panic("it's running")
@@ -189,7 +189,7 @@ fn report_of(reports: Map<u8, Report>, address: u8) -> edit Report {
 }
 
 // Whether each correctly set machine is either in the circle and getting turns, or refused and too
-// large to join it.
+// large to join it. If there's a circle, the others have to be mismatched.
 pub fn Trial.is_settled(self) -> Bool {
   members = @bus.members()
   if not members.all(address => @has_had_turn_since(address, @bus.now - 2 * @settings.target)) {
@@ -198,18 +198,21 @@ pub fn Trial.is_settled(self) -> Bool {
 
   if @absent.any(address => @bus.station(address)?.standing() != :left) { return false }
   running = @machines.values().filter(machine => {
-    @running.has(machine.address) and not @absent.has(machine.address) and machine.settings is none
+    @running.has(machine.address) and not @absent.has(machine.address)
   })
 
   circle = running.filter(machine => members.has(machine.address))
   if circle.is_empty() {
-    return running.all(a => running.all(b => a == b or not fits(@settings, [a, b])))
+    return running.all(a => running.all(b => {
+      a == b or a.settings != b.settings or not fits(@settings, [a, b])
+    }))
   }
 
   circle.size >= 2 and fits(@settings, circle) and running.all(machine => {
+    standing = @bus.station(machine.address)?.standing()
+    if machine.settings is not none { return standing == :mismatched }
     members.has(machine.address)
-      or (@bus.station(machine.address)?.standing() == :refused
-        and not fits(@settings, circle + [machine]))
+      or (standing == :refused and not fits(@settings, circle + [machine]))
   })
 }
 

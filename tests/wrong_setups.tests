@@ -48,7 +48,7 @@ fn watch_outsider(edit bus: Factory) -> List<Standing> {
 test "a machine with a longer target stays out, and delays nobody" {
   var bus = running_factory()
   bus.switch_on(machine(3, long_target))
-  expect not watch_outsider(edit bus).has(:member)
+  expect watch_outsider(edit bus) == [:mismatched]
 
   var receivers = List<Address>()
   if edit bus.station(1) is some(station) { station.send(:urgent, everyone, "stop") }
@@ -59,6 +59,30 @@ test "a machine with a longer target stays out, and delays nobody" {
   bus.switch_on(machine(3))
   bus.run(25_000, _ => {})
   expect bus.members() == [1, 2, 3]
+}
+
+test "each of the other settings has to match too, and a newcomer behind gets in" {
+  var bus = running_factory()
+  wrong = each(
+    Settings { ..right, slot: 5 },
+    Settings { ..right, max_payload: 512 },
+    Settings { ..right, invite_every: 5 },
+  )
+
+  bus.switch_on(machine(3, wrong))
+  bus.switch_on(machine(9))
+  expect watch_outsider(edit bus) == [:mismatched]
+  expect bus.members() == [1, 2, 9]
+
+  if edit bus.station(3) is some(station) { station.leave() }
+  expect bus.station(3)?.standing() == :left
+}
+
+test "a wrongly set machine that invites first doesn't found a circle with the others" {
+  var bus = Factory(right, 3)
+  for newcomer in [machine(1, long_target), machine(2), machine(3)] { bus.switch_on(newcomer) }
+  bus.run(100_000, _ => {})
+  expect bus.members() == [2, 3] and bus.station(1)?.standing() == :mismatched
 }
 
 test "machines with any wrong setting stay out, and the rest get in and keep the rules" (
