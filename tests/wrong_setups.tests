@@ -85,6 +85,14 @@ test "a wrongly set machine that invites first doesn't found a circle with the o
   expect bus.members() == [2, 3] and bus.station(1)?.standing() == :mismatched
 }
 
+test "a machine with a shorter slot doesn't keep two others from founding a circle" {
+  var bus = Factory(right, 3)
+  hasty = machine(1, Settings { ..right, slot: 3 })
+  for newcomer in [hasty, machine(200), machine(201)] { bus.switch_on(newcomer) }
+  bus.run(100_000, _ => {})
+  expect bus.members() == [200, 201] and bus.station(1)?.standing() == :mismatched
+}
+
 test "machines with any wrong setting stay out, and the rest get in and keep the rules" (
   seed: u32,
   load: Load,
