@@ -54,6 +54,8 @@ pub type Access {
   is_cable_busy: Bool = false,
   // When the last signal ended, or when this station's own frame will.
   pub readonly quiet_since: Instant,
+  // When an idle station's wait is counted from, if the last signal only paused it.
+  waiting_since: Time? = none,
   // When the token last arrived, if it has since this station joined.
   pub readonly arrived: Time? = none,
   pub readonly turn: Turn = Turn.empty(),
@@ -220,6 +222,7 @@ pub fn Access.hear_control(edit self, now: Time, from: Address, control: Control
     room_shown(@settings, from, control) is some(room) and room < @settings.share(@reservation)
   }
 
+  waiting_since = @wait_start()
   @end_signal(now)
   was_idle = @is_idle()
 
@@ -230,8 +233,14 @@ pub fn Access.hear_control(edit self, now: Time, from: Address, control: Control
     :token(token) => @hear_token(now, from, token)
     :invitation(invitation) => {
       // Outsiders take turns to try founding a circle, so one that fits with nobody can't block the
-      // rest. Two that have just tried at once keep their ranks, which are sure to differ.
-      if was_idle { @founding_rank = distance(from, @address) }
+      // rest. One with a shorter slot may try again before this station's turn, so it only pauses
+      // the wait. Two that have just tried at once keep their ranks, which are sure to differ.
+      if was_idle and invitation.settings.slot < @settings.slot {
+        @waiting_since = min(waiting_since + invitation.settings.invitation_cost(), now)
+      } else if was_idle {
+        @founding_rank = distance(from, @address)
+      }
+
       @hear_invitation(now, from, invitation)
     }
     :roll_call(reach) => if @standing is :member and distance(from, @address) <= reach {
@@ -245,6 +254,7 @@ fn Access.end_signal(edit self, now: Time) {
   @signal_began()
   @is_cable_busy = false
   @quiet_since = max(@quiet_since, now)
+  @waiting_since = none
 }
 
 fn Access.hear_token(edit self, now: Time, from: Address, token: Token) {
@@ -325,12 +335,14 @@ pub fn Access.deadline(self) -> Int? {
     // An answer doesn't give way to another, or the caller might miss the nearest station.
     :answering(_, due) => due
     _ if @is_cable_busy => none
-    :idle => @quiet_since + try @silence_limit()
+    :idle => @wait_start() + try @silence_limit()
     :holding => @quiet_since + gap
     :passing(_) => @quiet_since + @settings.reply_time()
     :collecting(call) => max(call.closes, @quiet_since + gap)
   }
 }
+
+fn Access.wait_start(self) -> Instant { @waiting_since else @quiet_since }
 
 // How long the cable has to be silent before this station speaks without the token. Each rank waits
 // long enough to hear the one before it begin. All members rank before all outsiders, so that a
@@ -399,6 +411,7 @@ pub fn Access.poll(edit self, now: Time, urgent: PayloadSize?, bulk: PayloadSize
   }
 
   if now < try @deadline() { return none }
+  @waiting_since = none
 
   match @phase {
     :idle if @standing is :member => {
