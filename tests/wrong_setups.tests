@@ -93,6 +93,32 @@ test "a machine with a shorter slot doesn't keep two others from founding a circ
   expect bus.members() == [200, 201] and bus.station(1)?.standing() == :mismatched
 }
 
+test "a machine that restarts with other settings doesn't take its old circle's token" {
+  var bus = Factory(long_target, 3)
+  for address in 1..=3 {
+    bus.switch_on(machine(u8(address), long_target, place: address))
+  }
+
+  bus.run(50_000, _ => {})
+
+  // All of this falls within one long turn, so 3 isn't missed.
+  edit office = bus.station(1) else panic("it's switched on")
+  for _ in 0..15 { office.send(:bulk, 2, [0; 256]) }
+  bus.run(200, _ => {})
+  bus.cut(2)
+  expect bus.switch_off(3)
+  for address in [Address(0), 3] { bus.switch_on(machine(address, place: 3)) }
+  while bus.station(3)?.standing() != :invited {
+    bus.run(1, _ => {})
+  }
+
+  bus.mend()
+  expect bus.station(1)?.has_queued(:bulk) == true
+
+  bus.run(250_000, event => expect event.what is not :became(:member))
+  expect bus.members() == [1, 2] and bus.station(3)?.standing() == :mismatched
+}
+
 test "machines with any wrong setting stay out, and the rest get in and keep the rules" (
   seed: u32,
   load: Load,
