@@ -50,6 +50,8 @@ pub type Access {
   pub readonly standing: Standing = :waiting,
   wants_place: Bool = true,
   pub readonly successor: Address,
+  // The station whose invitation it last took up.
+  inviter: Address? = none,
   phase: Phase = :idle,
   is_cable_busy: Bool = false,
   // When the last signal ended, or when this station's own frame will.
@@ -83,6 +85,11 @@ pub type Access {
   // A station wants a place until it's told to leave.
   claim every pub method except [leave] { @wants_place or not old @wants_place }
 
+  // Only what it hears can invite it.
+  claim every pub method except [hear_control] {
+    @inviter == old @inviter and (@standing is not :invited or old @standing is :invited)
+  }
+
   // Noise and messages neither put a station in the circle nor take it out.
   claim every pub method except [poll, hear_control] {
     (@standing is :member) == (old @standing is :member)
@@ -91,7 +98,7 @@ pub type Access {
 // Returns none if the reservation would overrun the target even on an empty cable.
 pub fn Access.new(settings: Settings, address: Address, reservation: Span, now: Time) -> Access? {
   claim (result is none) == (settings.share(reservation) > settings.capacity())
-  claim if result is some(access) { access.wants_place }
+  claim if result is some(access) { access.wants_place and access.inviter is none }
 
   capacity = try Span.of(settings.capacity())
   share = settings.share(reservation)
@@ -194,6 +201,29 @@ pub fn Access.hear_control(edit self, now: Time, from: Address, control: Control
       and booked + @settings.overrun() <= @settings.target
   }
 
+  // It only answers an inviter that has its settings, and only that station's token lets it in.
+  claim if @inviter != old @inviter
+      or (@standing is not :member and @phase is :answering(_, _) and @phase != old @phase) {
+    control is :invitation(invitation)
+      and invitation.settings == @settings
+      and @inviter == from
+      and @phase == :answering(from, now + gap)
+  }
+
+  claim if @standing is :member and old @standing is not :member {
+    old @standing is :invited and old @inviter == from
+  }
+
+  // An outsider that wants a place becomes mismatched just when it's invited with other settings.
+  spec is_mismatch = control is :invitation(invitation)
+    and invitation.settings != (old @settings)
+    and is_between(from, old @address, invitation.successor)
+    and old @standing is not :member
+    and old @wants_place
+
+  claim if is_mismatch { @standing is :mismatched and @is_idle() }
+  claim if @standing is :mismatched and old @standing is not :mismatched { is_mismatch }
+
   // One that matches and fits answers an invitation that reaches it, and gets in when the token
   // comes.
   claim if control is :invitation(invitation)
@@ -204,6 +234,7 @@ pub fn Access.hear_control(edit self, now: Time, from: Address, control: Control
       and (@address - from + 256) % 256 <= invitation.reach
       and @settings.share(@reservation) <= invitation.room {
     @standing is :invited
+      and @inviter == from
       and @successor == invitation.successor
       and @phase == :answering(from, now + gap)
   }
@@ -311,6 +342,7 @@ fn Access.hear_invitation(edit self, now: Time, from: Address, invitation: Invit
     @standing = :refused
   } else if distance(from, @address) <= invitation.reach {
     @standing = :invited
+    @inviter = from
     @successor = invitation.successor
     @phase = :answering(from, now + gap)
   }
@@ -392,6 +424,19 @@ pub fn Access.poll(edit self, now: Time, urgent: PayloadSize?, bulk: PayloadSize
       and call.purpose is :skip_dead
       and call.answers is :silence
       and call.search.reach == 255
+  }
+
+  // A founder's partner is a station that has answered its invitation.
+  claim if @standing is :member and old @standing is not :member {
+    old @phase is :collecting(call)
+      and call.purpose is :found_circle
+      and call.answers == :nearest(@successor)
+  }
+
+  // An invitation shows the station's own settings, and it sends no answer that it doesn't owe.
+  claim if result is some(:send(:invitation(invitation))) { invitation.settings == @settings }
+  claim if result is some(:send(:answer(to))) {
+    old @phase is :answering(caller, _) and caller == to
   }
 
   // A holder passes the token with spare time left only if no bulk is waiting.
