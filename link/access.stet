@@ -242,6 +242,7 @@ pub fn Access.hear_control(edit self, now: Time, from: Address, control: Control
   claim if control is :token(token)
       and is_own_token
       and old @standing is :invited
+      and old @inviter == from
       and @successor != @address
       and token.ledger.is_known()
       and room_shown(@settings, from, control) is some(room) {
@@ -296,6 +297,9 @@ fn Access.hear_token(edit self, now: Time, from: Address, token: Token) {
 
   if token.is_farewell and from == @successor { @successor = token.to }
   if token.to != @address { return }
+
+  // A token doesn't show its sender's settings, and a newcomer only knows its inviter's.
+  if @standing is :invited and @inviter != from { return }
 
   // The only other member has left, and a circle needs two.
   if @successor == @address { return @stand_outside(:waiting) }
