@@ -2,7 +2,7 @@
 
 import random
 import ../simulation { Bus, Machine }
-import ../tokenbus { Priority, Settings }
+import ../tokenbus { Priority, Settings, Station }
 import ./fault_log { Burst, FaultLog }
 import ./mail { Letter, Mail }
 import ./referee { Referee, fits, travel_time }
@@ -70,6 +70,14 @@ pub fn Trial.switch_on_mismatched(edit self) {
   if wrong != @settings and @machines.all((_, other) => other.settings != wrong) {
     @switch_on_random(wrong)
   }
+}
+
+// The cable refuses an address that's in use, so it knows this machine by `label` instead.
+pub fn switch_on_twin<u, b>(edit bus: Bus<u, b>, machine: Machine, label: u8) {
+  bus.switch_on(Machine { ..machine, address: label })
+  now = bus.now
+  edit station = bus.station(label) else panic("it was just switched on")
+  station = Station<u, b>(station.settings(), machine.address, machine.reservation, now)
 }
 
 pub fn Trial.switch_off(edit self, address: u8) {

@@ -2,7 +2,7 @@
 
 import ../simulation { Bus, Machine }
 import ../tokenbus { Address, Settings, Standing, everyone }
-import ./trial { Load, Trial }
+import ./trial { Load, Trial, switch_on_twin }
 
 const right = Settings { target: 2500, slot: 4, max_payload: 256, invite_every: 4 }
 const long_target = Settings { ..right, target: 25_000 }
@@ -131,4 +131,37 @@ test "machines with any wrong setting stay out, and the rest get in and keep the
 
   trial.settle(400, load)
   trial.check_delivery()
+}
+
+fn switch_on_pair_at_5_and_machine_9(edit bus: Factory) {
+  switch_on_twin(edit bus, machine(5, place: 2), 105)
+  switch_on_twin(edit bus, machine(5, place: 3), 205)
+  bus.switch_on(machine(9, place: 3))
+}
+
+// Runs for twice the target, and returns who got the token. There may be only one.
+fn circle_of(edit bus: Factory, target: Int = right.target) -> List<Address> {
+  var holders = Set<Address>(), holder: u8? = none
+  bus.run(2 * target, event => match event.what {
+    :got_token(_) => holders.add(event.station)
+    :sent([3, from, to, ..]) => expect (replace(edit holder, to) else from) == from
+    else => {}
+  })
+
+  holders.keys().sorted()
+}
+
+test "two newcomers with one address don't keep out a third" {
+  var bus = running_factory()
+  switch_on_pair_at_5_and_machine_9(edit bus)
+  bus.run(100_000, _ => {})
+  expect bus.members() == [1, 2, 9] and circle_of(edit bus) == [1, 2, 9]
+}
+
+test "two stations with one address don't keep two others from founding a circle" {
+  var bus = Factory(right, 3)
+  bus.switch_on(machine(1))
+  switch_on_pair_at_5_and_machine_9(edit bus)
+  bus.run(100_000, _ => {})
+  expect bus.members() == [1, 9] and circle_of(edit bus) == [1, 9]
 }
