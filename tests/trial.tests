@@ -19,6 +19,7 @@ pub type Trial {
   pub machines: Map<u8, Machine> = Map(),
   pub running: List<u8> = [],
   pub absent: Set<u8> = Set(),  // Those that have been told to leave.
+  twins: Set<u8> = Set(),       // The labels of the machines that share an address.
   pub mail: Mail = Mail.new(),
   pub faults: FaultLog = FaultLog.new(),
   pub referee: Referee?,
@@ -48,13 +49,32 @@ pub fn Trial.switch_on(edit self, machine: Machine) {
   @reports[machine.address] = Report()
 }
 
-// Neighboring addresses, the ends of the cable and the latest hosts are all likely.
-pub fn Trial.switch_on_random(edit self, settings: Settings? = none) {
+// Neighboring addresses, the ends of the cable and the latest hosts are all likely. Returns none if
+// the address is taken.
+fn Trial.random_machine(edit self) -> Machine? {
   address = u8(if @rng.chance(0.5) { @rng.below(255) } else { (251 + @rng.below(8)) % 255 })
-  if @machines.has(address) { return }
+  if @machines.has(address) or @twins.has(address) { return none }
   reservation = @up_to(@settings.target / 3)
   lateness = @up_to(@settings.slot - max(1, @length))
-  @switch_on(Machine { address, reservation, place: @up_to(@length), lateness, settings })
+  Machine { address, reservation, place: @up_to(@length), lateness }
+}
+
+pub fn Trial.switch_on_random(edit self, settings: Settings? = none) {
+  if @random_machine() is some(machine) { @switch_on(Machine { ..machine, settings }) }
+}
+
+// Adds two or three machines with one address. They're promised nothing, so
+// they don't count as running.
+pub fn Trial.switch_on_twins(edit self, reservation: Int) {
+  first = @random_machine() else return
+  @machines[first.address] = first
+  wanted = @twins.size + @rng.between(2, 3)
+  while @twins.size < wanted {
+    drawn = @random_machine() else continue
+    twin = Machine { ..drawn, address: first.address, reservation }
+    switch_on_twin(edit @bus, twin, drawn.address)
+    @twins.add(drawn.address)
+  }
 }
 
 // Adds a machine with one wrong setting, so that it matches no other.
@@ -170,6 +190,7 @@ pub fn Trial.watch(edit self, duration: Int) {
       @mail.see_sent(event.time, frame)
       @faults.see_sent(event.time, frame)
     }
+    _ if @twins.has(event.station) => {}
     :received(message) => {
       sender = @machines.get(message.from) else panic("only machines send")
       receiver = @machines.get(event.station) else panic("only machines receive")

@@ -140,7 +140,7 @@ fn switch_on_pair_at_5_and_machine_9(edit bus: Factory) {
 }
 
 // Runs for twice the target, and returns who got the token. There may be only one.
-fn circle_of(edit bus: Factory, target: Int = right.target) -> List<Address> {
+fn circle_of<u, b>(edit bus: Bus<u, b>, target: Int = right.target) -> List<Address> {
   var holders = Set<Address>(), holder: u8? = none
   bus.run(2 * target, event => match event.what {
     :got_token(_) => holders.add(event.station)
@@ -164,4 +164,63 @@ test "two stations with one address don't keep two others from founding a circle
   switch_on_pair_at_5_and_machine_9(edit bus)
   bus.run(100_000, _ => {})
   expect bus.members() == [1, 9] and circle_of(edit bus) == [1, 9]
+}
+
+test "every newcomer that fits gets in, among any shared addresses and wrong settings" (
+  seed: u32,
+  load: Load,
+) {
+  var trial = Trial.random(seed)
+  while trial.bus.members().is_empty() {
+    trial.switch_on_random()
+    trial.settle(400, :quiet)
+  }
+
+  for _ in 0..trial.rng.between(2, 8) {
+    match trial.rng.below(5) {
+      0 => trial.switch_on_mismatched()
+      1 | 2 => trial.switch_on_twins(trial.rng.below(trial.settings.target / 3))
+      else => trial.switch_on_random()
+    }
+
+    trial.run(trial.rng.below(4), load)
+  }
+
+  trial.settle(400, load)
+  trial.run(10, :flood)
+}
+
+// Here a twin may be the founder, so the circle can have some in it.
+test "two stations found a circle among any shared addresses, even if each has tried alone" (
+  seed: u32,
+  was_cut: Bool,
+) {
+  var trial = Trial.random(seed)
+  trial =
+    Trial(Settings { ..trial.settings, target: 4 * trial.settings.target }, trial.length, seed)
+  trial.referee = none
+  longest_wait = 800 * trial.settings.reply_time()
+
+  first = u8(trial.rng.below(255))
+  second = u8((first + trial.rng.between(1, 254)) % 255)
+  trial.switch_on(Machine { address: first, reservation: 0 })
+  trial.switch_on(Machine { address: second, reservation: 0, place: trial.length })
+  if was_cut {
+    trial.cut(0)
+    trial.watch(longest_wait)
+    trial.mend()
+  }
+
+  for _ in 0..trial.rng.between(1, 4) {
+    trial.switch_on_twins(reservation: 0)
+    if trial.rng.chance(0.3) { trial.watch(trial.rng.below(longest_wait / 10)) }
+  }
+
+  for _ in 0..20 {
+    if trial.bus.members().is_empty() { trial.watch(longest_wait) }
+  }
+
+  trial.run(20, :quiet)
+  circle = circle_of(edit trial.bus, trial.settings.target)
+  expect circle.has(first) and circle.has(second)
 }
