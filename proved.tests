@@ -18,9 +18,9 @@ fn pair() -> Circle {
   var stations = List<Node>(), out = [u8(0); 107]
   for address in 0..addresses { stations.push(Node(test_settings, u8(address), 276, 0)) }
   size = stations[10].poll(5000, edit out) else panic("it has waited long enough to invite")
-  _ = stations[20].signal_ended(5023, out[..size])
-  _ = stations[10].signal_ended(5031, on_cable(20, :answer(10)))
-  var circle = found(test_settings, stations, 10, 5040, 4) else panic("it has been answered")
+  _ = stations[20].signal_ended(5024, out[..size])
+  _ = stations[10].signal_ended(5032, on_cable(20, :answer(10)))
+  var circle = found(test_settings, stations, 10, 5041, 4) else panic("it has been answered")
   while circle.at < 20 { circle.advance(Visit {}) }
   circle
 }

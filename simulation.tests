@@ -61,20 +61,20 @@ test "the first moments of a circle, worked by hand" {
   })
 
   expect log[..14] == [
-    "0: 0 sent 23",
-    "26: 1 became invited",
-    "28: 1 sent 7",
-    "40: 0 became member",
-    "40: 0 sent 15",
-    "58: 1 got the token after 0",
-    "58: 1 became member",
-    "60: 1 sent 11",
-    "73: 1 sent 15",
-    "74: 0 received stop",
-    "91: 0 got the token after 0",
-    "92: 0 sent 15",
-    "110: 1 got the token after 52",
-    "112: 1 sent 23",
+    "0: 0 sent 24",
+    "27: 1 became invited",
+    "29: 1 sent 7",
+    "41: 0 became member",
+    "41: 0 sent 15",
+    "59: 1 got the token after 0",
+    "59: 1 became member",
+    "61: 1 sent 11",
+    "74: 1 sent 15",
+    "75: 0 received stop",
+    "92: 0 got the token after 0",
+    "93: 0 sent 15",
+    "111: 1 got the token after 52",
+    "113: 1 sent 24",
   ]
 }
 

@@ -60,21 +60,21 @@ test "a full bulk queue doesn't hold up urgent messages" {
 
 test "garbled answers that look like a message for another station still count as noise" {
   var station = Small(test_settings, 1, 20, 0), out = [u8(0); 107]
-  expect station.poll(5000, edit out) == 23 and out[3] == 255
+  expect station.poll(5000, edit out) == 24 and out[3] == 255
   station.signal_began()
-  expect station.signal_ended(5031, [2, 9, 9, 0, 0, 0, 0]) is none
+  expect station.signal_ended(5032, [2, 9, 9, 0, 0, 0, 0]) is none
 
   // It asks again, with half the reach.
-  expect station.poll(5040, edit out) == 23 and out[3] == 127
+  expect station.poll(5041, edit out) == 24 and out[3] == 127
 }
 
 test "a whole message, unlike noise, makes a caller give way" {
   var station = Small(test_settings, 1, 20, 0), out = [u8(0); 107]
-  expect station.poll(5000, edit out) == 23
+  expect station.poll(5000, edit out) == 24
   size = frame.seal_message(9, each(1, 8), :bulk, 0, edit out)
   station.signal_began()
-  _ = station.signal_ended(5031, out[..size])
-  expect station.poll(5040, edit out) is none
+  _ = station.signal_ended(5032, out[..size])
+  expect station.poll(5041, edit out) is none
 }
 
 test "each queue says whether it has a message, even an empty one" {

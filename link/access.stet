@@ -5,7 +5,9 @@ import ./address { Address, addresses_between, distance, is_between }
 import ./frame { Control, Invitation, Priority, Token }
 import ./ledger { Ledger }
 import ./search { Search }
-import ./timing { PayloadSize, Settings, Span, Time, Turn, envelope_size, gap, is_early }
+import ./timing {
+  PayloadSize, Settings, Span, Time, Turn, envelope_size, gap, invitation_size, is_early,
+}
 
 pub type Standing =
   | waiting     // It's outside the circle, and will answer an invitation.
@@ -26,6 +28,9 @@ type Phase =
   | passing(Attempt)  // It has sent the token, and is listening for its successor to begin.
   | answering(Address, Instant)  // It owes this caller an answer, from this time on.
   | collecting(Call)
+
+// An outsider's turn to try founding a circle. One that has just tried has 256 plus its address.
+type FoundingRank = u16 where it < 512
 
 type Attempt = first | second
 
@@ -63,7 +68,7 @@ pub type Access {
   pub readonly turn: Turn = Turn.empty(),
   pub readonly ledger: Ledger = Ledger {},
   invitations: Invitations = :due(0),
-  founding_rank: u16,
+  founding_rank: FoundingRank,
 } where share == settings.share(reservation) and share <= capacity == settings.capacity()
   // Spare time only comes with a token that has arrived, and doesn't outlast it.
   claim every pub method except [hear_control] {
@@ -148,6 +153,12 @@ pub fn Access.signal_began(edit self) {
 
 // The signal was noise, or a frame that was damaged.
 pub fn Access.hear_noise(edit self, now: Time) {
+  // Founders that share an address may collide on every try. So noise that comes when all outsiders
+  // have had theirs starts a new round, in which those that only heard it go first.
+  if @is_idle() and now - invitation_size >= @wait_start() + @wait_of_rank(255 + 256) {
+    @founding_rank = @address
+  }
+
   @end_signal(now)
   if edit @phase is :collecting(call) { call.answers = :noise }
 }
@@ -231,7 +242,7 @@ pub fn Access.hear_control(edit self, now: Time, from: Address, control: Control
       and old @standing is not :member
       and old @wants_place
       and is_between(from, @address, invitation.successor)
-      and (@address - from + 256) % 256 <= invitation.reach
+      and invitation.cleared < (@address - from + 256) % 256 <= invitation.reach
       and @settings.share(@reservation) <= invitation.room {
     @standing is :invited
       and @inviter == from
@@ -269,7 +280,7 @@ pub fn Access.hear_control(edit self, now: Time, from: Address, control: Control
       // the wait. Two that have just tried at once keep their ranks, which are sure to differ.
       if was_idle and invitation.settings.slot < @settings.slot {
         @waiting_since = min(waiting_since + invitation.settings.invitation_cost(), now)
-      } else if was_idle {
+      } else if was_idle and from != @address {
         @founding_rank = distance(from, @address)
       }
 
@@ -294,6 +305,10 @@ fn Access.hear_token(edit self, now: Time, from: Address, token: Token) {
 
   // The circle goes on without this station, which has to be invited and booked anew.
   if is_between(from, @address, token.to) { return @stand_outside(:waiting) }
+
+  // Another station with this address has got in, and the token that comes back will be for that
+  // one.
+  if @standing is :invited and from == @address { return @stand_outside(:waiting) }
 
   if token.is_farewell and from == @successor { @successor = token.to }
   if token.to != @address { return }
@@ -344,7 +359,7 @@ fn Access.hear_invitation(edit self, now: Time, from: Address, invitation: Invit
     @standing = :mismatched
   } else if @share > invitation.room {
     @standing = :refused
-  } else if distance(from, @address) <= invitation.reach {
+  } else if invitation.cleared < distance(from, @address) <= invitation.reach {
     @standing = :invited
     @inviter = from
     @successor = invitation.successor
@@ -357,6 +372,8 @@ fn Access.hear_answer(edit self, from: Address, to: Address) {
     // On a long cable, several answers can arrive one after another, all undamaged.
     call.answers = match call.answers {
       :noise => :noise
+      // Two newcomers share this address, and would both take a token that was sent to it.
+      :nearest(other) if other == from and call.purpose is not :skip_dead => :noise
       :nearest(other) if distance(to, other) < distance(to, from) => :nearest(other)
       :nearest(_) | :silence => :nearest(from)
     }
@@ -385,11 +402,15 @@ fn Access.wait_start(self) -> Instant { @waiting_since else @quiet_since }
 // lost token doesn't cost the circle its bookings.
 fn Access.silence_limit(self) -> Int? {
   rank = match @standing {
-    :member => Int(@address)
-    :waiting | :refused | :mismatched | :invited => 255 + Int(@founding_rank)
+    :member => u16(@address)
+    :waiting | :refused | :mismatched | :invited => 255 + @founding_rank
     :left => return none
   }
 
+  @wait_of_rank(rank)
+}
+
+fn Access.wait_of_rank(self, rank: u16) -> Int {
   @settings.answer_window() + (1 + rank) * @settings.reply_time()
 }
 
@@ -526,7 +547,10 @@ fn Access.finish_roll_call(edit self, now: Time, call: Call) -> Action? {
   // Every other member is dead, or this station has been cut off from them.
   if call.answers is :silence and call.search.reach == 255 { @stand_outside(:waiting) }
   @phase = :idle
-  @call_roll(now, try call.next_search())
+
+  // A roll call skips no address, since a damaged answer would then cost a member its place.
+  search = try call.next_search()
+  if search.asks_nobody() { none } else { @call_roll(now, search) }
 }
 
 // Spends spare time on one call of an invitation. A search that runs out of time goes on next turn.
@@ -551,7 +575,8 @@ fn Access.invite(edit self, now: Time) -> Action? {
 }
 
 fn Access.invitation(self, successor: Address, search: Search, room: Span) -> Control {
-  :invitation(Invitation { successor, reach: search.reach, room, settings: @settings })
+  (cleared, reach) = (search.cleared, search.reach)
+  :invitation(Invitation { successor, cleared, reach, room, settings: @settings })
 }
 
 fn Access.finish_invitation(edit self, call: Call) {

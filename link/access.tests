@@ -130,10 +130,10 @@ test "a member invites again after just `invite_every` target rotations" {
   var access = member(30, invite_every)
   access.hear_control(300, 10, token(20, 370, 100))
   expect access.next() is :send(:invitation(_))
-  expect access.poll(341, none, none) is :send(:token(_))
+  expect access.poll(342, none, none) is :send(:token(_))
 
   // The second of these tokens is early, so it has time for an invitation.
-  due = 341 + 1000 * invite_every
+  due = 342 + 1000 * invite_every
   access.hear_control(due - 100, 10, token(20, 370, 100))
   expect access.next() is :send(:token(_))
   access.hear_control(due - 2, 10, token(20, 370, 100))
@@ -219,6 +219,17 @@ test "a member whose roll call nobody answers is no longer in a circle" {
   expect access.next() == :send(:roll_call(255))
   expect access.next() is none
   expect access.standing is :waiting
+}
+
+test "a roll call that's garbled down to one address is given up, and skips nobody" {
+  var access = member(30)
+  _ = access.next()
+  for reach in [u8(255), 127, 63, 31, 15, 7, 3, 1] {
+    expect access.next() == :send(:roll_call(reach))
+    access.hear_noise(access.quiet_since + 9)
+  }
+
+  expect access.next() is none and access.standing is :member
 }
 
 test "only the members within its reach answer a roll call, even if another answer has begun" {
@@ -328,6 +339,13 @@ test "a caller doesn't take an answer that's for another, or one that follows ga
   _ = access.next()
   access.hear_noise(access.quiet_since + 8)
   access.hear_control(access.quiet_since + 8, 40, :answer(20))
+  expect access.next() == :send(invitation(20, 127, 818))
+}
+
+test "two whole answers from one address count as garbled" {
+  var access = outsider()
+  _ = access.next()
+  for _ in 0..2 { access.hear_control(access.quiet_since + 8, 40, :answer(20)) }
   expect access.next() == :send(invitation(20, 127, 818))
 }
 

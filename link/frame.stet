@@ -5,7 +5,7 @@
 //   2 bulk        from    to         the payload
 //   3 token       from    to         booked (4), counted (4)
 //   4 farewell    from    to         booked (4), counted (4)
-//   5 invitation  from    successor  reach (1), room (4), settings
+//   5 invitation  from    successor  reach (1), room (4), settings (11), cleared (1)
 //   6 roll call   from    reach
 //   7 answer      from    to
 //
@@ -37,7 +37,14 @@ pub data Token { to: Address, ledger: Ledger, is_farewell: Bool = false }
 
 // Asks the outsiders between its sender and that station's successor to answer, if they're within
 // `reach` addresses of the sender, their share fits in `room`, and they have the same settings.
-pub data Invitation { successor: Address, reach: u8, room: Span, settings: Settings }
+// Those within `cleared` addresses aren't asked, since the search has moved on from them.
+pub data Invitation {
+  successor: Address,
+  reach: u8,
+  room: Span,
+  settings: Settings,
+  cleared: u8 = 0,
+}
 
 // A roll call asks the members within that many addresses of its sender to answer.
 pub type Control = token(Token) | invitation(Invitation) | roll_call(u8) | answer(Address)
@@ -84,6 +91,7 @@ pub fn write_control(from: Address, control: Control, edit out: [u8]) -> Size {
       out.store_le32(header_size + 9, u32(invitation.settings.slot))
       out.store_le16(header_size + 13, u16(invitation.settings.max_payload))
       out[header_size + 15] = u8(invitation.settings.invite_every)
+      out[header_size + 16] = invitation.cleared
       seal(:invitation, from, invitation.successor, invitation_size, edit out)
     }
     :roll_call(reach) => seal(:roll_call, from, reach, envelope_size, edit out)
@@ -148,7 +156,8 @@ fn read_control(kind: Kind, to: u8, body: [u8]) -> Control? {
         invite_every: try Rotations.of(body[15]),
       }
 
-      :invitation(Invitation { successor: try Address.of(to), reach: body[0], room, settings })
+      successor = try Address.of(to)
+      :invitation(Invitation { successor, reach: body[0], room, settings, cleared: body[16] })
     }
     :roll_call if size == envelope_size => :roll_call(to)
     :answer if size == answer_size => :answer(try Address.of(to))
@@ -200,7 +209,7 @@ pub spec fn is_control(bytes: [u8], from: Address, control: Control) -> Bool {
       and is_sealed(bytes, if token.is_farewell { 4 } else { 3 }, from, token.to)
       and bytes.load_le32(3) == (token.ledger.booked else 0xffff_ffff)
       and bytes.load_le32(7) == (token.ledger.counted else 0xffff_ffff)
-    :invitation(invitation) => bytes.size == 23
+    :invitation(invitation) => bytes.size == 24
       and is_sealed(bytes, 5, from, invitation.successor)
       and bytes[3] == invitation.reach
       and bytes.load_le32(4) == invitation.room
@@ -208,6 +217,7 @@ pub spec fn is_control(bytes: [u8], from: Address, control: Control) -> Bool {
       and bytes.load_le32(12) == invitation.settings.slot
       and bytes.load_le16(16) == invitation.settings.max_payload
       and bytes[18] == invitation.settings.invite_every
+      and bytes[19] == invitation.cleared
     :roll_call(reach) => bytes.size == 7 and is_sealed(bytes, 6, from, reach)
     :answer(to) => bytes.size == 7 and is_sealed(bytes, 7, from, to)
   }

@@ -30,9 +30,9 @@ test "the format, worked by hand" {
   expect control_bytes(7, :token(Token { ..token, is_farewell: true }))[0] == 4
 
   settings = Settings { target: 0x0a0b_0c0d, slot: 0x0102, max_payload: 0x0304, invite_every: 16 }
-  invitation = Invitation { successor: 20, reach: 6, room: 300, settings }
+  invitation = Invitation { successor: 20, reach: 6, room: 300, settings, cleared: 2 }
   expect control_bytes(7, :invitation(invitation))
-    == with_checksum([5, 7, 20, 6, 44, 1, 0, 0, 13, 12, 11, 10, 2, 1, 0, 0, 4, 3, 16])
+    == with_checksum([5, 7, 20, 6, 44, 1, 0, 0, 13, 12, 11, 10, 2, 1, 0, 0, 4, 3, 16, 2])
   expect control_bytes(7, :roll_call(128)) == with_checksum([6, 7, 128])
   expect control_bytes(9, :answer(7)) == with_checksum([7, 9, 7])
   expect message_bytes(7, 255, :urgent, "hi") == with_checksum([1, 7, 255, 'h', 'i'])

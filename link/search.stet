@@ -1,33 +1,51 @@
 // A binary search for the nearest station that will answer a call. Each call asks every station
 // within some reach. If several answer they garble each other, and the caller tries a shorter
 // reach.
+//
+// If the answers of a single address are garbled, the next call asks nobody. Silence then shows
+// that the address is shared, and the search goes on past it. More noise shows that it has another
+// cause.
 
-// The nearest is farther away than `cleared`, and no farther than `bound`.
-pub type Search { cleared: u8, pub readonly reach: u8, bound: u8 } where cleared < reach <= bound
+// A call asks those that are farther away than `cleared`, and within `reach`. The nearest is no
+// farther than `bound`, unless its address is shared, and the search ends at `last`.
+pub type Search { pub readonly cleared: u8, pub readonly reach: u8, bound: u8, last: u8 }
+  where cleared <= reach <= bound <= last and cleared < bound
 
 // The first call asks everyone, since usually one station answers or none does.
-pub fn Search.within(bound: u8) -> Search {
-  require bound >= 1
+pub fn Search.within(last: u8) -> Search {
+  require last >= 1
 
-  Search { cleared: 0, reach: bound, bound }
+  Search { cleared: 0, reach: last, bound: last, last }
 }
+
+pub fn Search.asks_nobody(self) -> Bool { @reach == @cleared }
 
 // Returns none if there's nobody to find.
 pub fn Search.after_silence(self) -> Search? {
-  claim (result is none) == (@reach == @bound)
-  claim if result is some(next) { next.cleared == @reach and next.bound == @bound }
+  claim (result is none) == if @asks_nobody() { @bound == @last } else { @reach == @bound }
+  claim if result is some(next) {
+    (next.cleared, next.bound) == if @asks_nobody() { (@bound, @last) } else { (@reach, @bound) }
+  }
+
+  if @asks_nobody() {
+    if @bound == @last { return none }
+    return Search { ..self, cleared: @bound, reach: @last, bound: @last }
+  }
 
   if @reach == @bound { return none }
-  Search { cleared: @reach, reach: @bound - (@bound - @reach) / 2, bound: @bound }
+  Search { ..self, cleared: @reach, reach: @bound - (@bound - @reach) / 2 }
 }
 
-// Returns none if only one address could have answered, so that the noise had another cause.
+// Returns none if nobody could have answered, so that the noise had another cause.
 pub fn Search.after_noise(self) -> Search? {
-  claim (result is none) == (@reach == @cleared + 1)
+  claim (result is none) == @asks_nobody()
   claim if result is some(next) {
     next.cleared == @cleared and next.bound == @reach and next.reach < @reach
   }
 
-  if @reach - @cleared == 1 { return none }
-  Search { cleared: @cleared, reach: @cleared + (@reach - @cleared) / 2, bound: @reach }
+  // No more than one address is ever taken to be shared.
+  claim if result is some(next) { next.asks_nobody() == (@reach == @cleared + 1) }
+
+  if @asks_nobody() { return none }
+  Search { ..self, reach: @cleared + (@reach - @cleared) / 2, bound: @reach }
 }

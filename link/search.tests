@@ -3,7 +3,7 @@ fn find(distances: [Int]) -> (Int?, Int) {
   var search = Search.within(255), calls = 0
   loop {
     calls += 1
-    answers = distances.filter(distance => distance <= search.reach)
+    answers = distances.filter(distance => search.cleared < distance <= search.reach)
     if answers.size == 1 { return (answers[0], calls) }
     next = if answers.is_empty() { search.after_silence() } else { search.after_noise() }
     search = next else return (none, calls)
@@ -32,5 +32,23 @@ test "the nearest of a crowd is found" {
 
 test "two stations with one address can't keep the search going" {
   (found, calls) = find([77, 77])
-  expect found is none and calls <= 10
+  expect found is none and calls <= 12
+}
+
+test "the nearest station with an address of its own is found" (own: List<u8>, shared: List<u8>) {
+  distances =
+    (own + shared + shared).filter(distance => distance > 0).map(distance => Int(distance))
+  unshared = distances.filter(distance => distances.count(other => other == distance) == 1)
+  expect find(distances).0 == unshared.min()
+}
+
+test "a station behind as many shared addresses as there can be is found" {
+  (found, calls) = find(List.filled_by(2 * 254 + 1, i => 1 + i / 2))
+  expect found == 255 and calls <= 9 * 255
+}
+
+test "noise that isn't from answers ends the search within nine calls" {
+  var search: Search? = Search.within(255)
+  for _ in 0..9 { search = search?.after_noise() }
+  expect search is none
 }

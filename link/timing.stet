@@ -20,7 +20,7 @@ pub const gap = 1
 // Sizes on the cable. Every frame has an envelope, which is its header and its checksum.
 pub const envelope_size = 7
 pub const token_size = envelope_size + 8
-pub const invitation_size = envelope_size + 16
+pub const invitation_size = envelope_size + 17
 pub const answer_size = envelope_size
 
 // Two stations share a circle only if all four of their settings are equal.

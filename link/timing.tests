@@ -14,11 +14,11 @@ test spare_time {
 test "the costs, worked by hand" {
   expect settings.message_cost(10) == 22
   expect settings.share(50) == 70
-  expect settings.invitation_cost() == 45
+  expect settings.invitation_cost() == 46
   expect settings.capacity() == 1000 - 112
 
   // With short payloads, an invitation is the longest thing that can overrun.
-  expect Settings { ..settings, max_payload: 8 }.capacity() == 1000 - 45
+  expect Settings { ..settings, max_payload: 8 }.capacity() == 1000 - 46
 }
 
 test "urgent frames can use up the reservation, but can't overrun it" {

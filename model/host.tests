@@ -24,9 +24,9 @@ test "a full turn with the latest host, worked by hand" {
     replies: [Reply { bytes: [0] }],
   }
 
-  // The spare time is 968. An invitation leaves 923 of it, so a ninth list can start.
+  // The spare time is 968. An invitation leaves 922 of it, so a ninth list can start.
   pass = hold_token(edit station, [step] + List.filled(20, Step { ..step, replies: [] }))
-  expect pass.arrival - start == 50 + 44 + 9 * 112 + 20
+  expect pass.arrival - start == 50 + 45 + 9 * 112 + 20
   expect pass.token.to == 1 and not pass.token.is_farewell
 }
 
@@ -35,6 +35,6 @@ test "noise draws out a turn's search, and a station that leaves ends its turn w
   start = station.last_turn() else panic("it has the token")
   step = Step { requests: [:leave, :rejoin, :leave], delay: 9, replies: [Reply { bytes: [0] }] }
   pass = hold_token(edit station, List.filled(20, step))
-  expect pass.arrival - start == 8 * 40 + 20
+  expect pass.arrival - start == 9 * 41 + 20
   expect pass.token.is_farewell
 }

@@ -65,7 +65,7 @@ fn Wire.hear(edit self, index: Int, bytes: [u8]) {
 
 test "a turn that outlasts the pause between invitations doesn't give one place to two machines" {
   // The shares of 10, 20 and one newcomer fill the rotation exactly.
-  settings = Settings { target: 10_011, slot: 500, max_payload: 100, invite_every: 1 }
+  settings = Settings { target: 10_012, slot: 500, max_payload: 100, invite_every: 1 }
   var wire = Wire { stations: [Node(settings, 10, 0, 0), Node(settings, 20, 2286, 0)] }
 
   // With prompt hosts, 20's second turn has nearly a whole target of spare time.

@@ -177,7 +177,7 @@ fn Referee.check_bookings(self, machines: Map<u8, Machine>) {
 // Whether the reservations, the token's passes and the longest overrun are within the target.
 pub fn fits(settings: Settings, machines: [Machine]) -> Bool {
   pause = 1 + settings.slot
-  overrun = max(pause + 7 + settings.max_payload, 3 * pause + 23 + 7)
+  overrun = max(pause + 7 + settings.max_payload, 3 * pause + 24 + 7)
   shares(settings, machines) + overrun <= settings.target
 }
 

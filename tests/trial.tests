@@ -19,7 +19,8 @@ pub type Trial {
   pub machines: Map<u8, Machine> = Map(),
   pub running: List<u8> = [],
   pub absent: Set<u8> = Set(),  // Those that have been told to leave.
-  twins: Set<u8> = Set(),       // The labels of the machines that share an address.
+  // The machines that share an address, by their labels.
+  twins: Map<u8, Machine> = Map(),
   pub mail: Mail = Mail.new(),
   pub faults: FaultLog = FaultLog.new(),
   pub referee: Referee?,
@@ -73,7 +74,7 @@ pub fn Trial.switch_on_twins(edit self, reservation: Int) {
     drawn = @random_machine() else continue
     twin = Machine { ..drawn, address: first.address, reservation }
     switch_on_twin(edit @bus, twin, drawn.address)
-    @twins.add(drawn.address)
+    @twins[drawn.address] = twin
   }
 }
 
@@ -185,6 +186,8 @@ fn Trial.offer(edit self, from: u8, priority: Priority) -> Bool {
 pub fn Trial.watch(edit self, duration: Int) {
   @bus.run(duration, event => match event.what {
     :sent(frame) => {
+      // One twin can get in, if the others were switched on too late to hear its invitation.
+      if @twins.get(event.station) is some(twin) { @machines[twin.address] = twin }
       if edit @referee is some(judge) { judge.see(event.time, frame, @machines, @mail) }
 
       @mail.see_sent(event.time, frame)
@@ -231,6 +234,7 @@ pub fn Trial.is_settled(self) -> Bool {
   })
 
   circle = running.filter(machine => members.has(machine.address))
+    + members.filter_map(label => copy @twins.get(label))
   if circle.is_empty() {
     return running.all(a => running.all(b => {
       a == b or a.settings != b.settings or not fits(@settings, [a, b])

@@ -166,10 +166,34 @@ test "two stations with one address don't keep two others from founding a circle
   expect bus.members() == [1, 9] and circle_of(edit bus) == [1, 9]
 }
 
-test "every newcomer that fits gets in, among any shared addresses and wrong settings" (
-  seed: u32,
-  load: Load,
-) {
+test "when one of a pair founds a circle, the other stays out, though it had been invited" {
+  var bus = Factory(right, 3)
+  bus.switch_on(machine(1))
+  for place in [2, 3] {
+    switch_on_twin(edit bus, machine(5, place: place), u8(100 + place))
+  }
+
+  bus.run(100_000, _ => {})
+  expect bus.members() == [1, 102] and circle_of(edit bus) == [1, 102]
+}
+
+test "a pair that can't found a circle doesn't take every chance to try" {
+  var bus = Factory(right, 3)
+  bus.cut(0)
+  for newcomer in [machine(100), machine(120, place: 3)] { bus.switch_on(newcomer) }
+  bus.run(10_000, _ => {})
+  bus.mend()
+  bus.jam(0, 1)
+
+  // The pair's invitations collide, or if one host is late, they come by turns.
+  twin = machine(5, each(right, long_target))
+  switch_on_twin(edit bus, twin, 5)
+  switch_on_twin(edit bus, Machine { ..twin, lateness: each(0, 1) }, 6)
+  bus.run(100_000, _ => {})
+  expect circle_of(edit bus).last_items(2) == [100, 120]
+}
+
+fn join_among_wrong_setups(seed: Int, load: Load) {
   var trial = Trial.random(seed)
   while trial.bus.members().is_empty() {
     trial.switch_on_random()
@@ -188,6 +212,17 @@ test "every newcomer that fits gets in, among any shared addresses and wrong set
 
   trial.settle(400, load)
   trial.run(10, :flood)
+}
+
+test "every newcomer that fits gets in, among any shared addresses and wrong settings" (
+  seed: u32,
+  load: Load,
+) {
+  join_among_wrong_setups(seed, load)
+}
+
+test "one of a pair gets in, as the other missed the invitation, and the circle keeps the rules" {
+  join_among_wrong_setups(2_047_983_392, :flood)
 }
 
 // Here a twin may be the founder, so the circle can have some in it.
