@@ -93,6 +93,17 @@ test "a machine with a shorter slot doesn't keep two others from founding a circ
   expect bus.members() == [200, 201] and bus.station(1)?.standing() == :mismatched
 }
 
+test "a machine with a longer slot doesn't upset the others' turns to try founding" {
+  var bus = Factory(right, 3)
+  bus.switch_on(machine(1, Settings { ..right, slot: 8 }))
+  bus.switch_on(machine(79, long_target))
+  bus.switch_on(machine(248, Settings { ..right, invite_every: 5 }))
+  bus.run(10_000, _ => {})
+  for address in [Address(251), 254] { bus.switch_on(machine(address)) }
+  bus.run(100_000, _ => {})
+  expect bus.members() == [251, 254]
+}
+
 test "a machine that restarts with other settings doesn't take its old circle's token" {
   var bus = Factory(long_target, 3)
   for address in 1..=3 {
@@ -248,6 +259,7 @@ test "two stations found a circle among any shared addresses, even if each has t
 
   for _ in 0..trial.rng.between(1, 4) {
     trial.switch_on_twins(reservation: 0)
+    if trial.rng.chance(0.3) { trial.switch_on_mismatched() }
     if trial.rng.chance(0.3) { trial.watch(trial.rng.below(longest_wait / 10)) }
   }
 
