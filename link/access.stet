@@ -276,9 +276,9 @@ pub fn Access.hear_control(edit self, now: Time, from: Address, control: Control
     :token(token) => @hear_token(now, from, token)
     :invitation(invitation) => {
       // Outsiders take turns to try founding a circle, so one that fits with nobody can't block the
-      // rest. One with a shorter slot may try again before this station's turn, so it only pauses
-      // the wait. Two that have just tried at once keep their ranks, which are sure to differ.
-      if was_idle and invitation.settings.slot < @settings.slot {
+      // rest. One with another slot counts those turns at another pace, so it only pauses the
+      // wait. Two that have just tried at once keep their ranks, which are sure to differ.
+      if was_idle and invitation.settings.slot != @settings.slot {
         @waiting_since = min(waiting_since + invitation.settings.invitation_cost(), now)
       } else if was_idle and from != @address {
         @founding_rank = distance(from, @address)

@@ -315,6 +315,12 @@ fn strike(edit trial: Trial) {
 test "the circle comes back after any run of faults" (seed: u32, load: Load) {
   var trial = Trial.random(seed)
   for _ in 0..trial.rng.between(2, 8) { trial.switch_on_random() }
+
+  // A shorter slot could make it speak out of turn while a lost token is being replaced.
+  if each(false, true) {
+    trial.switch_on_mismatched(shortest_slot: trial.settings.slot)
+  }
+
   trial.settle(400, load)
 
   trial.referee = none

@@ -79,11 +79,11 @@ pub fn Trial.switch_on_twins(edit self, reservation: Int) {
 }
 
 // Adds a machine with one wrong setting, so that it matches no other.
-pub fn Trial.switch_on_mismatched(edit self) {
+pub fn Trial.switch_on_mismatched(edit self, shortest_slot: Int = 0) {
   var wrong = @settings
   match @rng.below(4) {
     0 => wrong.target += @rng.between(-wrong.target / 10, wrong.target)
-    1 => wrong.slot = @up_to(2 * wrong.slot)
+    1 => wrong.slot = shortest_slot + @up_to(2 * wrong.slot)
     2 => wrong.max_payload = @up_to(wrong.max_payload + 20)
     else => wrong.invite_every = @rng.between(1, 16)
   }
