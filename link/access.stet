@@ -90,7 +90,8 @@ pub type Access {
   // A station wants a place until it's told to leave.
   claim every pub method except [leave] { @wants_place or not old @wants_place }
 
-  // Only what it hears can invite it.
+  // Only what it hears from another address can invite it.
+  claim @inviter != @address
   claim every pub method except [hear_control] {
     @inviter == old @inviter and (@standing is not :invited or old @standing is :invited)
   }
