@@ -56,7 +56,7 @@ pub type Access {
   wants_place: Bool = true,
   pub readonly successor: Address,
   // The station whose invitation it last took up.
-  inviter: Address? = none,
+  pub readonly inviter: Address? = none,
   phase: Phase = :idle,
   is_cable_busy: Bool = false,
   // When the last signal ended, or when this station's own frame will.
