@@ -416,7 +416,12 @@ fn Access.wait_of_rank(self, rank: u16) -> Int {
 }
 
 // `urgent` and `bulk` are the sizes of the payloads that are first in the queues.
-pub fn Access.poll(edit self, now: Time, urgent: PayloadSize?, bulk: PayloadSize?) -> Action? {
+pub inline fn Access.poll(
+  edit self,
+  now: Time,
+  urgent: PayloadSize?,
+  bulk: PayloadSize?,
+) -> Action? {
   claim if result == :send_queued(:bulk) { (old self).has_token() and old @turn.spare > 0 }
 
   // An urgent message goes ahead of anything else, just when it fits what's left of the

@@ -12,6 +12,7 @@
 // The settings are target (4), slot (4), max_payload (2) and invite_every (1).
 
 import crc
+import hint
 import ./address { Address, everyone }
 import ./ledger { Ledger }
 import ./timing {
@@ -147,22 +148,27 @@ fn read_control(kind: Kind, to: u8, body: [u8]) -> Control? {
       ledger = Ledger { booked: Span.of(body.load_le32(0)), counted: Span.of(body.load_le32(4)) }
       :token(Token { to: try Address.of(to), ledger, is_farewell: kind == :farewell })
     }
-    :invitation if size == invitation_size => {
-      room = try Span.of(body.load_le32(1))
-      settings = Settings {
-        target: try Span.of(body.load_le32(5)),
-        slot: try Span.of(body.load_le32(9)),
-        max_payload: body.load_le16(13),
-        invite_every: try Rotations.of(body[15]),
-      }
-
-      successor = try Address.of(to)
-      :invitation(Invitation { successor, reach: body[0], room, settings, cleared: body[16] })
-    }
+    :invitation if size == invitation_size => :invitation(try read_invitation(to, body))
     :roll_call if size == envelope_size => :roll_call(to)
     :answer if size == answer_size => :answer(try Address.of(to))
     else => none
   }
+}
+
+fn read_invitation(to: u8, body: [u8]) -> Invitation? {
+  require envelope_size + body.size == invitation_size
+
+  // Inlined, this slows the reading of every token.
+  hint.no_inline()
+  settings = Settings {
+    target: try Span.of(body.load_le32(5)),
+    slot: try Span.of(body.load_le32(9)),
+    max_payload: body.load_le16(13),
+    invite_every: try Rotations.of(body[15]),
+  }
+
+  room = try Span.of(body.load_le32(1))
+  Invitation { successor: try Address.of(to), reach: body[0], room, settings, cleared: body[16] }
 }
 
 fn total_to_wire(total: Span?) -> u32 {
