@@ -1,7 +1,7 @@
 # Notes
 
 ## Open questions
-- **Should stations detect a shared address, or different settings?** They don't, and `Bus.switch_on` rules out both. Two outsiders with one address garble each other's answers, which keeps them out, and also every newcomer after them in the same gap, all `waiting`. A station with a longer target breaks the others' bound. The search could skip such an address, and an invitation could carry a checksum of the settings.
+- **Should a circle recover when both stations with one address have got in?** Noise or a cut can let both in, and they can then deny other members their turns until one is switched off. The owner promised such a pair nothing, so rule 5 is taken not to cover it. Telling the two apart would need something that each has alone, such as a serial number.
 
 ## Rules that must always hold
 1. Without faults, my machine gets the token back within twice the target time, whatever the others send, and whoever joins or leaves, as long as another member remains.
@@ -11,6 +11,8 @@
 5. After a machine dies, or the token is lost or doubled, the circle comes back by itself, with one token and every live machine that fits.
 6. A message never arrives damaged, twice, out of order within its queue, or at the wrong machine. Without faults, none is lost.
 7. A station never needs more memory than its timers and two fixed queues, and nothing on the cable can crash it.
+8. A machine is never admitted to a circle whose settings differ from its own.
+9. A correctly set machine that fits is let in, even while wrongly set ones wait beside it.
 
 ## Other rules
 - A station is refused if the reservations, one token pass for each station and one longest frame would together exceed the target. If reservations alone could fill it, the bound of twice the target would break.
@@ -24,6 +26,9 @@
 - A station's first turn has no spare time, and nor does the turn in which it replaces a lost token.
 - A refused station keeps listening, and joins when there's room. Of several that fit, the first to be invited wins, with no regard to how long they've waited.
 - A station is `refused` only when a frame has shown too little room for it. A newcomer whose token has unknown bookings, as after a lost token, is `waiting` again.
+- A station stays `mismatched` until one that matches invites or refuses it, or it leaves, even if the other has been switched off. On a cable with no circle, a correctly set station is `mismatched` too once a wrongly set one has invited it.
+- A cable has one circle. The first two stations that match found it, whichever settings they have, and others that match each other stay out until it ends.
+- The simulated cable refuses a second machine at an address. It checks a machine's lateness against the cable's slot, and its reservation against its own settings.
 - The share of a station that has left or died is free again after one whole lap without it.
 - A station outside the circle still receives messages, and keeps those that it has queued until it's let in. A message for an address that nobody else has is sent, and lost.
 - The member with the lowest address replaces a lost token, after a silence of about `2 * (slot + 1) * (address + 2)`. So low addresses make for a quick recovery. On a cable with no circle, the first invitation comes after about `2 * (slot + 1) * (address + 257)`.

@@ -70,8 +70,9 @@ NotQueued is Shown {
   }
 }
 
-// The station starts outside the circle, and joins by itself if there's room. No other station on
-// the cable may have its address. `reservation` is its time for urgent messages on each turn.
+// The station starts outside the circle, and joins by itself if the settings match and there's
+// room. No other station on the cable may have its address. `reservation` is its time for urgent
+// messages on each turn.
 pub fn Station.new(
   settings: Settings,
   own_address: Address,

@@ -278,7 +278,8 @@ pub fn Access.hear_control(edit self, now: Time, from: Address, control: Control
     :invitation(invitation) => {
       // Outsiders take turns to try founding a circle, so one that fits with nobody can't block the
       // rest. One with another slot counts those turns at another pace, so it only pauses the
-      // wait. Two that have just tried at once keep their ranks, which are sure to differ.
+      // wait. Two that have just tried at once keep their ranks, which are sure to differ, and two
+      // with one address don't hand the turn back and forth.
       if was_idle and invitation.settings.slot != @settings.slot {
         @waiting_since = min(waiting_since + invitation.settings.invitation_cost(), now)
       } else if was_idle and from != @address {

@@ -31,7 +31,7 @@ fn SeenFrame.of(bytes: [u8]) -> SeenFrame {
 type SeenTurn { holder: u8, start: Int, spare: Int, urgent_time: Int = 0, spare_used: Int = 0 }
 
 // A holder's invitation, while it waits for the answers.
-type SeenCall { asks_whole_gap: Bool, answers: Int = 0 }
+type SeenCall { reaches_successor: Bool, answers: Int = 0 }
 
 pub fn Referee.new(settings: Settings) -> Referee { Referee { settings } }
 
@@ -130,7 +130,7 @@ fn Referee.check_invitations(edit self, time: Int, frame: SeenFrame) {
   }
 
   if @call.take() is some(call)
-      and (call.answers == 1 or (call.answers == 0 and call.asks_whole_gap)) {
+      and (call.answers == 1 or (call.answers == 0 and call.reaches_successor)) {
     @searches_ended[from] = time
   }
 
@@ -139,7 +139,7 @@ fn Referee.check_invitations(edit self, time: Int, frame: SeenFrame) {
     expect time - ended >= @settings.invite_every * @settings.target
   }
 
-  @call = SeenCall { asks_whole_gap: from +% frame.body[0] +% 1 == frame.to }
+  @call = SeenCall { reaches_successor: from +% frame.body[0] +% 1 == frame.to }
 }
 
 // A token's bookings cover the whole circle. Once a lap has gone by with nobody leaving, they cover
