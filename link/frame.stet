@@ -12,7 +12,6 @@
 // The settings are target (4), slot (4), max_payload (2) and invite_every (1).
 
 import crc
-import hint
 import ./address { Address, everyone }
 import ./ledger { Ledger }
 import ./timing {
@@ -158,8 +157,6 @@ fn read_control(kind: Kind, to: u8, body: [u8]) -> Control? {
 fn read_invitation(to: u8, body: [u8]) -> Invitation? {
   require envelope_size + body.size == invitation_size
 
-  // Inlined, this slows the reading of every token.
-  hint.no_inline()
   settings = Settings {
     target: try Span.of(body.load_le32(5)),
     slot: try Span.of(body.load_le32(9)),
