@@ -1,22 +1,28 @@
 # Notes
 
 ## Open questions
-- **Should a circle recover when both stations with one address have got in?** Noise or a cut can let both in, and they can then deny other members their turns until one is switched off. The owner promised such a pair nothing, so rule 5 is taken not to cover it. Telling the two apart would need something that each has alone, such as a serial number.
+- **Does a list's second start count as progress?** A sender can still have patience left when its half-received list is dropped for another, since its own is counted from the last confirmation. The list then starts again, and only getting further than before counts as progress. Otherwise it could start again for ever, and never get an outcome.
 
 ## Rules that must always hold
 1. Without faults, my machine gets the token back within twice the target time, whatever the others send, and whoever joins or leaves, as long as another member remains.
 2. On each turn, my urgent signals get the time that I reserved. No machine takes more than it reserved for them.
 3. A bulk frame starts only when the token has come back early.
 4. A machine whose reservation would overrun the target rotation is refused, and one that fits is let in.
-5. After a machine dies, or the token is lost or doubled, the circle comes back by itself, with one token and every live machine that fits.
+5. After a machine dies, or the token is lost or doubled, the circle comes back by itself, with one token and every live machine that fits. But once both stations with one address have got in, recovery isn't promised until one is switched off.
 6. A message never arrives damaged, twice, out of order within its queue, or at the wrong machine. Without faults, none is lost.
-7. A station never needs more memory than its timers and two fixed queues, and nothing on the cable can crash it.
+7. A station never needs more memory than its timers, two fixed queues, and any room for lists with its fixed bookkeeping, and nothing on the cable can crash it.
 8. A machine is never admitted to a circle whose settings differ from its own.
 9. A correctly set machine that fits is let in, even while wrongly set ones wait beside it.
+10. A list reaches my saw exactly as it was handed over and at most once, or not at all, even if either machine restarts. It stays untouched until the program releases it.
+11. If I'm told `delivered`, the saw got it. Each accepted list gets exactly one outcome, and no more of it is sent afterwards.
+12. Lists take no reserved time: all that's sent for one is bulk, within the largest payload. Lists and ordinary bulk messages don't starve each other, and neither is mistaken for the other.
+13. A list survives damage, cuts, lost tokens and a lost place in the circle, as long as its patience lasts. A sender with list after list can't keep another waiting for ever.
+
+Rules 10 to 13 promise nothing for a shared address, or for damage that the checksum misses.
 
 ## Other rules
 - A station is refused if the reservations, one token pass for each station and one longest frame would together exceed the target. If reservations alone could fill it, the bound of twice the target would break.
-- A message is sent once, even if noise destroys it. Acknowledging it is left to the program above the link.
+- A message is sent once, even if noise destroys it. Only lists are acknowledged and sent again.
 - A station that's alone gets no turns, since a circle needs two. It keeps its queues and invites others now and then. So when the only other member leaves, a station loses its place with no fault, and two that were refused may found the next circle without it.
 - Spare time doesn't run while a station sends urgent messages, so if the token came back early, its bulk may start after the target by as long as those took.
 - Recovery may take as long as `invite_every`. A station that a fault has put out waits to be invited. On a quiet cable that's many frames long, two tokens can go around unnoticed until an invitation, and a message that's sent meanwhile may be lost.
@@ -33,3 +39,10 @@
 - A station outside the circle still receives messages, and keeps those that it has queued until it's let in. A message for an address that nobody else has is sent, and lost.
 - The member with the lowest address replaces a lost token, after a silence of about `2 * (slot + 1) * (address + 2)`. So low addresses make for a quick recovery. On a cable with no circle, the first invitation comes after about `2 * (slot + 1) * (address + 257)`.
 - After a fault, a live station may be passed over. It then has to be admitted again, and may find that its place has gone. When two circles merge, those that no longer fit are refused.
+- A list is under way until its program has taken the outcome, so that the next can't overwrite that.
+- Being given the receiver's room counts as progress, and waiting for it doesn't. A list that's too large is told so even while the room is in use.
+- Lists get a receiver's room in the order in which it first heard of them. One that's waiting is passed over while its sender is silent for twice its longest pause so far and twice the target, or for its patience if that's less.
+- A half-received list that has been silent for its patience is dropped when another list asks for the room. If its own sender is heard first, it goes on. It's dropped at once if its sender offers another list.
+- A list isn't started again for a receiver that has restarted since it gave the list its room, so that one is `unconfirmed`.
+- A machine has to be in the circle to receive a list, since it has to answer.
+- When both are waiting, a machine's ordinary bulk messages and its frames for lists take turns, a frame each.
