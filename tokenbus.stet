@@ -172,6 +172,7 @@ pub fn Station.signal_ended(edit self, now: Time, bytes: [u8]) -> Message? {
   match if is_skipped { none } else { frame.read(bytes) } {
     none => @link.hear_noise(now)
     some(:control(from, control)) => @link.hear_control(now, from, control)
+    some(:list(_)) => @link.hear_message(now)
     some(:message(message)) => {
       @link.hear_message(now)
       if message.to == @link.address or message.to == everyone { return message }

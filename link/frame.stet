@@ -8,6 +8,7 @@
 //   5 invitation  from    successor  reach (1), room (4), settings (11), cleared (1)
 //   6 roll call   from    reach
 //   7 answer      from    to
+//   8 list        from    to         a note about a list, as in lists/note.stet
 //
 // The settings are target (4), slot (4), max_payload (2) and invite_every (1).
 
@@ -25,7 +26,7 @@ const checksum_size = envelope_size - header_size
 const unknown: u32 = 0xffff_ffff
 
 // A kind's code is its position here, counting from 1, so this order is part of the format.
-type Kind = urgent | bulk | token | farewell | invitation | roll_call | answer
+type Kind = urgent | bulk | token | farewell | invitation | roll_call | answer | list
 
 pub type Priority = urgent | bulk
 
@@ -49,7 +50,10 @@ pub data Invitation {
 // A roll call asks the members within that many addresses of its sender to answer.
 pub type Control = token(Token) | invitation(Invitation) | roll_call(u8) | answer(Address)
 
-pub type Frame = message(Message) | control(Address, Control)
+// It's bulk, like a message, but has a kind of its own so that a message can hold any bytes.
+pub data ListFrame { from: Address, to: u8, payload: [u8] }
+
+pub type Frame = message(Message) | control(Address, Control) | list(ListFrame)
 
 // Makes a frame around a payload that's already at out[header_size..], and returns its size.
 pub fn seal_message(
@@ -69,6 +73,15 @@ pub fn seal_message(
   }
 
   seal(kind, from, to, envelope_size + payload_size, edit out)
+}
+
+// The same, for a note about a list.
+pub fn seal_list(from: Address, to: Address, payload_size: Size, edit out: [u8]) -> Size {
+  require envelope_size + payload_size <= out.size
+  claim result == envelope_size + payload_size
+  claim is_list(out[..result], from, to, (old out)[header_size..][..payload_size])
+
+  seal(:list, from, to, envelope_size + payload_size, edit out)
 }
 
 // Writes a frame at the start of `out`, and returns its size.
@@ -108,11 +121,11 @@ pub fn Control.size(self) -> Size {
   }
 }
 
-// Whether the header is that of a message for some other station. It may be damaged, since this
-// doesn't read the checksum.
+// Whether the header is that of a message or a list for some other station. It may be damaged,
+// since this doesn't read the checksum.
 pub fn looks_like_message_for_other(bytes: [u8], own_address: Address) -> Bool {
   bytes.size >= envelope_size
-    and read_kind(bytes[0]) is some(:urgent | :bulk)
+    and read_kind(bytes[0]) is some(:urgent | :bulk | :list)
     and bytes[2] != own_address
     and bytes[2] != everyone
 }
@@ -136,6 +149,7 @@ pub fn read(bytes: [u8]) -> Frame? {
   match kind {
     :urgent => :message(Message { from, to, priority: :urgent, payload: body })
     :bulk => :message(Message { from, to, priority: :bulk, payload: body })
+    :list => :list(ListFrame { from, to, payload: body })
     else => :control(from, try read_control(kind, to, body))
   }
 }
@@ -193,7 +207,12 @@ pub spec fn is_frame(bytes: [u8], frame: Frame) -> Bool {
     :message(message) =>
       is_message(bytes, message.from, message.to, message.priority, message.payload)
     :control(from, control) => is_control(bytes, from, control)
+    :list(list) => is_list(bytes, list.from, list.to, list.payload)
   }
+}
+
+pub spec fn is_list(bytes: [u8], from: Address, to: u8, payload: [u8]) -> Bool {
+  is_sealed(bytes, 8, from, to) and body_of(bytes) == payload
 }
 
 pub spec fn is_message(

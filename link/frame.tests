@@ -48,6 +48,17 @@ test "a message reads back" (from: Address, to: u8, priority: Priority, payload:
   expect read(bytes) == :message(Message { from, to, priority, payload })
 }
 
+test "a list's frame reads back, and not as a message" (
+  from: Address,
+  to: Address,
+  body: List<u8>,
+) {
+  var out = concat([[0, 0, 0], body, [0, 0, 0, 0]])
+  expect seal_list(from, to, body.size, edit out) == out.size
+  expect out == with_checksum(concat([[8, from, to], body]))
+  expect read(out) == :list(ListFrame { from, to, payload: body })
+}
+
 test "a frame that's cut short, or has a flipped bit, isn't read" {
   bytes = message_bytes(7, 9, :bulk, "sash 1180 x 640")
   for size in 0..bytes.size { expect read(bytes[..size]) is none }
@@ -60,7 +71,7 @@ test "a frame that's cut short, or has a flipped bit, isn't read" {
 
 test "a good checksum doesn't excuse a wrong kind, size or address" {
   expect read(with_checksum([0, 7, 9])) is none
-  expect read(with_checksum([8, 7, 9])) is none
+  expect read(with_checksum([9, 7, 9])) is none
   expect read(with_checksum([3, 7, 9, 0])) is none
   expect read(with_checksum([7, 7, 9, 0])) is none
   expect read(with_checksum([1, 255, 9])) is none
