@@ -1,0 +1,119 @@
+// The sending side of a list: one at a time, from its handing over to its outcome.
+
+import ../link/access { Instant }
+import ../link/address { Address }
+import ../link/timing { PayloadSize, Span, Time }
+import ./note { Answer, Note, Offer, Piece, Stamp, least_payload, piece_overhead }
+
+pub type Outcome =
+  | delivered    // The receiver has it whole, for its program to take.
+  | too_large    // It exceeds the receiver's room, and nothing was delivered.
+  | unconfirmed  // No progress was confirmed for the whole patience. It may have arrived, or not.
+
+pub type Progress = idle | under_way(Transfer) | ended(Outcome)
+
+pub data Transfer {
+  to: Address,
+  offer: Offer,
+  expires: Instant,
+  ticket: Stamp? = none,
+  // Where the next piece starts, and the most that the receiver has ever confirmed.
+  next: Size = 0,
+  confirmed: Size = 0,
+  // When the last turn began in which it sent anything.
+  last_turn: Time? = none,
+} where next <= offer.size
+
+pub type Outbox {
+  pub readonly room: List<u8>,
+  piece_size: PayloadSize,
+  pub readonly next_list: Stamp,
+  pub readonly progress: Progress = :idle,
+}
+  claim if @progress is :under_way(transfer) { transfer.offer.size <= @room.size }
+
+pub fn Outbox.new(take room: List<u8>, max_payload: PayloadSize, start_number: u32) -> Outbox {
+  require max_payload >= least_payload
+
+  piece_size = max_payload - piece_overhead
+  Outbox { room, piece_size, next_list: Stamp { start: start_number } }
+}
+
+pub fn Outbox.begin(edit self, now: Time, to: Address, list: [u8], patience: Span) {
+  require @progress is :idle and list.size <= @room.size
+
+  @room[..list.size].copy_from(list)
+  offer = Offer { list: @next_list, size: list.size, patience }
+  @progress = :under_way(Transfer { to, offer, expires: now + patience })
+  @next_list = @next_list.next()
+}
+
+pub fn Outbox.take_outcome(edit self) -> Outcome? {
+  :ended(outcome) = @progress else return none
+  @progress = :idle
+  outcome
+}
+
+// When the patience runs out, unless progress is confirmed first.
+pub fn Outbox.deadline(self) -> Instant? {
+  if @progress is :under_way(transfer) { transfer.expires } else { none }
+}
+
+pub fn Outbox.check_patience(edit self, now: Time) {
+  if @deadline() is some(expires) and expires <= now { @progress = :ended(:unconfirmed) }
+}
+
+pub fn Outbox.hear(edit self, now: Time, from: Address, answer: Answer) {
+  @check_patience(now)
+  :under_way(transfer) = edit @progress else return
+  if from != transfer.to { return }
+
+  match answer {
+    :grant(list, ticket) if transfer.is_offering(list) => {
+      transfer.ticket = ticket
+      transfer.expires = now + transfer.offer.patience
+    }
+    :too_large(list) if transfer.is_offering(list) => @progress = :ended(:too_large)
+    :progress(ticket, received)
+        if transfer.ticket == ticket and received <= transfer.offer.size => {
+      // Only one station speaks at a time, so no piece is still on its way. The rest were lost.
+      transfer.next = received
+
+      // A list that was dropped starts again, and mustn't be able to do so for ever.
+      if received > transfer.confirmed {
+        transfer.confirmed = received
+        transfer.expires = now + transfer.offer.patience
+      }
+    }
+    :arrived(ticket) if transfer.ticket == ticket => @progress = :ended(:delivered)
+    else => {}
+  }
+}
+
+fn Transfer.is_offering(self, list: Stamp) -> Bool { @ticket is none and @offer.list == list }
+
+// What there is to send in the turn that began at this time. With no bytes to send, it asks for an
+// answer once in each turn: by its offer, or else by an empty piece.
+pub fn Outbox.next_note(self, turn: Time) -> Note? {
+  :under_way(transfer) = @progress else return none
+  is_new_turn = transfer.last_turn != turn
+  ticket = transfer.ticket else return if is_new_turn { :offer(transfer.offer) } else { none }
+  if transfer.next == transfer.offer.size and not is_new_turn { return none }
+  bytes = @room[transfer.next..transfer.piece_end(@piece_size)]
+  :piece(Piece { ticket, offset: transfer.next, bytes })
+}
+
+// Writes that note into `out`, which has to be just its size, and returns who it's for.
+pub fn Outbox.pop(edit self, turn: Time, edit out: [u8]) -> Address {
+  require @next_note(turn)?.size() == out.size
+
+  note.write(@next_note(turn) else panic("it has a size"), edit out)
+  :under_way(transfer) = edit @progress else panic("it has a note")
+  transfer.last_turn = turn
+  if transfer.ticket is not none { transfer.next = transfer.piece_end(@piece_size) }
+  transfer.to
+}
+
+fn Transfer.piece_end(self, piece_size: PayloadSize) -> Size {
+  min(@next + piece_size, @offer.size)
+}
