@@ -1,0 +1,115 @@
+// The receiving side of lists: room for one at a time, and a record of each sender's latest.
+
+import ../link/address { Address, everyone }
+import ../link/timing { PayloadSize, Time }
+import ./answers { Answers }
+import ./note { Answer, Offer, Piece, Stamp }
+
+// The bytes are borrowed from the station's room.
+pub data ReceivedList { from: Address, bytes: [u8] }
+
+// Whose list is in the room, and how many bytes of it.
+pub type Contents = empty | part(Address, Size) | whole(Address, Size)
+
+// This outlasts the list's stay in the room, so that a sender that missed `arrived` is told again.
+pub data Record { offer: Offer, ticket: Stamp, last_heard: Time, has_arrived: Bool = false }
+
+pub type Inbox {
+  pub readonly room: List<u8>,
+  pub readonly contents: Contents = :empty,
+  pub readonly records: List<Record?>,
+  pub readonly answers: Answers,
+  pub readonly next_ticket: Stamp,
+} where records.size == everyone
+  claim every record in @records { (record?.offer.size else 0) <= @room.size }
+  claim if @contents is :whole(_, size) { size <= @room.size }
+
+pub fn Inbox.new(take room: List<u8>, start_number: u32) -> Inbox {
+  records = List.filled<Record?>(everyone, none)
+  Inbox { room, records, answers: Answers(), next_ticket: Stamp { start: start_number } }
+}
+
+pub fn Inbox.received(self) -> ReceivedList? {
+  :whole(from, size) = @contents else return none
+  ReceivedList { from, bytes: @room[..size] }
+}
+
+pub fn Inbox.release(edit self) {
+  if @contents is :whole(_, _) { @contents = :empty }
+}
+
+// A list that has to wait gets no answer, and is offered again.
+pub fn Inbox.hear_offer(edit self, now: Time, from: Address, offer: Offer) {
+  if @records[from]?.offer != offer { @forget(from) }
+  if offer.size > @room.size { return @answers.set(from, :too_large(offer.list)) }
+  if @records[from] is none {
+    @records[from] = Record { offer, ticket: @next_ticket, last_heard: now }
+    @next_ticket = @next_ticket.next()
+  }
+
+  if @ask_for_room(now, from) is not none and @records[from] is some(record) {
+    @answers.set(from, :grant(offer.list, record.ticket))
+  } else {
+    @answers.set(from, none)
+  }
+}
+
+// A machine sends one list at a time, so one that offers another has given up its last.
+fn Inbox.forget(edit self, from: Address) {
+  @records[from] = none
+  if @contents is :part(sender, _) and sender == from { @contents = :empty }
+}
+
+pub fn Inbox.hear_piece(edit self, now: Time, from: Address, piece: Piece) {
+  record = @records[from] else return
+  if record.ticket != piece.ticket { return }
+  if record.has_arrived { return @answers.set(from, :arrived(piece.ticket)) }
+
+  var received = @ask_for_room(now, from) else return
+  if piece.offset == received and piece.bytes.size <= record.offer.size - received {
+    @room[received..received + piece.bytes.size].copy_from(piece.bytes)
+    received += piece.bytes.size
+  }
+
+  if received == record.offer.size {
+    @contents = :whole(from, received)
+    if edit @records[from] is some(kept) { kept.has_arrived = true }
+    @answers.set(from, :arrived(piece.ticket))
+  } else {
+    @contents = :part(from, received)
+    @answers.set(from, :progress(piece.ticket, received))
+  }
+}
+
+// Returns how much of this sender's list is in the room, or none if it can't have the room now.
+fn Inbox.ask_for_room(edit self, now: Time, from: Address) -> Size? {
+  edit record = @records[from] else return none
+  if record.has_arrived { return none }
+  record.last_heard = now
+
+  if @contents is :part(sender, received) and sender == from { return received }
+  if not @is_free(now) { return none }
+  @contents = :part(from, 0)
+  0
+}
+
+fn Inbox.is_free(self, now: Time) -> Bool {
+  match @contents {
+    :empty => true
+    :part(sender, _) =>
+      @records[sender] is some(record) and now - record.last_heard >= record.offer.patience
+    :whole(_, _) => false
+  }
+}
+
+pub fn Inbox.next_size(self) -> PayloadSize? { (try @answers.first()).1.size() }
+
+// Writes the next answer into `out`, which has to be just its size, and returns who it's for.
+pub fn Inbox.pop(edit self, edit out: [u8]) -> Address {
+  require @next_size() == out.size
+
+  (to, answer) = @answers.first() else panic("it has a size")
+  note.write(:answer(answer), edit out)
+  @answers.set(to, none)
+  to
+}

@@ -1,0 +1,111 @@
+const first_list = Stamp { start: 7 }
+
+fn small_inbox() -> Inbox { Inbox(List.filled(8, 0), 9) }
+fn ticket(count: u64) -> Stamp { Stamp { start: 9, count } }
+
+fn Inbox.offer(edit self, now: Time, from: Address, size: Size, list: Stamp = first_list) {
+  @hear_offer(now, from, Offer { list, size, patience: 1000 })
+}
+
+fn Inbox.piece(edit self, now: Time, from: Address, count: u64, offset: Size, bytes: Str) {
+  @hear_piece(now, from, Piece { ticket: ticket(count), offset, bytes: bytes.bytes })
+}
+
+fn Inbox.drain(edit self) -> List<(Address, Answer)> {
+  var sent = List<(Address, Answer)>()
+  while @next_size() is some(size) {
+    var out = List.filled(size, u8(0))
+    to = @pop(edit out)
+    some(:answer(answer)) = note.read(out) else panic("a receiver has no other notes")
+    sent.push((to, answer))
+  }
+
+  sent
+}
+
+fn Inbox.shown(self) -> Text? {
+  @received().map(list => "{list.from}:{list.bytes.utf8_lossy()}")
+}
+
+test "pieces are only taken in order, and the program sees none until it has all" {
+  var inbox = small_inbox()
+  for now in [10, 20] {
+    inbox.offer(now, 1, 6)
+    expect inbox.drain() == [(1, :grant(first_list, ticket(0)))]
+  }
+
+  for (offset, bytes) in [(0, "ab"), (0, "xx"), (4, "ef"), (2, "toolong")] {
+    inbox.piece(30, 1, 0, offset, bytes)
+  }
+
+  inbox.release()
+  expect inbox.drain() == [(1, :progress(ticket(0), 2))] and inbox.shown() is none
+  inbox.piece(40, 1, 0, 2, "cdef")
+  expect inbox.drain() == [(1, :arrived(ticket(0)))] and inbox.shown() == "1:abcdef"
+}
+
+test "a list that has arrived is confirmed again, and not got again, even after another" {
+  var inbox = small_inbox()
+  bytes = each("", "a")
+  for from in [Address(1), 2] {
+    inbox.offer(10, from, bytes.size)
+    expect inbox.shown() is none
+    inbox.piece(10, from, from - 1, 0, bytes)
+    expect inbox.shown() == "{from}:{bytes}"
+    inbox.release()
+  }
+
+  _ = inbox.drain()
+  inbox.offer(20, 1, bytes.size)
+  inbox.piece(20, 1, 0, 0, bytes)
+  expect inbox.drain() == [(1, :arrived(ticket(0)))] and inbox.contents is :empty
+}
+
+test "a list that's held is untouched, and one that's too large is told so meanwhile" {
+  var inbox = small_inbox()
+  inbox.offer(10, 1, 8)
+  inbox.piece(10, 1, 0, 0, "abcdefgh")
+  inbox.offer(5000, 1, 2, first_list.next())
+  inbox.piece(5000, 1, 1, 0, "xx")
+  inbox.offer(5000, 2, 9)
+  expect inbox.drain() == [(2, :too_large(first_list))] and inbox.shown() == "1:abcdefgh"
+}
+
+test "a sender's new list replaces its half-received one, whose ticket is then worthless" {
+  var inbox = small_inbox()
+  inbox.offer(10, 1, 4)
+  inbox.piece(10, 1, 0, 0, "ab")
+  inbox.offer(20, 1, 4, each(first_list.next(), Stamp { start: 8 }))
+  inbox.piece(30, 1, 0, 0, "ab")
+  inbox.piece(30, 1, 1, 2, "yz")
+  expect inbox.drain() == [(1, :progress(ticket(1), 0))]
+}
+
+test "a half-received list is dropped after its patience, and starts again if it comes back" {
+  var inbox = small_inbox()
+  inbox.offer(10, 1, 4)
+  inbox.piece(100, 1, 0, 0, "ab")
+  _ = inbox.drain()
+  inbox.offer(1099, 2, 2)
+  expect inbox.drain() == []
+  inbox.offer(1100, 2, 2)
+  inbox.piece(1110, 1, 0, 2, "cd")
+  expect inbox.drain() == [(2, :grant(first_list, ticket(1)))]
+  inbox.piece(1120, 2, 1, 0, "yz")
+  inbox.release()
+
+  inbox.piece(1130, 1, 0, 2, "cd")
+  expect inbox.drain() == [(2, :arrived(ticket(1))), (1, :progress(ticket(0), 0))]
+  inbox.piece(1140, 1, 0, 0, "abcd")
+  expect inbox.shown() == "1:abcd"
+}
+
+test "senders are answered in turn, however often one of them asks" {
+  var inbox = small_inbox(), answered = List<Address>(), out = [u8(0); 13]
+  for _ in 0..6 {
+    for from in [Address(200), 0, 254] { inbox.offer(10, from, 9) }
+    answered.push(inbox.pop(edit out))
+  }
+
+  expect answered == [200, 254, 0, 200, 254, 0]
+}
