@@ -1,7 +1,7 @@
 // The receiving side of lists: room for one at a time, and a record of each sender's latest.
 
 import ../link/address { Address, everyone }
-import ../link/timing { PayloadSize, Time }
+import ../link/timing { PayloadSize, Span, Time }
 import ./answers { Answers }
 import ./note { Answer, Offer, Piece, Stamp }
 
@@ -12,7 +12,14 @@ pub data ReceivedList { from: Address, bytes: [u8] }
 pub type Contents = empty | part(Address, Size) | whole(Address, Size)
 
 // This outlasts the list's stay in the room, so that a sender that missed `arrived` is told again.
-pub data Record { offer: Offer, ticket: Stamp, last_heard: Time, has_arrived: Bool = false }
+pub data Record {
+  offer: Offer,
+  ticket: Stamp,
+  first_heard: Time,
+  last_heard: Time,
+  longest_pause: Int = 0,
+  has_arrived: Bool = false,
+}
 
 pub type Inbox {
   pub readonly room: List<u8>,
@@ -20,13 +27,14 @@ pub type Inbox {
   pub readonly records: List<Record?>,
   pub readonly answers: Answers,
   pub readonly next_ticket: Stamp,
+  target: Span,
 } where records.size == everyone
   claim every record in @records { (record?.offer.size else 0) <= @room.size }
   claim if @contents is :whole(_, size) { size <= @room.size }
 
-pub fn Inbox.new(take room: List<u8>, start_number: u32) -> Inbox {
+pub fn Inbox.new(take room: List<u8>, target: Span, start_number: u32) -> Inbox {
   records = List.filled<Record?>(everyone, none)
-  Inbox { room, records, answers: Answers(), next_ticket: Stamp { start: start_number } }
+  Inbox { room, records, answers: Answers(), next_ticket: Stamp { start: start_number }, target }
 }
 
 pub fn Inbox.received(self) -> ReceivedList? {
@@ -43,7 +51,7 @@ pub fn Inbox.hear_offer(edit self, now: Time, from: Address, offer: Offer) {
   if @records[from]?.offer != offer { @forget(from) }
   if offer.size > @room.size { return @answers.set(from, :too_large(offer.list)) }
   if @records[from] is none {
-    @records[from] = Record { offer, ticket: @next_ticket, last_heard: now }
+    @records[from] = Record { offer, ticket: @next_ticket, first_heard: now, last_heard: now }
     @next_ticket = @next_ticket.next()
   }
 
@@ -85,10 +93,12 @@ pub fn Inbox.hear_piece(edit self, now: Time, from: Address, piece: Piece) {
 fn Inbox.ask_for_room(edit self, now: Time, from: Address) -> Size? {
   edit record = @records[from] else return none
   if record.has_arrived { return none }
+  record.longest_pause = max(record.longest_pause, now - record.last_heard)
   record.last_heard = now
+  since = record.first_heard
 
   if @contents is :part(sender, received) and sender == from { return received }
-  if not @is_free(now) { return none }
+  if not @is_free(now) or @has_waiter_from_before(since, now) { return none }
   @contents = :part(from, 0)
   0
 }
@@ -100,6 +110,21 @@ fn Inbox.is_free(self, now: Time) -> Bool {
       @records[sender] is some(record) and now - record.last_heard >= record.offer.patience
     :whole(_, _) => false
   }
+}
+
+// The room goes to the list that was first heard of, so that list after list can't keep it.
+fn Inbox.has_waiter_from_before(self, since: Time, now: Time) -> Bool {
+  @records.any(
+    each => each is some(other) and other.first_heard < since and other.is_waiting(now, @target)
+  )
+}
+
+// The room isn't kept empty for long for a sender that has died or given up. But no fixed time
+// could tell that from one that's short of spare time, so each pause that it ends earns it a longer
+// one.
+fn Record.is_waiting(self, now: Time, target: Span) -> Bool {
+  silence = now - @last_heard
+  not @has_arrived and silence < @offer.patience and silence / 2 < max(@longest_pause, target)
 }
 
 pub fn Inbox.next_size(self) -> PayloadSize? { (try @answers.first()).1.size() }

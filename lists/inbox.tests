@@ -1,6 +1,6 @@
 const first_list = Stamp { start: 7 }
 
-fn small_inbox() -> Inbox { Inbox(List.filled(8, 0), 9) }
+fn small_inbox() -> Inbox { Inbox(List.filled(8, 0), 50, 9) }
 fn ticket(count: u64) -> Stamp { Stamp { start: 9, count } }
 
 fn Inbox.offer(edit self, now: Time, from: Address, size: Size, list: Stamp = first_list) {
@@ -108,4 +108,39 @@ test "senders are answered in turn, however often one of them asks" {
   }
 
   expect answered == [200, 254, 0, 200, 254, 0]
+}
+
+// Station 3's list is held, while 2 and then 1 wait for the room. The target is 50.
+fn inbox_with_waiters(heard_from_2: [Time]) -> Inbox {
+  var inbox = small_inbox()
+  inbox.offer(0, 3, 0)
+  inbox.piece(0, 3, 0, 0, "")
+  inbox.offer(10, 2, 0)
+  inbox.offer(20, 1, 0)
+  for now in heard_from_2 { inbox.offer(now, 2, 0) }
+  inbox.release()
+  inbox
+}
+
+test "the room goes to the list that has waited longest, whoever asks first" {
+  var inbox = inbox_with_waiters([]), served = List<Address>()
+  for now in 30..33 {
+    inbox.offer(now, 3, 0, first_list.next())
+    for from in [Address(1), 2] { inbox.offer(now, from, 0) }
+    :part(from, _) = inbox.contents else panic("one of them has the room")
+    served.push(from)
+    inbox.piece(now, from, inbox.records[from]?.ticket.count else 0, 0, "")
+    inbox.release()
+  }
+
+  expect served == [2, 1, 3]
+}
+
+test "a silent waiter keeps its place for two targets or twice its longest pause, within its patience" {
+  (heard, kept_until) = each((List<Time>(), 110), ([210, 220], 620), ([910], 1910))
+  var inbox = inbox_with_waiters(heard)
+  inbox.offer(kept_until - 1, 1, 0)
+  expect inbox.contents is :empty
+  inbox.offer(kept_until, 1, 0)
+  expect inbox.contents == :part(1, 0)
 }
