@@ -27,14 +27,13 @@ pub type Inbox {
   pub readonly records: List<Record?>,
   pub readonly answers: Answers,
   pub readonly next_ticket: Stamp,
-  target: Span,
 } where records.size == everyone
   claim every record in @records { (record?.offer.size else 0) <= @room.size }
   claim if @contents is :whole(_, size) { size <= @room.size }
 
-pub fn Inbox.new(take room: List<u8>, target: Span, start_number: u32) -> Inbox {
+pub fn Inbox.new(take room: List<u8>, start_number: u32) -> Inbox {
   records = List.filled<Record?>(everyone, none)
-  Inbox { room, records, answers: Answers(), next_ticket: Stamp { start: start_number }, target }
+  Inbox { room, records, answers: Answers(), next_ticket: Stamp { start: start_number } }
 }
 
 pub fn Inbox.received(self) -> ReceivedList? {
@@ -47,7 +46,7 @@ pub fn Inbox.release(edit self) {
 }
 
 // A list that has to wait gets no answer, and is offered again.
-pub fn Inbox.hear_offer(edit self, now: Time, from: Address, offer: Offer) {
+pub fn Inbox.hear_offer(edit self, now: Time, from: Address, offer: Offer, target: Span) {
   if @records[from]?.offer != offer { @forget(from) }
   if offer.size > @room.size { return @answers.set(from, :too_large(offer.list)) }
   if @records[from] is none {
@@ -55,7 +54,7 @@ pub fn Inbox.hear_offer(edit self, now: Time, from: Address, offer: Offer) {
     @next_ticket = @next_ticket.next()
   }
 
-  if @ask_for_room(now, from) is not none and @records[from] is some(record) {
+  if @ask_for_room(now, from, target) is not none and @records[from] is some(record) {
     @answers.set(from, :grant(offer.list, record.ticket))
   } else {
     @answers.set(from, none)
@@ -68,12 +67,12 @@ fn Inbox.forget(edit self, from: Address) {
   if @contents is :part(sender, _) and sender == from { @contents = :empty }
 }
 
-pub fn Inbox.hear_piece(edit self, now: Time, from: Address, piece: Piece) {
+pub fn Inbox.hear_piece(edit self, now: Time, from: Address, piece: Piece, target: Span) {
   record = @records[from] else return
   if record.ticket != piece.ticket { return }
   if record.has_arrived { return @answers.set(from, :arrived(piece.ticket)) }
 
-  var received = @ask_for_room(now, from) else return
+  var received = @ask_for_room(now, from, target) else return
   if piece.offset == received and piece.bytes.size <= record.offer.size - received {
     @room[received..received + piece.bytes.size].copy_from(piece.bytes)
     received += piece.bytes.size
@@ -90,7 +89,7 @@ pub fn Inbox.hear_piece(edit self, now: Time, from: Address, piece: Piece) {
 }
 
 // Returns how much of this sender's list is in the room, or none if it can't have the room now.
-fn Inbox.ask_for_room(edit self, now: Time, from: Address) -> Size? {
+fn Inbox.ask_for_room(edit self, now: Time, from: Address, target: Span) -> Size? {
   edit record = @records[from] else return none
   if record.has_arrived { return none }
   record.longest_pause = max(record.longest_pause, now - record.last_heard)
@@ -98,7 +97,7 @@ fn Inbox.ask_for_room(edit self, now: Time, from: Address) -> Size? {
   since = record.first_heard
 
   if @contents is :part(sender, received) and sender == from { return received }
-  if not @is_free(now) or @has_waiter_from_before(since, now) { return none }
+  if not @is_free(now) or @has_waiter_from_before(since, now, target) { return none }
   @contents = :part(from, 0)
   0
 }
@@ -113,9 +112,9 @@ fn Inbox.is_free(self, now: Time) -> Bool {
 }
 
 // The room goes to the list that was first heard of, so that list after list can't keep it.
-fn Inbox.has_waiter_from_before(self, since: Time, now: Time) -> Bool {
+fn Inbox.has_waiter_from_before(self, since: Time, now: Time, target: Span) -> Bool {
   @records.any(
-    each => each is some(other) and other.first_heard < since and other.is_waiting(now, @target)
+    each => each is some(other) and other.first_heard < since and other.is_waiting(now, target)
   )
 }
 

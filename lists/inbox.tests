@@ -1,14 +1,15 @@
 const first_list = Stamp { start: 7 }
+const target = 50
 
-fn small_inbox() -> Inbox { Inbox(List.filled(8, 0), 50, 9) }
+fn small_inbox() -> Inbox { Inbox(List.filled(8, 0), 9) }
 fn ticket(count: u64) -> Stamp { Stamp { start: 9, count } }
 
 fn Inbox.offer(edit self, now: Time, from: Address, size: Size, list: Stamp = first_list) {
-  @hear_offer(now, from, Offer { list, size, patience: 1000 })
+  @hear_offer(now, from, Offer { list, size, patience: 1000 }, target)
 }
 
 fn Inbox.piece(edit self, now: Time, from: Address, count: u64, offset: Size, bytes: Str) {
-  @hear_piece(now, from, Piece { ticket: ticket(count), offset, bytes: bytes.bytes })
+  @hear_piece(now, from, Piece { ticket: ticket(count), offset, bytes: bytes.bytes }, target)
 }
 
 fn Inbox.drain(edit self) -> List<(Address, Answer)> {
@@ -110,7 +111,7 @@ test "senders are answered in turn, however often one of them asks" {
   expect answered == [200, 254, 0, 200, 254, 0]
 }
 
-// Station 3's list is held, while 2 and then 1 wait for the room. The target is 50.
+// Station 3's list is held, while 2 and then 1 wait for the room.
 fn inbox_with_waiters(heard_from_2: [Time]) -> Inbox {
   var inbox = small_inbox()
   inbox.offer(0, 3, 0)

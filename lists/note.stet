@@ -20,6 +20,9 @@ pub const piece_overhead = heading_size + 8
 // The size of an offer or a grant. It leaves room for a few bytes in a piece too.
 pub const least_payload = heading_size + 12
 
+// A largest payload that can carry lists.
+pub type NoteLimit = Int where least_payload <= it <= 0xffff
+
 // A name that a machine never gives twice: its start number (4), and a count since it started (8).
 // The sender stamps each list, and the receiver each ticket.
 pub data Stamp { start: u32, count: u64 = 0 }

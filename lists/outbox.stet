@@ -2,8 +2,8 @@
 
 import ../link/access { Instant }
 import ../link/address { Address }
-import ../link/timing { PayloadSize, Span, Time }
-import ./note { Answer, Note, Offer, Piece, Stamp, least_payload, piece_overhead }
+import ../link/timing { Span, Time }
+import ./note { Answer, Note, NoteLimit, Offer, Piece, Stamp, piece_overhead }
 
 pub type Outcome =
   | delivered    // The receiver has it whole, for its program to take.
@@ -26,17 +26,13 @@ pub data Transfer {
 
 pub type Outbox {
   pub readonly room: List<u8>,
-  piece_size: PayloadSize,
   pub readonly next_list: Stamp,
   pub readonly progress: Progress = :idle,
 }
   claim if @progress is :under_way(transfer) { transfer.offer.size <= @room.size }
 
-pub fn Outbox.new(take room: List<u8>, max_payload: PayloadSize, start_number: u32) -> Outbox {
-  require max_payload >= least_payload
-
-  piece_size = max_payload - piece_overhead
-  Outbox { room, piece_size, next_list: Stamp { start: start_number } }
+pub fn Outbox.new(take room: List<u8>, start_number: u32) -> Outbox {
+  Outbox { room, next_list: Stamp { start: start_number } }
 }
 
 pub fn Outbox.begin(edit self, now: Time, to: Address, list: [u8], patience: Span) {
@@ -94,26 +90,26 @@ fn Transfer.is_offering(self, list: Stamp) -> Bool { @ticket is none and @offer.
 
 // What there is to send in the turn that began at this time. With no bytes to send, it asks for an
 // answer once in each turn: by its offer, or else by an empty piece.
-pub fn Outbox.next_note(self, turn: Time) -> Note? {
+pub fn Outbox.next_note(self, turn: Time, limit: NoteLimit) -> Note? {
   :under_way(transfer) = @progress else return none
   is_new_turn = transfer.last_turn != turn
   ticket = transfer.ticket else return if is_new_turn { :offer(transfer.offer) } else { none }
   if transfer.next == transfer.offer.size and not is_new_turn { return none }
-  bytes = @room[transfer.next..transfer.piece_end(@piece_size)]
+  bytes = @room[transfer.next..transfer.piece_end(limit)]
   :piece(Piece { ticket, offset: transfer.next, bytes })
 }
 
 // Writes that note into `out`, which has to be just its size, and returns who it's for.
-pub fn Outbox.pop(edit self, turn: Time, edit out: [u8]) -> Address {
-  require @next_note(turn)?.size() == out.size
+pub fn Outbox.pop(edit self, turn: Time, limit: NoteLimit, edit out: [u8]) -> Address {
+  require @next_note(turn, limit)?.size() == out.size
 
-  note.write(@next_note(turn) else panic("it has a size"), edit out)
+  note.write(@next_note(turn, limit) else panic("it has a size"), edit out)
   :under_way(transfer) = edit @progress else panic("it has a note")
   transfer.last_turn = turn
-  if transfer.ticket is not none { transfer.next = transfer.piece_end(@piece_size) }
+  if transfer.ticket is not none { transfer.next = transfer.piece_end(limit) }
   transfer.to
 }
 
-fn Transfer.piece_end(self, piece_size: PayloadSize) -> Size {
-  min(@next + piece_size, @offer.size)
+fn Transfer.piece_end(self, limit: NoteLimit) -> Size {
+  min(@next + limit - piece_overhead, @offer.size)
 }

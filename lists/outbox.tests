@@ -3,7 +3,7 @@ const ticket = Stamp { start: 9, count: 3 }
 
 // Ten bytes for station 2 were handed over at 100, with a patience of 1000. A piece holds four.
 fn offering() -> Outbox {
-  var outbox = Outbox(List.filled(20, 0), 25, 7)
+  var outbox = Outbox(List.filled(20, 0), 7)
   outbox.begin(100, 2, "0123456789", 1000)
   outbox
 }
@@ -17,9 +17,9 @@ fn granted() -> Outbox {
 // All that it sends in a turn with no end of spare time.
 fn Outbox.drain(edit self, turn: Time) -> List<Text> {
   var sent = List<Text>()
-  while @next_note(turn)?.size() is some(size) {
+  while @next_note(turn, 25)?.size() is some(size) {
     var out = List.filled(size, u8(0))
-    expect @pop(turn, edit out) == 2
+    expect @pop(turn, 25, edit out) == 2
     sent.push(match note.read(out) {
       some(:offer(offer)) => "list {offer.list.count} of {offer.size}, for {offer.patience}"
       some(:piece(piece)) if piece.ticket == ticket => "{piece.offset}:{piece.bytes.utf8_lossy()}"
