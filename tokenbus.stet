@@ -15,6 +15,10 @@ import ./link/address
 import ./link/frame { header_size, is_frame, is_message }
 import ./link/queue { Entry, Queue, entry_overhead, room_taken }
 import ./link/timing
+import ./lists/exchange { Exchange }
+import ./lists/inbox
+import ./lists/note { NoteLimit }
+import ./lists/outbox
 
 pub type Rotations = timing.Rotations
 
@@ -22,7 +26,9 @@ pub type PayloadSize = timing.PayloadSize
 
 pub type Address = address.Address
 pub type Message = frame.Message
+pub type Outcome = outbox.Outcome
 pub type Priority = frame.Priority
+pub type ReceivedList = inbox.ReceivedList
 pub type Settings = timing.Settings
 pub type Span = timing.Span
 pub type Standing = access.Standing
@@ -31,11 +37,17 @@ pub type Time = timing.Time
 // A message to this address goes to all other stations.
 pub const everyone: u8 = address.everyone
 
+// Lists need a `max_payload` of at least this.
+pub const least_list_payload = note.least_payload
+
 // The sizes are those of the two queues, in bytes. A message takes three more than its payload.
 pub type Station<urgent_bytes, bulk_bytes> {
   internal readonly link: Access,
   urgent: Queue<urgent_bytes>,
   bulk: Queue<bulk_bytes>,
+  lists: Exchange?,
+  // Whether its last bulk frame was for a list.
+  sent_list_last: Bool = false,
 }
   // No message that could never be sent is blocking a queue.
   claim every entry in @bulk.entries { entry.payload.size <= @link.settings.max_payload }
@@ -48,6 +60,16 @@ pub type Station<urgent_bytes, bulk_bytes> {
   claim every pub method except [send, poll] {
     every priority: Priority { @queued(priority) == (old self).queued(priority) }
   }
+
+// The memory that a host gives a station for lists.
+pub type ListRoom { exchange: Exchange }
+
+// Sets aside this many bytes for a list in each direction. Nothing allocates after this.
+// `start_number` has to differ each time that a station is made for this address. Take it from a
+// counter that survives a power cut, or at random.
+pub fn ListRoom.new(sending: Size, receiving: Size, start_number: u32) -> ListRoom {
+  ListRoom { exchange: Exchange(sending, receiving, start_number) }
+}
 
 // The reservation would overrun the target rotation even with no other station on the cable.
 pub data ReservationTooLarge {}
@@ -70,14 +92,37 @@ NotQueued is Shown {
   }
 }
 
+// Another list is under way until its outcome has been taken.
+pub type ListRefused =
+  | another_under_way
+  | for_everyone
+  | for_itself
+  | over_room
+  | not_set_up
+  | max_payload_too_small
+
+ListRefused is Shown {
+  fn text(self) -> Text {
+    match self {
+      :another_under_way => "another list is under way, or its outcome hasn't been taken"
+      :for_everyone => "a list can't be for everyone"
+      :for_itself => "a list can't be for the station that sends it"
+      :over_room => "the list is longer than the station's room for sending"
+      :not_set_up => "the station has no room for lists"
+      :max_payload_too_small => "the settings' max_payload is too small to carry lists"
+    }
+  }
+}
+
 // The station starts outside the circle, and joins by itself if the settings match and there's
 // room. No other station on the cable may have its address. `reservation` is its time for urgent
-// messages on each turn.
+// messages on each turn. With no `list_room`, it ignores lists.
 pub fn Station.new(
   settings: Settings,
   own_address: Address,
   reservation: Span,
   now: Time,
+  take list_room: ListRoom? = none,
 ) -> Station<urgent_bytes, bulk_bytes> fails ReservationTooLarge {
   claim never allocates
   claim fails == (settings.share(reservation) + settings.overrun() > settings.target)
@@ -94,7 +139,8 @@ pub fn Station.new(
   }
 
   link = Access.new(settings, own_address, reservation, now) else fail ReservationTooLarge {}
-  Station { link, urgent: Queue.new(), bulk: Queue.new() }
+  lists = if take list_room is some(room) { take room.exchange } else { none }
+  Station { link, urgent: Queue.new(), bulk: Queue.new(), lists }
 }
 
 // Queues a message, which is sent once, on one of the station's turns.
@@ -136,6 +182,47 @@ fn push<n>(edit messages: Queue<n>, to: u8, payload: [u8]) fails NotQueued {
   if not messages.push(to, payload) { fail :queue_full }
 }
 
+// Copies a list into the station's room, and sends it until it has an outcome. It's `unconfirmed`
+// if the receiver confirms no progress for as long as `patience`.
+pub fn Station.send_list(edit self, now: Time, to: u8, list: [u8], patience: Span)
+    fails ListRefused {
+  claim never allocates
+  claim never panics
+
+  if @link.settings.max_payload < least_list_payload { fail :max_payload_too_small }
+  edit lists = @lists else fail :not_set_up
+  receiver = Address.of(to) else fail :for_everyone
+  if receiver == @link.address { fail :for_itself }
+  if list.size > lists.outbox.room.size { fail :over_room }
+  if lists.outbox.progress is not :idle { fail :another_under_way }
+  lists.outbox.begin(now, receiver, list, patience)
+}
+
+// Returns each list's outcome once. It can come with any `poll` or `signal_ended`.
+pub fn Station.take_outcome(edit self) -> Outcome? {
+  claim never allocates
+  claim never panics
+
+  edit lists = @lists else return none
+  lists.outbox.take_outcome()
+}
+
+// The whole list that a `signal_ended` has completed, until it's released.
+pub fn Station.received_list(self) -> ReceivedList? {
+  claim never allocates
+  claim never panics
+
+  (try @lists).inbox.received()
+}
+
+// Frees the room for the next list. It does nothing unless there's a whole one.
+pub fn Station.release_list(edit self) {
+  claim never allocates
+  claim never panics
+
+  if edit @lists is some(lists) { lists.inbox.release() }
+}
+
 // Call this when another station's signal, or noise, reaches this one. If that was while this one
 // was sending, call it when the sending ends. Don't report the station's own echo.
 pub fn Station.signal_began(edit self) {
@@ -172,7 +259,12 @@ pub fn Station.signal_ended(edit self, now: Time, bytes: [u8]) -> Message? {
   match if is_skipped { none } else { frame.read(bytes) } {
     none => @link.hear_noise(now)
     some(:control(from, control)) => @link.hear_control(now, from, control)
-    some(:list(_)) => @link.hear_message(now)
+    some(:list(list)) => {
+      @link.hear_message(now)
+      if list.to == @link.address and edit @lists is some(lists) {
+        lists.hear(now, list.from, list.payload, @link.settings.target)
+      }
+    }
     some(:message(message)) => {
       @link.hear_message(now)
       if message.to == @link.address or message.to == everyone { return message }
@@ -184,7 +276,10 @@ pub fn Station.signal_ended(edit self, now: Time, bytes: [u8]) -> Message? {
 
 // When to call `poll`, or none if there's nothing to do until a signal ends. Ask again after each
 // call that changes the station, apart from `send`. To poll early does no harm.
-pub fn Station.deadline(self) -> Int? { @link.deadline() }
+pub fn Station.deadline(self) -> Int? {
+  expires = @lists?.outbox.deadline() else return @link.deadline()
+  min(expires, @link.deadline() else expires)
+}
 
 // If it's time to speak, writes a frame at the start of `out`, and returns its size.
 pub fn Station.poll(edit self, now: Time, edit out: [u8]) -> Size? {
@@ -212,7 +307,7 @@ pub fn Station.poll(edit self, now: Time, edit out: [u8]) -> Size? {
     (old @link).has_token() and old @link.turn.spare > 0
   }
 
-  claim if (old @link).has_token() and (old self).deadline() is some(due) and due <= now {
+  claim if (old @link).has_token() and (old @link).deadline() is some(due) and due <= now {
     (priority_of(out[..result else 0]) == :urgent)
       == ((old self).queued(:urgent).first() is some(entry)
         and @settings().message_cost(entry.payload.size) <= old @link.turn.reserved)
@@ -225,24 +320,53 @@ pub fn Station.poll(edit self, now: Time, edit out: [u8]) -> Size? {
 
   // No frame of a turn puts off the time by which it has to end, if the host is within its slot.
   claim if (old @link).can_speak()
-      and (old self).deadline() is some(due)
+      and (old @link).deadline() is some(due)
       and due <= now <= due + @settings().slot {
     result is some(size)
       and @link.quiet_since == now + size
       and if @link.has_token() { @link.turn_ends() <= (old @link).turn_ends() }
   }
 
-  // To poll early does no harm.
+  // To poll early does no harm, and nor does a poll that's only for a list's patience.
   claim if now < ((old self).deadline() else now + 1) {
     result is none and identical(self, old self)
   }
 
+  claim if now < ((old @link).deadline() else now + 1) { result is none and @link == old @link }
+
+  if edit @lists is some(lists) { lists.outbox.check_patience(now) }
+
+  // Lists and bulk messages take turns, a frame each.
+  message_size = @bulk.next_size()
+  note_size = if @sent_list_last and message_size is not none { none } else { @next_note_size() }
+
   from = @link.address
-  match try @link.poll(now, @urgent.next_size(), @bulk.next_size()) {
+  match try @link.poll(now, @urgent.next_size(), note_size else message_size) {
     :send(control) => frame.write_control(from, control, edit out)
     :send_queued(:urgent) => write_next(edit @urgent, from, :urgent, edit out)
-    :send_queued(:bulk) => write_next(edit @bulk, from, :bulk, edit out)
+    :send_queued(:bulk) => {
+      @sent_list_last = note_size is not none
+      if note_size is some(size) {
+        @write_note(size, edit out)
+      } else {
+        write_next(edit @bulk, from, :bulk, edit out)
+      }
+    }
   }
+}
+
+// A station whose payloads are too small for lists doesn't even answer one.
+fn Station.next_note_size(self) -> PayloadSize? {
+  (try @lists).next_size(try @link.arrived, try NoteLimit.of(@link.settings.max_payload))
+}
+
+fn Station.write_note(edit self, size: PayloadSize, edit out: [u8]) -> Size {
+  require @next_note_size() == size and timing.envelope_size + size <= out.size
+
+  edit lists = @lists else panic("it has a note")
+  turn = @link.arrived else panic("it has a note")
+  to = lists.pop(turn, @link.settings.max_payload, edit out[header_size..header_size + size])
+  frame.seal_list(@link.address, to, size, edit out)
 }
 
 fn write_next<n>(

@@ -3,7 +3,7 @@ const test_settings = Settings { target: 1000, slot: 4, max_payload: 100 }
 type Small = Station<32, 128>
 
 // Two stations on a cable with no delay. Each step lets the one with the earlier deadline speak.
-type Pair { stations: List<Small>, received: List<Text> = [] }
+type Pair { stations: List<Small>, received: List<Text> = [], kinds: List<u8> = [], now: Time = 0 }
 
 fn Pair.new() -> Pair {
   Pair { stations: [Small(test_settings, 1, 20, 0), Small(test_settings, 2, 20, 0)] }
@@ -16,6 +16,8 @@ fn Pair.step(edit self) {
   size = @stations[speaker].poll(now, edit out) else return
   edit listener = @stations[1 - speaker]
   listener.signal_began()
+  @kinds.push(out[0])
+  @now = now + size
   if listener.signal_ended(now + size, out[..size]) is some(message) {
     @received.push("{message.from} {message.priority.name} {message.payload.utf8_lossy()}")
   }
@@ -92,4 +94,71 @@ test "`invite_every` runs from 1 to 16, so that recovery can't take longer" {
 
   expect Rotations.of(each(0, 17, 100)) is none
   expect Settings { target: 1000 }.invite_every == 4
+}
+
+fn with_lists(address: Address, settings: Settings = test_settings) -> Small {
+  Small(settings, address, 20, 0, ListRoom(sending: 1000, receiving: 1000, start_number: 1))
+}
+
+test "two stations send each other a list at once, down to the least payload" {
+  settings = Settings { ..test_settings, max_payload: each(least_list_payload, 100) }
+  var pair = Pair { stations: [with_lists(1, settings), with_lists(2, settings)] }
+  lists = [List.filled_by(1000, i => u8(i % 251)), List.filled_by(999, i => u8(i % 13))]
+  for from in 0..2 {
+    pair.stations[from].send_list(0, u8(2 - from), lists[from], 10_000)
+  }
+
+  for _ in 0..1000 { pair.step() }
+
+  expect pair.received == []
+  for index, edit station in pair.stations {
+    expect station.received_list() == ReceivedList { from: u8(2 - index), bytes: lists[1 - index] }
+    expect station.take_outcome() == :delivered and station.take_outcome() is none
+    station.release_list()
+    expect station.received_list() is none
+  }
+}
+
+test "a list is refused at once, with the reason" {
+  var station = with_lists(1)
+  expect station.send_list(0, everyone, "a", 10) fails :for_everyone
+  expect station.send_list(0, 1, "a", 10) fails :for_itself
+  expect station.send_list(0, 2, [0; 1001], 10) fails :over_room
+  expect station.send_list(0, 2, [0; 1000], 10) succeeds
+  expect station.send_list(0, 3, "a", 10) fails :another_under_way
+
+  // An outcome can't be overwritten before the program has seen it.
+  var out = [u8(0); 107]
+  _ = station.poll(10, edit out)
+  expect station.send_list(10, 3, "a", 10) fails :another_under_way
+  expect station.take_outcome() == :unconfirmed
+  expect station.send_list(10, 3, "a", 10) succeeds
+
+  station = Small(test_settings, 1, 20, 0)
+  expect station.send_list(0, 2, "", 10) fails :not_set_up
+  station = with_lists(1, Settings { ..test_settings, max_payload: 24 })
+  expect station.send_list(0, 2, "", 10) fails :max_payload_too_small
+}
+
+test "the patience runs for a station that has left, or that never hears the cable fall silent" {
+  var station = with_lists(1), out = [u8(0); 107]
+  if each(true, false) { station.leave() } else { station.signal_began() }
+  station.send_list(100, 2, "a", 50_000)
+  expect station.deadline() == 50_100
+  expect station.poll(50_099, edit out) is none and station.take_outcome() is none
+  expect station.poll(50_100, edit out) is none and station.take_outcome() == :unconfirmed
+  expect station.deadline() is none
+}
+
+test "a list and bulk messages take turns, and a message may look just like a list's frame" {
+  var pair = Pair { stations: [with_lists(1), with_lists(2)] }
+  pair.stations[0].send_list(0, 2, [7; 1000], 10_000)
+  while pair.kinds.count(kind => kind == 8) < 3 { pair.step() }
+
+  offer = concat([[1], [0; 24]])
+  for _ in 0..3 { pair.stations[0].send(:bulk, 2, offer) }
+  pair.kinds.clear()
+  for _ in 0..100 { pair.step() }
+  expect pair.kinds[..6] == [2, 8, 2, 8, 2, 8]
+  expect pair.received.size == 3 and pair.stations[1].received_list()?.bytes.size == 1000
 }

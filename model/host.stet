@@ -93,7 +93,7 @@ fn speak(edit station: Node, step: Step) -> Pass? {
   }
 
   slot = station.settings().slot
-  due = station.deadline() else panic("a holder has a deadline")
+  due = station.link.deadline() else panic("a holder has a deadline")
   var out = List.filled(station.settings().longest_frame(), u8(0))
   size = station.poll(due + min(step.lateness, slot), edit out) else panic("a holder speaks")
   match frame.read(out[..size]) {
@@ -119,7 +119,7 @@ fn hear_replies(edit station: Node, replies: [Reply]) {
 
     // Any other frame would have to come from a second token.
     if frame.read(reply.bytes) is none | some(:control(_, :answer(_))) {
-      closes = station.deadline() else panic("a holder has a deadline")
+      closes = station.link.deadline() else panic("a holder has a deadline")
       station.signal_began()
       _ = station.signal_ended(max(closes - 1 - reply.margin, 0), reply.bytes)
     }
