@@ -6,7 +6,9 @@
 pub module
 
 import random
-import ./tokenbus { Address, Message, Settings, Span, Standing, Station, Time }
+import ./tokenbus {
+  Address, ListRoom, Message, Outcome, ReceivedList, Settings, Span, Standing, Station, Time,
+}
 
 pub data Machine {
   address: Address,
@@ -17,6 +19,8 @@ pub data Machine {
   lateness: Span = 0,
   // Its own settings, if they aren't the cable's.
   settings: Settings? = none,
+  // Its room for a list in each direction, if it's set up for lists.
+  list_room: Size? = none,
 }
 
 pub data Event { time: Time, station: Address, what: Happening }
@@ -28,6 +32,8 @@ pub type Happening =
   // since it joined has no such time.
   | got_token(Int?)
   | became(Standing)
+  | got_list(ReceivedList)  // The station holds it until `release_list` is called.
+  | list_ended(Outcome)     // The bus has taken this from the station, which can send another.
 
 pub type Probability = F64 where 0.0 <= it <= 1.0
 
@@ -52,6 +58,7 @@ pub type Bus<urgent_bytes, bulk_bytes> {
   // When each node next needs attention. This is apart from the nodes so that it's quick to scan.
   wakes: List<Int> = [],
   frame_buffer: List<u8>,
+  next_start_number: u32 = 0,
 }
 
 type Node<urgent_bytes, bulk_bytes> {
@@ -63,6 +70,7 @@ type Node<urgent_bytes, bulk_bytes> {
   reported_standing: Standing = :waiting,
   reported_turn: Time? = none,
   unreported_frame: SignalId? = none,
+  is_list_reported: Bool = false,
 }
 
 // A station can only make out a signal that it has heard alone, and from its first byte.
@@ -100,7 +108,10 @@ pub fn Bus.switch_on(edit self, machine: Machine) fails BadMachine | tokenbus.Re
   }
 
   settings = machine.settings else @settings
-  station = Station<urgent_bytes, bulk_bytes>(settings, machine.address, machine.reservation, @now)
+  room = machine.list_room.map(size => ListRoom(size, size, @next_start_number))
+  station =
+    Station<urgent_bytes, bulk_bytes>(settings, machine.address, machine.reservation, @now, room)
+  @next_start_number +%= 1
   @frame_buffer.grow_to(settings.longest_frame(), 0)
   @nodes.push(Node { machine, station })
   @wakes.push(@now)
@@ -242,6 +253,15 @@ fn Node.report<urgent_bytes, bulk_bytes, E>(
 
   if replace(edit @reported_standing, standing) != standing {
     observe(Event { time: now, station: address, what: :became(standing) })
+  }
+
+  was_list_reported = replace(edit @is_list_reported, @station.received_list() is not none)
+  if not was_list_reported and @station.received_list() is some(list) {
+    observe(Event { time: now, station: address, what: :got_list(list) })
+  }
+
+  if @station.take_outcome() is some(outcome) {
+    observe(Event { time: now, station: address, what: :list_ended(outcome) })
   }
 
   if @unreported_frame.take() is some(id) {

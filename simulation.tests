@@ -55,6 +55,7 @@ test "the first moments of a circle, worked by hand" {
       :received(message) => "received {message.payload.utf8_lossy()}"
       :got_token(rotation) => "got the token after {rotation else 0}"
       :became(standing) => "became {standing.name}"
+      :got_list(_) | :list_ended(_) => panic("nobody sends a list")
     }
 
     log.push("{event.time - (start else 0)}: {event.station} {what}")
@@ -256,15 +257,18 @@ test "an observer that stops the run when a station has left doesn't destroy its
 fn morning(seed: Int, stop_rate: Probability) -> List<Text> {
   var bus = SmallBus(test_settings, 3), plot = random.new(seed), stops = random.new(seed + 1)
   for place in 0..4 {
-    bus.switch_on(Machine { address: u8(place), reservation: 50, place })
+    bus.switch_on(Machine { address: u8(place), reservation: 50, place, list_room: 200 })
   }
 
   bus.damage_frames(0.02, seed)
 
   var log = List<Text>()
   for until in 2500..6000 by 250 {
+    now = bus.now
     edit station = bus.station(u8(plot.below(4))) else panic("it's switched on")
     station.send(tokenbus.Priority.all[plot.below(2)], tokenbus.everyone, [u8(plot.below(256))])
+    station.release_list()
+    station.send_list(now, u8(plot.below(4)), plot.bytes(plot.below(200)), 1500) catch _ {}
     if plot.chance(0.2) { station.leave() } else { station.rejoin() }
     if plot.chance(0.1) { bus.jam(1, 40) }
     while bus.now < until {
@@ -284,6 +288,8 @@ fn describe(event: Event) -> Text {
     :received(message) => "received {codec.hex(message.payload)}"
     :got_token(rotation) => "got the token after {rotation else 0}"
     :became(standing) => "became {standing.name}"
+    :got_list(list) => "got {codec.hex(list.bytes)} from {list.from}"
+    :list_ended(outcome) => "was told {outcome.name}"
   }
 
   "{event.time}: {event.station} {what}"

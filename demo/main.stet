@@ -114,7 +114,7 @@ fn Tally.note(edit self, event: Event) {
     :became(:refused) => announce(event, "is refused")
     :became(:mismatched) => announce(event, "has other settings")
     :became(:left) => announce(event, "leaves")
-    :became(:waiting | :invited) | :sent(_) => {}
+    :became(:waiting | :invited) | :sent(_) | :got_list(_) | :list_ended(_) => {}
   }
 }
 

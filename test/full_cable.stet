@@ -39,7 +39,7 @@ fn main() -> u8 {
         lists_from.add(message.from)
         if message.payload != list { wrong_lists += 1 }
       }
-      :sent(_) | :became(_) => {}
+      :sent(_) | :became(_) | :got_list(_) | :list_ended(_) => {}
     })
   }
 

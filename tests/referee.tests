@@ -19,7 +19,7 @@ pub type Referee {
 }
 
 // These are in the order of their codes, from 1.
-type Kind = urgent | bulk | token | farewell | invitation | roll_call | answer
+type Kind = urgent | bulk | token | farewell | invitation | roll_call | answer | list
 type SeenFrame { kind: Kind, from: u8, to: u8, body: [u8], size: Int }
 
 fn SeenFrame.of(bytes: [u8]) -> SeenFrame {
@@ -105,8 +105,9 @@ fn SeenTurn.check_spare_time(
   is_bulk_waiting: Bool,
 ) {
   match frame.kind {
-    // Bulk and invitations start within the spare time, both by their costs and by the clock.
-    :bulk | :invitation => {
+    // Bulk, lists and invitations start within the spare time, both by their costs and by the
+    // clock.
+    :bulk | :list | :invitation => {
       expect @spare_used < @spare
       expect time - pause - @urgent_time < @start + @spare
       @spare_used += pause + frame.size + if frame.kind is :invitation { 2 * pause + 7 } else { 0 }

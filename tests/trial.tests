@@ -4,6 +4,7 @@ import random
 import ../simulation { Bus, Machine }
 import ../tokenbus { Priority, Settings, Station }
 import ./fault_log { Burst, FaultLog }
+import ./list_log { ListLog }
 import ./mail { Letter, Mail }
 import ./referee { Referee, fits, travel_time }
 import ./reports { Report }
@@ -22,6 +23,8 @@ pub type Trial {
   // The machines that share an address, by their labels.
   twins: Map<u8, Machine> = Map(),
   pub mail: Mail = Mail.new(),
+  pub lists: ListLog = ListLog.new(),
+  pub hoarders: Set<u8> = Set(),  // Those whose programs don't release their lists.
   pub faults: FaultLog = FaultLog.new(),
   pub referee: Referee?,
   reports: Map<u8, Report> = Map(),
@@ -108,6 +111,7 @@ pub fn Trial.switch_off(edit self, address: u8) {
   _ = @absent.swap_remove(address)
   _ = @faults.deaf_since.swap_remove(address)
   @mail.forget_queues(address)
+  @lists.forget_sender(address)
 }
 
 pub fn Trial.jam(edit self, place: Int, duration: Int) {
@@ -183,7 +187,31 @@ fn Trial.offer(edit self, from: u8, priority: Priority) -> Bool {
   true
 }
 
+pub fn Trial.send_list(edit self, from: u8, to: u8, bytes: [u8], patience: Int) {
+  now = @bus.now
+  edit station = @bus.station(from) else panic("it's running")
+  station.send_list(now, to, bytes, patience)
+  @lists.hand_over(now, from, to, bytes, patience)
+}
+
 pub fn Trial.watch(edit self, duration: Int) {
+  until = @bus.now + duration
+  while @watch_for_news(until - @bus.now) {}
+}
+
+data ListNews {}
+
+// Stops early, and returns true, when a list arrives or has its outcome.
+pub fn Trial.watch_for_news(edit self, duration: Int) -> Bool {
+  for address in copy @lists.held.keys() {
+    edit station = @bus.station(address) else continue
+    @lists.check_held(address, station.received_list())
+    if not @hoarders.has(address) {
+      station.release_list()
+      _ = @lists.held.swap_remove(address)
+    }
+  }
+
   @bus.run(duration, event => match event.what {
     :sent(frame) => {
       // One twin can get in, if the others were switched on too late to hear its invitation.
@@ -191,6 +219,7 @@ pub fn Trial.watch(edit self, duration: Int) {
       if edit @referee is some(judge) { judge.see(event.time, frame, @machines, @mail) }
 
       @mail.see_sent(event.time, frame)
+      @lists.see_sent(event.time, frame, @settings)
       @faults.see_sent(event.time, frame)
     }
     _ if @twins.has(event.station) => {}
@@ -205,7 +234,17 @@ pub fn Trial.watch(edit self, duration: Int) {
       report_of(edit @reports, event.station).see_standing(standing)
     }
     :got_token(rotation) => report_of(edit @reports, event.station).see_token(event.time, rotation)
-  })
+    :got_list(list) => {
+      @lists.see_got(event.time, event.station, list)
+      fail ListNews {}
+    }
+    :list_ended(outcome) => {
+      @lists.see_outcome(event.time, event.station, outcome, @machines)
+      fail ListNews {}
+    }
+  }) catch ListNews(_) {
+    return true
+  }
 
   for address, report in @reports {
     if @bus.station(address) is some(station) {
@@ -214,6 +253,8 @@ pub fn Trial.watch(edit self, duration: Int) {
   }
 
   if @referee is some(judge) { judge.check_waits(@bus.now) }
+  @lists.check_waits(@bus.now, @settings)
+  false
 }
 
 fn report_of(reports: Map<u8, Report>, address: u8) -> edit Report {
