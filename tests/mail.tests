@@ -59,6 +59,15 @@ pub fn Mail.check_none_lost(self, since: Int, until: Int, listeners: [u8]) {
   }
 }
 
+// How many of this sender's bulk messages have arrived anywhere.
+pub fn Mail.bulk_received(self, sender: u8) -> Int {
+  @posted.count(
+    (key, posted) => key.0 == sender
+      and posted.letter.priority is :bulk
+      and not posted.received_by.is_empty()
+  )
+}
+
 pub fn Mail.backlog(self, from: u8) -> Int {
   Priority.all.sum(priority => @queues.get((from, priority))?.size else 0)
 }

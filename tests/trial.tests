@@ -181,6 +181,11 @@ fn Trial.offer(edit self, from: u8, priority: Priority) -> Bool {
   if longest < 0 { return false }
   payload = @rng.bytes(@up_to(min(longest, settings.max_payload)))
   to = if @rng.chance(0.3) { 255 } else { @rng.choice(@running) else 255 }
+  @send(from, priority, to, payload)
+}
+
+// Returns false if the queue is full.
+pub fn Trial.send(edit self, from: u8, priority: Priority, to: u8, payload: [u8]) -> Bool {
   edit station = @bus.station(from) else panic("it's running")
   station.send(priority, to, payload) catch :queue_full { return false }
   @mail.queue(from, Letter { priority, to, payload })
