@@ -101,6 +101,14 @@ test "a half-received list is dropped after its patience, and starts again if it
   expect inbox.shown() == "1:abcd"
 }
 
+test "a half-received list goes on after any silence, if no other has asked for the room" {
+  var inbox = small_inbox()
+  inbox.offer(10, 1, 4)
+  inbox.piece(100, 1, 0, 0, "ab")
+  inbox.piece(9000, 1, 0, 2, "cd")
+  expect inbox.shown() == "1:abcd"
+}
+
 test "senders are answered in turn, however often one of them asks" {
   var inbox = small_inbox(), answered = List<Address>(), out = [u8(0); 13]
   for _ in 0..6 {
