@@ -3,22 +3,31 @@ const test_settings = Settings { target: 1000, slot: 4, max_payload: 100 }
 type Small = Station<32, 128>
 
 // Two stations on a cable with no delay. Each step lets the one with the earlier deadline speak.
-type Pair { stations: List<Small>, received: List<Text> = [], kinds: List<u8> = [], now: Time = 0 }
+type Pair {
+  stations: List<Small>,
+  received: List<Text> = [],
+  kinds: List<u8> = [],  // Of the frames that were sent.
+  now: Time = 0,
+  clocks_started: [Time; 2] = [0, 0],
+}
 
 fn Pair.new() -> Pair {
   Pair { stations: [Small(test_settings, 1, 20, 0), Small(test_settings, 2, 20, 0)] }
 }
 
 fn Pair.step(edit self) {
-  speaker = @stations.find_min_by(station => station.deadline() else Int.max_value()) else return
-  now = @stations[speaker].deadline() else return
+  due = [0, 1].map(
+    i => (@stations[i].deadline() else panic("the cable is silent")) + @clocks_started[i]
+  )
+  speaker = if due[0] <= due[1] { 0 } else { 1 }
+  @now = max(@now, due[speaker])
   var out = [u8(0); 107]
-  size = @stations[speaker].poll(now, edit out) else return
+  size = @stations[speaker].poll(@now - @clocks_started[speaker], edit out) else return
+  @kinds.push(out[0])
+  @now += size
   edit listener = @stations[1 - speaker]
   listener.signal_began()
-  @kinds.push(out[0])
-  @now = now + size
-  if listener.signal_ended(now + size, out[..size]) is some(message) {
+  if listener.signal_ended(@now - @clocks_started[1 - speaker], out[..size]) is some(message) {
     @received.push("{message.from} {message.priority.name} {message.payload.utf8_lossy()}")
   }
 }
@@ -161,4 +170,59 @@ test "a list and bulk messages take turns, and a message may look just like a li
   for _ in 0..100 { pair.step() }
   expect pair.kinds[..6] == [2, 8, 2, 8, 2, 8]
   expect pair.received.size == 3 and pair.stations[1].received_list()?.bytes.size == 1000
+}
+
+test "a station that restarts with its clock at 0 neither mixes two lists nor gets one again" {
+  var pair = Pair { stations: [with_lists(1), with_lists(2)] }
+  (restarted, steps) = (each(0, 1), each(0..60))
+  pair.stations[0].send_list(0, 2, [1; 200], 20_000)
+  for _ in 0..steps { pair.step() }
+
+  var got = List<List<u8>>(), outcomes = List<Outcome>()
+  pair.collect(edit got, edit outcomes)
+  pair.clocks_started[restarted] = pair.now
+  pair.stations[restarted] = Small(test_settings, u8(restarted + 1), 20, 0, ListRoom(200, 200, 0))
+  if restarted == 0 { pair.stations[0].send_list(0, 2, [2; 200], 20_000) }
+  while pair.now < 50_000 {
+    pair.step()
+    pair.collect(edit got, edit outcomes)
+  }
+
+  (first, second) = (List.filled(200, u8(1)), List.filled(200, u8(2)))
+  if restarted == 0 {
+    expect (got == [first, second] or got == [second]) and outcomes.last() == :delivered
+  } else {
+    expect outcomes.size == 1 and (got == [first] or (got == [] and outcomes == [:unconfirmed]))
+  }
+}
+
+fn Pair.collect(edit self, edit got: List<List<u8>>, edit outcomes: List<Outcome>) {
+  if @stations[1].received_list() is some(list) { got.push(list.bytes) }
+  @stations[1].release_list()
+  if @stations[0].take_outcome() is some(outcome) { outcomes.push(outcome) }
+}
+
+// The stamps are small, so that they often match the station's own.
+data Forgery { from: Address, code: u8, stamp: Bool, number: u8, rest: List<u8> }
+
+test "no notes with good checksums crash a station, or reach its program as messages" (
+  forgeries: List<Forgery>,
+) {
+  settings = Settings { ..test_settings, max_payload: each(24, 25, 100) }
+  var pair = Pair { stations: [with_lists(1, settings), with_lists(2, settings)] }
+  pair.stations[0].send_list(0, 2, [1; 200], 20_000) catch :max_payload_too_small {}
+  for _ in 0..8 { pair.step() }
+
+  for forgery in forgeries {
+    (code, to) = (1 + forgery.code % 6, 1 + forgery.from % 2)
+    heading = concat([[code], u32(1).le_bytes(), u64(if forgery.stamp { 1 } else { 0 }).le_bytes()])
+    body = concat([heading, u64(forgery.number).le_bytes(), forgery.rest, [0; 4]])
+    size = [25, 21 + forgery.rest.size, 25, 13, 21, 13][code - 1]
+    var bytes = concat([[0; 3], body[..size], [0; 4]])
+    _ = frame.seal_list(forgery.from, to, size, edit bytes)
+    expect pair.stations[to - 1].signal_ended(pair.now, bytes) is none
+    for _ in 0..3 { pair.step() }
+  }
+
+  expect pair.received == [] and (settings.max_payload >= 25 or not pair.kinds.has(8))
 }

@@ -1,0 +1,122 @@
+// Random factories in which all the machines send each other lists at once. The log of lists and
+// the mail watch throughout, and so does the referee until there's a fault.
+
+import random
+import ../simulation { Machine }
+import ../tokenbus { Settings, least_list_payload }
+import ./trial { Load, Trial }
+
+const endless = 4_000_000_000
+
+// All of its machines fit, and most lists fit their rooms.
+fn random_factory(seed: Int) -> Trial {
+  var rng = random.new(seed)
+  slot = rng.between(1, if rng.chance(0.3) { 40 } else { 5 })
+  max_payload = least_list_payload + if rng.chance(0.3) { rng.below(3) } else { rng.below(150) }
+  target = 8 * (slot + 70) + max_payload + rng.below(1000)
+  length = rng.between(1, slot)
+  settings = Settings { target, slot, max_payload, invite_every: rng.between(1, 4) }
+  var trial = Trial(settings, length, rng.below(1 << 32))
+  for index in 0..rng.between(2, 5) {
+    trial.switch_on(Machine {
+      address: u8(index * 51 + rng.below(51)),
+      reservation: rng.below(50),
+      place: rng.between(0, length),
+      lateness: rng.between(0, slot - length),
+      list_room: rng.between(200, 400),
+    })
+  }
+
+  trial.settle(400, :quiet)
+  trial
+}
+
+// Lists often have the same size, so that only their stamps can tell them apart.
+fn hand_over_lists(edit trial: Trial, patience: Int) {
+  for from in copy trial.running {
+    to = trial.rng.choice(trial.machines.keys()) else panic("there's a machine")
+    if to == from or trial.lists.is_sending(from) { continue }
+    size = trial.rng.choice([0, 1, 100, trial.rng.below(250)]) else panic("there's a size")
+    if size <= (trial.machines.get(from)?.list_room else 0) {
+      trial.send_list(from, to, trial.rng.bytes(size), patience)
+    }
+  }
+}
+
+// Programs are slow to release their lists now and then.
+fn play(edit trial: Trial, patience: Int, load: Load) {
+  hand_over_lists(edit trial, patience)
+  trial.hoarders =
+    Set.of(copy trial.running.filter(address => Int(address) % 3 == trial.bus.now % 5))
+  trial.watch(trial.rng.below(200))
+  trial.run(trial.rng.below(if trial.rng.chance(0.2) { 30 } else { 3 }), load)
+}
+
+fn strike(edit trial: Trial, may_restart: Bool) {
+  trial.referee = none
+  victim = trial.rng.choice(trial.running) else panic("there's a machine")
+  place = trial.rng.between(0, trial.length)
+  match trial.rng.below(if may_restart { 9 } else { 6 }) {
+    0 => trial.leave_or_rejoin(victim)
+    1 => trial.jam(place, trial.rng.below(300))
+    2 => trial.cut(place)
+    3 => trial.mend()
+    4 => trial.set_deaf(victim, trial.rng.chance(0.3))
+    5 => trial.bus.damage_frames(0.1 * trial.rng.float(), trial.rng.below(1000))
+    else => {
+      _ = trial.watch_for_news(trial.rng.below(3000))
+      trial.switch_off(victim)
+      trial.switch_on(trial.machines.get(victim) else panic("it was on"))
+    }
+  }
+}
+
+// Ends all faults, and waits for every outcome.
+fn finish_all(edit trial: Trial, load: Load) {
+  trial.mend()
+  trial.bus.damage_frames(0.0, 0)
+  trial.hoarders.clear()
+  for address in copy trial.running {
+    trial.set_deaf(address, false)
+    if trial.absent.has(address) { trial.leave_or_rejoin(address) }
+  }
+
+  for _ in 0..5000 {
+    if not trial.lists.is_quiet() { trial.run(1, load) }
+  }
+
+  expect trial.lists.is_quiet()
+}
+
+test "whatever the load and the faults, no list is lost while its patience lasts" (
+  seed: u32,
+  load: Load,
+) {
+  var trial = random_factory(seed)
+  has_faults = each(false, true)
+  for _ in 0..20 {
+    if has_faults { strike(edit trial, may_restart: false) }
+    play(edit trial, endless, load)
+  }
+
+  finish_all(edit trial, load)
+  expect trial.lists.all.all(list => list.outcome is some(:delivered | :too_large))
+}
+
+test "restarts and short patience never mix lists, repeat one or give a wrong outcome" (
+  seed: u32,
+  load: Load,
+) {
+  var trial = random_factory(seed)
+  for _ in 0..40 {
+    if trial.rng.chance(0.5) { strike(edit trial, may_restart: true) }
+    play(edit trial, trial.rng.below(trial.settings.target << trial.rng.below(7)), load)
+  }
+
+  finish_all(edit trial, load)
+
+  // Nothing is left behind that stops a later list.
+  hand_over_lists(edit trial, endless)
+  finish_all(edit trial, load)
+  expect trial.lists.all.all(list => list.patience < endless or list.outcome != :unconfirmed)
+}
