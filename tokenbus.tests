@@ -214,10 +214,10 @@ test "no notes with good checksums crash a station, or reach its program as mess
   for _ in 0..8 { pair.step() }
 
   for forgery in forgeries {
-    (code, to) = (1 + forgery.code % 6, 1 + forgery.from % 2)
+    (code, to) = (1 + forgery.code % 5, 1 + forgery.from % 2)
     heading = concat([[code], u32(1).le_bytes(), u64(if forgery.stamp { 1 } else { 0 }).le_bytes()])
     body = concat([heading, u64(forgery.number).le_bytes(), forgery.rest, [0; 4]])
-    size = [25, 21 + forgery.rest.size, 25, 13, 21, 13][code - 1]
+    size = [25, 21 + forgery.rest.size, 21, 13, 13][code - 1]
     var bytes = concat([[0; 3], body[..size], [0; 4]])
     _ = frame.seal_list(forgery.from, to, size, edit bytes)
     expect pair.stations[to - 1].signal_ended(pair.now, bytes) is none

@@ -11,7 +11,7 @@ pub type Exchange { pub outbox: Outbox, pub inbox: Inbox, answered_last: Bool = 
 pub fn Exchange.new(sending: Size, receiving: Size, start_number: u32) -> Exchange {
   Exchange {
     outbox: Outbox(List.filled(sending, 0), start_number),
-    inbox: Inbox(List.filled(receiving, 0), start_number),
+    inbox: Inbox(List.filled(receiving, 0)),
   }
 }
 

@@ -3,7 +3,7 @@
 import ../link/address { Address, everyone }
 import ../link/timing { PayloadSize, Span, Time }
 import ./answers { Answers }
-import ./note { Answer, Offer, Piece, Stamp }
+import ./note { Answer, Offer, Piece }
 
 // The bytes are borrowed from the station's room.
 pub data ReceivedList { from: Address, bytes: [u8] }
@@ -14,7 +14,6 @@ pub type Contents = empty | part(Address, Size) | whole(Address, Size)
 // This outlasts the list's stay in the room, so that a sender that missed `arrived` is told again.
 pub data Record {
   offer: Offer,
-  ticket: Stamp,
   first_heard: Time,
   last_heard: Time,
   longest_pause: Int = 0,
@@ -26,14 +25,13 @@ pub type Inbox {
   pub readonly contents: Contents = :empty,
   pub readonly records: List<Record?>,
   pub readonly answers: Answers,
-  pub readonly next_ticket: Stamp,
 } where records.size == everyone
   claim every record in @records { (record?.offer.size else 0) <= @room.size }
   claim if @contents is :whole(_, size) { size <= @room.size }
 
-pub fn Inbox.new(take room: List<u8>, start_number: u32) -> Inbox {
+pub fn Inbox.new(take room: List<u8>) -> Inbox {
   records = List.filled<Record?>(everyone, none)
-  Inbox { room, records, answers: Answers(), next_ticket: Stamp { start: start_number } }
+  Inbox { room, records, answers: Answers() }
 }
 
 pub fn Inbox.received(self) -> ReceivedList? {
@@ -50,15 +48,11 @@ pub fn Inbox.hear_offer(edit self, now: Time, from: Address, offer: Offer, targe
   if @records[from]?.offer != offer { @forget(from) }
   if offer.size > @room.size { return @answers.set(from, :too_large(offer.list)) }
   if @records[from] is none {
-    @records[from] = Record { offer, ticket: @next_ticket, first_heard: now, last_heard: now }
-    @next_ticket = @next_ticket.next()
+    @records[from] = Record { offer, first_heard: now, last_heard: now }
   }
 
-  if @ask_for_room(now, from, target) is not none and @records[from] is some(record) {
-    @answers.set(from, :grant(offer.list, record.ticket))
-  } else {
-    @answers.set(from, none)
-  }
+  received = @ask_for_room(now, from, target)
+  @answers.set(from, received.map(size => Answer.progress(offer.list, size)))
 }
 
 // A machine sends one list at a time, so one that offers another has given up its last.
@@ -69,8 +63,8 @@ fn Inbox.forget(edit self, from: Address) {
 
 pub fn Inbox.hear_piece(edit self, now: Time, from: Address, piece: Piece, target: Span) {
   record = @records[from] else return
-  if record.ticket != piece.ticket { return }
-  if record.has_arrived { return @answers.set(from, :arrived(piece.ticket)) }
+  if record.offer.list != piece.list { return }
+  if record.has_arrived { return @answers.set(from, :arrived(piece.list)) }
 
   var received = @ask_for_room(now, from, target) else return
   if piece.offset == received and piece.bytes.size <= record.offer.size - received {
@@ -81,10 +75,10 @@ pub fn Inbox.hear_piece(edit self, now: Time, from: Address, piece: Piece, targe
   if received == record.offer.size {
     @contents = :whole(from, received)
     if edit @records[from] is some(kept) { kept.has_arrived = true }
-    @answers.set(from, :arrived(piece.ticket))
+    @answers.set(from, :arrived(piece.list))
   } else {
     @contents = :part(from, received)
-    @answers.set(from, :progress(piece.ticket, received))
+    @answers.set(from, :progress(piece.list, received))
   }
 }
 

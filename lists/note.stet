@@ -2,48 +2,45 @@
 // numbers are little-endian.
 //
 //   code         12 bytes  the rest
-//   1 offer      list      size (8), patience (4)
-//   2 piece      ticket    offset (8), some of the list's bytes
-//   3 grant      list      ticket (12)
-//   4 too large  list
-//   5 progress   ticket    received (8)
-//   6 arrived    ticket
+//   1 offer      stamp     size (8), patience (4)
+//   2 piece      stamp     offset (8), some of the list's bytes
+//   3 progress   stamp     received (8)
+//   4 arrived    stamp
+//   5 too large  stamp
 //
-// The sender offers a list until it's granted a ticket, and then sends pieces under that one ticket
-// only. A receiver that restarts knows none of its old tickets, so it can't get the list again.
+// The sender offers a list until it's told of progress, even of 0 bytes, and from then on sends
+// only pieces. Pieces are ignored without their offer, so a receiver that restarts can't get a list
+// again.
 
 import ../link/timing { PayloadSize, Span }
 
 const heading_size = 13
 pub const piece_overhead = heading_size + 8
 
-// The size of an offer or a grant. It leaves room for a few bytes in a piece too.
+// The size of an offer. It leaves room for a few bytes in a piece too.
 pub const least_payload = heading_size + 12
 
 // A largest payload that can carry lists.
 pub type NoteLimit = Int where least_payload <= it <= 0xffff
 
-// A name that a machine never gives twice: its start number (4), and a count since it started (8).
-// The sender stamps each list, and the receiver each ticket.
+// A list's name, which its sender never gives twice: the start number (4), and a count (8).
 pub data Stamp { start: u32, count: u64 = 0 }
 
-// At a billion stamps a second, the count would wrap after five centuries.
+// At a billion lists a second, the count would wrap after five centuries.
 pub fn Stamp.next(self) -> Stamp { Stamp { start: @start, count: @count +% 1 } }
 
 pub data Offer { list: Stamp, size: Size, patience: Span }
-pub data Piece { ticket: Stamp, offset: Size, bytes: [u8] }
+pub data Piece { list: Stamp, offset: Size, bytes: [u8] }
 
 pub type Answer =
-  | grant(Stamp, Stamp)  // The list, and its ticket.
-  | too_large(Stamp)
-  | progress(Stamp, Size)  // The receiver has this many bytes from the list's start.
+  | progress(Stamp, Size)  // The list has the receiver's room, and this many bytes are in it.
   | arrived(Stamp)
+  | too_large(Stamp)
 
 pub type Note = offer(Offer) | piece(Piece) | answer(Answer)
 
 pub fn Answer.size(self) -> PayloadSize {
   match self {
-    :grant(_, _) => least_payload
     :progress(_, _) => heading_size + 8
     :too_large(_) | :arrived(_) => heading_size
   }
@@ -67,21 +64,16 @@ pub fn write(note: Note, edit out: [u8]) {
       out.store_le32(heading_size + 8, u32(offer.patience))
     }
     :piece(piece) => {
-      write_heading(2, piece.ticket, edit out)
+      write_heading(2, piece.list, edit out)
       out.store_le64(heading_size, u64(piece.offset))
       out[piece_overhead..].copy_from(piece.bytes)
     }
-    :answer(:grant(list, ticket)) => {
+    :answer(:progress(list, received)) => {
       write_heading(3, list, edit out)
-      out.store_le32(heading_size, ticket.start)
-      out.store_le64(heading_size + 4, ticket.count)
-    }
-    :answer(:too_large(list)) => write_heading(4, list, edit out)
-    :answer(:progress(ticket, received)) => {
-      write_heading(5, ticket, edit out)
       out.store_le64(heading_size, u64(received))
     }
-    :answer(:arrived(ticket)) => write_heading(6, ticket, edit out)
+    :answer(:arrived(list)) => write_heading(4, list, edit out)
+    :answer(:too_large(list)) => write_heading(5, list, edit out)
   }
 }
 
@@ -96,26 +88,19 @@ fn write_heading(code: u8, stamp: Stamp, edit out: [u8]) {
 // Returns none for anything but one whole note.
 pub fn read(bytes: [u8]) -> Note? {
   if bytes.size < heading_size { return none }
-  stamp = read_stamp(bytes, 1)
+  list = Stamp { start: bytes.load_le32(1), count: bytes.load_le64(5) }
   match bytes[0] {
     1 if bytes.size == least_payload => {
       patience = try Span.of(bytes.load_le32(heading_size + 8))
-      :offer(Offer { list: stamp, size: try read_size(bytes), patience })
+      :offer(Offer { list, size: try read_size(bytes), patience })
     }
     2 if bytes.size >= piece_overhead =>
-      :piece(Piece { ticket: stamp, offset: try read_size(bytes), bytes: bytes[piece_overhead..] })
-    3 if bytes.size == least_payload => :answer(:grant(stamp, read_stamp(bytes, heading_size)))
-    4 if bytes.size == heading_size => :answer(:too_large(stamp))
-    5 if bytes.size == heading_size + 8 => :answer(:progress(stamp, try read_size(bytes)))
-    6 if bytes.size == heading_size => :answer(:arrived(stamp))
+      :piece(Piece { list, offset: try read_size(bytes), bytes: bytes[piece_overhead..] })
+    3 if bytes.size == heading_size + 8 => :answer(:progress(list, try read_size(bytes)))
+    4 if bytes.size == heading_size => :answer(:arrived(list))
+    5 if bytes.size == heading_size => :answer(:too_large(list))
     else => none
   }
-}
-
-fn read_stamp(bytes: [u8], at: Size) -> Stamp {
-  require at + 12 <= bytes.size
-
-  Stamp { start: bytes.load_le32(at), count: bytes.load_le64(at + 4) }
 }
 
 fn read_size(bytes: [u8]) -> Size? {

@@ -16,10 +16,10 @@ pub data Transfer {
   to: Address,
   offer: Offer,
   expires: Instant,
-  ticket: Stamp? = none,
-  // Where the next piece starts, and the most that the receiver has ever confirmed.
+  // The most bytes that the receiver has ever confirmed, once it has given the list its room.
+  confirmed: Size? = none,
+  // Where the next piece starts.
   next: Size = 0,
-  confirmed: Size = 0,
   // When the last turn began in which it sent anything.
   last_turn: Time? = none,
 } where next <= offer.size
@@ -64,39 +64,33 @@ pub fn Outbox.hear(edit self, now: Time, from: Address, answer: Answer) {
   :under_way(transfer) = edit @progress else return
   if from != transfer.to { return }
 
+  own = transfer.offer.list
   match answer {
-    :grant(list, ticket) if transfer.is_offering(list) => {
-      transfer.ticket = ticket
-      transfer.expires = now + transfer.offer.patience
-    }
-    :too_large(list) if transfer.is_offering(list) => @progress = :ended(:too_large)
-    :progress(ticket, received)
-        if transfer.ticket == ticket and received <= transfer.offer.size => {
+    :progress(list, received) if list == own and received <= transfer.offer.size => {
       // Only one station speaks at a time, so no piece is still on its way. The rest were lost.
       transfer.next = received
 
       // A list that was dropped starts again, and mustn't be able to do so for ever.
-      if received > transfer.confirmed {
+      if received > (transfer.confirmed else -1) {
         transfer.confirmed = received
         transfer.expires = now + transfer.offer.patience
       }
     }
-    :arrived(ticket) if transfer.ticket == ticket => @progress = :ended(:delivered)
+    :arrived(list) if list == own => @progress = :ended(:delivered)
+    :too_large(list) if list == own => @progress = :ended(:too_large)
     else => {}
   }
 }
-
-fn Transfer.is_offering(self, list: Stamp) -> Bool { @ticket is none and @offer.list == list }
 
 // What there is to send in the turn that began at this time. With no bytes to send, it asks for an
 // answer once in each turn: by its offer, or else by an empty piece.
 pub fn Outbox.next_note(self, turn: Time, limit: NoteLimit) -> Note? {
   :under_way(transfer) = @progress else return none
-  is_new_turn = transfer.last_turn != turn
-  ticket = transfer.ticket else return if is_new_turn { :offer(transfer.offer) } else { none }
-  if transfer.next == transfer.offer.size and not is_new_turn { return none }
+  has_bytes = transfer.confirmed is not none and transfer.next < transfer.offer.size
+  if not has_bytes and transfer.last_turn == turn { return none }
+  if transfer.confirmed is none { return :offer(transfer.offer) }
   bytes = @room[transfer.next..transfer.piece_end(limit)]
-  :piece(Piece { ticket, offset: transfer.next, bytes })
+  :piece(Piece { list: transfer.offer.list, offset: transfer.next, bytes })
 }
 
 // Writes that note into `out`, which has to be just its size, and returns who it's for.
@@ -106,7 +100,7 @@ pub fn Outbox.pop(edit self, turn: Time, limit: NoteLimit, edit out: [u8]) -> Ad
   note.write(@next_note(turn, limit) else panic("it has a size"), edit out)
   :under_way(transfer) = edit @progress else panic("it has a note")
   transfer.last_turn = turn
-  if transfer.ticket is not none { transfer.next = transfer.piece_end(limit) }
+  if transfer.confirmed is not none { transfer.next = transfer.piece_end(limit) }
   transfer.to
 }
 

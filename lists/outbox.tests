@@ -1,5 +1,4 @@
 const first_list = Stamp { start: 7 }
-const ticket = Stamp { start: 9, count: 3 }
 
 // Ten bytes for station 2 were handed over at 100, with a patience of 1000. A piece holds four.
 fn offering() -> Outbox {
@@ -10,7 +9,7 @@ fn offering() -> Outbox {
 
 fn granted() -> Outbox {
   var outbox = offering()
-  outbox.hear(200, 2, :grant(first_list, ticket))
+  outbox.hear(200, 2, :progress(first_list, 0))
   outbox
 }
 
@@ -22,7 +21,7 @@ fn Outbox.drain(edit self, turn: Time) -> List<Text> {
     expect @pop(turn, 25, edit out) == 2
     sent.push(match note.read(out) {
       some(:offer(offer)) => "list {offer.list.count} of {offer.size}, for {offer.patience}"
-      some(:piece(piece)) if piece.ticket == ticket => "{piece.offset}:{piece.bytes.utf8_lossy()}"
+      some(:piece(piece)) if piece.list == first_list => "{piece.offset}:{piece.bytes.utf8_lossy()}"
       else => panic("a sender has no other notes")
     })
   }
@@ -30,10 +29,10 @@ fn Outbox.drain(edit self, turn: Time) -> List<Text> {
   sent
 }
 
-test "a list is offered once in each turn, until it's granted" {
+test "a list is offered once in each turn, until it's given the room" {
   var outbox = offering()
   for turn in [110, 120] { expect outbox.drain(turn) == ["list 0 of 10, for 1000"] }
-  outbox.hear(125, 2, :grant(first_list, ticket))
+  outbox.hear(125, 2, :progress(first_list, 0))
   expect outbox.drain(130) == ["0:0123", "4:4567", "8:89"]
   expect outbox.drain(140) == ["10:"]
 }
@@ -41,13 +40,13 @@ test "a list is offered once in each turn, until it's granted" {
 test "the sender goes back to the first byte that the receiver lacks" {
   var outbox = granted()
   _ = outbox.drain(210)
-  outbox.hear(220, 2, :progress(ticket, 4))
+  outbox.hear(220, 2, :progress(first_list, 4))
   expect outbox.drain(230) == ["4:4567", "8:89"]
 }
 
 test "a list has one outcome, nothing is sent after it, and the next has a new stamp" {
   (start, answer, outcome) = each(
-    (granted(), Answer.arrived(ticket), Outcome.delivered),
+    (granted(), Answer.arrived(first_list), Outcome.delivered),
     (offering(), Answer.too_large(first_list), Outcome.too_large),
   )
 
@@ -64,7 +63,7 @@ test "a list has one outcome, nothing is sent after it, and the next has a new s
   expect outbox.drain(6002) == ["list 1 of 0, for 5"]
 }
 
-test "only a grant, or more bytes than ever before, renews the patience" {
+test "only the receiver's room, or more bytes than ever before, renews the patience" {
   expect offering().deadline() == 1100
   var outbox = granted()
   expect outbox.deadline() == 1200
@@ -74,29 +73,27 @@ test "only a grant, or more bytes than ever before, renews the patience" {
     (500, 0, 1400),
     (600, 8, 1400),
   ] {
-    outbox.hear(now, 2, :progress(ticket, received))
+    outbox.hear(now, 2, :progress(first_list, received))
     expect outbox.deadline() == deadline
   }
 
   outbox.check_patience(1399)
   expect outbox.take_outcome() is none
-  outbox.hear(1400, 2, :progress(ticket, 9))
+  outbox.hear(1400, 2, :progress(first_list, 9))
   expect outbox.take_outcome() == :unconfirmed
 }
 
 test "an answer about anything else changes nothing" {
-  other = Stamp { start: 9, count: 4 }
-  (start, from, answer) = each(
-    (offering(), 3, Answer.grant(first_list, ticket)),
-    (offering(), 2, Answer.grant(Stamp { start: 6 }, ticket)),
-    (offering(), 2, Answer.too_large(first_list.next())),
-    (offering(), 2, Answer.arrived(first_list)),
-    (granted(), 2, Answer.grant(first_list, other)),
-    (granted(), 2, Answer.too_large(first_list)),
-    (granted(), 2, Answer.progress(other, 4)),
-    (granted(), 2, Answer.progress(ticket, 11)),
-    (granted(), 2, Answer.arrived(other)),
-    (granted(), 3, Answer.arrived(ticket)),
+  start = each(offering(), granted())
+  other = each(first_list.next(), Stamp { start: 6 })
+  (from, answer) = each(
+    (2, Answer.progress(other, 4)),
+    (2, Answer.arrived(other)),
+    (2, Answer.too_large(other)),
+    (2, Answer.progress(first_list, 11)),
+    (3, Answer.progress(first_list, 4)),
+    (3, Answer.arrived(first_list)),
+    (3, Answer.too_large(first_list)),
   )
 
   var outbox = copy start

@@ -126,7 +126,6 @@ test "a receiver that restarts as it gets a list doesn't get it again" {
   run_until_arrival(edit trial)
   restart(edit trial, 10)
 
-  // Another sender's list takes the first ticket of the new start.
   if each(false, true) { trial.send_list(11, 10, cutting_list(2), patience) }
   expect finish(edit trial, 1, 101_000) == :unconfirmed
   trial.send_list(1, 10, cutting_list(3), patience)
