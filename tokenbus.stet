@@ -61,6 +61,20 @@ pub type Station<urgent_bytes, bulk_bytes> {
     every priority: Priority { @queued(priority) == (old self).queued(priority) }
   }
 
+  // A list that has arrived stays as it is until the program releases it.
+  claim every pub method except [release_list] {
+    if (old self).received_list() is some(list) { @received_list() == list }
+  }
+
+  // Only its own calls can start a list or take its outcome.
+  claim every pub method except [send_list, take_outcome] {
+    if (old self).list_progress() is :under_way(_) {
+      @list_progress() is not :idle
+    } else {
+      @list_progress() == (old self).list_progress()
+    }
+  }
+
 // The memory that a host gives a station for lists.
 pub type ListRoom { exchange: Exchange }
 
@@ -188,6 +202,25 @@ pub fn Station.send_list(edit self, now: Time, to: u8, list: [u8], patience: Spa
     fails ListRefused {
   claim never allocates
   claim never panics
+  claim if fails { identical(self, old self) }
+  claim identical(@link, old @link)
+
+  // It takes every list that it has room for and could send, and keeps it just as it's given.
+  claim succeeds
+    == (@link.settings.max_payload >= 25
+      and to != everyone
+      and to != @link.address
+      and old @lists is some(before)
+      and before.outbox.progress is :idle
+      and list.size <= before.outbox.room.size)
+
+  claim if succeeds {
+    @lists is some(after)
+      and after.outbox.progress is :under_way(transfer)
+      and after.outbox.room[..transfer.offer.size] == list
+      and transfer.to == to
+      and transfer.expires == now + patience
+  }
 
   if @link.settings.max_payload < least_list_payload { fail :max_payload_too_small }
   edit lists = @lists else fail :not_set_up
@@ -202,6 +235,11 @@ pub fn Station.send_list(edit self, now: Time, to: u8, list: [u8], patience: Spa
 pub fn Station.take_outcome(edit self) -> Outcome? {
   claim never allocates
   claim never panics
+  claim if (old self).list_progress() is :ended(outcome) {
+    result == outcome and @list_progress() is :idle
+  } else {
+    result is none and @list_progress() == (old self).list_progress()
+  }
 
   edit lists = @lists else return none
   lists.outbox.take_outcome()
@@ -253,6 +291,15 @@ pub fn Station.signal_ended(edit self, now: Time, bytes: [u8]) -> Message? {
     identical(@link, after_hearing(old @link, now, from, control))
   }
 
+  // Just the list frames that are for this station reach its lists.
+  claim if frame.read(bytes) is some(:list(list))
+      and list.to == @address()
+      and old @lists is some(before) {
+    @lists == after_note(before, now, list, @settings().target)
+  } else {
+    @lists == old @lists
+  }
+
   // An idle station treats noise and other stations' messages alike, so it can skip their
   // checksums. One that's waiting for answers can't, since garbled answers may look like anything.
   is_skipped = @link.is_idle() and frame.looks_like_message_for_other(bytes, @link.address)
@@ -277,6 +324,14 @@ pub fn Station.signal_ended(edit self, now: Time, bytes: [u8]) -> Message? {
 // When to call `poll`, or none if there's nothing to do until a signal ends. Ask again after each
 // call that changes the station, apart from `send`. To poll early does no harm.
 pub fn Station.deadline(self) -> Int? {
+  // It's never later than the link's, or than the end of a list's patience.
+  claim if @link.deadline() is some(due) { result is some(time) and time <= due }
+  claim if @list_progress() is :under_way(transfer) {
+    result is some(time) and time <= transfer.expires
+  } else {
+    result == @link.deadline()
+  }
+
   expires = @lists?.outbox.deadline() else return @link.deadline()
   min(expires, @link.deadline() else expires)
 }
@@ -313,9 +368,35 @@ pub fn Station.poll(edit self, now: Time, edit out: [u8]) -> Size? {
         and @settings().message_cost(entry.payload.size) <= old @link.turn.reserved)
   }
 
+  // So are a list's frames, which are within the largest payload and take no reserved time.
+  claim if is_for_list(out[..result else 0]) {
+    (old @link).has_token()
+      and old @link.turn.spare > 0
+      and @link.turn.reserved == old @link.turn.reserved
+      and (result else 0) <= 7 + @settings().max_payload
+  }
+
+  // Neither lists nor bulk messages get two frames running while the other waits.
+  claim if is_for_list(out[..result else 0]) {
+    @sent_list_last and (not old @sent_list_last or @queued(:bulk).size == 0)
+  } else if priority_of(out[..result else 0]) == :bulk {
+    not @sent_list_last and (old @sent_list_last or @next_note_size() is none)
+  } else {
+    @sent_list_last == old @sent_list_last
+  }
+
+  // A list is `unconfirmed` just when its patience has run out, in the circle or out of it.
+  claim if (old self).list_progress() is :under_way(before) {
+    if before.expires <= now {
+      @list_progress() == :ended(:unconfirmed)
+    } else {
+      @list_progress() is :under_way(after) and after.expires == before.expires
+    }
+  }
+
   // A turn doesn't end with spare time left and bulk waiting.
   claim if (old @link).has_token() and not @link.has_token() {
-    @queued(:bulk).size == 0 or @link.turn.spare == 0
+    (@queued(:bulk).size == 0 and @next_note_size() is none) or @link.turn.spare == 0
   }
 
   // No frame of a turn puts off the time by which it has to end, if the host is within its slot.
@@ -429,6 +510,16 @@ spec fn after_hearing(before: Access, now: Time, from: Address, control: frame.C
   link.hear_control(now, from, control)
   link
 }
+
+spec fn Station.list_progress(self) -> outbox.Progress { @lists?.outbox.progress else :idle }
+
+spec fn after_note(before: Exchange, now: Time, list: frame.ListFrame, target: Span) -> Exchange {
+  var lists = before
+  lists.hear(now, list.from, list.payload, target)
+  lists
+}
+
+spec fn is_for_list(bytes: [u8]) -> Bool { bytes.first() == 8 }
 
 // Which kind of message a frame's first byte makes it, if any.
 spec fn priority_of(bytes: [u8]) -> Priority? {

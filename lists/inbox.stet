@@ -29,6 +29,11 @@ pub type Inbox {
   claim every record in @records { (record?.offer.size else 0) <= @room.size }
   claim if @contents is :whole(_, size) { size <= @room.size }
 
+  // A whole list stays untouched until it's released.
+  claim every pub method except [release] {
+    if old @contents is :whole(_, _) { @contents == old @contents and @room == old @room }
+  }
+
 pub fn Inbox.new(take room: List<u8>) -> Inbox {
   records = List.filled<Record?>(everyone, none)
   Inbox { room, records, answers: Answers() }

@@ -56,6 +56,7 @@ pub fn Note.size(self) -> Int {
 
 pub fn write(note: Note, edit out: [u8]) {
   require out.size == note.size()
+  claim read(out) == note
 
   match note {
     :offer(offer) => {

@@ -31,12 +31,23 @@ pub type Outbox {
 }
   claim if @progress is :under_way(transfer) { transfer.offer.size <= @room.size }
 
+  // A list is under way until it has an outcome, which is kept until it's taken.
+  claim every pub method except [begin, take_outcome] {
+    if old @progress is :under_way(_) { @progress is not :idle } else { @progress == old @progress }
+  }
+
+  // Only an answer can put off the end of the patience.
+  claim every pub method except [begin, hear] {
+    @deadline() is none or @deadline() == (old self).deadline()
+  }
+
 pub fn Outbox.new(take room: List<u8>, start_number: u32) -> Outbox {
   Outbox { room, next_list: Stamp { start: start_number } }
 }
 
 pub fn Outbox.begin(edit self, now: Time, to: Address, list: [u8], patience: Span) {
   require @progress is :idle and list.size <= @room.size
+  claim @deadline() == now + patience
 
   @room[..list.size].copy_from(list)
   offer = Offer { list: @next_list, size: list.size, patience }
@@ -45,6 +56,12 @@ pub fn Outbox.begin(edit self, now: Time, to: Address, list: [u8], patience: Spa
 }
 
 pub fn Outbox.take_outcome(edit self) -> Outcome? {
+  claim if old @progress is :ended(outcome) {
+    result == outcome and @progress is :idle
+  } else {
+    result is none and @progress == old @progress
+  }
+
   :ended(outcome) = @progress else return none
   @progress = :idle
   outcome
@@ -56,10 +73,32 @@ pub fn Outbox.deadline(self) -> Instant? {
 }
 
 pub fn Outbox.check_patience(edit self, now: Time) {
+  claim if old @progress is :under_way(transfer) and transfer.expires <= now {
+    @progress == :ended(:unconfirmed)
+  } else {
+    @progress == old @progress
+  }
+
   if @deadline() is some(expires) and expires <= now { @progress = :ended(:unconfirmed) }
 }
 
 pub fn Outbox.hear(edit self, now: Time, from: Address, answer: Answer) {
+  // The patience starts anew just when more is confirmed than ever before. That can't go on past
+  // the list's size, so no answers can keep it from having an outcome.
+  claim if old @progress is :under_way(before) and @progress is :under_way(after) {
+    after.offer == before.offer
+      and if after.confirmed == before.confirmed {
+        after.expires == before.expires
+      } else {
+        (before.confirmed else -1) < (after.confirmed else -1) <= after.offer.size
+          and after.expires == now + after.offer.patience
+      }
+  }
+
+  claim if old @progress is :under_way(before) {
+    (@progress == :ended(:unconfirmed)) == (before.expires <= now)
+  }
+
   @check_patience(now)
   :under_way(transfer) = edit @progress else return
   if from != transfer.to { return }
@@ -85,6 +124,8 @@ pub fn Outbox.hear(edit self, now: Time, from: Address, answer: Answer) {
 // What there is to send in the turn that began at this time. With no bytes to send, it asks for an
 // answer once in each turn: by its offer, or else by an empty piece.
 pub fn Outbox.next_note(self, turn: Time, limit: NoteLimit) -> Note? {
+  claim if result is some(next) { @progress is :under_way(_) and next.size() <= limit }
+
   :under_way(transfer) = @progress else return none
   has_bytes = transfer.confirmed is not none and transfer.next < transfer.offer.size
   if not has_bytes and transfer.last_turn == turn { return none }

@@ -21,7 +21,13 @@ pub data Step {
   replies: List<Reply> = [],
 }
 
-pub type Request = send(Priority, u8, List<u8>) | leave | rejoin
+pub type Request =
+  | send(Priority, u8, List<u8>)
+  | send_list(Time, u8, List<u8>, Span)
+  | take_outcome
+  | release_list
+  | leave
+  | rejoin
 
 // An answer, or noise, which ends this long before the last moment that the invitation allows.
 pub data Reply { margin: Span = 0, bytes: List<u8> }
@@ -67,6 +73,9 @@ fn make_requests(edit station: Node, requests: [Request]) {
 
     match request {
       :send(priority, to, payload) => station.send(priority, to, payload) catch _ {}
+      :send_list(now, to, list, patience) => station.send_list(now, to, list, patience) catch _ {}
+      :take_outcome => _ = station.take_outcome()
+      :release_list => station.release_list()
       :leave => station.leave()
       :rejoin => station.rejoin()
     }
