@@ -88,7 +88,17 @@ type Cable {
 type Damage { rate: Probability, rng: random.Rng }
 
 // Interference has no sender, and no bytes.
-type Signal { id: SignalId, sender: Address?, place: Span, start: Int, end: Int, bytes: List<u8> }
+type Signal {
+  id: SignalId,
+  sender: Address?,
+  place: Span,
+  start: Time,
+  end: SignalEnd,
+  bytes: List<u8>,
+}
+
+// A time plus a size.
+type SignalEnd = Int where 0 <= it <= (1 << 62) + (1 << 56)
 
 const no_wake = Int.max_value()
 
@@ -306,7 +316,8 @@ fn Node.listen<urgent_bytes, bulk_bytes, E>(
       signal = find_signal(cable.signals, id)
 
       // A fault may have cut the signal short.
-      heard_for = now - signal.start - delay(signal.place, @machine.place)
+      heard_for = Size.of(now - signal.start - delay(signal.place, @machine.place))
+        else panic("a signal is only heard once it has arrived")
       arrived = signal.bytes.first_items(heard_for)
       damaged = if edit cable.damage is some(damage) { damage.strike(arrived) } else { none }
       bytes = if damaged is some(changed) { changed[..] } else { arrived }
