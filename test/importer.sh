@@ -14,14 +14,22 @@ expect_no_warning_in_package() {
   if grep '^deps/.*: warning:' check.log; then exit 1; fi
 }
 
-sed -n '/^```stet$/,/^```$/p' "$package/README.md" | grep -v '^```' >src/main.stet
-stet run src/main.stet >printed
-printf '2 got stop\n2 got sash;oak;1180 mm\n' | diff - printed
-expect_no_warning_in_package
+# Runs README.md's example with this number, and expects it to print these lines.
+expect_example() {
+  awk -v wanted="$1" '/^```/ { inside = /stet/ && ++seen == wanted; next } inside' \
+    "$package/README.md" >src/main.stet
+  shift
+  stet run src/main.stet >printed
+  printf '%s\n' "$@" | diff - printed
+  expect_no_warning_in_package
+}
+
+expect_example 1 '2 got stop' '2 got sash;oak;1180 mm'
+expect_example 2 '10 got 17000 bytes from 1' '1 was told delivered'
 
 # An importer is only warned about what it uses, so this calls everything.
 cat >src/main.stet <<'END'
-import factory/tokenbus { Settings, Station }
+import factory/tokenbus { ListRoom, Settings, Station }
 import factory/tokenbus/simulation { Bus, Machine }
 
 fn main() {
@@ -35,6 +43,11 @@ fn main() {
   _ = station.signal_ended(10, out)
   _ = station.poll(5000, edit out)
   _ = (station.address(), station.standing(), station.deadline(), station.last_turn())
+
+  var office = Station<32, 300>(settings, 2, 0, 0, ListRoom(100, 100, start_number: 1))
+  office.send_list(0, 1, "sash", patience: 1000)
+  _ = (office.take_outcome(), office.received_list()?.from, tokenbus.least_list_payload)
+  office.release_list()
 
   var bus = Bus<32, 300>(settings, 3)
   bus.switch_on(Machine { address: 1, reservation: 40 })
