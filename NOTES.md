@@ -1,7 +1,9 @@
 # Notes
 
 ## Open questions
-- **Does a list's second start count as progress?** A sender can still have patience left when its half-received list is dropped for another, since its own is counted from the last confirmation. The list then starts again, and only getting further than before counts as progress. Otherwise it could start again for ever, and never get an outcome.
+- **What if a member asks for more than the circle has room for?** It can't be in force by the third turn without breaking rule 1, 4 or 14. So the member keeps its place and the reservation that it has, and the request waits until there's room, or until it's replaced.
+- **What if an urgent message that's queued costs more than the new reservation?** Dropping it would break rule 6, and sending it would break rule 2. So a member keeps its old reservation until all such messages have gone, even past its third turn. An outsider's falls at once, but only to the cost of the longest, and the rest of the way when they've gone.
+- **What if a member loses its place while it's waiting for a larger reservation?** An outsider's is in force at once, but then it might be refused, against rule 14. So it comes back with the one that it had, and the request goes on waiting. If it was told to leave, or asks again while it's outside, the new one is in force at once.
 
 ## Rules that must always hold
 1. Without faults, my machine gets the token back within twice the target time, whatever the others send, and whoever joins or leaves, as long as another member remains.
@@ -17,6 +19,9 @@
 11. If I'm told `delivered`, the saw got it. Each accepted list gets exactly one outcome, and no more of it is sent afterwards.
 12. Lists take no reserved time: all that's sent for one is bulk, within the largest payload. Lists and ordinary bulk messages don't starve each other, and neither is mistaken for the other.
 13. A list survives damage, cuts, lost tokens and a lost place in the circle, as long as its patience lasts. A sender with list after list can't keep another waiting for ever.
+14. Changing my reservation doesn't cost my machine its place in the circle, or a list that's under way.
+15. The reservation that I read as being in force is the one that my machine really has.
+16. When a dropped list starts again, only getting further than before counts as progress, so that it can't go without an outcome for ever.
 
 Rules 10 to 13 promise nothing for a shared address, or for damage that the checksum misses.
 
@@ -26,19 +31,24 @@ Rules 10 to 13 promise nothing for a shared address, or for damage that the chec
 - A station that's alone gets no turns, since a circle needs two. It keeps its queues and invites others now and then. So when the only other member leaves, a station loses its place with no fault, and two that were refused may found the next circle without it.
 - Spare time doesn't run while a station sends urgent messages, so if the token came back early, its bulk may start after the target by as long as those took.
 - Recovery may take as long as `invite_every`. A station that a fault has put out waits to be invited. On a quiet cable that's many frames long, two tokens can go around unnoticed until an invitation, and a message that's sent meanwhile may be lost.
-- Urgent messages use only the reservation, and never spare time. One that could never fit it is refused by `send`.
+- Urgent messages use only the reservation, and never spare time. One that could never fit it is refused by `send`. So is one that's over a smaller reservation that has been asked for, or a stream of them could put the change off for ever.
+- A member's new reservation comes into force at the start of a turn, by its third after asking, with no new invitation. An outsider's is in force at once. The open questions give the exceptions. Only the last request counts, and asking for the one in force cancels it.
+- A request that would overrun the target even on an empty cable fails, and leaves any earlier one standing.
+- An `invited` station has answered for the reservation that it had, so a larger one waits for its first turn. A smaller one is in force at once.
+- An outsider that's trying to found a circle gives up that try if its reservation grows, since it offered room that it no longer has.
+- Members that wait for a larger reservation and refused stations get free time in the order in which the token comes to them, with no regard to how long they've waited.
 - Bulk has no guaranteed time. When every station has some waiting, each gets the spare time about once in as many rotations as there are stations. Urgent traffic that comes and goes can make a wait several times longer.
 - Invitations use spare time too, so joining takes longer under a flood. But between one search for newcomers and the next, a station always gets to send some bulk. A station lets in at most one newcomer on each turn. The pause of `invite_every` is forgotten when a station joins a circle anew.
 - A station's first turn has no spare time, and nor does the turn in which it replaces a lost token.
 - A refused station keeps listening, and joins when there's room. Of several that fit, the first to be invited wins, with no regard to how long they've waited.
-- A station is `refused` only when a frame has shown too little room for it. A newcomer whose token has unknown bookings, as after a lost token, is `waiting` again.
+- A station is `refused` only when a frame has shown too little room for it. A newcomer whose token has unknown bookings, as after a lost token, is `waiting` again, and so is a refused station whose reservation has fallen.
 - A station stays `mismatched` until one that matches invites or refuses it, or it leaves, even if the other has been switched off. On a cable with no circle, a correctly set station is `mismatched` too once a wrongly set one has invited it.
 - A cable has one circle. The first two stations that match found it, whichever settings they have, and others that match each other stay out until it ends.
 - The simulated cable refuses a second machine at an address. It checks a machine's lateness against the cable's slot, and its reservation against its own settings.
-- The share of a station that has left or died is free again after one whole lap without it.
+- The share of a station that has left or died is free again after one whole lap without it. Time that a member gives up is free from the next lap on.
 - A station outside the circle still receives messages, and keeps those that it has queued until it's let in. A message for an address that nobody else has is sent, and lost.
 - The member with the lowest address replaces a lost token, after a silence of about `2 * (slot + 1) * (address + 2)`. So low addresses make for a quick recovery. On a cable with no circle, the first invitation comes after about `2 * (slot + 1) * (address + 257)`.
-- After a fault, a live station may be passed over. It then has to be admitted again, and may find that its place has gone. When two circles merge, those that no longer fit are refused.
+- After a fault, a live station may be passed over. It then has to be admitted again, and may find that its place has gone. When two circles merge, those that no longer fit are refused. That includes where a cut or a doubled token let a reservation grow into time that wasn't free.
 - A list is under way until its program has taken the outcome, so that the next can't overwrite that.
 - Being given the receiver's room counts as progress, and waiting for it doesn't. A list that's too large is told so even while the room is in use.
 - Lists get a receiver's room in the order in which it first heard of them. One that's waiting is passed over while its sender is silent for twice its longest pause so far and twice the target, or for its patience if that's less.
