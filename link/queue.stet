@@ -39,7 +39,28 @@ pub fn Queue.next_size(self) -> PayloadSize? {
   claim if @entries.size == 0 { result is none } else { result == @entries[0].payload.size }
 
   if @ring.used < entry_overhead { return none }
-  Int(@ring.byte_at(0)) + 256 * Int(@ring.byte_at(1))
+  @size_at(0)
+}
+
+// How many payloads are longer than `limit`, and the size of the longest of all.
+pub fn Queue.count_over(self, limit: Int) -> (Size, PayloadSize) {
+  var count: Size = 0, longest: PayloadSize = 0, at = 0
+  while at <= @ring.used - entry_overhead {
+    invariant count <= at
+
+    size = @size_at(at)
+    if size > limit { count += 1 }
+    longest = max(longest, size)
+    at += entry_overhead + size
+  }
+
+  (count, longest)
+}
+
+fn Queue.size_at(self, at: Size) -> PayloadSize {
+  require at + entry_overhead <= @ring.used
+
+  Int(@ring.byte_at(at)) + 256 * Int(@ring.byte_at(at + 1))
 }
 
 // Moves the oldest payload into `out`, which has to be just its size, and returns who it's for.

@@ -21,6 +21,10 @@ test "a queue agrees with a plain list" (steps: List<Step>) {
       }
 
       expect (queue.next_size() is none) == model.is_empty()
+      sizes = model.map(entry => entry.1.size)
+      for limit in [-1, 0, 5] {
+        expect queue.count_over(limit) == (sizes.count(size => size > limit), sizes.max() else 0)
+      }
     }
   }
 }
@@ -33,6 +37,7 @@ test "the longest payload fills a queue of just its size, wherever that starts" 
   payload = List.filled_by(65_535, i => u8(i % 251))
   expect queue.push(9, payload)
   expect not queue.push(9, "")
+  expect queue.count_over(65_534) == (1, 65_535)
   expect queue.pop(edit out) == 9
   expect out == payload
 }
