@@ -46,11 +46,17 @@ type Invitations =
   | admitting  // It has chosen a newcomer, and is yet to pass it the token.
   | finished
 
+// The queued urgent messages that cost more than the reservation that's been asked for. They keep
+// it from coming into force until they've gone.
+pub data Oversize { count: Size = 0, highest_cost: Span = 0 }
+
 pub type Access {
   pub readonly settings: Settings,
   pub readonly address: Address,
+  // The reservation that's in force, and the one that its host last asked for.
   pub readonly reservation: Span,
-  share: Span,
+  pub readonly asked: Span,
+  pub readonly oversize: Oversize = Oversize {},
   capacity: Span,
   pub readonly standing: Standing = :waiting,
   wants_place: Bool = true,
@@ -69,7 +75,9 @@ pub type Access {
   pub readonly ledger: Ledger = Ledger {},
   invitations: Invitations = :due(0),
   founding_rank: FoundingRank,
-} where share == settings.share(reservation) and share <= capacity == settings.capacity()
+}
+  where settings.share(max(reservation, asked)) <= capacity == settings.capacity()
+    and (oversize.count == 0 or asked < oversize.highest_cost <= reservation)
   // Spare time only comes with a token that has arrived, and doesn't outlast it.
   claim every pub method except [hear_control] {
     if @has_token() and @turn.spare > 0 {
@@ -107,13 +115,12 @@ pub fn Access.new(settings: Settings, address: Address, reservation: Span, now: 
   claim if result is some(access) { access.wants_place and access.inviter is none }
 
   capacity = try Span.of(settings.capacity())
-  share = settings.share(reservation)
-  if share > capacity { return none }
+  if settings.share(reservation) > capacity { return none }
   Access {
     settings,
     address,
     reservation,
-    share,
+    asked: reservation,
     capacity,
     successor: address,
     quiet_since: now,
@@ -125,7 +132,7 @@ pub fn Access.new(settings: Settings, address: Address, reservation: Span, now: 
 pub fn Access.leave(edit self) {
   @wants_place = false
   if @standing is :waiting | :refused | :mismatched and @phase is not :holding {
-    @standing = :left
+    @stand_outside(:left)
     @phase = :idle
   }
 }
@@ -137,9 +144,53 @@ pub fn Access.rejoin(edit self) {
   if @standing is :left { @standing = :waiting }
 }
 
+// A station that wants its place back doesn't take a larger reservation, which might keep it out.
 fn Access.stand_outside(edit self, reason: Standing) {
   @standing = if @wants_place { reason } else { :left }
+  if @asked < @reservation or @standing is :left { @change_outside() }
 }
+
+// Changing the reservation
+
+// Returns false, and changes nothing, if it would overrun the target even on an empty cable.
+pub fn Access.ask(edit self, reservation: Span, oversize: Oversize = Oversize {}) -> Bool {
+  require oversize.count == 0 or reservation < oversize.highest_cost <= @reservation
+
+  if @settings.share(reservation) > @capacity { return false }
+  self = Access { ..self, asked: reservation, oversize }
+
+  // An invited station has answered for the reservation that it has, and there may be no more room.
+  if @standing is :member or (@standing is :invited and reservation > @reservation) { return true }
+  @change_outside()
+  true
+}
+
+// An outsider can't send what's oversize until it's let in, so it keeps just enough for that.
+fn Access.change_outside(edit self) {
+  next = if @oversize.count > 0 { @oversize.highest_cost } else { @asked }
+  if next < @reservation and @standing is :refused { @standing = :waiting }
+
+  // A founder has offered all the room that its old reservation left.
+  if next > @reservation and @phase is :collecting(call) and call.purpose is :found_circle {
+    @phase = :idle
+  }
+
+  @reservation = next
+}
+
+// These two are for the start of a turn. The time that's given up stays booked until the next lap.
+fn Access.shrink(edit self) {
+  if @asked < @reservation and @oversize.count == 0 { @reservation = @asked }
+}
+
+// More time is booked like a newcomer's share. If there's no room, it's tried again on each turn.
+fn Access.grow(edit self) {
+  if @asked > @reservation and @ledger.admit(@asked - @reservation, @capacity) {
+    @reservation = @asked
+  }
+}
+
+fn Access.share(self) -> Span { @settings.share(@reservation) }
 
 // Listening
 
@@ -327,10 +378,11 @@ fn Access.take_token(edit self, now: Time, from: Address, ledger: Ledger) {
   @phase = :holding
   @ledger = ledger
   if from > @address { @ledger.start_lap() }
+  @shrink()
   has_room = if @standing is :member {
-    @ledger.count(@share, @capacity)
+    @ledger.count(@share(), @capacity)
   } else {
-    @ledger.admit(@share, @capacity)
+    @ledger.admit(@share(), @capacity)
   }
 
   // With no room, it still has to pass the token on, which it does with a farewell.
@@ -343,6 +395,7 @@ fn Access.take_token(edit self, now: Time, from: Address, ledger: Ledger) {
   }
 
   if @standing is :invited { @enter_circle() }
+  @grow()
   @turn = Turn.begin(@settings, @reservation, @arrived, now)
   @arrived = now
 }
@@ -359,7 +412,7 @@ fn Access.hear_invitation(edit self, now: Time, from: Address, invitation: Invit
 
   if invitation.settings != @settings {
     @standing = :mismatched
-  } else if @share > invitation.room {
+  } else if @share() > invitation.room {
     @standing = :refused
   } else if invitation.cleared < distance(from, @address) <= invitation.reach {
     @standing = :invited
@@ -514,6 +567,7 @@ pub inline fn Access.poll(
 // A new token hasn't come back from anywhere, so it isn't early.
 fn Access.replace_lost_token(edit self, now: Time) {
   @ledger = Ledger {}
+  @shrink()
   @turn = Turn.begin(@settings, @reservation, none, now)
   @arrived = now
 }
@@ -522,6 +576,7 @@ fn Access.replace_lost_token(edit self, now: Time) {
 // token.
 fn Access.use_turn(edit self, now: Time, urgent: PayloadSize?, bulk: PayloadSize?) -> Action {
   if urgent is some(size) and @turn.spend_reserved(@settings.message_cost(size)) {
+    if @oversize.count > 0 and @settings.message_cost(size) > @asked { @oversize.count -= 1 }
     return @send_queued(now, :urgent, size)
   }
 
@@ -534,7 +589,7 @@ fn Access.use_turn(edit self, now: Time, urgent: PayloadSize?, bulk: PayloadSize
 }
 
 fn Access.pass_token(edit self, now: Time, attempt: Attempt) -> Action {
-  if not @wants_place { @standing = :left }
+  if not @wants_place { @stand_outside(:left) }
   if @invitations is :admitting { @invitations = :finished }
   token = Token { to: @successor, ledger: @ledger, is_farewell: @standing is not :member }
   @send(now, :token(token), if token.is_farewell { :idle } else { :passing(attempt) })
@@ -602,14 +657,14 @@ fn Access.found_circle(edit self, now: Time, search: Search) -> Action? {
 
   // Two founders that spoke at once won't do so again, since no two addresses give the same rank.
   @founding_rank = 256 + u16(@address)
-  @call(now, @invitation(@address, search, @capacity - @share), :found_circle, search)
+  @call(now, @invitation(@address, search, @capacity - @share()), :found_circle, search)
 }
 
 fn Access.finish_founding(edit self, now: Time, call: Call) -> Action? {
   if call.answers is :nearest(partner) {
     @enter_circle()
     @successor = partner
-    @ledger = Ledger.founded(@share)
+    @ledger = Ledger.founded(@share())
     return @pass_token(now, :first)
   }
 

@@ -381,3 +381,105 @@ test "a station that's told to leave still passes on a token that had no room fo
   expect access.next() == :send(farewell(30, ledger.booked, ledger.counted))
   expect access.standing is :left
 }
+
+test "a member's larger reservation is booked at the start of a turn, if there's room to the byte" {
+  var access = member(21)
+  expect access.ask(150) and access.reservation == 50
+  access.hear_control(1200, 10, token(20, 789, 100))
+  expect access.next(100) == :send(token(21, 789, 170))
+  expect access.reservation == 50 and access.standing is :member
+
+  access.hear_control(2200, 10, token(20, 788, 100))
+  expect access.reservation == 150
+  expect access.next(100) == :send_queued(:urgent)
+  expect access.next(100) == :send(token(21, 888, 270))
+}
+
+test "a member's smaller reservation is counted at once, and stays booked for the rest of the lap" {
+  var access = member(21)
+  expect access.ask(10) and access.reservation == 50
+  access.hear_control(1200, 10, token(20, 370, 100))
+  expect access.reservation == 10
+  expect access.next(0) == :send(token(21, 370, 130))
+}
+
+test "a reservation can shrink but not grow while the bookings are unknown" {
+  var access = member(21)
+  asked = each(10, 150)
+  expect access.ask(asked)
+  if each(true, false) {
+    access.hear_control(300, 10, :token(Token { to: 20, ledger: Ledger { counted: 100 } }))
+  } else {
+    access.hear_noise(220)
+    expect access.next() == :send(:token(Token { to: 21, ledger: Ledger {} }))
+  }
+
+  expect access.reservation == min(asked, 50) and access.standing is :member
+}
+
+test "a member keeps its reservation until the turn after its last oversize message" {
+  var access = member(21)
+  expect access.ask(20, Oversize { count: 2, highest_cost: 30 })
+  for start in [1200, 2200] {
+    access.hear_control(start, 10, token(20, 370, 100))
+    for size in [8, 18] { expect access.next(size) == :send_queued(:urgent) }
+    expect access.next() == :send(token(21, 370, 170)) and access.reservation == 50
+  }
+
+  access.hear_control(3200, 10, token(20, 370, 100))
+  expect access.reservation == 20
+}
+
+test "an outsider's reservation changes at once, as far as its oversize messages allow" {
+  var access = outsider()
+  expect access.ask(868) and access.reservation == 868
+  access.hear_control(100, 10, invitation(30, 19, 70))
+  before = access
+  expect not access.ask(869) and access == before and access.standing is :refused
+
+  expect access.ask(0, Oversize { count: 1, highest_cost: 30 })
+  expect access.reservation == 30 and access.standing is :waiting
+}
+
+test "an invited station gets in with what it answered for, and grows if its token has room" {
+  var access = invited()
+  expect access.ask(150) and access.reservation == 50
+  booked = each(718, 719)
+  access.hear_control(200, 10, token(20, booked, 100))
+  expect access.standing is :member and access.reservation == if booked == 718 { 150 } else { 50 }
+
+  access = invited()
+  expect access.ask(10) and access.reservation == 10 and access.standing is :invited
+}
+
+test "a founder whose reservation grows doesn't take a partner for room that it no longer has" {
+  var access = outsider()
+  expect access.next() == :send(invitation(20, 255, 818))
+  access.hear_control(access.quiet_since + 8, 40, :answer(20))
+  if each(true, false) {
+    expect access.ask(150) and access.next() == :send(invitation(20, 255, 718))
+  } else {
+    expect access.ask(10) and access.next() == :send(token(40, 30, 30))
+  }
+}
+
+test "a member that's passed over takes a smaller reservation at once, but not a larger one" {
+  var access = member(30)
+  asked = each(10, 800)
+  expect access.ask(asked)
+  access.hear_control(300, 10, token(30, 370, 100))
+  expect access.standing is :waiting and access.reservation == min(asked, 50)
+
+  if each(true, false) { access.leave() } else { expect access.ask(asked) }
+  expect access.reservation == asked
+}
+
+test "a request in a member's last turn is in force once it has left" {
+  var access = member(21)
+  access.leave()
+  access.hear_control(300, 10, token(20, 370, 100))
+  asked = each(10, 800)
+  expect access.ask(asked) and access.reservation == 50
+  expect access.next() == :send(farewell(21, 370, 170))
+  expect access.standing is :left and access.reservation == asked
+}
