@@ -10,7 +10,7 @@ pub module
 // Every index and sum in a station has to be proved safe, whatever comes down the cable.
 must only panic explicitly
 
-import ./link/access { Access }
+import ./link/access { Access, Oversize }
 import ./link/address
 import ./link/frame { header_size, is_frame, is_message }
 import ./link/queue { Entry, Queue, entry_overhead, room_taken }
@@ -92,7 +92,8 @@ ReservationTooLarge is Shown {
   fn text(self) -> Text { "the reservation would overrun the target rotation" }
 }
 
-// A full queue may take the message later. In the other cases, it could never be sent.
+// A full queue may take the message later. In the other cases, it could never be sent, unless
+// the reservation is changed.
 pub type NotQueued = queue_full | over_max_payload | over_reservation | over_queue_size
 
 NotQueued is Shown {
@@ -166,7 +167,8 @@ pub fn Station.send(edit self, priority: Priority, to: u8, payload: [u8]) fails 
   // It takes every message that it has room for and could send.
   claim succeeds
     == (payload.size <= @link.settings.max_payload
-      and (priority is :bulk or @link.settings.message_cost(payload.size) <= @link.reservation)
+      and (priority is :bulk
+        or @link.settings.message_cost(payload.size) <= min(@reservation(), @asked_reservation()))
       and entry_overhead + payload.size <= (old self).room_left(priority))
 
   // The message goes to the back of its own queue, and nothing else changes.
@@ -182,7 +184,9 @@ pub fn Station.send(edit self, priority: Priority, to: u8, payload: [u8]) fails 
   if payload.size > @link.settings.max_payload { fail :over_max_payload }
   match priority {
     :urgent => {
-      if @link.settings.message_cost(payload.size) > @link.reservation { fail :over_reservation }
+      // A message that's over a smaller reservation would keep that from coming into force.
+      limit = min(@link.reservation, @link.asked)
+      if @link.settings.message_cost(payload.size) > limit { fail :over_reservation }
       push(edit @urgent, to, payload)
     }
     :bulk => push(edit @bulk, to, payload)
@@ -474,6 +478,24 @@ pub fn Station.leave(edit self) { @link.leave() }
 
 // Undoes `leave`. If the station has already gone, it has to be admitted again.
 pub fn Station.rejoin(edit self) { @link.rejoin() }
+
+// Replaces any earlier request. For an outsider it's in force at once, and for a member at the
+// start of its next turn. A larger one waits for as long as the circle has no room for it, and a
+// smaller one until the urgent messages that are queued and don't fit it have gone.
+pub fn Station.ask_for_reservation(edit self, reservation: Span) fails ReservationTooLarge {
+  claim never allocates
+  claim never panics
+
+  (count, longest) = @urgent.count_over(reservation - @link.settings.message_cost(0))
+  highest_cost = if count > 0 { @link.settings.message_cost(longest) } else { 0 }
+  if not @link.ask(reservation, Oversize { count, highest_cost }) { fail ReservationTooLarge {} }
+}
+
+// The reservation that's in force.
+pub fn Station.reservation(self) -> Span { @link.reservation }
+
+// The reservation that was last asked for, or else the one that the station started with.
+pub fn Station.asked_reservation(self) -> Span { @link.asked }
 
 pub fn Station.settings(self) -> Settings { @link.settings }
 pub fn Station.address(self) -> Address { @link.address }

@@ -226,3 +226,43 @@ test "no notes with good checksums crash a station, or reach its program as mess
 
   expect pair.received == [] and (settings.max_payload >= 25 or not pair.kinds.has(8))
 }
+
+test "a request that could never fit fails, and leaves the earlier one standing" {
+  var pair = Pair()
+  for _ in 0..20 { pair.step() }
+  edit station = pair.stations[0]
+  expect (station.asked_reservation(), station.reservation()) == (20, 20)
+  station.ask_for_reservation(868)
+  expect station.ask_for_reservation(each(869, 0xffff_fffe)) fails ReservationTooLarge {}
+  expect (station.asked_reservation(), station.reservation()) == (868, 20)
+}
+
+test "until a change is in force, an urgent message has to fit both reservations" {
+  var pair = Pair()
+  for _ in 0..20 { pair.step() }
+  edit station = pair.stations[0]
+  station.ask_for_reservation(15)
+  expect station.send(:urgent, 2, "stop") fails :over_reservation
+  expect station.send(:urgent, 2, "off") succeeds
+
+  station.ask_for_reservation(100)
+  expect station.send(:urgent, 2, [0; 9]) fails :over_reservation
+  expect station.send(:urgent, 2, [0; 8]) succeeds
+}
+
+test "urgent messages that are over a smaller reservation still go, in order, before it's in force" {
+  var pair = Pair()
+  is_member = each(true, false)
+  if is_member {
+    for _ in 0..20 { pair.step() }
+  }
+
+  for text in ["a", "stop", "b", "halt!", "c"] { pair.stations[0].send(:urgent, 2, text) }
+  asked = each(0, 13)
+  pair.stations[0].ask_for_reservation(asked)
+  expect pair.stations[0].reservation() == if is_member { 20 } else { 17 }
+  for _ in 0..40 { pair.step() }
+
+  expect pair.received == ["a", "stop", "b", "halt!", "c"].map(text => "1 urgent {text}")
+  expect pair.stations[0].reservation() == asked
+}
