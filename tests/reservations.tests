@@ -1,0 +1,225 @@
+// The owner's cases for changing a reservation. They need larger queues than a Trial has.
+
+import ../simulation { Bus, Machine }
+import ../tokenbus { Outcome, Settings, Standing, Station }
+import ./list_factory { addresses, cutting_list, patience }
+
+type Shop {
+  bus: Bus<256, 8192>,
+  // What has happened since it settled.
+  turns_of_10: List<Int> = [],  // How many urgent messages each carried.
+  got_by_30: List<List<u8>> = [],
+  lists_got_by_10: List<List<u8>> = [],
+  outcomes: List<Outcome> = [],
+  standings: List<(u8, Standing)> = [],
+}
+
+fn Shop.new() -> Shop {
+  var bus = Bus<256, 8192>(Settings { target: 2500, slot: 4, max_payload: 256, invite_every: 4 }, 3)
+  for address in addresses {
+    place = if address == 1 { 0 } else { 3 }
+    bus.switch_on(Machine { address, reservation: 100, place, list_room: 20_000 })
+  }
+
+  bus.run(100_000, _ => {})
+  expect bus.members() == addresses
+
+  // The token has just reached machine 1, so it's between the others' turns.
+  while bus.station(1)?.last_turn() != bus.now - 1 {
+    bus.run(1, _ => {})
+  }
+
+  Shop { bus }
+}
+
+fn Shop.run(edit self, duration: Int) {
+  @bus.run(duration, event => match (event.station, event.what) {
+    (10, :got_token(_)) => @turns_of_10.push(0)
+    (10, :sent(frame)) => if frame[0] == 1 { @turns_of_10[@turns_of_10.size - 1] += 1 }
+    (10, :got_list(list)) => @lists_got_by_10.push(list.bytes)
+    (30, :received(message)) => @got_by_30.push(message.payload)
+    (_, :list_ended(outcome)) => @outcomes.push(outcome)
+    (address, :became(standing)) => @standings.push((address, standing))
+    else => {}
+  })
+}
+
+fn Shop.station(self, address: u8) -> edit Station<256, 8192> {
+  @bus.station(address) else panic("it's switched on")
+}
+
+// What it has asked for, and what's in force.
+fn Shop.readings(self, address: u8) -> (Int, Int) {
+  (@station(address).asked_reservation(), @station(address).reservation())
+}
+
+// Runs until machine 10 has finished this many more turns, and returns what each carried.
+fn Shop.take_turns(edit self, count: Int) -> List<Int> {
+  before = @turns_of_10.size
+  while @turns_of_10.size < before + count { @run(1) }
+  while (@station(11).last_turn() else 0) < (@station(10).last_turn() else 0) { @run(1) }
+  copy @turns_of_10[before..]
+}
+
+fn Shop.change(edit self, reservation: Int) {
+  @station(10).ask_for_reservation(reservation)
+  _ = @take_turns(3)
+  expect @readings(10) == (reservation, reservation)
+}
+
+fn Shop.queue_signals(edit self, count: Int) {
+  for index in 0..count { @station(10).send(:urgent, 30, [u8(index); 8]) }
+}
+
+test "case 1: a larger reservation is in force by the third turn, and nobody's standing changes" {
+  var shop = Shop()
+  shop.station(10).ask_for_reservation(300)
+  expect shop.readings(10) == (300, 100)
+  _ = shop.take_turns(3)
+  expect shop.readings(10) == (300, 300)
+
+  shop.queue_signals(20)
+  expect shop.take_turns(3) == [15, 5, 0]
+  expect shop.got_by_30.size == 20 and shop.standings == []
+}
+
+test "case 2: a smaller reservation limits each turn, and each urgent message" {
+  var shop = Shop()
+  shop.change(40)
+  shop.queue_signals(5)
+  expect shop.take_turns(3) == [2, 2, 1]
+  expect shop.station(10).send(:urgent, 30, [0; 28]) succeeds
+  expect shop.station(10).send(:urgent, 30, [0; 29]) fails :over_reservation
+}
+
+test "case 2: with a reservation of 0, only bulk messages go" {
+  var shop = Shop()
+  shop.change(0)
+  expect shop.station(10).send(:urgent, 30, "") fails :over_reservation
+  shop.station(10).send(:bulk, 30, "sash")
+  shop.run(10_000)
+  expect shop.got_by_30 == [copy "sash".bytes]
+}
+
+test "case 3: a message that was over the reservation goes once that has grown" {
+  var shop = Shop()
+  message = cutting_list(1, 200)
+  expect shop.station(10).send(:urgent, 30, message) fails :over_reservation
+  shop.change(212)
+  shop.station(10).send(:urgent, 30, message)
+  expect shop.take_turns(1) == [1] and shop.got_by_30 == [message]
+}
+
+test "case 4: a request doesn't change the turn that's under way" {
+  var shop = Shop()
+  shop.queue_signals(10)
+  while shop.turns_of_10 != [1] { shop.run(1) }
+  shop.station(10).ask_for_reservation(300)
+  _ = shop.take_turns(0)
+  expect shop.readings(10) == (300, 100)
+  _ = shop.take_turns(1)
+  expect shop.turns_of_10 == [5, 5]
+}
+
+test "case 5: only the last request counts, and one for what's in force cancels" {
+  var shop = Shop()
+  last = each(60, 100)
+  shop.station(10).ask_for_reservation(300)
+  shop.station(10).ask_for_reservation(last)
+  while shop.turns_of_10.size < 3 {
+    expect shop.readings(10) == (last, 100) or shop.readings(10) == (last, last)
+    shop.run(1)
+  }
+
+  expect shop.readings(10) == (last, last)
+  _ = shop.take_turns(0)
+  shop.queue_signals(5)
+  expect shop.take_turns(2) == if last == 60 { [3, 2] } else { [5, 0] }
+}
+
+test "case 6: a list and bulk messages that are under way outlast a change at both ends" {
+  var shop = Shop()
+  (list, messages) = (cutting_list(0), List.filled_by(20, seed => cutting_list(seed + 1, 256)))
+  now = shop.bus.now
+  shop.station(1).send_list(now, 10, list, patience)
+  for message in messages { shop.station(10).send(:bulk, 30, message) }
+  shop.run(2000)
+  for address in [u8(1), 10] { shop.station(address).ask_for_reservation(200) }
+  shop.run(200_000)
+
+  expect shop.lists_got_by_10 == [list] and shop.outcomes == [:delivered]
+  expect shop.got_by_30 == messages and shop.standings == []
+  expect shop.readings(1) == (200, 200) and shop.readings(10) == (200, 200)
+}
+
+test "case 7: a refused machine gets in when it asks for less, or when the others do" {
+  var shop = Shop()
+  shop.bus.switch_on(Machine { address: 40, reservation: 1600, place: 3 })
+  shop.run(100_000)
+  expect shop.station(40).standing() is :refused
+
+  if each(true, false) {
+    shop.station(40).ask_for_reservation(1400)
+    expect shop.readings(40) == (1400, 1400)
+  } else {
+    for address in [u8(10), 11] { shop.station(address).ask_for_reservation(20) }
+  }
+
+  shop.run(100_000)
+  expect shop.bus.members() == addresses + [40]
+}
+
+test "case 8: a machine that has left changes at once, and rejoins with that" {
+  var shop = Shop()
+  shop.station(10).leave()
+  while shop.station(10).standing() is not :left { shop.run(1) }
+  shop.station(10).ask_for_reservation(300)
+  expect shop.readings(10) == (300, 300) and shop.station(10).standing() is :left
+
+  shop.queue_signals(20)
+  shop.station(10).rejoin()
+  expect shop.take_turns(2) == [15, 5]
+}
+
+// The cases leave these out. The six shares leave room for 1,512 more.
+
+test "a member that asks for more than there's room for keeps its place, until another makes room" {
+  var shop = Shop()
+  shop.station(10).ask_for_reservation(1613)
+  shop.run(100_000)
+  shop.queue_signals(6)
+  _ = shop.take_turns(0)
+  expect shop.readings(10) == (1613, 100) and shop.standings == []
+
+  if each(true, false) { shop.station(1).ask_for_reservation(99) } else { shop.station(1).leave() }
+  shop.run(10_000)
+  expect shop.readings(10) == (1613, 1613) and shop.got_by_30.size == 6
+}
+
+test "a member that's waiting for more than there's room for comes back after a cut" {
+  var shop = Shop()
+  shop.station(1).ask_for_reservation(1613)
+  now = shop.bus.now
+  shop.station(1).send_list(now, 10, cutting_list(0), patience)
+  shop.run(2000)
+  shop.bus.cut(0)
+  shop.run(20_000)
+  expect not shop.bus.members().has(1)
+
+  shop.bus.mend()
+  shop.run(100_000)
+  expect shop.bus.members() == addresses and shop.readings(1) == (1613, 100)
+  expect shop.outcomes == [:delivered]
+}
+
+test "a refused machine gets in when it asks for less than its queued message costs" {
+  var shop = Shop()
+  shop.bus.switch_on(Machine { address: 40, reservation: 1600, place: 3 })
+  shop.station(40).send(:urgent, 30, cutting_list(1, 200))
+  shop.run(100_000)
+  shop.station(40).ask_for_reservation(100)
+  expect shop.readings(40) == (100, 212)
+
+  shop.run(100_000)
+  expect shop.readings(40) == (100, 100) and shop.got_by_30 == [cutting_list(1, 200)]
+}
