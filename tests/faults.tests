@@ -324,7 +324,9 @@ test "the circle comes back after any run of faults" (seed: u32, load: Load) {
   trial.settle(400, load)
 
   trial.referee = none
+  has_requests = each(false, true)
   for _ in 0..trial.rng.between(1, 20) {
+    if has_requests { trial.ask_at_random() }
     strike(edit trial)
     trial.watch(trial.rng.below(200))
     trial.run(trial.rng.below(if trial.rng.chance(0.2) { 60 } else { 3 }), load)

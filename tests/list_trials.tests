@@ -103,6 +103,19 @@ test "whatever the load and the faults, no list is lost while its patience lasts
   expect trial.lists.all.all(list => list.outcome is some(:delivered | :too_large))
 }
 
+test "changing reservations costs no machine its place or its list" (seed: u32, load: Load) {
+  var trial = random_factory(seed)
+  before = trial.standing_changes
+  for _ in 0..20 {
+    trial.ask_at_random()
+    play(edit trial, endless, load)
+  }
+
+  finish_all(edit trial, load)
+  expect trial.standing_changes == before
+  expect trial.lists.all.all(list => list.outcome is some(:delivered | :too_large))
+}
+
 test "restarts and short patience never mix lists, repeat one or give a wrong outcome" (
   seed: u32,
   load: Load,

@@ -11,7 +11,8 @@ pub type Referee {
   arrivals: Map<u8, Int> = Map(),
   turn: SeenTurn? = none,
   busy_until: Int = 0,
-  laps_since_farewell: Int = 0,
+  // How many more laps have to start before all the time that's been given up is free.
+  laps_until_free: Int = 2,
   call: SeenCall? = none,
   // When each member's last search for newcomers was seen to be over.
   searches_ended: Map<u8, Int> = Map(),
@@ -40,6 +41,9 @@ pub fn Referee.resume(settings: Settings, take arrivals: Map<u8, Int>) -> Refere
   Referee { settings, arrivals }
 }
 
+// A member has begun its turn with a smaller reservation.
+pub fn Referee.see_time_given_up(edit self) { @laps_until_free = max(@laps_until_free, 1) }
+
 pub fn travel_time(from: Machine, to: Machine) -> Int { max(1, (from.place - to.place).abs()) }
 
 // `mail` says what's waiting in the sender's queues.
@@ -61,7 +65,7 @@ pub fn Referee.see(edit self, time: Int, bytes: [u8], machines: Map<u8, Machine>
   if kind is :farewell {
     _ = @arrivals.swap_remove(from)
     _ = @searches_ended.swap_remove(from)
-    @laps_since_farewell = 0
+    @laps_until_free = 2
 
     // The circle ends if only one station is left in it.
     if @arrivals.all((address, _) => address == frame.to) {
@@ -143,8 +147,8 @@ fn Referee.check_invitations(edit self, time: Int, frame: SeenFrame) {
   @call = SeenCall { reaches_successor: from +% frame.body[0] +% 1 == frame.to }
 }
 
-// A token's bookings cover the whole circle. Once a lap has gone by with nobody leaving, they cover
-// nothing else.
+// A token's bookings cover the whole circle. Once a lap has gone by with nobody leaving or giving
+// up time, they cover nothing else.
 fn Referee.check_token(edit self, frame: SeenFrame, machines: Map<u8, Machine>) {
   (from, to, booked) = (frame.from, frame.to, Int(frame.body.load_le32(0)))
   circle = machines.values().filter(machine => {
@@ -152,8 +156,8 @@ fn Referee.check_token(edit self, frame: SeenFrame, machines: Map<u8, Machine>) 
   })
 
   expect shares(@settings, circle) <= booked <= @settings.target
-  if @laps_since_farewell >= 2 { expect booked == shares(@settings, circle) }
-  if to < from { @laps_since_farewell += 1 }
+  if @laps_until_free == 0 { expect booked == shares(@settings, circle) }
+  if to < from { @laps_until_free = max(@laps_until_free - 1, 0) }
 }
 
 fn Referee.see_arrival(edit self, holder: u8, time: Int) {

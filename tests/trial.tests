@@ -20,6 +20,8 @@ pub type Trial {
   pub machines: Map<u8, Machine> = Map(),
   pub running: List<u8> = [],
   pub absent: Set<u8> = Set(),  // Those that have been told to leave.
+  // The reservations that aren't yet in force. `machines` has those that the stations say are.
+  pub readonly requests: Map<u8, Int> = Map(),
   // The machines that share an address, by their labels.
   twins: Map<u8, Machine> = Map(),
   pub mail: Mail = Mail.new(),
@@ -109,6 +111,7 @@ pub fn Trial.switch_off(edit self, address: u8) {
   expect @bus.switch_off(address)
   @running.retain(other => other != address)
   _ = @absent.swap_remove(address)
+  _ = @requests.swap_remove(address)
   _ = @faults.deaf_since.swap_remove(address)
   @mail.forget_queues(address)
   @lists.forget_sender(address)
@@ -146,6 +149,42 @@ pub fn Trial.leave_or_rejoin(edit self, address: u8) {
     @absent.add(address)
     station.leave()
   }
+
+  @read_reservations()
+}
+
+pub fn Trial.ask(edit self, address: u8, reservation: Int) {
+  edit station = @bus.station(address) else panic("it's running")
+  (before, was_member) = (station.reservation(), station.standing() is :member)
+  station.ask_for_reservation(reservation)
+  if was_member {
+    expect station.standing() is :member and station.reservation() == before
+  }
+
+  @requests[address] = reservation
+  @read_reservations()
+}
+
+// Small requests, and those that fill the circle or overfill it, are all likely.
+pub fn Trial.ask_at_random(edit self) {
+  address = @rng.choice(@running) else return
+  settings = @bus.station(address)?.settings() else panic("it's running")
+  @ask(address, @up_to((settings.capacity() - settings.share(0)) / @rng.between(1, 8)))
+}
+
+// The referee holds each machine to the reservation that it reads as being in force.
+fn Trial.read_reservations(edit self) {
+  for address, asked in copy @requests {
+    station = @bus.station(address) else panic("it's running")
+    edit machine = @machines.get(address) else panic("it's running")
+    expect station.asked_reservation() == asked
+    before = replace(edit machine.reservation, station.reservation())
+    if machine.reservation == asked { _ = @requests.swap_remove(address) }
+    if machine.reservation == before or station.standing() is not :member { continue }
+
+    expect machine.reservation == asked and station.last_turn() == @bus.now
+    if asked < before and edit @referee is some(judge) { judge.see_time_given_up() }
+  }
 }
 
 fn Trial.up_to(edit self, most: Int) -> Int {
@@ -175,7 +214,8 @@ pub fn Trial.run(edit self, rotations: Int, load: Load) {
 
 // Tries to queue one random message.
 fn Trial.offer(edit self, from: u8, priority: Priority) -> Bool {
-  reservation = @machines.get(from)?.reservation else 0
+  in_force = @machines.get(from)?.reservation else 0
+  reservation = min(in_force, @requests.get(from) else in_force)
   settings = @bus.station(from)?.settings() else panic("it's running")
   longest = if priority is :urgent { min(reservation - settings.slot - 8, 190) } else { 200 }
   if longest < 0 { return false }
@@ -204,9 +244,10 @@ pub fn Trial.watch(edit self, duration: Int) {
   while @watch_for_news(until - @bus.now) {}
 }
 
-data ListNews {}
+data News {}
 
-// Stops early, and returns true, when a list arrives or has its outcome.
+// Stops early, and returns true, when a list arrives or has its outcome, or a reservation may have
+// changed.
 pub fn Trial.watch_for_news(edit self, duration: Int) -> Bool {
   for address in copy @lists.held.keys() {
     edit station = @bus.station(address) else continue
@@ -237,20 +278,29 @@ pub fn Trial.watch_for_news(edit self, duration: Int) -> Bool {
     :became(standing) => {
       @standing_changes += 1
       report_of(edit @reports, event.station).see_standing(standing)
+
+      // The farewell of a machine that has left is yet to be reported, and is part of its last
+      // turn.
+      if @requests.has(event.station) and standing is not :left { fail News {} }
     }
-    :got_token(rotation) => report_of(edit @reports, event.station).see_token(event.time, rotation)
+    :got_token(rotation) => {
+      report_of(edit @reports, event.station).see_token(event.time, rotation)
+      if @requests.has(event.station) { fail News {} }
+    }
     :got_list(list) => {
       @lists.see_got(event.time, event.station, list)
-      fail ListNews {}
+      fail News {}
     }
     :list_ended(outcome) => {
       @lists.see_outcome(event.time, event.station, outcome, @machines)
-      fail ListNews {}
+      fail News {}
     }
-  }) catch ListNews(_) {
+  }) catch News(_) {
+    @read_reservations()
     return true
   }
 
+  @read_reservations()
   for address, report in @reports {
     if @bus.station(address) is some(station) {
       report.check(station.standing(), station.last_turn())

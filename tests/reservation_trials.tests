@@ -1,0 +1,91 @@
+// Random factories without faults, whose programs change their reservations under the referee.
+
+import ../simulation { Machine }
+import ../tokenbus { Settings }
+import ./referee { fits }
+import ./trial { Load, Trial }
+
+// The members, as they'd be if these had the reservations that they've asked for.
+fn circle_after(trial: Trial, askers: [u8]) -> List<Machine> {
+  trial.bus.members().map(address => {
+    machine = trial.machines.get(address) else panic("it's running")
+    asked = if askers.has(address) { trial.requests.get(address) } else { none }
+    Machine { ..machine, reservation: asked else machine.reservation }
+  })
+}
+
+test "machines that ask, join and leave at any time keep the rules, and get all that fits" (
+  seed: u32,
+  load: Load,
+) {
+  var trial = Trial.random(seed)
+  trial.switch_on_random()
+  for _ in 0..40 {
+    match trial.rng.below(8) {
+      0 => trial.switch_on_random()
+      1 => trial.leave_or_rejoin(trial.rng.choice(trial.running) else panic("one machine is on"))
+      else => trial.ask_at_random()
+    }
+
+    trial.watch(trial.rng.below(100))
+    trial.run(trial.rng.below(if trial.rng.chance(0.1) { 20 } else { 2 }), load)
+  }
+
+  trial.settle(400, load)
+  trial.check_delivery()
+  trial.settle(400, :quiet)
+  for address in trial.bus.members() {
+    if trial.requests.has(address) {
+      expect not fits(trial.settings, circle_after(trial, [address]))
+    }
+  }
+}
+
+test "requests that fit together are each in force by the third turn" (seed: u32) {
+  var trial = Trial.random(seed)
+  for _ in 0..trial.rng.between(2, 9) { trial.switch_on_random() }
+  trial.settle(400, :quiet)
+  members = trial.bus.members()
+  for address in copy trial.running {
+    if not members.has(address) { trial.leave_or_rejoin(address) }
+  }
+
+  // Each round shares out all of the time anew, so that some have to wait for what others give up.
+  for _ in 0..10 {
+    trial.watch(trial.rng.below(300))
+    var left = trial.settings.capacity() - members.size * trial.settings.share(0)
+    var order = copy members, turns = Map<u8, Set<Int>>()
+    trial.rng.shuffle(edit order)
+    for address in order {
+      asked = if address == order.last() { left } else { trial.rng.between(0, left) }
+      left -= asked
+      trial.ask(address, asked)
+      while trial.send(address, :bulk, 255, trial.rng.bytes(trial.settings.max_payload)) {}
+    }
+
+    asked_at = trial.bus.now
+    while not trial.requests.is_empty() {
+      expect trial.watch_for_news(2 * trial.settings.target + 1)
+      for address, _ in trial.requests {
+        if trial.bus.station(address)?.last_turn() is some(turn) and turn >= asked_at {
+          turns.get_or_insert(address, Set()).add(turn)
+        }
+      }
+    }
+
+    expect turns.all((_, without) => without.size <= 2) and trial.bus.members() == members
+  }
+}
+
+test "of two members that ask for the same free time, just one gets it" {
+  var trial = Trial(Settings { target: 1000, slot: 4, max_payload: 100 }, 3, 1)
+  for address in [u8(10), 20, 30] { trial.switch_on(Machine { address, reservation: 100 }) }
+  trial.settle(10, :quiet)
+  trial.watch(each(0..60))
+
+  // 1000, less 112 for the longest frame, 3 * 20 for the token and 200 for the others.
+  before = trial.standing_changes
+  for address in [u8(10), 30] { trial.ask(address, 628) }
+  trial.check_delivery()
+  expect trial.requests.size == 1 and trial.standing_changes == before
+}
