@@ -573,8 +573,13 @@ fn Access.replace_lost_token(edit self, now: Time) {
 }
 
 // Urgent messages go first, then an invitation if one is due, then bulk messages, and then the
-// token.
-fn Access.use_turn(edit self, now: Time, urgent: PayloadSize?, bulk: PayloadSize?) -> Action {
+// token. A call to this would add about 2 ns to each frame.
+inline fn Access.use_turn(
+  edit self,
+  now: Time,
+  urgent: PayloadSize?,
+  bulk: PayloadSize?,
+) -> Action {
   if urgent is some(size) and @turn.spend_reserved(@settings.message_cost(size)) {
     if @oversize.count > 0 and @settings.message_cost(size) > @asked { @oversize.count -= 1 }
     return @send_queued(now, :urgent, size)
