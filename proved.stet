@@ -15,9 +15,9 @@ const last_start = 1 << 61
 // place. `pass` is the token that was sent last, and `at` is the next address on its way.
 pub data Circle { settings: Settings, stations: List<Node>, pass: Pass, at: Size }
 
-// What a station has heard since the token last came by, and what happens in its turn if it gets
-// one.
-pub data Visit { overheard: List<List<u8>> = [], steps: List<Step> = [] }
+// What a station has heard since the token last came by, any reservation that it has then asked
+// for, and what happens in its turn if it gets one.
+pub data Visit { overheard: List<List<u8>> = [], asked: Span? = none, steps: List<Step> = [] }
 
 // The proof stops at these. That the first two take a fault is only tested.
 pub type Mishap = member_passed_over | token_not_taken | member_refused
@@ -57,8 +57,8 @@ pub fn found(
   Circle { settings, stations, pass, at: (Int(founder) + 1) % addresses }
 }
 
-// Takes the token once around, from any address, while stations join, leave and send what they
-// like.
+// Takes the token once around, from any address, while stations join, leave, change their
+// reservations and send what they like.
 pub fn Circle.rotate(edit self, visits: [Visit]) fails Mishap {
   spec start = old self
   proved require @is_sound() and @at < addresses and @pass.arrival <= last_start
@@ -147,6 +147,7 @@ fn reach(edit station: Node, edit pass: Pass, visit: Visit) fails Mishap {
   }
 
   overhear(edit station, pass.arrival, visit.overheard)
+  if visit.asked is some(reservation) { ask(edit station, reservation) }
   was_member = station.standing() is :member
   if pass.from == station.address() { fail :token_not_taken }
   if pass.token.to != station.address() {
@@ -162,6 +163,12 @@ fn reach(edit station: Node, edit pass: Pass, visit: Visit) fails Mishap {
       :token_not_taken
     }
   }
+
+  spec holder = station.link
+  prove host.heard_by(holder) <= spare_limit(before, pass) + booking(holder)
+  prove (holder.ledger.counted else 0) == counted_at(pass, before.address) + booking(holder)
+  prove (holder.ledger.booked else 0) - (holder.ledger.counted else 0)
+    >= uncounted_at(pass, before.address) - booking(before)
 
   pass = hold_token(edit station, visit.steps)
 }
@@ -186,9 +193,16 @@ fn overhear(edit station: Node, now: Time, signals: [List<u8>]) {
   }
 }
 
+fn ask(edit station: Node, reservation: Span) {
+  spec before = old station.link
+  claim is_same_machine(before, station.link) and booking(station.link) == booking(before)
+  claim station.link.arrived == before.arrived and station.link.quiet_since == before.quiet_since
+
+  station.ask_for_reservation(reservation) catch _ {}
+}
+
 fn hear_token(edit station: Node, pass: Pass) {
   spec before = old station.link
-  spec share = before.settings.share(before.reservation)
   proved require is_valid(station.link.settings, pass) and is_ready(station.link, pass.arrival)
   proved require pass.token.to == station.link.address and pass.from != station.link.address
   proved require uncounted_at(pass, station.link.address) >= booking(station.link)
@@ -198,14 +212,15 @@ fn hear_token(edit station: Node, pass: Pass) {
     station.link.can_speak()
       and station.link.arrived == pass.arrival
       and station.link.quiet_since == pass.arrival
-      and host.heard_by(station.link) <= spare_limit(before, pass) + share
+      and host.heard_by(station.link) <= spare_limit(before, pass) + booking(station.link)
   }
 
   claim if station.link.standing is :member {
     station.link.ledger.booked is some(booked)
       and station.link.ledger.counted is some(counted)
-      and counted == counted_at(pass, before.address) + share
-      and booked - counted == uncounted_at(pass, before.address) - booking(before)
+      and counted == counted_at(pass, before.address) + booking(station.link)
+      and booked - counted
+        == uncounted_at(pass, before.address) - min(booking(before), booking(station.link))
       and booked <= before.settings.capacity()
   }
 

@@ -86,3 +86,13 @@ test "the model stops if a token goes to a station that it has no room for" {
   var circle = trio()
   expect circle.invite(30, 40) fails Mishap.token_not_taken
 }
+
+test "the model's circle gives one station the time that another gives up, a lap later" {
+  var circle = trio()
+  asks_in_turn = Visit { steps: [Step { requests: [:ask_for_reservation(76)] }] }
+  _ = circle.time_rotation([(20, asks_in_turn), (30, Visit { asked: 476 })])
+  for expected in [276, 476] {
+    _ = circle.time_rotation([])
+    expect circle.stations[20].reservation() == 76 and circle.stations[30].reservation() == expected
+  }
+}

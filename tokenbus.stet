@@ -56,6 +56,15 @@ pub type Station<urgent_bytes, bulk_bytes> {
       and @link.settings.message_cost(entry.payload.size) <= @link.reservation
   }
 
+  claim @link.keeps_to_reservation()
+
+  // The link knows just which messages a smaller reservation has to wait for.
+  claim @link.oversize.count
+    == @urgent.entries.count(entry => @link.settings.message_cost(entry.payload.size) > @link.asked)
+  claim every entry in @urgent.entries {
+    @link.settings.message_cost(entry.payload.size) <= @link.least_reservation()
+  }
+
   // Nothing that it hears, and no leaving or joining, loses a queued message or adds one.
   claim every pub method except [send, poll] {
     every priority: Priority { @queued(priority) == (old self).queued(priority) }
@@ -149,7 +158,8 @@ pub fn Station.new(
   claim if succeeds {
     result.settings() == settings
       and result.address() == own_address
-      and result.link.reservation == reservation
+      and result.reservation() == reservation
+      and result.asked_reservation() == reservation
       and result.standing() is :waiting
   }
 
@@ -485,6 +495,21 @@ pub fn Station.rejoin(edit self) { @link.rejoin() }
 pub fn Station.ask_for_reservation(edit self, reservation: Span) fails ReservationTooLarge {
   claim never allocates
   claim never panics
+  claim terminates
+  claim fails == (@settings().share(reservation) + @settings().overrun() > @settings().target)
+  claim if succeeds { @asked_reservation() == reservation } else { identical(self, old self) }
+
+  // It leaves the lists alone, and a member's place, turn and reservation.
+  claim identical(@lists, old @lists)
+  claim if (old self).standing() is :member { @link.has_same_place(old @link) }
+
+  // An outsider that hasn't been invited has it at once, or else just what a queued message needs.
+  claim if succeeds and (old self).standing() is not :member | :invited {
+    @reservation() == reservation
+      or (@reservation() > reservation and any entry in @queued(:urgent) {
+        @settings().message_cost(entry.payload.size) == @reservation()
+      })
+  }
 
   (count, longest) = @urgent.count_over(reservation - @link.settings.message_cost(0))
   highest_cost = if count > 0 { @link.settings.message_cost(longest) } else { 0 }

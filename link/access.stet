@@ -95,6 +95,17 @@ pub type Access {
     }
   }
 
+  // A request stands until the next.
+  claim every pub method except [ask] { @asked == old @asked }
+  claim every pub method {
+    if (old self).keeps_to_reservation() { @keeps_to_reservation() }
+  }
+
+  // Only a token that it hears, or one that it makes, changes a member's reservation.
+  claim every pub method except [poll, hear_control] {
+    if @standing is :member { @reservation == old @reservation }
+  }
+
   // A station wants a place until it's told to leave.
   claim every pub method except [leave] { @wants_place or not old @wants_place }
 
@@ -113,6 +124,7 @@ pub type Access {
 pub fn Access.new(settings: Settings, address: Address, reservation: Span, now: Time) -> Access? {
   claim (result is none) == (settings.share(reservation) > settings.capacity())
   claim if result is some(access) { access.wants_place and access.inviter is none }
+  claim if result is some(access) { access.keeps_to_reservation() }
 
   capacity = try Span.of(settings.capacity())
   if settings.share(reservation) > capacity { return none }
@@ -155,6 +167,8 @@ fn Access.stand_outside(edit self, reason: Standing) {
 // Returns false, and changes nothing, if it would overrun the target even on an empty cable.
 pub fn Access.ask(edit self, reservation: Span, oversize: Oversize = Oversize {}) -> Bool {
   require oversize.count == 0 or reservation < oversize.highest_cost <= @reservation
+  claim result == (@settings.share(reservation) + @settings.overrun() <= @settings.target)
+  claim if result { @asked == reservation and @oversize == oversize } else { self == old self }
 
   if @settings.share(reservation) > @capacity { return false }
   self = Access { ..self, asked: reservation, oversize }
@@ -234,6 +248,34 @@ pub fn Access.hear_control(edit self, now: Time, from: Address, control: Control
       and (@turn.spare > 0) == (old @standing is :member and is_early(@settings, old @arrived, now))
   }
 
+  // A member's reservation only changes as a turn begins, and to what it has asked for. A smaller
+  // one just has to wait for the oversize messages, and a larger one for the token to show room.
+  claim if @standing is :member and @reservation != old @reservation {
+    is_own_token and @reservation == @asked
+  }
+
+  claim if is_own_token and @standing is :member and @asked < old @reservation {
+    (@reservation == @asked) == (@oversize.count == 0)
+  }
+
+  claim if is_own_token and @standing is :member and @asked > old @reservation {
+    added = if old @standing is :member {
+      @asked - old @reservation
+    } else {
+      @settings.share(@asked)
+    }
+
+    (@reservation == @asked)
+      == (control is :token(token)
+        and booked_on_arrival(from, token) is some(booked)
+        and token.ledger.counted is some(counted)
+        and booked + added <= @settings.capacity()
+        and (from > @address or counted + @settings.share(@asked) <= @settings.capacity()))
+  }
+
+  // A station that's put out, and wants its place back, needs no more room than it had.
+  claim if @standing is not :member | :left { @reservation <= old @reservation }
+
   // The spare time is all of the time by which the token was early.
   claim if is_own_token and @standing is :member and @turn.spare > 0 {
     old @arrived is some(then) and now + @turn.spare == then + @settings.target
@@ -247,7 +289,7 @@ pub fn Access.hear_control(edit self, now: Time, from: Address, control: Control
         (token.is_farewell and from == old @successor)
           or old @successor == @address
           or (from <= @address
-            and (token.ledger.counted else 0) + @settings.share(@reservation)
+            and (token.ledger.counted else 0) + @settings.share(old @reservation)
               > @settings.capacity())
       } else {
         is_between(from, @address, token.to)
@@ -308,8 +350,9 @@ pub fn Access.hear_control(edit self, now: Time, from: Address, control: Control
       and old @inviter == from
       and @successor != @address
       and token.ledger.is_known()
+      and (old self).keeps_to_reservation()
       and room_shown(@settings, from, control) is some(room) {
-    (@standing is :member) == (@settings.share(@reservation) <= room)
+    (@standing is :member) == (@settings.share(old @reservation) <= room)
   }
 
   // A station is only told that it's refused by a frame that shows too little room for it.
@@ -540,6 +583,19 @@ pub inline fn Access.poll(
     @arrived == now and @turn.spare == 0
   }
 
+  // That's the only turn that begins here, and its token shows no room for a larger reservation.
+  claim if @standing is :member {
+    begins_turn = (old self).is_idle() and result is not none
+    @reservation
+      == if begins_turn and old @oversize.count == 0 {
+        min(@asked, old @reservation)
+      } else {
+        old @reservation
+      }
+  }
+
+  claim if @standing is not :left { @reservation <= old @reservation }
+
   if now < try @deadline() { return none }
   @waiting_since = none
 
@@ -723,6 +779,28 @@ pub spec fn Access.can_speak(self) -> Bool {
 pub spec fn Access.turn_ends(self) -> Int {
   closes = if @phase is :collecting(call) { call.closes } else { 0 }
   max(closes, @quiet_since + gap) + @turn.time_left(@settings)
+}
+
+// What it has asked for, or more if that's what it takes to send the messages that are queued.
+pub spec fn Access.least_reservation(self) -> Int {
+  if @oversize.count > 0 { @oversize.highest_cost } else { @asked }
+}
+
+// No turn has more time than the reservation in force. An outsider keeps no time that it could give
+// up, and one that has left waits for nothing.
+pub spec fn Access.keeps_to_reservation(self) -> Bool {
+  (not @has_token() or @turn.reserved <= if @standing is :member { @reservation } else { 0 })
+    and (@standing is :member or @reservation <= @least_reservation())
+    and (@standing is not :left or @reservation == @least_reservation())
+}
+
+pub spec fn Access.has_same_place(self, other: Access) -> Bool {
+  @reservation == other.reservation
+    and @settings == other.settings
+    and @standing == other.standing
+    and @turn == other.turn
+    and @phase == other.phase
+    and @ledger == other.ledger
 }
 
 // The bookings that a token stands for at its receiver, where a new lap may start.

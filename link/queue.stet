@@ -44,14 +44,24 @@ pub fn Queue.next_size(self) -> PayloadSize? {
 
 // How many payloads are longer than `limit`, and the size of the longest of all.
 pub fn Queue.count_over(self, limit: Int) -> (Size, PayloadSize) {
+  claim result.0 == @entries.count(entry => entry.payload.size > limit)
+  claim every entry in @entries { entry.payload.size <= result.1 }
+  claim result.1 == 0 or any entry in @entries { entry.payload.size == result.1 }
+
   var count: Size = 0, longest: PayloadSize = 0, at = 0
+  spec var seen = 0
   while at <= @ring.used - entry_overhead {
-    invariant count <= at
+    invariant count <= at <= @ring.used and 0 <= seen <= @entries.size
+    invariant @ring.contents()[at..] == stored(@entries[seen..])
+    invariant count == @entries[..seen].count(entry => entry.payload.size > limit)
+    invariant every entry in @entries[..seen] { entry.payload.size <= longest }
+    invariant longest == 0 or any entry in @entries { entry.payload.size == longest }
 
     size = @size_at(at)
     if size > limit { count += 1 }
     longest = max(longest, size)
     at += entry_overhead + size
+    spec seen += 1
   }
 
   (count, longest)

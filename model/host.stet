@@ -28,6 +28,7 @@ pub type Request =
   | release_list
   | leave
   | rejoin
+  | ask_for_reservation(Span)
 
 // An answer, or noise, which ends this long before the last moment that the invitation allows.
 pub data Reply { margin: Span = 0, bytes: List<u8> }
@@ -78,6 +79,7 @@ fn make_requests(edit station: Node, requests: [Request]) {
       :release_list => station.release_list()
       :leave => station.leave()
       :rejoin => station.rejoin()
+      :ask_for_reservation(reservation) => station.ask_for_reservation(reservation) catch _ {}
     }
   }
 }
@@ -142,15 +144,14 @@ pub spec fn heard_by(holder: Access) -> Int {
 
 spec fn is_same_turn(before: Access, after: Access) -> Bool {
   is_same_machine(before, after)
+    and (after.standing is not :member or after.reservation == before.reservation)
     and after.arrived == before.arrived
     and after.ledger == before.ledger
     and after.quiet_since >= before.quiet_since
 }
 
 pub spec fn is_same_machine(before: Access, after: Access) -> Bool {
-  after.settings == before.settings
-    and after.address == before.address
-    and after.reservation == before.reservation
+  after.settings == before.settings and after.address == before.address
 }
 
 spec fn is_undisturbed(before: Access, after: Access) -> Bool {
