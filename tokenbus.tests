@@ -266,3 +266,11 @@ test "urgent messages that are over a smaller reservation still go, in order, be
   expect pair.received == ["a", "stop", "b", "halt!", "c"].map(text => "1 urgent {text}")
   expect pair.stations[0].reservation() == asked
 }
+
+test "a request looks at every message of a long queue" {
+  var station = Station<65_538, 0>(test_settings, 1, 20, 0)
+  for _ in 0..21_844 { station.send(:urgent, 2, "") }
+  station.send(:urgent, 2, "off")
+  station.ask_for_reservation(0)
+  expect station.link.oversize == Oversize { count: 21_845, highest_cost: 15 }
+}

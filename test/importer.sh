@@ -26,6 +26,7 @@ expect_example() {
 
 expect_example 1 '2 got stop' '2 got sash;oak;1180 mm'
 expect_example 2 '10 got 17000 bytes from 1' '1 was told delivered'
+expect_example 3 'asked for 300, has 100' 'asked for 300, has 300'
 
 # An importer is only warned about what it uses, so this calls everything.
 cat >src/main.stet <<'END'
@@ -37,6 +38,7 @@ fn main() {
   var station = Station<32, 300>(settings, 1, settings.message_cost(8), 0)
   var out = List.filled(station.settings().longest_frame(), u8(0))
   station.send(:urgent, tokenbus.everyone, "stop")
+  station.ask_for_reservation(station.reservation() + station.asked_reservation())
   station.leave()
   station.rejoin()
   station.signal_began()
