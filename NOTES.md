@@ -4,6 +4,7 @@
 - **What if a member asks for more than the circle has room for?** It can't be in force by the third turn without breaking rule 1, 4 or 14. So the member keeps its place and the reservation that it has, and the request waits until there's room, or until it's replaced.
 - **What if an urgent message that's queued costs more than the new reservation?** Dropping it would break rule 6, and sending it would break rule 2. So a member keeps its old reservation until all such messages have gone, even past its third turn. An outsider's falls at once, but only to the cost of the longest, and the rest of the way when they've gone.
 - **What if a member loses its place while it's waiting for a larger reservation?** An outsider's is in force at once, but then it might be refused, against rule 14. So it comes back with the one that it had, and the request goes on waiting. If it was told to leave, or asks again while it's outside, the new one is in force at once.
+- **Does rule 14 hold for a reservation that grew while a fault hid other members?** It can't. Each side of a cut cable looks like a whole circle with time to spare, and a doubled token shows the same room twice. A reservation that grows then is in force like any other, so afterwards those that no longer fit are refused, and the machine that grew may be one of them.
 
 ## Rules that must always hold
 1. Without faults, my machine gets the token back within twice the target time, whatever the others send, and whoever joins or leaves, as long as another member remains.
@@ -36,7 +37,7 @@ Rules 10 to 13 promise nothing for a shared address, or for damage that the chec
 - A request that would overrun the target even on an empty cable fails, and leaves any earlier one standing.
 - An `invited` station has answered for the reservation that it had, so a larger one waits for its first turn. A smaller one is in force at once.
 - An outsider that's trying to found a circle gives up that try if its reservation grows, since it offered room that it no longer has.
-- Members that wait for a larger reservation and refused stations get free time in the order in which the token comes to them, with no regard to how long they've waited.
+- Time that comes free goes to the first that it's enough for, with no regard to how long any has waited. A member that wants more tries on each turn, so it's usually ahead of a refused station, which needs an invitation.
 - Bulk has no guaranteed time. When every station has some waiting, each gets the spare time about once in as many rotations as there are stations. Urgent traffic that comes and goes can make a wait several times longer.
 - Invitations use spare time too, so joining takes longer under a flood. But between one search for newcomers and the next, a station always gets to send some bulk. A station lets in at most one newcomer on each turn. The pause of `invite_every` is forgotten when a station joins a circle anew.
 - A station's first turn has no spare time, and nor does the turn in which it replaces a lost token.
@@ -48,7 +49,7 @@ Rules 10 to 13 promise nothing for a shared address, or for damage that the chec
 - The share of a station that has left or died is free again after one whole lap without it. Time that a member gives up is free from the next lap on.
 - A station outside the circle still receives messages, and keeps those that it has queued until it's let in. A message for an address that nobody else has is sent, and lost.
 - The member with the lowest address replaces a lost token, after a silence of about `2 * (slot + 1) * (address + 2)`. So low addresses make for a quick recovery. On a cable with no circle, the first invitation comes after about `2 * (slot + 1) * (address + 257)`.
-- After a fault, a live station may be passed over. It then has to be admitted again, and may find that its place has gone. When two circles merge, those that no longer fit are refused. That includes where a cut or a doubled token let a reservation grow into time that wasn't free.
+- After a fault, a live station may be passed over. It then has to be admitted again, and may find that its place has gone. When two circles merge, those that no longer fit are refused.
 - A list is under way until its program has taken the outcome, so that the next can't overwrite that.
 - Being given the receiver's room counts as progress, and waiting for it doesn't. A list that's too large is told so even while the room is in use.
 - Lists get a receiver's room in the order in which it first heard of them. One that's waiting is passed over while its sender is silent for twice its longest pause so far and twice the target, or for its patience if that's less.
