@@ -54,6 +54,7 @@ pub fn hold_token(edit station: Node, steps: [Step]) -> Pass {
 
   var rest = steps
   loop {
+    invariant is_same_turn(before, station.link) and station.link.can_speak()
     invariant station.link.turn_ends() <= before.turn_ends()
     invariant station.link.successor == before.successor or station.link.is_admitting()
     decreases station.link.turn.time_left(station.settings())
