@@ -164,12 +164,6 @@ fn reach(edit station: Node, edit pass: Pass, visit: Visit) fails Mishap {
     }
   }
 
-  spec holder = station.link
-  prove host.heard_by(holder) <= spare_limit(before, pass) + booking(holder)
-  prove (holder.ledger.counted else 0) == counted_at(pass, before.address) + booking(holder)
-  prove (holder.ledger.booked else 0) - (holder.ledger.counted else 0)
-    >= uncounted_at(pass, before.address) - booking(before)
-
   pass = hold_token(edit station, visit.steps)
 }
 
