@@ -1,10 +1,7 @@
 # Notes
 
 ## Open questions
-- **What if a member asks for more than the circle has room for?** It can't be in force by the third turn without breaking rule 1, 4 or 14. So the member keeps its place and the reservation that it has, and the request waits until there's room, or until it's replaced.
-- **What if an urgent message that's queued costs more than the new reservation?** Dropping it would break rule 6, and sending it would break rule 2. So a member keeps its old reservation until all such messages have gone, even past its third turn. An outsider's falls at once, but only to the cost of the longest, and the rest of the way when they've gone.
-- **What if a member loses its place while it's waiting for a larger reservation?** An outsider's is in force at once, but then it might be refused, against rule 14. So it comes back with the one that it had, and the request goes on waiting. If it was told to leave, or asks again while it's outside, the new one is in force at once.
-- **Does rule 14 hold for a reservation that grew while a fault hid other members?** It can't. Each side of a cut cable looks like a whole circle with time to spare, and a doubled token shows the same room twice. A reservation that grows then is in force like any other, so afterwards those that no longer fit are refused, and the machine that grew may be one of them.
+None.
 
 ## Rules that must always hold
 1. Without faults, my machine gets the token back within twice the target time, whatever the others send, and whoever joins or leaves, as long as another member remains.
@@ -20,9 +17,12 @@
 11. If I'm told `delivered`, the saw got it. Each accepted list gets exactly one outcome, and no more of it is sent afterwards.
 12. Lists take no reserved time: all that's sent for one is bulk, within the largest payload. Lists and ordinary bulk messages don't starve each other, and neither is mistaken for the other.
 13. A list survives damage, cuts, lost tokens and a lost place in the circle, as long as its patience lasts. A sender with list after list can't keep another waiting for ever.
-14. Changing my reservation doesn't cost my machine its place in the circle, or a list that's under way.
+14. Changing my reservation doesn't cost my machine its place in the circle, or a list that's under way. That doesn't cover a reservation that grew while a fault hid other members, after which the machine that grew may be among those that no longer fit.
 15. The reservation that I read as being in force is the one that my machine really has.
 16. When a dropped list starts again, only getting further than before counts as progress, so that it can't go without an outcome for ever.
+17. A member that asks for more than the circle has room for keeps its place and the reservation that it has. The request waits until there's room, or until it's replaced.
+18. A smaller reservation never drops a queued urgent message. A member keeps its old reservation until all that cost more have gone, even past its third turn. An outsider's falls at once, but only to the cost of the longest, and the rest of the way when they've gone.
+19. A member that loses its place while it's waiting for a larger reservation comes back with the one that it had, and the request goes on waiting. If it was told to leave, or asks again while it's outside, the new one is in force at once.
 
 Rules 10 to 13 promise nothing for a shared address, or for damage that the checksum misses.
 
@@ -33,7 +33,7 @@ Rules 10 to 13 promise nothing for a shared address, or for damage that the chec
 - Spare time doesn't run while a station sends urgent messages, so if the token came back early, its bulk may start after the target by as long as those took.
 - Recovery may take as long as `invite_every`. A station that a fault has put out waits to be invited. On a quiet cable that's many frames long, two tokens can go around unnoticed until an invitation, and a message that's sent meanwhile may be lost.
 - Urgent messages use only the reservation, and never spare time. One that could never fit it is refused by `send`. So is one that's over a smaller reservation that has been asked for, or a stream of them could put the change off for ever.
-- A member's new reservation comes into force at the start of a turn, by its third after asking, with no new invitation. An outsider's is in force at once. The open questions give the exceptions. Only the last request counts, and asking for the one in force cancels it.
+- A member's new reservation comes into force at the start of a turn, by its third after asking, with no new invitation. An outsider's is in force at once. Rules 17 to 19 give the exceptions. Only the last request counts, and asking for the one in force cancels it.
 - A request that would overrun the target even on an empty cable fails, and leaves any earlier one standing.
 - An `invited` station has answered for the reservation that it had, so a larger one waits for its first turn. A smaller one is in force at once.
 - An outsider that's trying to found a circle gives up that try if its reservation grows, since it offered room that it no longer has.
