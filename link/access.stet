@@ -508,6 +508,15 @@ fn Access.silence_limit(self) -> Int? {
   @wait_of_rank(rank)
 }
 
+// Whatever each has heard, two stations never break the same silence together. The later one has
+// time to hear the earlier begin.
+pub proof fn waits_differ(a: Access, b: Access) {
+  require a.settings == b.settings and a.address != b.address
+  claim if a.silence_limit() is some(one) and b.silence_limit() is some(other) {
+    max(one - other, other - one) >= a.settings.reply_time()
+  }
+}
+
 fn Access.wait_of_rank(self, rank: u16) -> Int {
   @settings.answer_window() + (1 + rank) * @settings.reply_time()
 }
