@@ -23,6 +23,7 @@ None.
 17. A member that asks for more than the circle has room for keeps its place and the reservation that it has. The request waits until there's room, or until it's replaced.
 18. A smaller reservation never drops a queued urgent message. A member keeps its old reservation until all that cost more have gone, even past its third turn. An outsider's falls at once, but only to the cost of the longest, and the rest of the way when they've gone.
 19. A member that loses its place while it's waiting for a larger reservation comes back with the one that it had, and the request goes on waiting. If it was told to leave, or asks again while it's outside, the new one is in force at once.
+20. Correctly set machines form a circle whenever they're switched on or rejoin, whatever their addresses and places.
 
 Rules 10 to 13 promise nothing for a shared address, or for damage that the checksum misses.
 
@@ -48,7 +49,7 @@ Rules 10 to 13 promise nothing for a shared address, or for damage that the chec
 - The simulated cable refuses a second machine at an address. It checks a machine's lateness against the cable's slot, and its reservation against its own settings.
 - The share of a station that has left or died is free again after one whole lap without it. Time that a member gives up is free from the next lap on.
 - A station outside the circle still receives messages, and keeps those that it has queued until it's let in. A message for an address that nobody else has is sent, and lost.
-- The member with the lowest address replaces a lost token, after a silence of about `2 * (slot + 1) * (address + 2)`. So low addresses make for a quick recovery. On a cable with no circle, the first invitation comes after about `2 * (slot + 1) * (address + 257)`.
+- The member with the lowest address replaces a lost token, after a silence of about `2 * (slot + 1) * (address + 2)`. So low addresses make for a quick recovery. On a cable with no circle, the first invitation comes after about `2 * (slot + 1) * (address + 257)`. Outsiders try in order of address, going on from the last that tried, and one whose address has been passed in this round waits `2 * (slot + 1) * 256` longer.
 - After a fault, a live station may be passed over. It then has to be admitted again, and may find that its place has gone. When two circles merge, those that no longer fit are refused.
 - A list is under way until its program has taken the outcome, so that the next can't overwrite that.
 - Being given the receiver's room counts as progress, and waiting for it doesn't. A list that's too large is told so even while the room is in use.

@@ -29,8 +29,11 @@ type Phase =
   | answering(Address, Instant)  // It owes this caller an answer, from this time on.
   | collecting(Call)
 
-// An outsider's turn to try founding a circle. One that has just tried has 256 plus its address.
-type FoundingRank = u16 where it < 512
+// Stations speak without the token in order of rank, which is an address plus one of these, so no
+// two have the same. Members come first, so that a lost token doesn't cost the circle its bookings.
+// Then outsiders try to found a circle, and those that have had their turn at that come last.
+const outsider_rank = 255
+const had_turn_rank = outsider_rank + 256
 
 type Attempt = first | second
 
@@ -74,7 +77,8 @@ pub type Access {
   pub readonly turn: Turn = Turn.empty(),
   pub readonly ledger: Ledger = Ledger {},
   invitations: Invitations = :due(0),
-  founding_rank: FoundingRank,
+  // Whether this round of tries to found a circle has got as far as its address.
+  has_had_founding_turn: Bool = false,
 }
   where settings.share(max(reservation, asked)) <= capacity == settings.capacity()
     and (oversize.count == 0 or asked < oversize.highest_cost <= reservation)
@@ -136,7 +140,6 @@ pub fn Access.new(settings: Settings, address: Address, reservation: Span, now: 
     capacity,
     successor: address,
     quiet_since: now,
-    founding_rank: address,
   }
 }
 
@@ -221,8 +224,8 @@ pub fn Access.signal_began(edit self) {
 pub fn Access.hear_noise(edit self, now: Time) {
   // Founders that share an address may collide on every try. So noise that comes when all outsiders
   // have had theirs starts a new round, in which those that only heard it go first.
-  if @is_idle() and now - invitation_size >= @wait_start() + @wait_of_rank(255 + 256) {
-    @founding_rank = @address
+  if @is_idle() and now - invitation_size >= @wait_start() + @wait_of_rank(had_turn_rank) {
+    @has_had_founding_turn = false
   }
 
   @end_signal(now)
@@ -371,13 +374,11 @@ pub fn Access.hear_control(edit self, now: Time, from: Address, control: Control
     :token(token) => @hear_token(now, from, token)
     :invitation(invitation) => {
       // Outsiders take turns to try founding a circle, so one that fits with nobody can't block the
-      // rest. One with another slot counts those turns at another pace, so it only pauses the
-      // wait. Two that have just tried at once keep their ranks, which are sure to differ, and two
-      // with one address don't hand the turn back and forth.
+      // rest. One with another slot counts those turns at another pace, so it only pauses the wait.
       if was_idle and invitation.settings.slot != @settings.slot {
         @waiting_since = min(waiting_since + invitation.settings.invitation_cost(), now)
-      } else if was_idle and from != @address {
-        @founding_rank = distance(from, @address)
+      } else if was_idle and invitation.is_from_founder(from) {
+        @has_had_founding_turn = @address <= from
       }
 
       @hear_invitation(now, from, invitation)
@@ -496,16 +497,15 @@ pub fn Access.deadline(self) -> Int? {
 fn Access.wait_start(self) -> Instant { @waiting_since else @quiet_since }
 
 // How long the cable has to be silent before this station speaks without the token. Each rank waits
-// long enough to hear the one before it begin. All members rank before all outsiders, so that a
-// lost token doesn't cost the circle its bookings.
+// long enough to hear the one before it begin.
 fn Access.silence_limit(self) -> Int? {
-  rank = match @standing {
-    :member => u16(@address)
-    :waiting | :refused | :mismatched | :invited => 255 + @founding_rank
+  first_rank: u16 = match @standing {
+    :member => 0
     :left => return none
+    else => if @has_had_founding_turn { had_turn_rank } else { outsider_rank }
   }
 
-  @wait_of_rank(rank)
+  @wait_of_rank(first_rank + @address)
 }
 
 // Whatever each has heard, two stations never break the same silence together. The later one has
@@ -725,8 +725,7 @@ fn Access.found_circle(edit self, now: Time, search: Search) -> Action? {
   if @standing is :invited { @stand_outside(:waiting) }
   if @standing is :left { return none }
 
-  // Two founders that spoke at once won't do so again, since no two addresses give the same rank.
-  @founding_rank = 256 + u16(@address)
+  @has_had_founding_turn = true
   @call(now, @invitation(@address, search, @capacity - @share()), :found_circle, search)
 }
 

@@ -47,6 +47,9 @@ pub data Invitation {
   cleared: u8 = 0,
 }
 
+// A station that has no circle yet is its own successor.
+pub fn Invitation.is_from_founder(self, from: Address) -> Bool { @successor == from }
+
 // A roll call asks the members within that many addresses of its sender to answer.
 pub type Control = token(Token) | invitation(Invitation) | roll_call(u8) | answer(Address)
 
