@@ -24,6 +24,7 @@ None.
 18. A smaller reservation never drops a queued urgent message. A member keeps its old reservation until all that cost more have gone, even past its third turn. An outsider's falls at once, but only to the cost of the longest, and the rest of the way when they've gone.
 19. A member that loses its place while it's waiting for a larger reservation comes back with the one that it had, and the request goes on waiting. If it was told to leave, or asks again while it's outside, the new one is in force at once.
 20. Correctly set machines form a circle whenever they're switched on or rejoin, whatever their addresses and places.
+21. A circle that loses its token or a member comes back, though `mismatched` machines that match each other wait beside it, if they've read `mismatched` beside that circle and their slot covers the cable. If the circle has really gone, they can found their own.
 
 Rules 10 to 13 promise nothing for a shared address, or for damage that the checksum misses.
 
@@ -46,6 +47,7 @@ Rules 10 to 13 promise nothing for a shared address, or for damage that the chec
 - A station is `refused` only when a frame has shown too little room for it. A newcomer whose token has unknown bookings, as after a lost token, is `waiting` again, and so is a refused station whose reservation has fallen.
 - A station stays `mismatched` until one that matches invites or refuses it, or it leaves, even if the other has been switched off. On a cable with no circle, a correctly set station is `mismatched` too once a wrongly set one has invited it.
 - A cable has one circle. The first two stations that match found it, whichever settings they have, and others that match each other stay out until it ends.
+- An outsider that has heard a circle with other settings waits for about `2 * (slot + 1) * 768` of silence, by that circle's slot, before its own wait to found one starts. That's cut short once that circle has no member and somebody has tried to found one. So if faults put all of its members out, they get the first try, but not a second.
 - The simulated cable refuses a second machine at an address. It checks a machine's lateness against the cable's slot, and its reservation against its own settings.
 - The share of a station that has left or died is free again after one whole lap without it. Time that a member gives up is free from the next lap on.
 - A station outside the circle still receives messages, and keeps those that it has queued until it's let in. A message for an address that nobody else has is sent, and lost.

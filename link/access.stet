@@ -34,6 +34,11 @@ type Phase =
 // Then outsiders try to found a circle, and those that have had their turn at that come last.
 const outsider_rank = 255
 const had_turn_rank = outsider_rank + 256
+const after_last_rank = had_turn_rank + 255
+
+// What a station has heard of others whose settings differ from its own: one that tried to found a
+// circle, or a circle that's running.
+type Strangers = unheard | founder(Settings) | circle(Settings)
 
 type Attempt = first | second
 
@@ -70,8 +75,8 @@ pub type Access {
   is_cable_busy: Bool = false,
   // When the last signal ended, or when this station's own frame will.
   pub readonly quiet_since: Instant,
-  // When an idle station's wait is counted from, if the last signal only paused it.
-  waiting_since: Time? = none,
+  // When an idle station's wait is counted from, if that isn't the end of the last signal.
+  waiting_since: Instant? = none,
   // When the token last arrived, if it has since this station joined.
   pub readonly arrived: Time? = none,
   pub readonly turn: Turn = Turn.empty(),
@@ -79,6 +84,7 @@ pub type Access {
   invitations: Invitations = :due(0),
   // Whether this round of tries to found a circle has got as far as its address.
   has_had_founding_turn: Bool = false,
+  strangers: Strangers = :unheard,
 }
   where settings.share(max(reservation, asked)) <= capacity == settings.capacity()
     and (oversize.count == 0 or asked < oversize.highest_cost <= reservation)
@@ -224,7 +230,8 @@ pub fn Access.signal_began(edit self) {
 pub fn Access.hear_noise(edit self, now: Time) {
   // Founders that share an address may collide on every try. So noise that comes when all outsiders
   // have had theirs starts a new round, in which those that only heard it go first.
-  if @is_idle() and now - invitation_size >= @wait_start() + @wait_of_rank(had_turn_rank) {
+  if @is_idle()
+      and now - invitation_size >= @wait_start() + wait_of_rank(@settings, had_turn_rank) {
     @has_had_founding_turn = false
   }
 
@@ -366,6 +373,7 @@ pub fn Access.hear_control(edit self, now: Time, from: Address, control: Control
   waiting_since = @wait_start()
   @end_signal(now)
   was_idle = @is_idle()
+  @strangers = @strangers.after(from, control, @settings)
 
   // Only a token's holder sends anything but an answer, so any call of this station's is over.
   if control is not :answer(_) { @phase = :idle }
@@ -374,8 +382,8 @@ pub fn Access.hear_control(edit self, now: Time, from: Address, control: Control
     :token(token) => @hear_token(now, from, token)
     :invitation(invitation) => {
       // Outsiders take turns to try founding a circle, so one that fits with nobody can't block the
-      // rest. One with another slot counts those turns at another pace, so it only pauses the wait.
-      if was_idle and invitation.settings.slot != @settings.slot {
+      // rest. One that counts at another pace than this station only pauses the wait.
+      if was_idle and (invitation.settings.slot != @settings.slot or @strangers is :circle(_)) {
         @waiting_since = min(waiting_since + invitation.settings.invitation_cost(), now)
       } else if was_idle and invitation.is_from_founder(from) {
         @has_had_founding_turn = @address <= from
@@ -387,6 +395,20 @@ pub fn Access.hear_control(edit self, now: Time, from: Address, control: Control
       @phase = :answering(from, now + gap)
     }
     :answer(to) => @hear_answer(from, to)
+  }
+}
+
+fn Strangers.after(self, from: Address, control: Control, own: Settings) -> Strangers {
+  match (self, control) {
+    (_, :invitation(invitation)) if invitation.settings == own => :unheard
+    (_, :invitation(invitation)) if not invitation.is_from_founder(from) =>
+      :circle(invitation.settings)
+    // A founder that speaks while a circle's token is lost doesn't show that the circle has gone.
+    (:circle(_), _) => self
+    (_, :invitation(invitation)) => :founder(invitation.settings)
+    // The other frames don't show their settings, but they show that the founder has a partner.
+    (:founder(settings), _) => :circle(settings)
+    (:unheard, _) => self
   }
 }
 
@@ -448,6 +470,7 @@ fn Access.enter_circle(edit self) {
   @standing = :member
   @arrived = none
   @invitations = :due(0)
+  @strangers = :unheard
 }
 
 fn Access.hear_invitation(edit self, now: Time, from: Address, invitation: Invitation) {
@@ -502,23 +525,26 @@ fn Access.silence_limit(self) -> Int? {
   first_rank: u16 = match @standing {
     :member => 0
     :left => return none
+    // A circle with other settings replaces a lost token at its own pace.
+    _ if @strangers is :circle(settings) => return wait_of_rank(settings, outsider_rank)
     else => if @has_had_founding_turn { had_turn_rank } else { outsider_rank }
   }
 
-  @wait_of_rank(first_rank + @address)
+  wait_of_rank(@settings, first_rank + @address)
 }
 
 // Whatever each has heard, two stations never break the same silence together. The later one has
-// time to hear the earlier begin.
+// time to hear the earlier begin. One that's waiting for another circle doesn't break it at all.
 pub proof fn waits_differ(a: Access, b: Access) {
   require a.settings == b.settings and a.address != b.address
+  require not a.is_giving_way() and not b.is_giving_way()
   claim if a.silence_limit() is some(one) and b.silence_limit() is some(other) {
     max(one - other, other - one) >= a.settings.reply_time()
   }
 }
 
-fn Access.wait_of_rank(self, rank: u16) -> Int {
-  @settings.answer_window() + (1 + rank) * @settings.reply_time()
+fn wait_of_rank(settings: Settings, rank: u16) -> Int {
+  settings.answer_window() + (1 + rank) * settings.reply_time()
 }
 
 // `urgent` and `bulk` are the sizes of the payloads that are first in the queues.
@@ -605,7 +631,15 @@ pub inline fn Access.poll(
 
   claim if @standing is not :left { @reservation <= old @reservation }
 
+  // It doesn't speak while a circle with other settings may be about to replace its token.
+  claim if (old self).is_giving_way() and (old self).is_idle() { result is none }
+
   if now < try @deadline() { return none }
+  if @is_idle() and @standing is not :member and @strangers is :circle(settings) {
+    @outwait_circle(settings)
+    return none
+  }
+
   @waiting_since = none
 
   match @phase {
@@ -627,6 +661,13 @@ pub inline fn Access.poll(
       }
     }
   }
+}
+
+// The other circle has no member left. A fault may have put them all out, so this station's wait
+// only starts once they've had time to found it again, or when one of them has tried.
+fn Access.outwait_circle(edit self, settings: Settings) {
+  @strangers = :founder(settings)
+  @waiting_since = @wait_start() + wait_of_rank(settings, after_last_rank)
 }
 
 // A new token hasn't come back from anywhere, so it isn't early.
@@ -774,6 +815,10 @@ pub spec fn Access.has_token(self) -> Bool { @phase is :holding or @is_inviting(
 
 pub spec fn Access.is_inviting(self) -> Bool {
   @phase is :collecting(call) and call.purpose is :fill_gap
+}
+
+pub spec fn Access.is_giving_way(self) -> Bool {
+  @standing is not :member and @strangers is :circle(_)
 }
 
 pub spec fn Access.is_admitting(self) -> Bool { @phase is :holding and @invitations is :admitting }

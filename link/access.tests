@@ -71,6 +71,18 @@ test "an outsider with other settings is mismatched, room or not, until one that
   expect access.next() == :send(:answer(10))
 }
 
+test "a mismatched station waits for a founder's circle at its pace, but not for a lone founder" {
+  var access = outsider()
+  access.hear_control(100, 10, invitation(10, 255, 500, Settings { ..settings, slot: 49 }))
+  expect access.standing is :mismatched and access.deadline() == 100 + 17 + 276 * 10
+
+  access.hear_control(200, 40, each(:answer(10), token(10, 300, 100)))
+  expect access.deadline() == 200 + 107 + 256 * 100
+  expect access.next() is none
+  expect access.deadline() == 200 + 107 + 767 * 100 + 17 + 276 * 10
+  expect access.next() == :send(invitation(20, 255, 818))
+}
+
 test "an outsider ignores a token that it didn't ask for" {
   var access = outsider()
   access.hear_control(200, 10, token(20, 300, 100))
