@@ -56,7 +56,7 @@ pub type Station<urgent_bytes, bulk_bytes> {
       and @link.settings.message_cost(entry.payload.size) <= @link.reservation
   }
 
-  claim @link.keeps_to_reservation()
+  claim @link.keeps_to_reservation() and @link.can_stop_if_left()
 
   // The link knows just which messages a smaller reservation has to wait for.
   claim @link.oversize.count

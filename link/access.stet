@@ -105,6 +105,11 @@ pub type Access {
     }
   }
 
+  // One that has left has nothing more to send, so its host can stop.
+  claim every pub method {
+    if (old self).can_stop_if_left() { @can_stop_if_left() }
+  }
+
   // A request stands until the next.
   claim every pub method except [ask] { @asked == old @asked }
   claim every pub method {
@@ -134,7 +139,7 @@ pub type Access {
 pub fn Access.new(settings: Settings, address: Address, reservation: Span, now: Time) -> Access? {
   claim (result is none) == (settings.share(reservation) > settings.capacity())
   claim if result is some(access) { access.wants_place and access.inviter is none }
-  claim if result is some(access) { access.keeps_to_reservation() }
+  claim if result is some(access) { access.keeps_to_reservation() and access.can_stop_if_left() }
 
   capacity = try Span.of(settings.capacity())
   if settings.share(reservation) > capacity { return none }
@@ -819,6 +824,13 @@ pub spec fn Access.is_inviting(self) -> Bool {
 
 pub spec fn Access.is_giving_way(self) -> Bool {
   @standing is not :member and @strangers is :circle(_)
+}
+
+pub spec fn Access.can_stop_if_left(self) -> Bool { @standing is not :left or @is_idle() }
+
+// Whether it's an outsider with nothing to send, that counts no silence from before this time.
+pub spec fn Access.waits_from(self, time: Time) -> Bool {
+  @standing is not :member | :invited and @is_idle() and @wait_start() >= time
 }
 
 pub spec fn Access.is_admitting(self) -> Bool { @phase is :holding and @invitations is :admitting }

@@ -394,6 +394,23 @@ test "a station that's told to leave still passes on a token that had no room fo
   expect access.standing is :left
 }
 
+test "a newcomer that was told to leave hasn't left while it has a token to pass on" {
+  var access = invited()
+  access.leave()
+  ledger = each(Ledger {}, Ledger { booked: 819, counted: 100 })
+  access.hear_control(200, 10, :token(Token { to: 20, ledger }))
+  expect access.standing is not :left
+
+  // Noise makes it drop the token.
+  if each(true, false) {
+    access.signal_began()
+  } else {
+    expect access.next() == :send(farewell(30, ledger.booked, ledger.counted))
+  }
+
+  expect access.standing is :left and access.deadline() is none
+}
+
 test "a member's larger reservation is booked at the start of a turn, if there's room to the byte" {
   var access = member(21)
   expect access.ask(150) and access.reservation == 50

@@ -2,6 +2,7 @@
 
 import ../tokenbus { Address }
 import ./the_six { Factory, station_at, the_six }
+import ./trial { Load, Trial }
 
 // Returns the kinds of the frames that machine 10 sent, and how many signals 30 got meanwhile.
 fn watch(edit bus: Factory, duration: Int) -> (List<u8>, Int) {
@@ -47,4 +48,35 @@ test "a machine whose host had stopped waits to be invited, and destroys no sign
 
     expect signals == 80 and kinds.first() == 7
   }
+}
+
+// A station that has left and is deaf gets no calls at all, until its host reports the cable again.
+test "machines whose hosts stop and resume at any time keep the rules, and cost nobody a message" (
+  seed: u32,
+  load: Load,
+) {
+  var trial = Trial.random(seed)
+  for _ in 0..trial.rng.between(3, 9) { trial.switch_on_random() }
+  trial.settle(400, load)
+
+  since = trial.bus.now
+  (visitors, steady) =
+    (copy trial.running[..trial.running.size / 2], copy trial.running[trial.running.size / 2..])
+  for _ in 0..12 {
+    visitor = trial.rng.choice(visitors) else return
+    trial.set_deaf(visitor, false)
+    trial.leave_or_rejoin(visitor)
+    for _ in 0..trial.rng.below(20) {
+      for address in visitors {
+        if trial.bus.station(address)?.standing() == :left { trial.set_deaf(address, true) }
+      }
+
+      trial.watch(trial.rng.below(100))
+      trial.run(1, load)
+    }
+  }
+
+  trial.mail.check_none_lost(since, trial.bus.now - trial.settings.slot - 1, steady)
+  for address in visitors { trial.set_deaf(address, false) }
+  trial.settle(400, load)
 }
