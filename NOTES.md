@@ -25,6 +25,7 @@ None.
 19. A member that loses its place while it's waiting for a larger reservation comes back with the one that it had, and the request goes on waiting. If it was told to leave, or asks again while it's outside, the new one is in force at once.
 20. Correctly set machines form a circle whenever they're switched on or rejoin, whatever their addresses and places.
 21. A circle that loses its token or a member comes back, though `mismatched` machines that match each other wait beside it, if they've read `mismatched` beside that circle and their slot covers the cable. If the circle has really gone, they can found their own.
+22. A machine that has `left` has nothing more to send, so its host may stop. Its rejoining costs nobody a message: it waits to be invited, and only tries to found a circle after a silence that it has heard since.
 
 Rules 10 to 13 promise nothing for a shared address, or for damage that the checksum misses.
 

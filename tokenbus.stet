@@ -483,10 +483,12 @@ fn write_next<n>(
 
 // Gives up the station's place. A member finishes the turn that it's in, or else takes one more,
 // and then closes the circle behind it, so that nobody has to wait. Go on hosting it until it has
-// `left`. Messages that are still queued are kept until it rejoins.
+// `left` and its last frame has gone. Messages that are still queued are kept until it rejoins.
 pub fn Station.leave(edit self) { @link.leave() }
 
-// Undoes `leave`. If the station has already gone, it has to be admitted again.
+// Undoes `leave`. If the station has already gone, it has to be admitted again, and its `deadline`
+// is at once, since it only counts silence from its next `poll`. A host that had stopped first has
+// to report the cable: `signal_began` if that's busy, and otherwise `signal_ended` with no bytes.
 pub fn Station.rejoin(edit self) { @link.rejoin() }
 
 // Replaces any earlier request. For an outsider it's in force at once, and for a member at the

@@ -40,6 +40,12 @@ const after_last_rank = had_turn_rank + 255
 // circle, or a circle that's running.
 type Strangers = unheard | founder(Settings) | circle(Settings)
 
+// When an idle station's wait for a silent cable is counted from.
+type Wait =
+  | since_last_signal
+  | since(Instant)
+  | unstarted  // Its host may have been away, so nothing counts until it's next told the time.
+
 type Attempt = first | second
 
 // A call that this station has made, and what it has heard back so far.
@@ -75,8 +81,7 @@ pub type Access {
   is_cable_busy: Bool = false,
   // When the last signal ended, or when this station's own frame will.
   pub readonly quiet_since: Instant,
-  // When an idle station's wait is counted from, if that isn't the end of the last signal.
-  waiting_since: Instant? = none,
+  wait: Wait = :since_last_signal,
   // When the token last arrived, if it has since this station joined.
   pub readonly arrived: Time? = none,
   pub readonly turn: Turn = Turn.empty(),
@@ -167,12 +172,16 @@ pub fn Access.rejoin(edit self) {
   claim @wants_place
 
   @wants_place = true
-  if @standing is :left { @standing = :waiting }
+  if @standing is :left {
+    @standing = :waiting
+    @wait = :unstarted
+  }
 }
 
 // A station that wants its place back doesn't take a larger reservation, which might keep it out.
+// One that doesn't has yet to leave while it has a token to pass on.
 fn Access.stand_outside(edit self, reason: Standing) {
-  @standing = if @wants_place { reason } else { :left }
+  @standing = if @wants_place or @phase is :holding { reason } else { :left }
   if @asked < @reservation or @standing is :left { @change_outside() }
 }
 
@@ -228,7 +237,10 @@ pub fn Access.is_idle(self) -> Bool { @phase is :idle }
 // token takes it to be a second token's, and drops its own. If that leaves none, it's replaced.
 pub fn Access.signal_began(edit self) {
   @is_cable_busy = true
-  if @phase is :passing(_) | :holding { @phase = :idle }
+  if @phase is :passing(_) | :holding {
+    @phase = :idle
+    if not @wants_place { @leave() }
+  }
 }
 
 // The signal was noise, or a frame that was damaged.
@@ -236,7 +248,8 @@ pub fn Access.hear_noise(edit self, now: Time) {
   // Founders that share an address may collide on every try. So noise that comes when all outsiders
   // have had theirs starts a new round, in which those that only heard it go first.
   if @is_idle()
-      and now - invitation_size >= @wait_start() + wait_of_rank(@settings, had_turn_rank) {
+      and now - invitation_size
+        >= (@wait_start() else now) + wait_of_rank(@settings, had_turn_rank) {
     @has_had_founding_turn = false
   }
 
@@ -375,7 +388,7 @@ pub fn Access.hear_control(edit self, now: Time, from: Address, control: Control
     room_shown(@settings, from, control) is some(room) and room < @settings.share(@reservation)
   }
 
-  waiting_since = @wait_start()
+  waiting_since = @wait_start() else now
   @end_signal(now)
   was_idle = @is_idle()
   @strangers = @strangers.after(from, control, @settings)
@@ -389,7 +402,7 @@ pub fn Access.hear_control(edit self, now: Time, from: Address, control: Control
       // Outsiders take turns to try founding a circle, so one that fits with nobody can't block the
       // rest. One that counts at another pace than this station only pauses the wait.
       if was_idle and (invitation.settings.slot != @settings.slot or @strangers is :circle(_)) {
-        @waiting_since = min(waiting_since + invitation.settings.invitation_cost(), now)
+        @wait = :since(min(waiting_since + invitation.settings.invitation_cost(), now))
       } else if was_idle and invitation.is_from_founder(from) {
         @has_had_founding_turn = @address <= from
       }
@@ -421,7 +434,7 @@ fn Access.end_signal(edit self, now: Time) {
   @signal_began()
   @is_cable_busy = false
   @quiet_since = max(@quiet_since, now)
-  @waiting_since = none
+  @wait = :since_last_signal
 }
 
 fn Access.hear_token(edit self, now: Time, from: Address, token: Token) {
@@ -515,14 +528,23 @@ pub fn Access.deadline(self) -> Int? {
     // An answer doesn't give way to another, or the caller might miss the nearest station.
     :answering(_, due) => due
     _ if @is_cable_busy => none
-    :idle => @wait_start() + try @silence_limit()
+    :idle => {
+      limit = try @silence_limit()
+      if @wait_start() is some(start) { start + limit } else { @quiet_since }
+    }
     :holding => @quiet_since + gap
     :passing(_) => @quiet_since + @settings.reply_time()
     :collecting(call) => max(call.closes, @quiet_since + gap)
   }
 }
 
-fn Access.wait_start(self) -> Instant { @waiting_since else @quiet_since }
+fn Access.wait_start(self) -> Instant? {
+  match @wait {
+    :since_last_signal => @quiet_since
+    :since(start) => start
+    :unstarted => none
+  }
+}
 
 // How long the cable has to be silent before this station speaks without the token. Each rank waits
 // long enough to hear the one before it begin.
@@ -640,12 +662,8 @@ pub inline fn Access.poll(
   claim if (old self).is_giving_way() and (old self).is_idle() { result is none }
 
   if now < try @deadline() { return none }
-  if @is_idle() and @standing is not :member and @strangers is :circle(settings) {
-    @outwait_circle(settings)
-    return none
-  }
-
-  @waiting_since = none
+  if @is_idle() and @extend_wait(now) { return none }
+  @wait = :since_last_signal
 
   match @phase {
     :idle if @standing is :member => {
@@ -668,11 +686,23 @@ pub inline fn Access.poll(
   }
 }
 
-// The other circle has no member left. A fault may have put them all out, so this station's wait
-// only starts once they've had time to found it again, or when one of them has tried.
-fn Access.outwait_circle(edit self, settings: Settings) {
+// Returns true if an idle station's deadline only ended a first part of its wait.
+fn Access.extend_wait(edit self, now: Time) -> Bool {
+  proved require (@wait_start() else now) <= now
+
+  start = @wait_start() else {
+    @wait = :since(now)
+    return true
+  }
+
+  if @standing is :member { return false }
+  :circle(settings) = @strangers else return false
+
+  // The other circle has no member left. A fault may have put them all out, so this station's own
+  // wait only starts once they've had time to found it again, or when one of them has tried.
   @strangers = :founder(settings)
-  @waiting_since = @wait_start() + wait_of_rank(settings, after_last_rank)
+  @wait = :since(start + wait_of_rank(settings, after_last_rank))
+  true
 }
 
 // A new token hasn't come back from anywhere, so it isn't early.
@@ -830,7 +860,7 @@ pub spec fn Access.can_stop_if_left(self) -> Bool { @standing is not :left or @i
 
 // Whether it's an outsider with nothing to send, that counts no silence from before this time.
 pub spec fn Access.waits_from(self, time: Time) -> Bool {
-  @standing is not :member | :invited and @is_idle() and @wait_start() >= time
+  @standing is not :member | :invited and @is_idle() and (@wait_start() else time) >= time
 }
 
 pub spec fn Access.is_admitting(self) -> Bool { @phase is :holding and @invitations is :admitting }

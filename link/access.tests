@@ -171,6 +171,23 @@ test "a member that leaves takes a last turn, and then ignores invitations until
   expect access.next() == :send(:answer(10))
 }
 
+test "a station that rejoins counts no silence from before its host resumed" {
+  var access = outsider()
+  access.signal_began()
+  access.leave()
+  access.rejoin()
+  expect access.deadline() is none
+
+  // Another slot's invitation would only pause a wait that had started.
+  if each(true, false) {
+    access.hear_noise(50_000)
+  } else {
+    access.hear_control(50_000, 10, invitation(10, 255, 500, Settings { ..settings, slot: 5 }))
+  }
+
+  expect access.deadline() == 50_000 + 17 + 276 * 10
+}
+
 test "a member closes the gap that its successor leaves" {
   var access = member(30)
   access.hear_control(250, 30, farewell(40, 370, 200))
