@@ -5,7 +5,7 @@ import ../tokenbus { Outcome, Settings, Standing, Station }
 import ./list_factory { addresses, cutting_list, patience }
 
 type Shop {
-  bus: Bus<256, 8192>,
+  bus: Bus<512, 8192>,
   // What has happened since it settled.
   turns_of_10: List<Int> = [],  // How many urgent messages each carried.
   got_by_30: List<List<u8>> = [],
@@ -15,7 +15,7 @@ type Shop {
 }
 
 fn Shop.new() -> Shop {
-  var bus = Bus<256, 8192>(Settings { target: 2500, slot: 4, max_payload: 256, invite_every: 4 }, 3)
+  var bus = Bus<512, 8192>(Settings { target: 2500, slot: 4, max_payload: 256, invite_every: 4 }, 3)
   for address in addresses {
     place = if address == 1 { 0 } else { 3 }
     bus.switch_on(Machine { address, reservation: 100, place, list_room: 20_000 })
@@ -44,7 +44,7 @@ fn Shop.run(edit self, duration: Int) {
   })
 }
 
-fn Shop.station(self, address: u8) -> edit Station<256, 8192> {
+fn Shop.station(self, address: u8) -> edit Station<512, 8192> {
   @bus.station(address) else panic("it's switched on")
 }
 
@@ -222,4 +222,26 @@ test "a refused machine gets in when it asks for less than its queued message co
 
   shop.run(100_000)
   expect shop.readings(40) == (100, 100) and shop.got_by_30 == [cutting_list(1, 200)]
+}
+
+test "a machine that asks for less and leaves keeps no time for a message that has gone" {
+  var shop = Shop()
+  shop.change(212)
+  (long, short) = (cutting_list(1, 200), cutting_list(2, 30))
+  for message in [long, short] { shop.station(10).send(:urgent, 30, message) }
+  shop.station(10).ask_for_reservation(40)
+  shop.station(10).leave()
+  while shop.station(10).standing() is not :left { shop.run(1) }
+  shop.run(100)
+  expect shop.got_by_30 == [long] and shop.readings(10) == (40, 42)
+
+  // That leaves 112 free.
+  shop.bus.switch_on(Machine { address: 40, reservation: 1500, place: 3 })
+  shop.run(100_000)
+  expect shop.station(40).standing() is :member
+
+  shop.station(10).rejoin()
+  shop.run(100_000)
+  expect shop.bus.members() == addresses + [40]
+  expect shop.got_by_30 == [long, short] and shop.readings(10) == (40, 40)
 }
