@@ -65,6 +65,13 @@ pub type Station<urgent_bytes, bulk_bytes> {
     @link.settings.message_cost(entry.payload.size) <= @link.least_reservation()
   }
 
+  // However it came to be outside, it only has more than it asked for if a message needs all of it.
+  claim if @link.standing is not :member and @link.reservation > @link.asked {
+    any entry in @urgent.entries {
+      @link.settings.message_cost(entry.payload.size) == @link.reservation
+    }
+  }
+
   // Nothing that it hears, and no leaving or joining, loses a queued message or adds one.
   claim every pub method except [send, poll] {
     every priority: Priority { @queued(priority) == (old self).queued(priority) }

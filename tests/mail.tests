@@ -24,6 +24,10 @@ pub fn Mail.next_size(self, from: u8, priority: Priority) -> Int? {
   (try (try @queues.get((from, priority))).first()).payload.size
 }
 
+pub fn Mail.longest_size(self, from: u8, priority: Priority) -> Int? {
+  (try @queues.get((from, priority))).map(letter => letter.payload.size).max()
+}
+
 // Each queue's messages go out once each, in order.
 pub fn Mail.see_sent(edit self, time: Int, frame: [u8]) {
   priority: Priority = match frame[0] {

@@ -77,6 +77,27 @@ test "requests that fit together are each in force by the third turn" (seed: u32
   }
 }
 
+// The trial compares each outsider's reservation with its queue.
+test "a member that's put out partway through its long messages keeps time for just the rest" (
+  seed: u32,
+) {
+  var trial = Trial.random(seed)
+  for _ in 0..trial.rng.between(3, 6) { trial.switch_on_random() }
+  trial.settle(400, :quiet)
+  address = trial.rng.choice(trial.bus.members()) else return
+  while trial.offer(address, :urgent) {}
+  trial.ask(address, 0)
+  trial.watch(trial.rng.below(trial.settings.target))
+  if each(true, false) {
+    trial.leave_or_rejoin(address)
+  } else {
+    trial.referee = none
+    trial.set_deaf(address, true)
+  }
+
+  trial.run(10, :quiet)
+}
+
 test "of two members that ask for the same free time, just one gets it" {
   var trial = Trial(Settings { target: 1000, slot: 4, max_payload: 100 }, 3, 1)
   for address in [u8(10), 20, 30] { trial.switch_on(Machine { address, reservation: 100 }) }

@@ -179,6 +179,11 @@ fn Trial.read_reservations(edit self) {
     edit machine = @machines.get(address) else panic("it's running")
     expect station.asked_reservation() == asked
     before = replace(edit machine.reservation, station.reservation())
+    if machine.reservation > asked and station.standing() is not :member {
+      expect @mail.longest_size(address, :urgent)
+        == machine.reservation - station.settings().slot - 8
+    }
+
     if machine.reservation == asked { _ = @requests.swap_remove(address) }
     if machine.reservation == before or station.standing() is not :member { continue }
 
@@ -213,7 +218,7 @@ pub fn Trial.run(edit self, rotations: Int, load: Load) {
 }
 
 // Tries to queue one random message.
-fn Trial.offer(edit self, from: u8, priority: Priority) -> Bool {
+pub fn Trial.offer(edit self, from: u8, priority: Priority) -> Bool {
   in_force = @machines.get(from)?.reservation else 0
   reservation = min(in_force, @requests.get(from) else in_force)
   settings = @bus.station(from)?.settings() else panic("it's running")
