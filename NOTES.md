@@ -21,7 +21,7 @@ None.
 15. The reservation that I read as being in force is the one that my machine really has.
 16. When a dropped list starts again, only getting further than before counts as progress, so that it can't go without an outcome for ever.
 17. A member that asks for more than the circle has room for keeps its place and the reservation that it has. The request waits until there's room, or until it's replaced.
-18. A smaller reservation never drops a queued urgent message. A member keeps its old reservation until all that cost more have gone, even past its third turn. An outsider's falls at once, but only to the cost of the longest, and the rest of the way when they've gone.
+18. A smaller reservation never drops a queued urgent message. A member keeps its old reservation until all that cost more have gone, even past its third turn. An outsider's falls at once, but only to the cost of the longest, and the rest of the way when they've gone. That's the longest that's still queued, however it came to be outside, so a machine that has left keeps no time that it doesn't need.
 19. A member that loses its place while it's waiting for a larger reservation comes back with the one that it had, and the request goes on waiting. If it was told to leave, or asks again while it's outside, the new one is in force at once.
 20. Correctly set machines form a circle whenever they're switched on or rejoin, whatever their addresses and places.
 21. A circle that loses its token or a member comes back, though `mismatched` machines that match each other wait beside it, if they've read `mismatched` beside that circle and their slot covers the cable. If the circle has really gone, they can found their own.

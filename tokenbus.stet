@@ -308,8 +308,9 @@ pub fn Station.signal_ended(edit self, now: Time, bytes: [u8]) -> Message? {
   }
 
   // Every token and call reaches the protocol, so what's claimed of `hear_control` holds here too.
+  // But a member that's put out then asks again, if it's waiting for a smaller reservation.
   claim if frame.read(bytes) is some(:control(from, control)) {
-    identical(@link, after_hearing(old @link, now, from, control))
+    identical(@link, after_hearing(old @link, @urgent, now, from, control))
   }
 
   // Just the list frames that are for this station reach its lists.
@@ -326,7 +327,11 @@ pub fn Station.signal_ended(edit self, now: Time, bytes: [u8]) -> Message? {
   is_skipped = @link.is_idle() and frame.looks_like_message_for_other(bytes, @link.address)
   match if is_skipped { none } else { frame.read(bytes) } {
     none => @link.hear_noise(now)
-    some(:control(from, control)) => @link.hear_control(now, from, control)
+    some(:control(from, control)) => {
+      was_member = @link.standing is :member
+      @link.hear_control(now, from, control)
+      if was_member { ask_again_if_outside(edit @link, @urgent) }
+    }
     some(:list(list)) => {
       @link.hear_message(now)
       if list.to == @link.address and edit @lists is some(lists) {
@@ -442,8 +447,10 @@ pub fn Station.poll(edit self, now: Time, edit out: [u8]) -> Size? {
   message_size = @bulk.next_size()
   note_size = if @sent_list_last and message_size is not none { none } else { @next_note_size() }
 
-  from = @link.address
-  match try @link.poll(now, @urgent.next_size(), note_size else message_size) {
+  (from, was_member) = (@link.address, @link.standing is :member)
+  action = @link.poll(now, @urgent.next_size(), note_size else message_size)
+  if was_member { ask_again_if_outside(edit @link, @urgent) }
+  match try action {
     :send(control) => frame.write_control(from, control, edit out)
     :send_queued(:urgent) => write_next(edit @urgent, from, :urgent, edit out)
     :send_queued(:bulk) => {
@@ -520,9 +527,21 @@ pub fn Station.ask_for_reservation(edit self, reservation: Span) fails Reservati
       })
   }
 
-  (count, longest) = @urgent.count_over(reservation - @link.settings.message_cost(0))
-  highest_cost = if count > 0 { @link.settings.message_cost(longest) } else { 0 }
-  if not @link.ask(reservation, Oversize { count, highest_cost }) { fail ReservationTooLarge {} }
+  if not ask(edit @link, @urgent, reservation) { fail ReservationTooLarge {} }
+}
+
+fn ask<n>(edit link: Access, urgent: Queue<n>, reservation: Span) -> Bool {
+  (count, longest) = urgent.count_over(reservation - link.settings.message_cost(0))
+  highest_cost = if count > 0 { link.settings.message_cost(longest) } else { 0 }
+  link.ask(reservation, Oversize { count, highest_cost })
+}
+
+// A member may have sent its longest message since it asked. That only matters once it's outside,
+// so the queue is looked through then, and not after each message.
+fn ask_again_if_outside<n>(edit link: Access, urgent: Queue<n>) {
+  if link.standing is not :member and link.oversize.count > 0 {
+    _ = ask(edit link, urgent, link.asked)
+  }
 }
 
 // The reservation that's in force.
@@ -561,9 +580,16 @@ spec fn Station.room_left(self, priority: Priority) -> Int {
   size - room_taken(@queued(priority))
 }
 
-spec fn after_hearing(before: Access, now: Time, from: Address, control: frame.Control) -> Access {
+spec fn after_hearing<n>(
+  before: Access,
+  urgent: Queue<n>,
+  now: Time,
+  from: Address,
+  control: frame.Control,
+) -> Access {
   var link = before
   link.hear_control(now, from, control)
+  if before.standing is :member { ask_again_if_outside(edit link, urgent) }
   link
 }
 

@@ -61,7 +61,7 @@ type Invitations =
   | finished
 
 // The queued urgent messages that cost more than the reservation that's been asked for. They keep
-// it from coming into force until they've gone.
+// it from coming into force until they've gone. `highest_cost` is as of the request.
 pub data Oversize { count: Size = 0, highest_cost: Span = 0 }
 
 pub type Access {
