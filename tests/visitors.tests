@@ -1,8 +1,9 @@
 // Machines that keep leaving and rejoining, beside a newcomer that wants to stay.
 
+import random
 import ../simulation { Machine }
-import ../tokenbus { Address }
-import ./the_six { station_at, the_six }
+import ../tokenbus { Address, Settings }
+import ./the_six { Factory, station_at, the_six }
 
 data Signalled {}
 
@@ -35,4 +36,135 @@ test "a newcomer gets in behind a machine that keeps visiting, and the visits go
   }
 
   expect arrived.size >= due and arrived == queued[..arrived.size]
+}
+
+// It goes as the token reaches it for the last of its `turns`, and is then `away` for a while.
+type Visitor {
+  machine: Machine,
+  turns: Int,
+  away: Int,
+  switches_off: Bool,
+  turns_taken: Int = 0,
+  returns_at: Int? = none,
+  visits: Int = 0,
+}
+
+type Yard { bus: Factory, stayers: List<Address>, visitors: List<Visitor>, is_flooded: Bool }
+
+// The visitors and the newcomers are all in one gap, if there's a circle for them to join.
+fn Yard.random(seed: Int) -> Yard {
+  var rng = random.new(seed)
+  slot = if rng.chance(0.5) { 4 } else { rng.between(1, 40) }
+  settings = Settings { target: 2500, slot, invite_every: rng.between(1, 4) }
+  var yard = Yard {
+    bus: Factory(settings, slot),
+    stayers: [],
+    visitors: [],
+    is_flooded: rng.chance(0.3),
+  }
+
+  (first, gap) = (rng.below(255), rng.between(5, if rng.chance(0.5) { 9 } else { 200 }))
+  var machines = List.filled_by(gap + 5, index => Machine {
+    address: u8((first + index) % 255),
+    reservation: 100,
+    place: rng.between(0, slot),
+  })
+
+  founders = machines.split_off(gap).first_items(rng.below(6)).map(machine => machine)
+  for machine in founders { yard.switch_on_stayer(machine) }
+  yard.bus.run(rng.between(50_000, 60_000), _ => {})
+
+  rng.shuffle(edit machines)
+  for machine in machines[..if founders.is_empty() { 2 } else { rng.between(1, 2) }] {
+    yard.switch_on_stayer(machine)
+  }
+
+  for machine in machines[2..rng.between(3, 5)] {
+    yard.bus.switch_on(machine)
+    yard.visitors.push(Visitor {
+      machine,
+      turns: if rng.chance(0.6) { 1 } else { rng.between(2, 12) },
+      away: rng.below(if rng.chance(0.6) { 2500 } else { 25_000 }),
+      switches_off: founders.size >= 2 and rng.chance(0.2),
+    })
+  }
+
+  yard
+}
+
+fn Yard.switch_on_stayer(edit self, machine: Machine) {
+  @bus.switch_on(machine)
+  @stayers.push(machine.address)
+}
+
+data GotToken { visitor: Int }
+
+fn Yard.run(edit self, duration: Int) {
+  until = @bus.now + duration
+  while @bus.now < until {
+    for edit visitor in @visitors { visitor.return_if_due(edit @bus) }
+    if @is_flooded {
+      for address in @stayers {
+        station_at(edit @bus, address).send(:bulk, 255, [0; 256]) catch :queue_full {}
+      }
+    }
+
+    @bus.run(
+      250,
+      event => if event.what is :got_token(_)
+          and @visitors.find_where(each => each.machine.address == event.station) is some(visitor) {
+        fail GotToken { visitor }
+      },
+    ) catch GotToken(got) {
+      @visitors[got.visitor].take_turn(edit @bus)
+    }
+  }
+}
+
+fn Visitor.take_turn(edit self, edit bus: Factory) {
+  @turns_taken += 1
+  if @turns_taken != @turns { return }
+  @visits += 1
+  @returns_at = bus.now + @away
+  if @switches_off {
+    expect bus.switch_off(@machine.address)
+  } else {
+    station_at(edit bus, @machine.address).leave()
+  }
+}
+
+fn Visitor.return_if_due(edit self, edit bus: Factory) {
+  if bus.now < (@returns_at else return) { return }
+  if @switches_off {
+    bus.switch_on(@machine)
+  } else if station_at(bus, @machine.address).standing() is :left {
+    station_at(edit bus, @machine.address).rejoin()
+  } else {
+    return
+  }
+
+  @returns_at = none
+  @turns_taken = 0
+}
+
+fn Yard.has_all_stayers(self) -> Bool { @stayers.all(address => @bus.members().has(address)) }
+
+test "newcomers get in whatever the visitors' addresses and rhythms, and so do the visitors" (
+  seed: u32,
+) {
+  var yard = Yard.random(seed)
+  while not yard.has_all_stayers() {
+    yard.run(10_000)
+    expect yard.bus.now < 1_000_000
+  }
+
+  (since, before) = (yard.bus.now, yard.visitors.map(visitor => visitor.visits))
+  for index, visits in before {
+    while yard.visitors[index].visits < visits + 2 {
+      yard.run(10_000)
+      expect yard.bus.now - since < 1_000_000
+    }
+  }
+
+  expect yard.has_all_stayers()
 }
