@@ -49,9 +49,17 @@ type Wait =
 type Attempt = first | second
 
 // A call that this station has made, and what it has heard back so far.
-type Call { purpose: Purpose, search: Search, closes: Instant, answers: Answers = :silence }
+type Call {
+  purpose: Purpose,
+  search: Search,
+  closes: Instant,
+  answers: Answers = :silence,
+  has_several_answers: Bool = false,
+}
+
 type Purpose = found_circle | fill_gap | skip_dead
 type Answers = silence | noise | nearest(Address)
+type Finding = newcomer(Address) | unfinished(Search) | nobody
 
 // A member's progress in inviting newcomers into the gap between it and its successor.
 type Invitations =
@@ -87,6 +95,9 @@ pub type Access {
   pub readonly turn: Turn = Turn.empty(),
   pub readonly ledger: Ledger = Ledger {},
   invitations: Invitations = :due(0),
+  // How far away the newcomer was that its last search chose, if that left others waiting, or
+  // else 0.
+  left_off: u8 = 0,
   // Whether this round of tries to found a circle has got as far as its address.
   has_had_founding_turn: Bool = false,
   strangers: Strangers = :unheard,
@@ -510,6 +521,7 @@ fn Access.hear_invitation(edit self, now: Time, from: Address, invitation: Invit
 fn Access.hear_answer(edit self, from: Address, to: Address) {
   if edit @phase is :collecting(call) and to == @address {
     // On a long cable, several answers can arrive one after another, all undamaged.
+    call.has_several_answers = call.answers is not :silence
     call.answers = match call.answers {
       :noise => :noise
       // Two newcomers share this address, and would both take a token that was sent to it.
@@ -764,9 +776,16 @@ fn Access.finish_roll_call(edit self, now: Time, call: Call) -> Action? {
 // Spends spare time on one call of an invitation. A search that runs out of time goes on next turn.
 fn Access.invite(edit self, now: Time) -> Action? {
   vacancies = addresses_between(@address, @successor)
-  if vacancies == 0 { return none }
+  if vacancies == 0 and @left_off == 0 { return none }
   search = match @invitations {
-    :due(time) => if now >= time { Search.within(vacancies) } else { return none }
+    :due(time) if now < time => return none
+    // A newcomer at the next address has stayed, so this search has nobody to ask.
+    :due(_) | :narrowing(_) if vacancies == 0 => {
+      @left_off = 0
+      @invitations = :finished
+      return none
+    }
+    :due(_) => Search.within(vacancies)
     :narrowing(unfinished) => unfinished
     // The newcomer isn't in the bookings yet, so the room that they show isn't free.
     :admitting => return none
@@ -788,12 +807,31 @@ fn Access.invitation(self, successor: Address, search: Search, room: Span) -> Co
 }
 
 fn Access.finish_invitation(edit self, call: Call) {
-  if call.answers is :nearest(newcomer) {
-    @successor = newcomer
-    @invitations = :admitting
-  } else {
-    @invitations = if call.next_search() is some(search) { :narrowing(search) } else { :finished }
+  match @choose_newcomer(call) {
+    :newcomer(newcomer) => {
+      @successor = newcomer
+      @invitations = :admitting
+    }
+    :unfinished(search) => @invitations = :narrowing(search)
+    :nobody => @invitations = :finished
   }
+}
+
+// A search takes the nearest that answers, which then invites the rest. But if that one has gone
+// again by the next search, it may never have had the time, so those behind it come first.
+fn Access.choose_newcomer(edit self, call: Call) -> Finding {
+  is_crowded = call.answers is :noise or call.has_several_answers
+  if is_crowded and call.search.beyond(@left_off) is some(search) { return :unfinished(search) }
+
+  if call.answers is :nearest(newcomer) {
+    are_others_waiting = is_crowded or not call.search.reaches_end()
+    @left_off = if are_others_waiting { distance(@address, newcomer) } else { 0 }
+    return :newcomer(newcomer)
+  }
+
+  if call.next_search() is some(search) { return :unfinished(search) }
+  @left_off = 0
+  :nobody
 }
 
 // An outsider that hears no circle invites the whole cable to form one with it.
@@ -806,15 +844,17 @@ fn Access.found_circle(edit self, now: Time, search: Search) -> Action? {
 }
 
 fn Access.finish_founding(edit self, now: Time, call: Call) -> Action? {
-  if call.answers is :nearest(partner) {
-    @enter_circle()
-    @successor = partner
-    @ledger = Ledger.founded(@share())
-    return @pass_token(now, :first)
-  }
-
   @phase = :idle
-  @found_circle(now, try call.next_search())
+  match @choose_newcomer(call) {
+    :newcomer(partner) => {
+      @enter_circle()
+      @successor = partner
+      @ledger = Ledger.founded(@share())
+      @pass_token(now, :first)
+    }
+    :unfinished(search) => @found_circle(now, search)
+    :nobody => none
+  }
 }
 
 // Returns none if the search is over, whether or not it found anyone.

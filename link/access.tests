@@ -125,6 +125,37 @@ test "a member invites newcomers in its spare time, and passes the token to one 
   expect access.next() == :send(token(25, 370, 170))
 }
 
+// Gives a member early tokens from this time on, until it invites.
+fn start_search(edit access: Access, from: Time) {
+  for now in from..from + 10_000 by 500 {
+    access.hear_control(now, 10, token(20, 370, 100))
+    if access.next() is :send(:invitation(_)) { return }
+  }
+}
+
+test "those behind a newcomer that has gone again come first, unless it stayed until the next search" {
+  var access = member(30)
+  newcomer = each(Address(21), 25)
+  start_search(edit access, 300)
+  for from in [28, newcomer] {
+    access.hear_control(access.quiet_since + 8, from, :answer(20))
+  }
+
+  expect access.next() == :send(token(newcomer, 370, 170))
+
+  has_stayed = each(false, true)
+  if has_stayed {
+    start_search(edit access, 1000)
+    if access.phase is :collecting(_) { expect access.next() is :send(:token(_)) }
+  }
+
+  access.hear_control(20_000, newcomer, farewell(30, 440, 240))
+  start_search(edit access, 21_000)
+  access.hear_noise(access.quiet_since + 8)
+  expect access.next() is :send(:invitation(call))
+    and (call.cleared, call.reach) == if has_stayed { (0, 4) } else { (newcomer - 20, 9) }
+}
+
 test "invitations leave some spare time for bulk, however little there is" {
   var access = member(30)
   access.hear_control(1199, 10, token(20, 370, 100))

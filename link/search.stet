@@ -20,6 +20,14 @@ pub fn Search.within(last: u8) -> Search {
 
 pub fn Search.asks_nobody(self) -> Bool { @reach == @cleared }
 
+pub fn Search.reaches_end(self) -> Bool { @reach == @last }
+
+// Asks all that are farther than `distance`. Returns none if the search is past it, or ends there.
+pub fn Search.beyond(self, distance: u8) -> Search? {
+  if distance <= @cleared or distance >= @last { return none }
+  Search { ..self, cleared: distance, reach: @last, bound: @last }
+}
+
 // Returns none if there's nobody to find.
 pub fn Search.after_silence(self) -> Search? {
   claim (result is none) == if @asks_nobody() { @bound == @last } else { @reach == @bound }

@@ -52,3 +52,9 @@ test "noise that isn't from answers ends the search within nine calls" {
   for _ in 0..9 { search = search?.after_noise() }
   expect search is none
 }
+
+test "a search can go on from any distance that it has yet to clear, short of its end" {
+  search = Search.within(9).beyond(4) else panic("there's more to ask")
+  expect (search.cleared, search.reach) == (4, 9) and search.reaches_end()
+  expect search.beyond(each(u8(0), 4, 9, 10)) is none
+}

@@ -79,13 +79,17 @@ fn Yard.random(seed: Int) -> Yard {
     yard.switch_on_stayer(machine)
   }
 
-  for machine in machines[2..rng.between(3, 5)] {
+  // One that restarts forgets whom it has let in, so README.md promises nothing if it has time to
+  // let in another visitor.
+  visitors = machines[2..rng.between(3, 5)]
+  for machine in visitors {
     yard.bus.switch_on(machine)
+    turns = if rng.chance(0.6) { 1 } else { rng.between(2, 12) }
     yard.visitors.push(Visitor {
       machine,
-      turns: if rng.chance(0.6) { 1 } else { rng.between(2, 12) },
+      turns,
       away: rng.below(if rng.chance(0.6) { 2500 } else { 25_000 }),
-      switches_off: founders.size >= 2 and rng.chance(0.2),
+      switches_off: founders.size >= 2 and rng.chance(0.2) and (visitors.size == 1 or turns == 1),
     })
   }
 
