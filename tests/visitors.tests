@@ -172,3 +172,23 @@ test "newcomers get in whatever the visitors' addresses and rhythms, and so do t
 
   expect yard.has_all_stayers()
 }
+
+// These go by the clock, so they may leave partway through a search, and never get a turn.
+fn let_stayers_in(seed: Int) {
+  var yard = Yard.random(seed), rng = random.new(seed + 1)
+  longest = [300, 3000, 12_000]
+  (there, away) = (rng.between(1, longest[rng.below(3)]), rng.between(0, longest[rng.below(3)]))
+  while not yard.has_all_stayers() {
+    for visitor in yard.visitors { station_at(edit yard.bus, visitor.machine.address).rejoin() }
+    yard.bus.run(there, _ => {})
+    for visitor in yard.visitors { station_at(edit yard.bus, visitor.machine.address).leave() }
+    yard.bus.run(away, _ => {})
+    expect yard.bus.now < 1_000_000
+  }
+}
+
+test "newcomers get in while visitors come and go by the clock" (seed: u32) { let_stayers_in(seed) }
+
+test "two visitors that leave partway through every search don't keep out those behind them" {
+  let_stayers_in(22_134)
+}
