@@ -44,7 +44,7 @@ Rules 10 to 13 promise nothing for a shared address, or for damage that the chec
 - Time that comes free goes to the first that it's enough for, with no regard to how long any has waited. A member that wants more tries on each turn, so it's usually ahead of a refused station, which needs an invitation.
 - Bulk has no guaranteed time. When every station has some waiting, each gets the spare time about once in as many rotations as there are stations. Urgent traffic that comes and goes can make a wait several times longer.
 - Invitations use spare time too, so joining takes longer under a flood. But between one search for newcomers and the next, a station always gets to send some bulk. A station lets in at most one newcomer on each turn. The pause of `invite_every` is forgotten when a station joins a circle anew.
-- Of several that answer, the nearest to the inviter is let in. But if it has gone again by that inviter's next search, those behind it come first, and it waits for the search after. A founder chooses its partner in the same way.
+- Of several that answer, the nearest to the inviter is let in. But if it has gone again by that inviter's next search, those behind it come first, and it waits for the search after. Those behind any that left partway through a search come first too. A founder chooses its partner in the same way.
 - A station's first turn has no spare time, and nor does the turn in which it replaces a lost token.
 - A refused station keeps listening, and joins when there's room. Of several that fit, the first to be invited wins, with no regard to how long they've waited.
 - A station is `refused` only when a frame has shown too little room for it. A newcomer whose token has unknown bookings, as after a lost token, is `waiting` again, and so is a refused station whose reservation has fallen.

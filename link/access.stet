@@ -95,8 +95,7 @@ pub type Access {
   pub readonly turn: Turn = Turn.empty(),
   pub readonly ledger: Ledger = Ledger {},
   invitations: Invitations = :due(0),
-  // How far away the newcomer was that its last search chose, if that left others waiting, or
-  // else 0.
+  // How far its last search for newcomers got, if that may have left others waiting, or else 0.
   left_off: u8 = 0,
   // Whether this round of tries to found a circle has got as far as its address.
   has_had_founding_turn: Bool = false,
@@ -830,7 +829,9 @@ fn Access.choose_newcomer(edit self, call: Call) -> Finding {
   }
 
   if call.next_search() is some(search) { return :unfinished(search) }
-  @left_off = 0
+
+  // If those that it had narrowed down to have stopped answering, there may be others behind them.
+  @left_off = if call.answers is :silence { call.search.nearer_bound() else 0 } else { 0 }
   :nobody
 }
 

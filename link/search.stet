@@ -22,6 +22,11 @@ pub fn Search.asks_nobody(self) -> Bool { @reach == @cleared }
 
 pub fn Search.reaches_end(self) -> Bool { @reach == @last }
 
+// How far away the nearest can be, if noise has shown that to be short of the search's end.
+pub fn Search.nearer_bound(self) -> u8? {
+  if @bound < @last { @bound } else { none }
+}
+
 // Asks all that are farther than `distance`. Returns none if the search is past it, or ends there.
 pub fn Search.beyond(self, distance: u8) -> Search? {
   if distance <= @cleared or distance >= @last { return none }
