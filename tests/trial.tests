@@ -66,7 +66,11 @@ fn Trial.random_machine(edit self) -> Machine? {
 }
 
 pub fn Trial.switch_on_random(edit self, settings: Settings? = none) {
-  if @random_machine() is some(machine) { @switch_on(Machine { ..machine, settings }) }
+  machine = @random_machine() else return
+
+  // Wrong settings may have no room for it even on an empty cable, and then it can't be made.
+  if settings is some(own) and not fits(own, [machine]) { return }
+  @switch_on(Machine { ..machine, settings })
 }
 
 // Adds two or three machines with one address. They're promised nothing, so
