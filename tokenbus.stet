@@ -308,9 +308,14 @@ pub fn Station.signal_ended(edit self, now: Time, bytes: [u8]) -> Message? {
   }
 
   // Every token and call reaches the protocol, so what's claimed of `hear_control` holds here too.
-  // But a member that's put out then asks again, if it's waiting for a smaller reservation.
+  // But a member that's put out may then give up time that its queued messages don't need.
   claim if frame.read(bytes) is some(:control(from, control)) {
-    identical(@link, after_hearing(old @link, @urgent, now, from, control))
+    heard = after_hearing(old @link, now, from, control)
+    identical(@link, heard)
+      or (old @link.standing is :member
+        and heard.standing is not :member
+        and heard.oversize.count > 0
+        and @link.is_trimmed_from(heard))
   }
 
   // Just the list frames that are for this station reach its lists.
@@ -425,6 +430,20 @@ pub fn Station.poll(edit self, now: Time, edit out: [u8]) -> Size? {
     (@queued(:bulk).size == 0 and @next_note_size() is none) or @link.turn.spare == 0
   }
 
+  // A holder keeps its turn and its place until it writes the token, even while it waits for
+  // answers.
+  claim if (old @link).can_speak() and result is some(size) and not is_token(out[..size]) {
+    @link.can_speak() and @link.is_inviting() == is_invitation(out[..size])
+  }
+
+  // A circle's first frame is a token that has booked just its founder.
+  claim if old @link.standing is not :member and @link.standing is :member {
+    result is some(size)
+      and frame.is_control(out[..size], @address(), :token(@link.first_token()))
+      and @link.quiet_since == now + size
+      and @link.arrived is none
+  }
+
   // No frame of a turn puts off the time by which it has to end, if the host is within its slot.
   claim if (old @link).can_speak()
       and (old @link).deadline() is some(due)
@@ -447,11 +466,19 @@ pub fn Station.poll(edit self, now: Time, edit out: [u8]) -> Size? {
   message_size = @bulk.next_size()
   note_size = if @sent_list_last and message_size is not none { none } else { @next_note_size() }
 
+  // To ask again in one place, ahead of the match, would add about 5 ns to each token.
   (from, was_member) = (@link.address, @link.standing is :member)
-  action = @link.poll(now, @urgent.next_size(), note_size else message_size)
-  if was_member { ask_again_if_outside(edit @link, @urgent) }
-  match try action {
-    :send(control) => frame.write_control(from, control, edit out)
+  action = @link.poll(now, @urgent.next_size(), note_size else message_size) else {
+    if was_member { ask_again_if_outside(edit @link, @urgent) }
+    return none
+  }
+
+  match action {
+    :send(control) => {
+      size = frame.write_control(from, control, edit out)
+      if was_member { ask_again_if_outside(edit @link, @urgent) }
+      size
+    }
     :send_queued(:urgent) => write_next(edit @urgent, from, :urgent, edit out)
     :send_queued(:bulk) => {
       @sent_list_last = note_size is not none
@@ -531,6 +558,8 @@ pub fn Station.ask_for_reservation(edit self, reservation: Span) fails Reservati
 }
 
 fn ask<n>(edit link: Access, urgent: Queue<n>, reservation: Span) -> Bool {
+  proved require all_fit(urgent.entries, link)
+
   (count, longest) = urgent.count_over(reservation - link.settings.message_cost(0))
   highest_cost = if count > 0 { link.settings.message_cost(longest) } else { 0 }
   link.ask(reservation, Oversize { count, highest_cost })
@@ -539,6 +568,8 @@ fn ask<n>(edit link: Access, urgent: Queue<n>, reservation: Span) -> Bool {
 // A member may have sent its longest message since it asked. That only matters once it's outside,
 // so the queue is looked through then, and not after each message.
 fn ask_again_if_outside<n>(edit link: Access, urgent: Queue<n>) {
+  proved require all_fit(urgent.entries, link)
+
   if link.standing is not :member and link.oversize.count > 0 {
     _ = ask(edit link, urgent, link.asked)
   }
@@ -575,21 +606,20 @@ internal spec fn Station.queued(self, priority: Priority) -> [Entry] {
   }
 }
 
+spec fn all_fit(entries: [Entry], link: Access) -> Bool {
+  every entry in entries {
+    link.settings.message_cost(entry.payload.size) <= link.reservation
+  }
+}
+
 spec fn Station.room_left(self, priority: Priority) -> Int {
   size = if priority is :urgent { urgent_bytes } else { bulk_bytes }
   size - room_taken(@queued(priority))
 }
 
-spec fn after_hearing<n>(
-  before: Access,
-  urgent: Queue<n>,
-  now: Time,
-  from: Address,
-  control: frame.Control,
-) -> Access {
+spec fn after_hearing(before: Access, now: Time, from: Address, control: frame.Control) -> Access {
   var link = before
   link.hear_control(now, from, control)
-  if before.standing is :member { ask_again_if_outside(edit link, urgent) }
   link
 }
 
@@ -601,6 +631,8 @@ spec fn after_note(before: Exchange, now: Time, list: frame.ListFrame, target: S
   lists
 }
 
+spec fn is_token(bytes: [u8]) -> Bool { bytes.first() is some(3 | 4) }
+spec fn is_invitation(bytes: [u8]) -> Bool { bytes.first() == 5 }
 spec fn is_for_list(bytes: [u8]) -> Bool { bytes.first() == 8 }
 
 // Which kind of message a frame's first byte makes it, if any.

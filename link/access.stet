@@ -311,6 +311,9 @@ pub fn Access.hear_control(edit self, now: Time, from: Address, control: Control
         and (from > @address or counted + @settings.share(@asked) <= @settings.capacity()))
   }
 
+  // It never gives up time that a queued message needs.
+  claim @reservation >= min(old @reservation, @least_reservation())
+
   // A station that's put out, and wants its place back, needs no more room than it had.
   claim if @standing is not :member | :left { @reservation <= old @reservation }
 
@@ -401,7 +404,7 @@ pub fn Access.hear_control(edit self, now: Time, from: Address, control: Control
   waiting_since = @wait_start() else now
   @end_signal(now)
   was_idle = @is_idle()
-  @strangers = @strangers.after(from, control, @settings)
+  @strangers.hear(from, control, @settings)
 
   // Only a token's holder sends anything but an answer, so any call of this station's is over.
   if control is not :answer(_) { @phase = :idle }
@@ -426,17 +429,20 @@ pub fn Access.hear_control(edit self, now: Time, from: Address, control: Control
   }
 }
 
-fn Strangers.after(self, from: Address, control: Control, own: Settings) -> Strangers {
-  match (self, control) {
-    (_, :invitation(invitation)) if invitation.settings == own => :unheard
-    (_, :invitation(invitation)) if not invitation.is_from_founder(from) =>
-      :circle(invitation.settings)
-    // A founder that speaks while a circle's token is lost doesn't show that the circle has gone.
-    (:circle(_), _) => self
-    (_, :invitation(invitation)) => :founder(invitation.settings)
-    // The other frames don't show their settings, but they show that the founder has a partner.
-    (:founder(settings), _) => :circle(settings)
-    (:unheard, _) => self
+inline fn Strangers.hear(edit self, from: Address, control: Control, own: Settings) {
+  :invitation(invitation) = control else {
+    // The other frames don't show their settings, but they show that a founder has a partner.
+    if self is :founder(settings) { self = :circle(settings) }
+    return
+  }
+
+  // A founder that speaks while a circle's token is lost doesn't show that the circle has gone.
+  if invitation.settings == own {
+    self = :unheard
+  } else if not invitation.is_from_founder(from) {
+    self = :circle(invitation.settings)
+  } else if self is not :circle(_) {
+    self = :founder(invitation.settings)
   }
 }
 
@@ -893,6 +899,10 @@ pub spec fn Access.is_inviting(self) -> Bool {
   @phase is :collecting(call) and call.purpose is :fill_gap
 }
 
+pub spec fn Access.first_token(self) -> Token {
+  Token { to: @successor, ledger: Ledger.founded(@share()) }
+}
+
 pub spec fn Access.is_giving_way(self) -> Bool {
   @standing is not :member and @strangers is :circle(_)
 }
@@ -937,6 +947,21 @@ pub spec fn Access.has_same_place(self, other: Access) -> Bool {
     and @turn == other.turn
     and @phase == other.phase
     and @ledger == other.ledger
+}
+
+// Whether it's the other with no more of a reservation, and so perhaps no longer refused.
+pub spec fn Access.is_trimmed_from(self, other: Access) -> Bool {
+  @reservation <= other.reservation
+    and (@standing == other.standing
+      or (other.standing is :refused
+        and @standing is :waiting
+        and @reservation < other.reservation))
+    and identical(self, Access {
+      ..other,
+      reservation: @reservation,
+      oversize: @oversize,
+      standing: @standing,
+    })
 }
 
 // The bookings that a token stands for at its receiver, where a new lap may start.
