@@ -26,7 +26,7 @@ None.
 20. Correctly set machines form a circle whenever they're switched on or rejoin, whatever their addresses and places.
 21. A circle that loses its token or a member comes back, though `mismatched` machines that match each other wait beside it, if they've read `mismatched` beside that circle and their slot covers the cable. If the circle has really gone, they can found their own.
 22. A machine that has `left` has nothing more to send, so its host may stop. Its rejoining costs nobody a message: it waits to be invited, and only tries to found a circle after a silence that it has heard since.
-23. A machine that comes and goes keeps no other out, and goes on getting in itself.
+23. A machine that keeps leaving and rejoining keeps no other out, and goes on getting in itself.
 
 Rules 10 to 13 promise nothing for a shared address, or for damage that the checksum misses.
 
@@ -46,7 +46,7 @@ Rules 10 to 13 promise nothing for a shared address, or for damage that the chec
 - Invitations use spare time too, so joining takes longer under a flood. But between one search for newcomers and the next, a station always gets to send some bulk. A station lets in at most one newcomer on each turn. The pause of `invite_every` is forgotten when a station joins a circle anew.
 - Of several that answer, the nearest to the inviter is let in. But if it has gone again by that inviter's next search, those behind it come first, and it waits for the search after. Those behind any that left partway through a search come first too. A founder chooses its partner in the same way.
 - A station's first turn has no spare time, and nor does the turn in which it replaces a lost token.
-- A refused station keeps listening, and joins when there's room. Of several that fit, the first to be invited wins, with no regard to how long they've waited.
+- A refused station keeps listening, and joins when there's room. Of several that compete for the room, the first to be let in wins, with no regard to how long they've waited.
 - A station is `refused` only when a frame has shown too little room for it. A newcomer whose token has unknown bookings, as after a lost token, is `waiting` again, and so is a refused station whose reservation has fallen.
 - A station stays `mismatched` until one that matches invites or refuses it, or it leaves, even if the other has been switched off. On a cable with no circle, a correctly set station is `mismatched` too once a wrongly set one has invited it.
 - A cable has one circle. The first two stations that match found it, whichever settings they have, and others that match each other stay out until it ends.
@@ -61,5 +61,5 @@ Rules 10 to 13 promise nothing for a shared address, or for damage that the chec
 - Lists get a receiver's room in the order in which it first heard of them. One that's waiting is passed over while its sender is silent for twice its longest pause so far and twice the target, or for its patience if that's less.
 - A half-received list that has been silent for its patience is dropped when another list asks for the room. If its own sender is heard first, it goes on. It's dropped at once if its sender offers another list.
 - A list isn't started again for a receiver that has restarted since it gave the list its room, so that one is `unconfirmed`.
-- A machine has to be in the circle to receive a list, since it has to answer.
+- A machine has to be in the circle to start receiving a list, and to confirm it, since it has to answer.
 - When both are waiting, a machine's ordinary bulk messages and its frames for lists take turns, a frame each.
