@@ -432,14 +432,27 @@ pub fn Station.poll(edit self, now: Time, edit out: [u8]) -> Size? {
 
   // A holder keeps its turn and its place until it writes the token, even while it waits for
   // answers.
-  claim if (old @link).can_speak() and result is some(size) and not is_token(out[..size]) {
-    @link.can_speak() and @link.is_inviting() == is_invitation(out[..size])
+  claim if (old @link).can_speak() and result is some(size) {
+    if @link.can_speak() {
+      not is_token(out[..size]) and @link.is_inviting() == is_invitation(out[..size])
+    } else {
+      frame.is_control(out[..size], @address(), :token(@link.passed_token()))
+    }
+  }
+
+  // Once it has chosen a newcomer, it invites nobody else before it passes the token.
+  claim if (old @link).can_speak()
+      and @link.can_speak()
+      and ((old @link).is_admitting() or @link.successor != old @link.successor) {
+    @link.is_admitting()
   }
 
   // A circle's first frame is a token that has booked just its founder.
   claim if old @link.standing is not :member and @link.standing is :member {
     result is some(size)
-      and frame.is_control(out[..size], @address(), :token(@link.first_token()))
+      and frame.is_control(out[..size], @address(), :token(@link.passed_token()))
+      and @link.ledger.booked == @settings().share(@reservation())
+      and @link.ledger.counted == @link.ledger.booked
       and @link.quiet_since == now + size
       and @link.arrived is none
   }

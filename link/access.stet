@@ -899,8 +899,9 @@ pub spec fn Access.is_inviting(self) -> Bool {
   @phase is :collecting(call) and call.purpose is :fill_gap
 }
 
-pub spec fn Access.first_token(self) -> Token {
-  Token { to: @successor, ledger: Ledger.founded(@share()) }
+// The token that it sent, if that's what it has just done.
+pub spec fn Access.passed_token(self) -> Token {
+  Token { to: @successor, ledger: @ledger, is_farewell: @standing is not :member }
 }
 
 pub spec fn Access.is_giving_way(self) -> Bool {

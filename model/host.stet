@@ -108,6 +108,13 @@ fn speak(edit station: Node, step: Step) -> Pass? {
   due = station.link.deadline() else panic("a holder has a deadline")
   var out = List.filled(station.settings().longest_frame(), u8(0))
   size = station.poll(due + min(step.lateness, slot), edit out) else panic("a holder speaks")
+  spec sent = frame.read(out[..size])
+  prove if sent is some(:control(_, :invitation(_))) { out[..size].first() == 5 }
+  prove if sent is some(:control(_, :token(_))) { out[..size].first() is some(3 | 4) }
+  prove station.link.can_speak()
+    or is_control(out[..size], station.address(), :token(station.link.passed_token()))
+  prove station.link.can_speak()
+    or sent == :control(station.address(), :token(station.link.passed_token()))
   match frame.read(out[..size]) {
     some(:control(from, :token(token))) => {
       arrival = due + min(step.lateness + step.delay, slot) + size
