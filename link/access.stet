@@ -504,7 +504,6 @@ fn Access.enter_circle(edit self) {
   @standing = :member
   @arrived = none
   @invitations = :due(0)
-  @strangers = :unheard
 }
 
 fn Access.hear_invitation(edit self, now: Time, from: Address, invitation: Invitation) {
@@ -847,6 +846,7 @@ fn Access.found_circle(edit self, now: Time, search: Search) -> Action? {
   if @standing is :left { return none }
 
   @has_had_founding_turn = true
+  @strangers = :unheard  // Any answers that follow are to its own invitation.
   @call(now, @invitation(@address, search, @capacity - @share()), :found_circle, search)
 }
 

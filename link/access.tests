@@ -83,6 +83,15 @@ test "a mismatched station waits for a founder's circle at its pace, but not for
   expect access.next() == :send(invitation(20, 255, 818))
 }
 
+test "a founder doesn't take an answer to its own invitation for a sign of another circle" {
+  var access = outsider()
+  access.hear_control(100, 10, invitation(10, 255, 500, Settings { ..settings, slot: 49 }))
+  expect access.next() == :send(invitation(20, 255, 818))
+  for _ in 0..2 { access.hear_control(access.quiet_since + 8, 40, :answer(20)) }
+  while not access.is_idle() { _ = access.next() }
+  expect access.deadline() == access.quiet_since + 17 + 532 * 10
+}
+
 test "an outsider ignores a token that it didn't ask for" {
   var access = outsider()
   access.hear_control(200, 10, token(20, 300, 100))
