@@ -624,6 +624,15 @@ pub inline fn Access.poll(
     }
   }
 
+  // So no frame puts off the time by which the turn has to end, if the host is within its slot.
+  claim if (old self).can_speak()
+      and (old self).deadline() is some(due)
+      and due <= now <= due + @settings.slot
+      and (bulk else 0) <= @settings.max_payload
+      and @has_token() {
+    @turn_ends() <= (old self).turn_ends()
+  }
+
   // A member only gives up its place if it's told to, or if nobody answers its roll call.
   claim if old @standing is :member and @standing is not :member and @wants_place {
     old @phase is :collecting(call)
