@@ -1,4 +1,5 @@
 import codec
+import ./tests/factory { station_at }
 
 const test_settings = Settings { target: 1000, slot: 4, max_payload: 100 }
 
@@ -36,7 +37,7 @@ test "a machine can have its own settings, even for longer frames than the cable
   bus.switch_on(Machine { address: 3, reservation: 800 })
   expect bus.station(1)?.settings() == settings and bus.station(3)?.settings() == test_settings
 
-  if edit bus.station(1) is some(station) { station.send(:bulk, 2, [0; 200]) }
+  station_at(edit bus, 1).send(:bulk, 2, [0; 200])
   bus.run(10_000, event => if event.what is :received(message) { sizes.push(message.payload.size) })
   expect sizes == [200]
 }
@@ -45,7 +46,7 @@ test "the first moments of a circle, worked by hand" {
   var bus = SmallBus(test_settings, 3), log = List<Text>()
   bus.switch_on(Machine { address: 0, reservation: 50 })
   bus.switch_on(Machine { address: 1, reservation: 50, place: 3, lateness: 1 })
-  if edit bus.station(1) is some(station) { station.send(:urgent, 0, "stop") }
+  station_at(edit bus, 1).send(:urgent, 0, "stop")
 
   var start: Int? = none
   bus.run(10_000, event => {
@@ -97,9 +98,7 @@ fn bus_with_listeners() -> SmallBus {
     bus.switch_on(Machine { address: u8(place), reservation: 50, place })
   }
 
-  for address in [Address(2), 3] {
-    if edit bus.station(address) is some(station) { station.leave() }
-  }
+  for address in [Address(2), 3] { station_at(edit bus, address).leave() }
 
   bus.run(10_000, _ => {})
   bus
@@ -107,7 +106,7 @@ fn bus_with_listeners() -> SmallBus {
 
 // Has station 0 send to everyone, and returns who received it.
 fn broadcast(edit bus: SmallBus) -> List<Address> {
-  if edit bus.station(0) is some(station) { station.send(:urgent, tokenbus.everyone, "stop") }
+  station_at(edit bus, 0).send(:urgent, tokenbus.everyone, "stop")
   var receivers = List<Address>(), arrived_by = Int.max_value()
   while bus.now <= arrived_by {
     bus.run(50, event => match event.what {
@@ -167,7 +166,7 @@ test "nothing crosses a cut until it's mended" {
 
 // Runs until station 0 has sent the first byte of a message to everyone.
 fn start_broadcast(edit bus: SmallBus) {
-  if edit bus.station(0) is some(station) { station.send(:urgent, tokenbus.everyone, "stop") }
+  station_at(edit bus, 0).send(:urgent, tokenbus.everyone, "stop")
   while bus.station(0)?.has_queued(:urgent) == true {
     bus.run(1, _ => {})
   }
@@ -208,13 +207,13 @@ test "a station's first turn after it rejoins has no rotation to report" {
   var bus = bus_with_listeners()
   for _ in 0..2 {
     var rotations = List<Int?>()
-    if edit bus.station(2) is some(station) { station.rejoin() }
+    station_at(edit bus, 2).rejoin()
     bus.run(10_000, event => if event.station == 2 and event.what is :got_token(rotation) {
       rotations.push(rotation)
     })
 
     expect rotations[0] is none and rotations[1] is not none
-    if edit bus.station(2) is some(station) { station.leave() }
+    station_at(edit bus, 2).leave()
     bus.run(1000, _ => {})
   }
 }
@@ -222,7 +221,7 @@ test "a station's first turn after it rejoins has no rotation to report" {
 test "a station that leaves or comes back between two runs is reported" {
   var bus = bus_with_listeners(), standings = List<Standing>()
   for is_back in [true, false] {
-    edit station = bus.station(2) else panic("it's switched on")
+    edit station = station_at(edit bus, 2)
     if is_back { station.rejoin() } else { station.leave() }
     bus.run(1, event => if event.what is :became(standing) { standings.push(standing) })
   }
@@ -244,7 +243,7 @@ data Stop {}
 
 test "an observer that stops the run when a station has left doesn't destroy its farewell" {
   var bus = bus_with_listeners()
-  if edit bus.station(1) is some(station) { station.leave() }
+  station_at(edit bus, 1).leave()
   expect bus.run(1000, event => if event.what is :became(:left) { fail Stop {} }) fails Stop {}
 
   // That takes 15 to send and 1 to arrive, and ends the circle.

@@ -2,6 +2,7 @@
 
 import ../simulation { Machine }
 import ../tokenbus { Rotations, Settings }
+import ./factory { station_at }
 import ./fault_log { Symptoms }
 import ./trial { Load, Trial }
 
@@ -259,7 +260,7 @@ test "every urgent message arrives from 20 rotations after a short cut" {
   for index in 0..100 {
     expect trial.bus.members() == [0, 1, 2] and not sees_two_tokens(trial)
     (from, to, payload) = (u8(index % 3), u8((index + 1 + index % 2) % 3), [u8(index); 100])
-    edit sender = trial.bus.station(from) else panic("it's switched on")
+    edit sender = station_at(edit trial.bus, from)
     sender.send(:urgent, to, payload)
 
     var receivers = List<u8>()

@@ -1,10 +1,9 @@
 // Correctly set machines on a cable that has no circle and no faults. They all have to get in.
 
 import random
-import ../simulation { Bus, Machine }
+import ../simulation { Machine }
 import ../tokenbus { Address, Settings }
-
-type Factory = Bus<512, 4096>
+import ./factory { Factory, run_until, station_at }
 
 fn expect_all_in(edit bus: Factory, addresses: [Address], until: Int) {
   while bus.members() != addresses and bus.now < until {
@@ -28,7 +27,7 @@ fn two_at_each_end(length: Int, start: Int) -> Factory {
 
 test "four machines on a long cable that are switched on 100 apart form a circle" {
   var bus = two_at_each_end(50, 100)
-  bus.run(500_000 - bus.now, _ => {})
+  run_until(edit bus, 500_000)
   expect bus.members() == [1, 2, 3, 4]
 }
 
@@ -37,65 +36,68 @@ test "four machines on a long cable form a circle, however far apart they're swi
   expect_all_in(edit bus, [1, 2, 3, 4], until: 500_000)
 }
 
+// Machines that are yet to be switched on, and the cable that they're for.
+type Site { bus: Factory, settings: Settings, machines: List<Machine> }
+
 // The ends of the cable and evenly spaced addresses are likely, since those make for ties.
-fn random_machines(edit rng: random.Rng, settings: Settings, length: Int) -> List<Machine> {
+fn Site.random(edit rng: random.Rng) -> Site {
+  slot = rng.between(1, 300)
+  (settings, length) = (Settings { target: 2500 + 12 * slot, slot }, slot - rng.below(slot) / 4)
   (first, spacing) = (rng.below(255), rng.between(1, 36))
-  List.filled_by(rng.between(2, 7), index => Machine {
+  machines = List.filled_by(rng.between(2, 7), index => Machine {
     address: u8((first + index * spacing) % 255),
     reservation: 100,
     place: if rng.chance(0.8) { length * rng.below(2) } else { rng.between(0, length) },
-    lateness: rng.between(0, settings.slot - length),
+    lateness: rng.between(0, slot - length),
   })
+
+  Site { bus: Factory(settings, length), settings, machines }
+}
+
+fn Site.addresses(self) -> List<Address> { @machines.map(machine => machine.address).sorted() }
+
+// How much longer each address waits on a silent cable than the one before.
+fn Site.step(self) -> Int { 2 * (@settings.slot + 1) }
+
+fn Site.expect_circle(edit self) {
+  (addresses, until) = (@addresses(), @bus.now + 3000 * @step() + 20 * @settings.target)
+  expect_all_in(edit @bus, addresses, until)
 }
 
 test "any machines form a circle, even if they're timed to speak at once" (seed: u32) {
-  var rng = random.new(seed)
-  slot = rng.between(1, 300)
-  (settings, length) = (Settings { target: 2500 + 12 * slot, slot }, slot - rng.below(slot) / 4)
-  machines = random_machines(edit rng, settings, length)
-  addresses = machines.map(machine => machine.address).sorted()
+  var rng = random.new(seed), site = Site.random(edit rng)
 
-  // README.md gives the time of a first invitation. Each machine's is due at about the same moment,
+  // NOTES.md gives the time of a first invitation. Each machine's is due at about the same moment,
   // or else some time after.
-  step = 2 * (slot + 1)
-  starts = machines.map(machine => {
-    delay = if rng.chance(0.5) { rng.below(slot) } else { rng.below(256 * step) }
-    (step * (255 - machine.address) + delay, machine)
+  starts = site.machines.map(machine => {
+    delay = rng.below(if rng.chance(0.5) { site.settings.slot } else { 256 * site.step() })
+    (site.step() * (255 - machine.address) + delay, machine)
   })
 
-  var bus = Factory(settings, length)
   for (start, machine) in starts.sorted_by(((start, _)) => start) {
-    bus.run(start - bus.now, _ => {})
-    bus.switch_on(machine)
+    run_until(edit site.bus, start)
+    site.bus.switch_on(machine)
   }
 
-  expect_all_in(edit bus, addresses, until: bus.now + 3000 * step + 20 * settings.target)
+  site.expect_circle()
 }
 
 test "any machines form a circle when they rejoin a silent cable together" (seed: u32) {
-  var rng = random.new(seed)
-  slot = rng.between(1, 300)
-  (settings, length) = (Settings { target: 2500 + 12 * slot, slot }, slot - rng.below(slot) / 4)
-  machines = random_machines(edit rng, settings, length)
-  addresses = machines.map(machine => machine.address).sorted()
+  var rng = random.new(seed), site = Site.random(edit rng)
+  for machine in site.machines { site.bus.switch_on(machine) }
+  step = site.step()
+  site.bus.run(rng.below(600 * step), _ => {})
+  for address in site.addresses() { station_at(edit site.bus, address).leave() }
 
-  var bus = Factory(settings, length)
-  for machine in machines { bus.switch_on(machine) }
-  step = 2 * (slot + 1)
-  bus.run(rng.below(600 * step), _ => {})
-  for address in addresses {
-    if edit bus.station(address) is some(station) { station.leave() }
-  }
-
-  bus.run(1000 * step, _ => {})
-  for address in addresses {
-    edit station = bus.station(address) else panic("it's switched on")
+  site.bus.run(1000 * step, _ => {})
+  for address in site.addresses() {
+    edit station = station_at(edit site.bus, address)
     expect station.standing() is :left
     station.rejoin()
     if rng.chance(0.3) {
-      bus.run(rng.below(2 * step), _ => {})
+      site.bus.run(rng.below(2 * step), _ => {})
     }
   }
 
-  expect_all_in(edit bus, addresses, until: bus.now + 3000 * step + 20 * settings.target)
+  site.expect_circle()
 }

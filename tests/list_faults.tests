@@ -1,11 +1,11 @@
 // Lists on a cable with faults. The log of lists watches throughout.
 
-import ./list_factory { arrivals, cutting_list, factory, finish, patience }
+import ./list_helpers { arrivals, cutting_list, finish, patience, trial_of_the_six }
 import ./trial { Trial }
 
 // Machine 1 has just handed over a list for 10.
 fn sending(size: Size = 20_000) -> Trial {
-  var trial = factory()
+  var trial = trial_of_the_six()
   trial.referee = none
   trial.send_list(1, 10, cutting_list(1, size), patience)
   trial
@@ -22,7 +22,7 @@ fn restart(edit trial: Trial, address: u8) {
 
 test "with one frame in 100 damaged, 200 lists each arrive once, in order and exact" {
   set_time_limit(120s)
-  var trial = factory()
+  var trial = trial_of_the_six()
   trial.referee = none
   trial.bus.damage_frames(0.01, 1)
   until = trial.bus.now + 12_000_000

@@ -1,10 +1,11 @@
 // Lists on a cable without faults. The referee and the log of lists watch throughout.
 
 import ../tokenbus { everyone }
-import ./list_factory { addresses, arrivals, cutting_list, factory, finish, patience }
+import ./factory { six_addresses }
+import ./list_helpers { arrivals, cutting_list, finish, patience, trial_of_the_six }
 
 test "a list of any size is delivered on a quiet cable" {
-  var trial = factory()
+  var trial = trial_of_the_six()
   (size, limit) =
     each((20_000, 40_000), (0, 1000), (1, 1000), (256, 1500), (257, 1500), (1_000_000, 2_000_000))
   trial.send_list(1, 10, cutting_list(1, size), patience)
@@ -12,7 +13,7 @@ test "a list of any size is delivered on a quiet cable" {
 }
 
 test "the same bytes handed over twice arrive twice" {
-  var trial = factory()
+  var trial = trial_of_the_six()
   for _ in 0..2 {
     trial.send_list(1, 10, cutting_list(1), patience)
     expect finish(edit trial, 1, 40_000) == :delivered
@@ -22,14 +23,14 @@ test "the same bytes handed over twice arrive twice" {
 }
 
 test "two machines send each other a list at the same time" {
-  var trial = factory()
+  var trial = trial_of_the_six()
   trial.send_list(1, 10, cutting_list(1), patience)
   trial.send_list(10, 1, cutting_list(2), patience)
   for from in [u8(1), 10] { expect finish(edit trial, from, 80_000) == :delivered }
 }
 
 test "a list is too large just when it exceeds the receiver's room" {
-  var trial = factory(room_of_10: 20_000)
+  var trial = trial_of_the_six(room_of_10: 20_000)
   size = each(20_000, 20_001)
   trial.send_list(1, 10, cutting_list(1, size), patience)
   expect finish(edit trial, 1, 40_000) == if size == 20_000 { :delivered } else { :too_large }
@@ -38,7 +39,7 @@ test "a list is too large just when it exceeds the receiver's room" {
 }
 
 test "lists that are refused don't disturb the one that's under way" {
-  var trial = factory()
+  var trial = trial_of_the_six()
   trial.send_list(1, 10, cutting_list(1), patience)
   trial.watch(each(0, 5000))
   expect trial.send_list(1, everyone, cutting_list(2), patience) fails :for_everyone
@@ -48,7 +49,7 @@ test "lists that are refused don't disturb the one that's under way" {
 }
 
 test "a list for nobody, or for a machine that isn't set up, is unconfirmed after its patience" {
-  var trial = factory(room_of_10: none)
+  var trial = trial_of_the_six(room_of_10: none)
   trial.send_list(1, each(99, 10), cutting_list(1), patience)
   expect not trial.watch_for_news(100_000)
   expect finish(edit trial, 1, 1000) == :unconfirmed
@@ -58,12 +59,12 @@ test "a list for nobody, or for a machine that isn't set up, is unconfirmed afte
 // The referee checks that each urgent message goes on the first turn, and that no rotation exceeds
 // 5000. The mail checks that no program gets a message that wasn't sent as one.
 test "a list and a flood of messages don't starve each other, or hold up urgent ones" {
-  var trial = factory(), bulk_so_far = [0, 0]
+  var trial = trial_of_the_six(), bulk_so_far = [0, 0]
   start = trial.bus.now
   trial.send_list(1, 10, cutting_list(1), patience)
   for elapsed in 0..500_000 by 250 {
     if not trial.lists.is_sending(1) { break }
-    for from in addresses {
+    for from in six_addresses {
       if elapsed % 2500 == 0 { expect trial.send(from, :urgent, everyone, [u8(1); 8]) }
       while from != 30 and trial.send(from, :bulk, 30, [u8(2); 256]) {}
     }
@@ -78,11 +79,11 @@ test "a list and a flood of messages don't starve each other, or hold up urgent 
   }
 
   expect trial.lists.all[0].outcome == :delivered and bulk_so_far.all(count => count > 0)
-  trial.mail.check_none_lost(start, trial.bus.now - 5, addresses)
+  trial.mail.check_none_lost(start, trial.bus.now - 5, six_addresses)
 }
 
 test "a sender with list after list doesn't keep another waiting" {
-  var trial = factory()
+  var trial = trial_of_the_six()
   trial.send_list(11, 10, cutting_list(11), 1_000_000)
   for seed in 0..10 {
     trial.send_list(1, 10, cutting_list(seed), patience)
@@ -95,8 +96,8 @@ test "a sender with list after list doesn't keep another waiting" {
 }
 
 test "five senders with list after list take turns at one receiver" {
-  var trial = factory()
-  senders = addresses.filter(address => address != 10)
+  var trial = trial_of_the_six()
+  senders = six_addresses.filter(address => address != 10)
   while trial.lists.all.size < 20 {
     for from in senders {
       if not trial.lists.is_sending(from) {
@@ -113,7 +114,7 @@ test "five senders with list after list take turns at one receiver" {
 }
 
 test "a list that isn't released stays as it is, and one that gave up waiting never arrives" {
-  var trial = factory()
+  var trial = trial_of_the_six()
   trial.hoarders.add(10)
   trial.send_list(1, 10, cutting_list(1), patience)
   expect finish(edit trial, 1, 40_000) == :delivered

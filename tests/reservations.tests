@@ -1,11 +1,11 @@
 // The owner's cases for changing a reservation. They need larger queues than a Trial has.
 
-import ../simulation { Bus, Machine }
-import ../tokenbus { Outcome, Settings, Standing, Station }
-import ./list_factory { addresses, cutting_list, patience }
+import ../tokenbus { Outcome, Standing }
+import ./factory { Factory, six_addresses, station_at, the_six, usual_machine }
+import ./list_helpers { cutting_list, patience }
 
 type Shop {
-  bus: Bus<512, 8192>,
+  bus: Factory,
   // What has happened since it settled.
   turns_of_10: List<Int> = [],  // How many urgent messages each carried.
   got_by_30: List<List<u8>> = [],
@@ -15,14 +15,7 @@ type Shop {
 }
 
 fn Shop.new() -> Shop {
-  var bus = Bus<512, 8192>(Settings { target: 2500, slot: 4, max_payload: 256, invite_every: 4 }, 3)
-  for address in addresses {
-    place = if address == 1 { 0 } else { 3 }
-    bus.switch_on(Machine { address, reservation: 100, place, list_room: 20_000 })
-  }
-
-  bus.run(100_000, _ => {})
-  expect bus.members() == addresses
+  var bus = the_six(list_room: 20_000)
 
   // The token has just reached machine 1, so it's between the others' turns.
   while bus.station(1)?.last_turn() != bus.now - 1 {
@@ -44,36 +37,35 @@ fn Shop.run(edit self, duration: Int) {
   })
 }
 
-fn Shop.station(self, address: u8) -> edit Station<512, 8192> {
-  @bus.station(address) else panic("it's switched on")
-}
-
 // What it has asked for, and what's in force.
 fn Shop.readings(self, address: u8) -> (Int, Int) {
-  (@station(address).asked_reservation(), @station(address).reservation())
+  (station_at(@bus, address).asked_reservation(), station_at(@bus, address).reservation())
 }
 
 // Runs until machine 10 has finished this many more turns, and returns what each carried.
 fn Shop.take_turns(edit self, count: Int) -> List<Int> {
   before = @turns_of_10.size
   while @turns_of_10.size < before + count { @run(1) }
-  while (@station(11).last_turn() else 0) < (@station(10).last_turn() else 0) { @run(1) }
+  while (station_at(@bus, 11).last_turn() else 0) < (station_at(@bus, 10).last_turn() else 0) {
+    @run(1)
+  }
+
   copy @turns_of_10[before..]
 }
 
 fn Shop.change(edit self, reservation: Int) {
-  @station(10).ask_for_reservation(reservation)
+  station_at(edit @bus, 10).ask_for_reservation(reservation)
   _ = @take_turns(3)
   expect @readings(10) == (reservation, reservation)
 }
 
 fn Shop.queue_signals(edit self, count: Int) {
-  for index in 0..count { @station(10).send(:urgent, 30, [u8(index); 8]) }
+  for index in 0..count { station_at(edit @bus, 10).send(:urgent, 30, [u8(index); 8]) }
 }
 
 test "case 1: a larger reservation is in force by the third turn, and nobody's standing changes" {
   var shop = Shop()
-  shop.station(10).ask_for_reservation(300)
+  station_at(edit shop.bus, 10).ask_for_reservation(300)
   expect shop.readings(10) == (300, 100)
   _ = shop.take_turns(3)
   expect shop.readings(10) == (300, 300)
@@ -88,15 +80,15 @@ test "case 2: a smaller reservation limits each turn, and each urgent message" {
   shop.change(40)
   shop.queue_signals(5)
   expect shop.take_turns(3) == [2, 2, 1]
-  expect shop.station(10).send(:urgent, 30, [0; 28]) succeeds
-  expect shop.station(10).send(:urgent, 30, [0; 29]) fails :over_reservation
+  expect station_at(edit shop.bus, 10).send(:urgent, 30, [0; 28]) succeeds
+  expect station_at(edit shop.bus, 10).send(:urgent, 30, [0; 29]) fails :over_reservation
 }
 
 test "case 2: with a reservation of 0, only bulk messages go" {
   var shop = Shop()
   shop.change(0)
-  expect shop.station(10).send(:urgent, 30, "") fails :over_reservation
-  shop.station(10).send(:bulk, 30, "sash")
+  expect station_at(edit shop.bus, 10).send(:urgent, 30, "") fails :over_reservation
+  station_at(edit shop.bus, 10).send(:bulk, 30, "sash")
   shop.run(10_000)
   expect shop.got_by_30 == [copy "sash".bytes]
 }
@@ -104,9 +96,9 @@ test "case 2: with a reservation of 0, only bulk messages go" {
 test "case 3: a message that was over the reservation goes once that has grown" {
   var shop = Shop()
   message = cutting_list(1, 200)
-  expect shop.station(10).send(:urgent, 30, message) fails :over_reservation
+  expect station_at(edit shop.bus, 10).send(:urgent, 30, message) fails :over_reservation
   shop.change(212)
-  shop.station(10).send(:urgent, 30, message)
+  station_at(edit shop.bus, 10).send(:urgent, 30, message)
   expect shop.take_turns(1) == [1] and shop.got_by_30 == [message]
 }
 
@@ -114,7 +106,7 @@ test "case 4: a request doesn't change the turn that's under way" {
   var shop = Shop()
   shop.queue_signals(10)
   while shop.turns_of_10 != [1] { shop.run(1) }
-  shop.station(10).ask_for_reservation(300)
+  station_at(edit shop.bus, 10).ask_for_reservation(300)
   _ = shop.take_turns(0)
   expect shop.readings(10) == (300, 100)
   _ = shop.take_turns(1)
@@ -124,8 +116,8 @@ test "case 4: a request doesn't change the turn that's under way" {
 test "case 5: only the last request counts, and one for what's in force cancels" {
   var shop = Shop()
   last = each(60, 100)
-  shop.station(10).ask_for_reservation(300)
-  shop.station(10).ask_for_reservation(last)
+  station_at(edit shop.bus, 10).ask_for_reservation(300)
+  station_at(edit shop.bus, 10).ask_for_reservation(last)
   while shop.turns_of_10.size < 3 {
     expect shop.readings(10) == (last, 100) or shop.readings(10) == (last, last)
     shop.run(1)
@@ -141,10 +133,10 @@ test "case 6: a list and bulk messages that are under way outlast a change at bo
   var shop = Shop()
   (list, messages) = (cutting_list(0), List.filled_by(20, seed => cutting_list(seed + 1, 256)))
   now = shop.bus.now
-  shop.station(1).send_list(now, 10, list, patience)
-  for message in messages { shop.station(10).send(:bulk, 30, message) }
+  station_at(edit shop.bus, 1).send_list(now, 10, list, patience)
+  for message in messages { station_at(edit shop.bus, 10).send(:bulk, 30, message) }
   shop.run(2000)
-  for address in [u8(1), 10] { shop.station(address).ask_for_reservation(200) }
+  for address in [u8(1), 10] { station_at(edit shop.bus, address).ask_for_reservation(200) }
   shop.run(200_000)
 
   expect shop.lists_got_by_10 == [list] and shop.outcomes == [:delivered]
@@ -154,30 +146,30 @@ test "case 6: a list and bulk messages that are under way outlast a change at bo
 
 test "case 7: a refused machine gets in when it asks for less, or when the others do" {
   var shop = Shop()
-  shop.bus.switch_on(Machine { address: 40, reservation: 1600, place: 3 })
+  shop.bus.switch_on(usual_machine(40, reservation: 1600))
   shop.run(100_000)
-  expect shop.station(40).standing() is :refused
+  expect station_at(shop.bus, 40).standing() is :refused
 
   if each(true, false) {
-    shop.station(40).ask_for_reservation(1400)
+    station_at(edit shop.bus, 40).ask_for_reservation(1400)
     expect shop.readings(40) == (1400, 1400)
   } else {
-    for address in [u8(10), 11] { shop.station(address).ask_for_reservation(20) }
+    for address in [u8(10), 11] { station_at(edit shop.bus, address).ask_for_reservation(20) }
   }
 
   shop.run(100_000)
-  expect shop.bus.members() == addresses + [40]
+  expect shop.bus.members() == six_addresses + [40]
 }
 
 test "case 8: a machine that has left changes at once, and rejoins with that" {
   var shop = Shop()
-  shop.station(10).leave()
-  while shop.station(10).standing() is not :left { shop.run(1) }
-  shop.station(10).ask_for_reservation(300)
-  expect shop.readings(10) == (300, 300) and shop.station(10).standing() is :left
+  station_at(edit shop.bus, 10).leave()
+  while station_at(shop.bus, 10).standing() is not :left { shop.run(1) }
+  station_at(edit shop.bus, 10).ask_for_reservation(300)
+  expect shop.readings(10) == (300, 300) and station_at(shop.bus, 10).standing() is :left
 
   shop.queue_signals(20)
-  shop.station(10).rejoin()
+  station_at(edit shop.bus, 10).rejoin()
   expect shop.take_turns(2) == [15, 5]
 }
 
@@ -185,22 +177,27 @@ test "case 8: a machine that has left changes at once, and rejoins with that" {
 
 test "a member that asks for more than there's room for keeps its place, until another makes room" {
   var shop = Shop()
-  shop.station(10).ask_for_reservation(1613)
+  station_at(edit shop.bus, 10).ask_for_reservation(1613)
   shop.run(100_000)
   shop.queue_signals(6)
   _ = shop.take_turns(0)
   expect shop.readings(10) == (1613, 100) and shop.standings == []
 
-  if each(true, false) { shop.station(1).ask_for_reservation(99) } else { shop.station(1).leave() }
+  if each(true, false) {
+    station_at(edit shop.bus, 1).ask_for_reservation(99)
+  } else {
+    station_at(edit shop.bus, 1).leave()
+  }
+
   shop.run(10_000)
   expect shop.readings(10) == (1613, 1613) and shop.got_by_30.size == 6
 }
 
 test "a member that's waiting for more than there's room for comes back after a cut" {
   var shop = Shop()
-  shop.station(1).ask_for_reservation(1613)
+  station_at(edit shop.bus, 1).ask_for_reservation(1613)
   now = shop.bus.now
-  shop.station(1).send_list(now, 10, cutting_list(0), patience)
+  station_at(edit shop.bus, 1).send_list(now, 10, cutting_list(0), patience)
   shop.run(2000)
   shop.bus.cut(0)
   shop.run(20_000)
@@ -208,16 +205,16 @@ test "a member that's waiting for more than there's room for comes back after a 
 
   shop.bus.mend()
   shop.run(100_000)
-  expect shop.bus.members() == addresses and shop.readings(1) == (1613, 100)
+  expect shop.bus.members() == six_addresses and shop.readings(1) == (1613, 100)
   expect shop.outcomes == [:delivered]
 }
 
 test "a refused machine gets in when it asks for less than its queued message costs" {
   var shop = Shop()
-  shop.bus.switch_on(Machine { address: 40, reservation: 1600, place: 3 })
-  shop.station(40).send(:urgent, 30, cutting_list(1, 200))
+  shop.bus.switch_on(usual_machine(40, reservation: 1600))
+  station_at(edit shop.bus, 40).send(:urgent, 30, cutting_list(1, 200))
   shop.run(100_000)
-  shop.station(40).ask_for_reservation(100)
+  station_at(edit shop.bus, 40).ask_for_reservation(100)
   expect shop.readings(40) == (100, 212)
 
   shop.run(100_000)
@@ -228,20 +225,20 @@ test "a machine that asks for less and leaves keeps no time for a message that h
   var shop = Shop()
   shop.change(212)
   (long, short) = (cutting_list(1, 200), cutting_list(2, 30))
-  for message in [long, short] { shop.station(10).send(:urgent, 30, message) }
-  shop.station(10).ask_for_reservation(40)
-  shop.station(10).leave()
-  while shop.station(10).standing() is not :left { shop.run(1) }
+  for message in [long, short] { station_at(edit shop.bus, 10).send(:urgent, 30, message) }
+  station_at(edit shop.bus, 10).ask_for_reservation(40)
+  station_at(edit shop.bus, 10).leave()
+  while station_at(shop.bus, 10).standing() is not :left { shop.run(1) }
   shop.run(100)
   expect shop.got_by_30 == [long] and shop.readings(10) == (40, 42)
 
   // That leaves 112 free.
-  shop.bus.switch_on(Machine { address: 40, reservation: 1500, place: 3 })
+  shop.bus.switch_on(usual_machine(40, reservation: 1500))
   shop.run(100_000)
-  expect shop.station(40).standing() is :member
+  expect station_at(shop.bus, 40).standing() is :member
 
-  shop.station(10).rejoin()
+  station_at(edit shop.bus, 10).rejoin()
   shop.run(100_000)
-  expect shop.bus.members() == addresses + [40]
+  expect shop.bus.members() == six_addresses + [40]
   expect shop.got_by_30 == [long, short] and shop.readings(10) == (40, 40)
 }

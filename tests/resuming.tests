@@ -1,7 +1,7 @@
 // Hosts that stop once their machine has `left`, and later resume and rejoin.
 
 import ../tokenbus { Address }
-import ./the_six { Factory, station_at, the_six }
+import ./factory { Factory, run_until, station_at, the_six }
 import ./trial { Load, Trial }
 
 // Returns the kinds of the frames that machine 10 sent, and how many signals 30 got meanwhile.
@@ -26,7 +26,7 @@ test "a machine whose host had stopped waits to be invited, and destroys no sign
 
   // Putting this copy back undoes all that the station hears meanwhile.
   stopped = copy station_at(before, 10)
-  before.run(120_000 - before.now, _ => {})
+  run_until(edit before, 120_000)
   for address in [Address(1), 11, 20, 21] {
     for index in 0..20 {
       station_at(edit before, address).send(:urgent, 30, [u8(index); 8])

@@ -1,18 +1,15 @@
 // A circle has a fault while machines that match each other wait beside it, as `mismatched`.
 
 import random
-import ../simulation { Bus, Machine }
+import ../simulation { Machine }
 import ../tokenbus { Address, Settings }
-
-type Factory = Bus<512, 4096>
+import ./factory { Factory, empty_factory, station_at, usual_machine }
 
 // Machines 1 and 2 have been beside the circle for 100,000.
 fn circle_and_pair(slot: Int, circle: [Address], wrong_slot: Int) -> Factory {
   right = Settings { target: 2500, slot }
-  var bus = Factory(right, 3)
-  for address in circle {
-    bus.switch_on(Machine { address, reservation: 100, place: 3 })
-  }
+  var bus = empty_factory(right)
+  for address in circle { bus.switch_on(usual_machine(address)) }
 
   bus.run(100_000, _ => {})
 
@@ -125,7 +122,7 @@ test "any circle comes back while machines that match each other wait beside it"
   if rivals.rng.chance(0.5) { rivals.pass_time(20_000) }
   if rivals.rng.chance(0.2) {
     for address in rivals.others {
-      edit station = rivals.bus.station(address) else panic("it's switched on")
+      edit station = station_at(edit rivals.bus, address)
       station.leave()
       station.rejoin()
     }
@@ -162,7 +159,7 @@ test "any machines that match found a circle once no more than one of the other 
 
   // This one never heard the circle, and matches nobody.
   if rivals.rng.chance(0.5) {
-    slot = rivals.bus.station(rivals.others[0])?.settings().slot else panic("it's switched on")
+    slot = station_at(rivals.bus, rivals.others[0]).settings().slot
     _ = rivals.switch_on(Settings { target: 3000, slot })
   }
 

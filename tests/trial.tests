@@ -2,7 +2,8 @@
 
 import random
 import ../simulation { Bus, Machine }
-import ../tokenbus { Priority, Settings, Station }
+import ../tokenbus { Priority, Settings }
+import ./factory { station_at, switch_on_twin }
 import ./fault_log { Burst, FaultLog }
 import ./list_log { ListLog }
 import ./mail { Letter, Mail }
@@ -102,14 +103,6 @@ pub fn Trial.switch_on_mismatched(edit self, shortest_slot: Int = 0) {
   }
 }
 
-// The cable refuses an address that's in use, so it knows this machine by `label` instead.
-pub fn switch_on_twin<u, b>(edit bus: Bus<u, b>, machine: Machine, label: u8) {
-  bus.switch_on(Machine { ..machine, address: label })
-  now = bus.now
-  edit station = bus.station(label) else panic("it was just switched on")
-  station = Station<u, b>(station.settings(), machine.address, machine.reservation, now)
-}
-
 pub fn Trial.switch_off(edit self, address: u8) {
   @referee = none
   expect @bus.switch_off(address)
@@ -145,7 +138,7 @@ pub fn Trial.set_deaf(edit self, address: u8, is_deaf: Bool) {
 }
 
 pub fn Trial.leave_or_rejoin(edit self, address: u8) {
-  edit station = @bus.station(address) else panic("it's running")
+  edit station = station_at(edit @bus, address)
   if @absent.has(address) {
     _ = @absent.swap_remove(address)
     station.rejoin()
@@ -158,7 +151,7 @@ pub fn Trial.leave_or_rejoin(edit self, address: u8) {
 }
 
 pub fn Trial.ask(edit self, address: u8, reservation: Int) {
-  edit station = @bus.station(address) else panic("it's running")
+  edit station = station_at(edit @bus, address)
   (before, was_member) = (station.reservation(), station.standing() is :member)
   station.ask_for_reservation(reservation)
   if was_member {
@@ -172,14 +165,14 @@ pub fn Trial.ask(edit self, address: u8, reservation: Int) {
 // Small requests, and those that fill the circle or overfill it, are all likely.
 pub fn Trial.ask_at_random(edit self) {
   address = @rng.choice(@running) else return
-  settings = @bus.station(address)?.settings() else panic("it's running")
+  settings = station_at(@bus, address).settings()
   @ask(address, @up_to((settings.capacity() - settings.share(0)) / @rng.between(1, 8)))
 }
 
 // The referee holds each machine to the reservation that it reads as being in force.
 fn Trial.read_reservations(edit self) {
   for address, asked in copy @requests {
-    station = @bus.station(address) else panic("it's running")
+    station = station_at(@bus, address)
     edit machine = @machines.get(address) else panic("it's running")
     expect station.asked_reservation() == asked
     before = replace(edit machine.reservation, station.reservation())
@@ -225,7 +218,7 @@ pub fn Trial.run(edit self, rotations: Int, load: Load) {
 pub fn Trial.offer(edit self, from: u8, priority: Priority) -> Bool {
   in_force = @machines.get(from)?.reservation else 0
   reservation = min(in_force, @requests.get(from) else in_force)
-  settings = @bus.station(from)?.settings() else panic("it's running")
+  settings = station_at(@bus, from).settings()
   longest = if priority is :urgent { min(reservation - settings.slot - 8, 190) } else { 200 }
   if longest < 0 { return false }
   payload = @rng.bytes(@up_to(min(longest, settings.max_payload)))
@@ -235,7 +228,7 @@ pub fn Trial.offer(edit self, from: u8, priority: Priority) -> Bool {
 
 // Returns false if the queue is full.
 pub fn Trial.send(edit self, from: u8, priority: Priority, to: u8, payload: [u8]) -> Bool {
-  edit station = @bus.station(from) else panic("it's running")
+  edit station = station_at(edit @bus, from)
   station.send(priority, to, payload) catch :queue_full { return false }
   @mail.queue(from, Letter { priority, to, payload })
   true
@@ -243,7 +236,7 @@ pub fn Trial.send(edit self, from: u8, priority: Priority, to: u8, payload: [u8]
 
 pub fn Trial.send_list(edit self, from: u8, to: u8, bytes: [u8], patience: Int) {
   now = @bus.now
-  edit station = @bus.station(from) else panic("it's running")
+  edit station = station_at(edit @bus, from)
   station.send_list(now, to, bytes, patience)
   @lists.hand_over(now, from, to, bytes, patience)
 }

@@ -3,16 +3,14 @@
 import random
 import ../simulation { Machine }
 import ../tokenbus { Address, Settings }
-import ./the_six { Factory, station_at, the_six }
+import ./factory { Factory, station_at, the_six, usual_machine }
 
 data Signalled {}
 
 test "a newcomer gets in behind a machine that keeps visiting, and the visits go on" {
   period = each(10_000, 2500, 6250)
   var bus = the_six(), queued = List<List<u8>>(), arrived = List<List<u8>>(), due = 0
-  for address in [Address(5), 7] {
-    bus.switch_on(Machine { address, reservation: 100, place: 3 })
-  }
+  for address in [Address(5), 7] { bus.switch_on(usual_machine(address)) }
 
   for visit in 100_000..1_100_000 by period {
     signal: List<u8> = copy u64(visit).le_bytes()[..]

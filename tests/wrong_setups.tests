@@ -2,20 +2,18 @@
 
 import ../simulation { Bus, Machine }
 import ../tokenbus { Address, Settings, Standing, everyone }
-import ./trial { Load, Trial, switch_on_twin }
+import ./factory { Factory, empty_factory, station_at, switch_on_twin, usual_settings }
+import ./trial { Load, Trial }
 
-const right = Settings { target: 2500, slot: 4, max_payload: 256, invite_every: 4 }
-const long_target = Settings { ..right, target: 25_000 }
+const long_target = Settings { ..usual_settings, target: 25_000 }
 
-type Factory = Bus<64, 4096>
-
-fn machine(address: Address, settings: Settings = right, place: Int = 0) -> Machine {
+fn machine(address: Address, settings: Settings = usual_settings, place: Int = 0) -> Machine {
   Machine { address, reservation: 40, place, settings }
 }
 
 // Machines 1 and 2, in a circle.
 fn running_factory() -> Factory {
-  var bus = Factory(right, 3)
+  var bus = empty_factory()
   bus.switch_on(machine(1))
   bus.switch_on(machine(2, place: 1))
   bus.run(50_000, _ => {})
@@ -27,8 +25,8 @@ fn running_factory() -> Factory {
 fn watch_outsider(edit bus: Factory) -> List<Standing> {
   var standings = List<Standing>(), longest_rotation = 0, frames_sent = 0
   for _ in 0..100 {
-    edit outsider = bus.station(3) else panic("it's switched on")
-    for _ in 0..16 {
+    edit outsider = station_at(edit bus, 3)
+    for _ in 0..32 {
       outsider.send(:bulk, 1, [0; 256]) catch :queue_full {}
     }
 
@@ -51,7 +49,7 @@ test "a machine with a longer target stays out, and delays nobody" {
   expect watch_outsider(edit bus) == [:mismatched]
 
   var receivers = List<Address>()
-  if edit bus.station(1) is some(station) { station.send(:urgent, everyone, "stop") }
+  station_at(edit bus, 1).send(:urgent, everyone, "stop")
   bus.run(5000, event => if event.what is :received(_) { receivers.push(event.station) })
   expect receivers.sorted() == [2, 3] and bus.station(3)?.has_queued(:bulk) == true
 
@@ -64,9 +62,9 @@ test "a machine with a longer target stays out, and delays nobody" {
 test "each of the other settings has to match too, and a newcomer behind gets in" {
   var bus = running_factory()
   wrong = each(
-    Settings { ..right, slot: 5 },
-    Settings { ..right, max_payload: 512 },
-    Settings { ..right, invite_every: 5 },
+    Settings { ..usual_settings, slot: 5 },
+    Settings { ..usual_settings, max_payload: 512 },
+    Settings { ..usual_settings, invite_every: 5 },
   )
 
   bus.switch_on(machine(3, wrong))
@@ -74,30 +72,30 @@ test "each of the other settings has to match too, and a newcomer behind gets in
   expect watch_outsider(edit bus) == [:mismatched]
   expect bus.members() == [1, 2, 9]
 
-  if edit bus.station(3) is some(station) { station.leave() }
+  station_at(edit bus, 3).leave()
   expect bus.station(3)?.standing() == :left
 }
 
 test "a wrongly set machine that invites first doesn't found a circle with the others" {
-  var bus = Factory(right, 3)
+  var bus = empty_factory()
   for newcomer in [machine(1, long_target), machine(2), machine(3)] { bus.switch_on(newcomer) }
   bus.run(100_000, _ => {})
   expect bus.members() == [2, 3] and bus.station(1)?.standing() == :mismatched
 }
 
 test "a machine with a shorter slot doesn't keep two others from founding a circle" {
-  var bus = Factory(right, 3)
-  hasty = machine(1, Settings { ..right, slot: 3 })
+  var bus = empty_factory()
+  hasty = machine(1, Settings { ..usual_settings, slot: 3 })
   for newcomer in [hasty, machine(200), machine(201)] { bus.switch_on(newcomer) }
   bus.run(100_000, _ => {})
   expect bus.members() == [200, 201] and bus.station(1)?.standing() == :mismatched
 }
 
 test "a machine with a longer slot doesn't upset the others' turns to try founding" {
-  var bus = Factory(right, 3)
-  bus.switch_on(machine(1, Settings { ..right, slot: 8 }))
+  var bus = empty_factory()
+  bus.switch_on(machine(1, Settings { ..usual_settings, slot: 8 }))
   bus.switch_on(machine(79, long_target))
-  bus.switch_on(machine(248, Settings { ..right, invite_every: 5 }))
+  bus.switch_on(machine(248, Settings { ..usual_settings, invite_every: 5 }))
   bus.run(10_000, _ => {})
   for address in [Address(251), 254] { bus.switch_on(machine(address)) }
   bus.run(100_000, _ => {})
@@ -105,7 +103,7 @@ test "a machine with a longer slot doesn't upset the others' turns to try foundi
 }
 
 test "a machine that restarts with other settings doesn't take its old circle's token" {
-  var bus = Factory(long_target, 3)
+  var bus = empty_factory(long_target)
   for address in 1..=3 {
     bus.switch_on(machine(u8(address), long_target, place: address))
   }
@@ -113,7 +111,7 @@ test "a machine that restarts with other settings doesn't take its old circle's 
   bus.run(50_000, _ => {})
 
   // All of this falls within one long turn, so 3 isn't missed.
-  edit office = bus.station(1) else panic("it's switched on")
+  edit office = station_at(edit bus, 1)
   for _ in 0..15 { office.send(:bulk, 2, [0; 256]) }
   bus.run(200, _ => {})
   bus.cut(2)
@@ -151,7 +149,7 @@ fn switch_on_pair_at_5_and_machine_9(edit bus: Factory) {
 }
 
 // Runs for twice the target, and returns who got the token. There may be only one.
-fn circle_of<u, b>(edit bus: Bus<u, b>, target: Int = right.target) -> List<Address> {
+fn circle_of<u, b>(edit bus: Bus<u, b>, target: Int = usual_settings.target) -> List<Address> {
   var holders = Set<Address>(), holder: u8? = none
   bus.run(2 * target, event => match event.what {
     :got_token(_) => holders.add(event.station)
@@ -170,7 +168,7 @@ test "two newcomers with one address don't keep out a third" {
 }
 
 test "two stations with one address don't keep two others from founding a circle" {
-  var bus = Factory(right, 3)
+  var bus = empty_factory()
   bus.switch_on(machine(1))
   switch_on_pair_at_5_and_machine_9(edit bus)
   bus.run(100_000, _ => {})
@@ -178,7 +176,7 @@ test "two stations with one address don't keep two others from founding a circle
 }
 
 test "when one of a pair founds a circle, the other stays out, though it had been invited" {
-  var bus = Factory(right, 3)
+  var bus = empty_factory()
   bus.switch_on(machine(1))
   for place in [2, 3] {
     switch_on_twin(edit bus, machine(5, place: place), u8(100 + place))
@@ -189,7 +187,7 @@ test "when one of a pair founds a circle, the other stays out, though it had bee
 }
 
 test "a pair that can't found a circle doesn't take every chance to try" {
-  var bus = Factory(right, 3)
+  var bus = empty_factory()
   bus.cut(0)
   for newcomer in [machine(100), machine(120, place: 3)] { bus.switch_on(newcomer) }
   bus.run(10_000, _ => {})
@@ -197,7 +195,7 @@ test "a pair that can't found a circle doesn't take every chance to try" {
   bus.jam(0, 1)
 
   // The pair's invitations collide, or if one host is late, they come by turns.
-  twin = machine(5, each(right, long_target))
+  twin = machine(5, each(usual_settings, long_target))
   switch_on_twin(edit bus, twin, 5)
   switch_on_twin(edit bus, Machine { ..twin, lateness: each(0, 1) }, 6)
   bus.run(100_000, _ => {})

@@ -1,24 +1,22 @@
-// The factory that the owner's cases for lists are set in.
+// What the tests of lists have in common.
 
 import random
-import ../simulation { Machine }
-import ../tokenbus { Outcome, Settings }
+import ../tokenbus { Outcome }
+import ./factory { six_addresses, usual_length, usual_machine, usual_settings }
 import ./trial { Trial }
 
-pub const addresses: [u8] = [1, 10, 11, 20, 21, 30]
 pub const patience = 100_000
 
-// Its machines have run for 100,000. Machine 10 has this room, and the others a million bytes.
-pub fn factory(room_of_10: Size? = 1_000_000) -> Trial {
-  var trial = Trial(Settings { target: 2500, slot: 4, max_payload: 256, invite_every: 4 }, 3, 1)
-  for address in addresses {
+// They've run for 100,000. Machine 10 has this room for lists, and the others a million bytes.
+pub fn trial_of_the_six(room_of_10: Size? = 1_000_000) -> Trial {
+  var trial = Trial(usual_settings, usual_length, 1)
+  for address in six_addresses {
     list_room = if address == 10 { room_of_10 } else { 1_000_000 }
-    place = if address == 1 { 0 } else { 3 }
-    trial.switch_on(Machine { address, reservation: 100, place, list_room })
+    trial.switch_on(usual_machine(address, list_room: list_room))
   }
 
   trial.watch(100_000)
-  expect trial.bus.members() == addresses
+  expect trial.bus.members() == six_addresses
   trial
 }
 
