@@ -1,9 +1,9 @@
-// Correctly set machines on a cable that has no circle and no faults. They all have to get in.
+// Correctly set machines on a cable that has no circle and no faults. All that fit have to get in.
 
 import random
 import ../simulation { Machine }
 import ../tokenbus { Address, Settings }
-import ./factory { Factory, run_until, station_at }
+import ./factory { Factory, empty_factory, run_until, station_at, usual_machine }
 
 fn expect_all_in(edit bus: Factory, addresses: [Address], until: Int) {
   while bus.members() != addresses and bus.now < until {
@@ -34,6 +34,20 @@ test "four machines on a long cable that are switched on 100 apart form a circle
 test "four machines on a long cable form a circle, however far apart they're switched on" {
   var bus = two_at_each_end(each(50, 100), each(0..=400))
   expect_all_in(edit bus, [1, 2, 3, 4], until: 500_000)
+}
+
+test "when a member's only partner leaves, two that were refused may found the next circle" {
+  var bus = empty_factory()
+  for pair in [[Address(10), 11], [Address(1), 2]] {
+    for address in pair { bus.switch_on(usual_machine(address, reservation: 1000)) }
+    bus.run(100_000, _ => {})
+  }
+
+  expect station_at(bus, 1).standing() is :refused and station_at(bus, 2).standing() is :refused
+  station_at(edit bus, 11).leave()
+  run_until(edit bus, 300_000)
+  expect bus.members() == [1, 2]
+  expect station_at(bus, 10).standing() is :refused and station_at(bus, 11).standing() is :left
 }
 
 // Machines that are yet to be switched on, and the cable that they're for.

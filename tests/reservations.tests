@@ -1,7 +1,7 @@
 // The owner's cases for changing a reservation. They need larger queues than a Trial has.
 
 import ../tokenbus { Outcome, Standing }
-import ./factory { Factory, six_addresses, station_at, the_six, usual_machine }
+import ./factory { Factory, run_until, six_addresses, station_at, the_six, usual_machine }
 import ./list_helpers { cutting_list, patience }
 
 type Shop {
@@ -241,4 +241,39 @@ test "a machine that asks for less and leaves keeps no time for a message that h
   shop.run(100_000)
   expect shop.bus.members() == six_addresses + [40]
   expect shop.got_by_30 == [long, short] and shop.readings(10) == (40, 40)
+}
+
+test "a request that's waiting takes the time of a machine that restarts, until it's given back" {
+  var bus = the_six(list_room: 20_000)
+  station_at(edit bus, 10).ask_for_reservation(1700)
+  run_until(edit bus, 105_000)
+  expect station_at(bus, 10).reservation() == 100
+
+  expect bus.switch_off(20)
+  run_until(edit bus, 107_000)
+  bus.switch_on(usual_machine(20, list_room: 20_000))
+  run_until(edit bus, 207_000)
+  expect station_at(bus, 10).reservation() == 1700 and station_at(bus, 20).standing() is :refused
+
+  station_at(edit bus, 10).ask_for_reservation(100)
+  run_until(edit bus, 307_000)
+  expect bus.members() == six_addresses
+}
+
+test "an outsider that has asked for less stays refused until there's room for its queued message" {
+  var shop = Shop { bus: the_six(list_room: 20_000) }
+
+  // That leaves 92 free.
+  shop.bus.switch_on(usual_machine(40, reservation: 1400))
+  shop.run(100_000)
+  shop.bus.switch_on(usual_machine(50, reservation: 212))
+  station_at(edit shop.bus, 50).send(:urgent, 30, cutting_list(1, 200))
+  station_at(edit shop.bus, 50).ask_for_reservation(40)
+  shop.run(100_000)
+  expect station_at(shop.bus, 50).standing() is :refused and shop.readings(50) == (40, 212)
+
+  station_at(edit shop.bus, 40).leave()
+  shop.run(100_000)
+  expect station_at(shop.bus, 50).standing() is :member and shop.readings(50) == (40, 40)
+  expect shop.got_by_30 == [cutting_list(1, 200)]
 }

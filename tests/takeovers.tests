@@ -3,7 +3,7 @@
 import random
 import ../simulation { Machine }
 import ../tokenbus { Address, Settings }
-import ./factory { Factory, empty_factory, station_at, usual_machine }
+import ./factory { Factory, empty_factory, run_until, station_at, usual_machine, usual_settings }
 
 // Machines 1 and 2 have been beside the circle for 100,000.
 fn circle_and_pair(slot: Int, circle: [Address], wrong_slot: Int) -> Factory {
@@ -46,6 +46,27 @@ test "two machines with a shorter slot found their own circle once the other has
   for address in circle { expect bus.switch_off(address) }
   bus.run(100_000, _ => {})
   expect bus.members() == [1, 2]
+}
+
+test "two machines wait at the pace of a slower circle that has gone, and then found their own" {
+  var bus = empty_factory()
+  settings = Settings { ..usual_settings, slot: 50 }
+  for address in [Address(1), 2] {
+    bus.switch_on(Machine { ..usual_machine(address), settings })
+  }
+
+  run_until(edit bus, 100_000)
+  for address in [Address(10), 11] { bus.switch_on(usual_machine(address)) }
+  run_until(edit bus, 200_000)
+  expect [Address(10), 11].all(address => station_at(bus, address).standing() is :mismatched)
+
+  for address in [Address(1), 2] { expect bus.switch_off(address) }
+  var frames = 0
+  bus.run(78_000, event => if event.what is :sent(_) { frames += 1 })
+  expect frames == 0
+
+  run_until(edit bus, 285_000)
+  expect bus.members() == [10, 11]
 }
 
 // A random circle of three to five, and two or three machines beside it that match each other.
