@@ -190,7 +190,8 @@ fn overhear(edit station: Node, now: Time, signals: [List<u8>]) {
 fn ask(edit station: Node, reservation: Span) {
   spec before = old station.link
   claim is_same_machine(before, station.link) and booking(station.link) == booking(before)
-  claim station.link.arrived == before.arrived and station.link.quiet_since == before.quiet_since
+  claim station.link.arrived == before.arrived
+    and station.link.silence.since == before.silence.since
 
   station.ask_for_reservation(reservation) catch _ {}
 }
@@ -205,7 +206,7 @@ fn hear_token(edit station: Node, pass: Pass) {
   claim if station.link.standing is :member {
     station.link.can_speak()
       and station.link.arrived == pass.arrival
-      and station.link.quiet_since == pass.arrival
+      and station.link.silence.since == pass.arrival
       and host.heard_by(station.link) <= spare_limit(before, pass) + booking(station.link)
   }
 
@@ -249,7 +250,7 @@ spec fn are_ready(settings: Settings, stations: [Node], now: Int) -> Bool {
 
 // A station's clock isn't ahead of the cable's.
 spec fn is_ready(station: Access, now: Int) -> Bool {
-  station.quiet_since <= now and (station.arrived else 0) <= now
+  station.silence.since <= now and (station.arrived else 0) <= now
 }
 
 spec fn is_valid(settings: Settings, pass: Pass) -> Bool {

@@ -453,7 +453,7 @@ pub fn Station.poll(edit self, now: Time, edit out: [u8]) -> Size? {
       and frame.is_control(out[..size], @address(), :token(@link.passed_token()))
       and @link.ledger.booked == @settings().share(@reservation())
       and @link.ledger.counted == @link.ledger.booked
-      and @link.quiet_since == now + size
+      and @link.silence.since == now + size
       and @link.arrived is none
   }
 
@@ -462,7 +462,7 @@ pub fn Station.poll(edit self, now: Time, edit out: [u8]) -> Size? {
       and (old @link).deadline() is some(due)
       and due <= now <= due + @settings().slot {
     result is some(size)
-      and @link.quiet_since == now + size
+      and @link.silence.since == now + size
       and if @link.has_token() { @link.turn_ends() <= (old @link).turn_ends() }
   }
 

@@ -5,9 +5,8 @@ import ./address { Address, addresses_between, distance, is_between }
 import ./frame { Control, Invitation, Priority, Token }
 import ./ledger { Ledger }
 import ./search { Search }
-import ./timing {
-  PayloadSize, Settings, Span, Time, Turn, envelope_size, gap, invitation_size, is_early,
-}
+import ./silence { Silence }
+import ./timing { Instant, PayloadSize, Settings, Span, Time, Turn, envelope_size, gap, is_early }
 
 pub type Standing =
   | waiting     // It's outside the circle, and will answer an invitation.
@@ -19,32 +18,12 @@ pub type Standing =
 
 pub type Action = send_queued(Priority) | send(Control)
 
-// A reading of the clock, or a timer that's set from one.
-pub type Instant = Int where 0 <= it <= (1 << 62) + (1 << 50)
-
 type Phase =
   | idle
   | holding
   | passing(Attempt)  // It has sent the token, and is listening for its successor to begin.
   | answering(Address, Instant)  // It owes this caller an answer, from this time on.
   | collecting(Call)
-
-// Stations speak without the token in order of rank, which is an address plus one of these, so no
-// two have the same. Members come first, so that a lost token doesn't cost the circle its bookings.
-// Then outsiders try to found a circle, and those that have had their turn at that come last.
-const outsider_rank = 255
-const had_turn_rank = outsider_rank + 256
-const after_last_rank = had_turn_rank + 255
-
-// What a station has heard of others whose settings differ from its own: one that tried to found a
-// circle, or a circle that's running.
-type Strangers = unheard | founder(Settings) | circle(Settings)
-
-// When an idle station's wait for a silent cable is counted from.
-type Wait =
-  | since_last_signal
-  | since(Instant)
-  | unstarted  // Its host may have been away, so nothing counts until it's next told the time.
 
 type Attempt = first | second
 
@@ -87,9 +66,7 @@ pub type Access {
   pub readonly inviter: Address? = none,
   phase: Phase = :idle,
   is_cable_busy: Bool = false,
-  // When the last signal ended, or when this station's own frame will.
-  pub readonly quiet_since: Instant,
-  wait: Wait = :since_last_signal,
+  pub readonly silence: Silence,
   // When the token last arrived, if it has since this station joined.
   pub readonly arrived: Time? = none,
   pub readonly turn: Turn = Turn.empty(),
@@ -97,9 +74,6 @@ pub type Access {
   invitations: Invitations = :due(0),
   // How far its last search for newcomers got, if that may have left others waiting, or else 0.
   left_off: u8 = 0,
-  // Whether this round of tries to found a circle has got as far as its address.
-  has_had_founding_turn: Bool = false,
-  strangers: Strangers = :unheard,
 }
   where settings.share(max(reservation, asked)) <= capacity == settings.capacity()
     and (oversize.count == 0 or asked < oversize.highest_cost <= reservation)
@@ -165,7 +139,7 @@ pub fn Access.new(settings: Settings, address: Address, reservation: Span, now: 
     asked: reservation,
     capacity,
     successor: address,
-    quiet_since: now,
+    silence: Silence(now),
   }
 }
 
@@ -184,7 +158,7 @@ pub fn Access.rejoin(edit self) {
   @wants_place = true
   if @standing is :left {
     @standing = :waiting
-    @wait = :unstarted
+    @silence.forget_wait()
   }
 }
 
@@ -255,20 +229,14 @@ pub fn Access.signal_began(edit self) {
 
 // The signal was noise, or a frame that was damaged.
 pub fn Access.hear_noise(edit self, now: Time) {
-  // Founders that share an address may collide on every try. So noise that comes when all outsiders
-  // have had theirs starts a new round, in which those that only heard it go first.
-  if @is_idle()
-      and now - invitation_size
-        >= (@wait_start() else now) + wait_of_rank(@settings, had_turn_rank) {
-    @has_had_founding_turn = false
-  }
-
-  @end_signal(now)
+  @silence.hear_noise(now, @settings, @is_idle())
+  @end_signal()
   if edit @phase is :collecting(call) { call.answers = :noise }
 }
 
 pub fn Access.hear_message(edit self, now: Time) {
-  @end_signal(now)
+  @silence.hear_signal(now)
+  @end_signal()
   @phase = :idle
 }
 
@@ -401,27 +369,15 @@ pub fn Access.hear_control(edit self, now: Time, from: Address, control: Control
     room_shown(@settings, from, control) is some(room) and room < @settings.share(@reservation)
   }
 
-  waiting_since = @wait_start() else now
-  @end_signal(now)
-  was_idle = @is_idle()
-  @strangers.hear(from, control, @settings)
+  @end_signal()
+  @silence.hear_control(now, from, control, @settings, @address, @is_idle())
 
   // Only a token's holder sends anything but an answer, so any call of this station's is over.
   if control is not :answer(_) { @phase = :idle }
 
   match control {
     :token(token) => @hear_token(now, from, token)
-    :invitation(invitation) => {
-      // Outsiders take turns to try founding a circle, so one that fits with nobody can't block the
-      // rest. One that counts at another pace than this station only pauses the wait.
-      if was_idle and (invitation.settings.slot != @settings.slot or @strangers is :circle(_)) {
-        @wait = :since(min(waiting_since + invitation.settings.invitation_cost(), now))
-      } else if was_idle and invitation.is_from_founder(from) {
-        @has_had_founding_turn = @address <= from
-      }
-
-      @hear_invitation(now, from, invitation)
-    }
+    :invitation(invitation) => @hear_invitation(now, from, invitation)
     :roll_call(reach) => if @standing is :member and distance(from, @address) <= reach {
       @phase = :answering(from, now + gap)
     }
@@ -429,28 +385,9 @@ pub fn Access.hear_control(edit self, now: Time, from: Address, control: Control
   }
 }
 
-inline fn Strangers.hear(edit self, from: Address, control: Control, own: Settings) {
-  :invitation(invitation) = control else {
-    // The other frames don't show their settings, but they show that a founder has a partner.
-    if self is :founder(settings) { self = :circle(settings) }
-    return
-  }
-
-  // A founder that speaks while a circle's token is lost doesn't show that the circle has gone.
-  if invitation.settings == own {
-    self = :unheard
-  } else if not invitation.is_from_founder(from) {
-    self = :circle(invitation.settings)
-  } else if self is not :circle(_) {
-    self = :founder(invitation.settings)
-  }
-}
-
-fn Access.end_signal(edit self, now: Time) {
+fn Access.end_signal(edit self) {
   @signal_began()
   @is_cable_busy = false
-  @quiet_since = max(@quiet_since, now)
-  @wait = :since_last_signal
 }
 
 fn Access.hear_token(edit self, now: Time, from: Address, token: Token) {
@@ -544,36 +481,12 @@ pub fn Access.deadline(self) -> Int? {
     // An answer doesn't give way to another, or the caller might miss the nearest station.
     :answering(_, due) => due
     _ if @is_cable_busy => none
-    :idle => {
-      limit = try @silence_limit()
-      if @wait_start() is some(start) { start + limit } else { @quiet_since }
-    }
-    :holding => @quiet_since + gap
-    :passing(_) => @quiet_since + @settings.reply_time()
-    :collecting(call) => max(call.closes, @quiet_since + gap)
+    :idle if @standing is :left => none
+    :idle => @silence.deadline(@settings, @address, @standing is :member)
+    :holding => @silence.since + gap
+    :passing(_) => @silence.since + @settings.reply_time()
+    :collecting(call) => max(call.closes, @silence.since + gap)
   }
-}
-
-fn Access.wait_start(self) -> Instant? {
-  match @wait {
-    :since_last_signal => @quiet_since
-    :since(start) => start
-    :unstarted => none
-  }
-}
-
-// How long the cable has to be silent before this station speaks without the token. Each rank waits
-// long enough to hear the one before it begin.
-fn Access.silence_limit(self) -> Int? {
-  first_rank: u16 = match @standing {
-    :member => 0
-    :left => return none
-    // A circle with other settings replaces a lost token at its own pace.
-    _ if @strangers is :circle(settings) => return wait_of_rank(settings, outsider_rank)
-    else => if @has_had_founding_turn { had_turn_rank } else { outsider_rank }
-  }
-
-  wait_of_rank(@settings, first_rank + @address)
 }
 
 // Whatever each has heard, two stations never break the same silence together. The later one has
@@ -584,10 +497,6 @@ pub proof fn waits_differ(a: Access, b: Access) {
   claim if a.silence_limit() is some(one) and b.silence_limit() is some(other) {
     max(one - other, other - one) >= a.settings.reply_time()
   }
-}
-
-fn wait_of_rank(settings: Settings, rank: u16) -> Int {
-  settings.answer_window() + (1 + rank) * settings.reply_time()
 }
 
 // `urgent` and `bulk` are the sizes of the payloads that are first in the queues.
@@ -687,8 +596,7 @@ pub inline fn Access.poll(
   claim if (old self).is_giving_way() and (old self).is_idle() { result is none }
 
   if now < try @deadline() { return none }
-  if @is_idle() and @extend_wait(now) { return none }
-  @wait = :since_last_signal
+  if @is_idle() and not @silence.may_break(now, @standing is :member) { return none }
 
   match @phase {
     :idle if @standing is :member => {
@@ -709,25 +617,6 @@ pub inline fn Access.poll(
       }
     }
   }
-}
-
-// Returns true if an idle station's deadline only ended a first part of its wait.
-fn Access.extend_wait(edit self, now: Time) -> Bool {
-  proved require (@wait_start() else now) <= now
-
-  start = @wait_start() else {
-    @wait = :since(now)
-    return true
-  }
-
-  if @standing is :member { return false }
-  :circle(settings) = @strangers else return false
-
-  // The other circle has no member left. A fault may have put them all out, so this station's own
-  // wait only starts once they've had time to found it again, or when one of them has tried.
-  @strangers = :founder(settings)
-  @wait = :since(start + wait_of_rank(settings, after_last_rank))
-  true
 }
 
 // A new token hasn't come back from anywhere, so it isn't early.
@@ -854,8 +743,7 @@ fn Access.found_circle(edit self, now: Time, search: Search) -> Action? {
   if @standing is :invited { @stand_outside(:waiting) }
   if @standing is :left { return none }
 
-  @has_had_founding_turn = true
-  @strangers = :unheard  // Any answers that follow are to its own invitation.
+  @silence.take_founding_turn()
   @call(now, @invitation(@address, search, @capacity - @share()), :found_circle, search)
 }
 
@@ -888,13 +776,13 @@ fn Access.call(edit self, now: Time, control: Control, purpose: Purpose, search:
 }
 
 fn Access.send(edit self, now: Time, control: Control, next: Phase) -> Action {
-  @quiet_since = now + control.size()
+  @silence.send_until(now + control.size())
   @phase = next
   :send(control)
 }
 
 fn Access.send_queued(edit self, now: Time, priority: Priority, size: PayloadSize) -> Action {
-  @quiet_since = now + envelope_size + size
+  @silence.send_until(now + envelope_size + size)
   @phase = :holding
   :send_queued(priority)
 }
@@ -913,15 +801,24 @@ pub spec fn Access.passed_token(self) -> Token {
   Token { to: @successor, ledger: @ledger, is_farewell: @standing is not :member }
 }
 
+// How long the cable has to be silent before this station speaks without the token.
+spec fn Access.silence_limit(self) -> Int? {
+  if @standing is :left {
+    none
+  } else {
+    @silence.wait_length(@settings, @address, @standing is :member)
+  }
+}
+
 pub spec fn Access.is_giving_way(self) -> Bool {
-  @standing is not :member and @strangers is :circle(_)
+  @standing is not :member and @silence.knows_of_other_circle()
 }
 
 pub spec fn Access.can_stop_if_left(self) -> Bool { @standing is not :left or @is_idle() }
 
 // Whether it's an outsider with nothing to send, that counts no silence from before this time.
 pub spec fn Access.waits_from(self, time: Time) -> Bool {
-  @standing is not :member | :invited and @is_idle() and (@wait_start() else time) >= time
+  @standing is not :member | :invited and @is_idle() and (@silence.wait_start() else time) >= time
 }
 
 pub spec fn Access.is_admitting(self) -> Bool { @phase is :holding and @invitations is :admitting }
@@ -934,7 +831,7 @@ pub spec fn Access.can_speak(self) -> Bool {
 // The latest that a holder's deadline for passing the token can come to be.
 pub spec fn Access.turn_ends(self) -> Int {
   closes = if @phase is :collecting(call) { call.closes } else { 0 }
-  max(closes, @quiet_since + gap) + @turn.time_left(@settings)
+  max(closes, @silence.since + gap) + @turn.time_left(@settings)
 }
 
 // What it has asked for, or more if that's what it takes to send the messages that are queued.

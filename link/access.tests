@@ -87,9 +87,12 @@ test "a founder doesn't take an answer to its own invitation for a sign of anoth
   var access = outsider()
   access.hear_control(100, 10, invitation(10, 255, 500, Settings { ..settings, slot: 49 }))
   expect access.next() == :send(invitation(20, 255, 818))
-  for _ in 0..2 { access.hear_control(access.quiet_since + 8, 40, :answer(20)) }
+  for _ in 0..2 {
+    access.hear_control(access.silence.since + 8, 40, :answer(20))
+  }
+
   while not access.is_idle() { _ = access.next() }
-  expect access.deadline() == access.quiet_since + 17 + 532 * 10
+  expect access.deadline() == access.silence.since + 17 + 532 * 10
 }
 
 test "an outsider ignores a token that it didn't ask for" {
@@ -101,10 +104,10 @@ test "an outsider ignores a token that it didn't ask for" {
 test "a silent cable leads an outsider to found a circle with the nearest that answers" {
   var access = outsider()
   expect access.next() == :send(invitation(20, 255, 818))
-  access.hear_noise(access.quiet_since + 9)
+  access.hear_noise(access.silence.since + 9)
   expect access.next() == :send(invitation(20, 127, 818))
-  access.hear_control(access.quiet_since + 8, 40, :answer(20))
-  access.hear_control(access.quiet_since + 8, 90, :answer(20))
+  access.hear_control(access.silence.since + 8, 40, :answer(20))
+  access.hear_control(access.silence.since + 8, 90, :answer(20))
   expect access.next() == :send(token(40, 70, 70))
   expect access.standing is :member
 }
@@ -130,7 +133,7 @@ test "a member invites newcomers in its spare time, and passes the token to one 
   var access = member(30)
   access.hear_control(300, 10, token(20, 370, 100))
   expect access.next() == :send(invitation(30, 9, 518))
-  access.hear_control(access.quiet_since + 9, 25, :answer(20))
+  access.hear_control(access.silence.since + 9, 25, :answer(20))
   expect access.next() == :send(token(25, 370, 170))
 }
 
@@ -147,7 +150,7 @@ test "those behind a newcomer that has gone again come first, unless it stayed u
   newcomer = each(Address(21), 25)
   start_search(edit access, 300)
   for from in [28, newcomer] {
-    access.hear_control(access.quiet_since + 8, from, :answer(20))
+    access.hear_control(access.silence.since + 8, from, :answer(20))
   }
 
   expect access.next() == :send(token(newcomer, 370, 170))
@@ -160,7 +163,7 @@ test "those behind a newcomer that has gone again come first, unless it stayed u
 
   access.hear_control(20_000, newcomer, farewell(30, 440, 240))
   start_search(edit access, 21_000)
-  access.hear_noise(access.quiet_since + 8)
+  access.hear_noise(access.silence.since + 8)
   expect access.next() is :send(:invitation(call))
     and (call.cleared, call.reach) == if has_stayed { (0, 4) } else { (newcomer - 20, 9) }
 }
@@ -276,9 +279,9 @@ test "a successor that's silent gets the token twice, and is then skipped" {
   var access = member(30)
   expect access.next() == :send(token(30, 370, 170))
   expect access.next() == :send(:roll_call(255))
-  access.hear_noise(access.quiet_since + 9)
+  access.hear_noise(access.silence.since + 9)
   expect access.next() == :send(:roll_call(127))
-  access.hear_control(access.quiet_since + 9, 60, :answer(20))
+  access.hear_control(access.silence.since + 9, 60, :answer(20))
   expect access.next() == :send(token(60, 370, 170))
 }
 
@@ -295,7 +298,7 @@ test "a roll call that's garbled down to one address is given up, and skips nobo
   _ = access.next()
   for reach in [u8(255), 127, 63, 31, 15, 7, 3, 1] {
     expect access.next() == :send(:roll_call(reach))
-    access.hear_noise(access.quiet_since + 9)
+    access.hear_noise(access.silence.since + 9)
   }
 
   expect access.next() is none and access.standing is :member
@@ -379,7 +382,7 @@ test "a farewell is sent only once, and the station then keeps quiet" {
 test "a founder that's told to leave doesn't found a circle, even if it has been answered" {
   var access = outsider()
   _ = access.next()
-  access.hear_control(access.quiet_since + 8, 40, :answer(20))
+  access.hear_control(access.silence.since + 8, 40, :answer(20))
   access.leave()
   expect access.deadline() is none and access.standing is :left
 }
@@ -401,20 +404,23 @@ test "an invited station whose token never comes goes back to waiting, and invit
 test "a caller doesn't take an answer that's for another, or one that follows garbled ones" {
   var access = outsider()
   _ = access.next()
-  access.hear_control(access.quiet_since + 8, 40, :answer(21))
+  access.hear_control(access.silence.since + 8, 40, :answer(21))
   expect access.next() is none
 
   // The noise may have hidden a nearer station.
   _ = access.next()
-  access.hear_noise(access.quiet_since + 8)
-  access.hear_control(access.quiet_since + 8, 40, :answer(20))
+  access.hear_noise(access.silence.since + 8)
+  access.hear_control(access.silence.since + 8, 40, :answer(20))
   expect access.next() == :send(invitation(20, 127, 818))
 }
 
 test "two whole answers from one address count as garbled" {
   var access = outsider()
   _ = access.next()
-  for _ in 0..2 { access.hear_control(access.quiet_since + 8, 40, :answer(20)) }
+  for _ in 0..2 {
+    access.hear_control(access.silence.since + 8, 40, :answer(20))
+  }
+
   expect access.next() == :send(invitation(20, 127, 818))
 }
 
@@ -541,7 +547,7 @@ test "an invited station gets in with what it answered for, and grows if its tok
 test "a founder whose reservation grows doesn't take a partner for room that it no longer has" {
   var access = outsider()
   expect access.next() == :send(invitation(20, 255, 818))
-  access.hear_control(access.quiet_since + 8, 40, :answer(20))
+  access.hear_control(access.silence.since + 8, 40, :answer(20))
   if each(true, false) {
     expect access.ask(150) and access.next() == :send(invitation(20, 255, 718))
   } else {

@@ -5,6 +5,9 @@
 // A reading of the host's clock. At ten gigabits a second, the range lasts for over a century.
 pub type Time = Int where 0 <= it <= 1 << 62
 
+// A reading of the clock, or a timer that's set from one.
+pub type Instant = Int where 0 <= it <= (1 << 62) + (1 << 50)
+
 // A length of time. The token carries these in four bytes, and keeps the top value for "unknown".
 pub type Span = Int where 0 <= it < 0xffff_ffff
 

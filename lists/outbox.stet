@@ -1,8 +1,7 @@
 // The sending side of a list: one at a time, from its handing over to its outcome.
 
-import ../link/access { Instant }
 import ../link/address { Address }
-import ../link/timing { Span, Time }
+import ../link/timing { Instant, Span, Time }
 import ./note { Answer, Note, NoteLimit, Offer, Piece, Stamp, piece_overhead }
 
 pub type Outcome =

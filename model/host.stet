@@ -44,7 +44,7 @@ pub fn hold_token(edit station: Node, steps: [Step]) -> Pass {
   claim never panics
   claim is_same_turn(before, station.link)
   claim is_passed_by(result, station.link)
-  claim before.quiet_since <= result.arrival <= heard_by(before)
+  claim before.silence.since <= result.arrival <= heard_by(before)
 
   // No room is promised twice. A newcomer isn't booked until the token reaches it, so a holder only
   // waits for answers while it has let nobody in.
@@ -155,7 +155,7 @@ spec fn is_same_turn(before: Access, after: Access) -> Bool {
     and (after.standing is not :member or after.reservation == before.reservation)
     and after.arrived == before.arrived
     and after.ledger == before.ledger
-    and after.quiet_since >= before.quiet_since
+    and after.silence.since >= before.silence.since
 }
 
 pub spec fn is_same_machine(before: Access, after: Access) -> Bool {
@@ -175,5 +175,5 @@ spec fn is_passed_by(pass: Pass, sender: Access) -> Bool {
   is_control(pass.bytes, pass.from, :token(pass.token))
     and pass.from == sender.address
     and pass.token.ledger == sender.ledger
-    and pass.arrival >= sender.quiet_since
+    and pass.arrival >= sender.silence.since
 }
