@@ -2,8 +2,10 @@
 // protocol, without the bytes and the queues.
 
 import ./address { Address, addresses_between, distance, is_between }
+import ./call { Call, Purpose }
 import ./frame { Control, Invitation, Priority, Token }
 import ./ledger { Ledger }
+import ./newcomers { Newcomers }
 import ./search { Search }
 import ./silence { Silence }
 import ./timing { Instant, PayloadSize, Settings, Span, Time, Turn, envelope_size, gap, is_early }
@@ -26,26 +28,6 @@ type Phase =
   | collecting(Call)
 
 type Attempt = first | second
-
-// A call that this station has made, and what it has heard back so far.
-type Call {
-  purpose: Purpose,
-  search: Search,
-  closes: Instant,
-  answers: Answers = :silence,
-  has_several_answers: Bool = false,
-}
-
-type Purpose = found_circle | fill_gap | skip_dead
-type Answers = silence | noise | nearest(Address)
-type Finding = newcomer(Address) | unfinished(Search) | nobody
-
-// A member's progress in inviting newcomers into the gap between it and its successor.
-type Invitations =
-  | due(Instant)
-  | narrowing(Search)
-  | admitting  // It has chosen a newcomer, and is yet to pass it the token.
-  | finished
 
 // The queued urgent messages that cost more than the reservation that's been asked for. They keep
 // it from coming into force until they've gone. `highest_cost` is as of the request.
@@ -71,9 +53,7 @@ pub type Access {
   pub readonly arrived: Time? = none,
   pub readonly turn: Turn = Turn.empty(),
   pub readonly ledger: Ledger = Ledger {},
-  invitations: Invitations = :due(0),
-  // How far its last search for newcomers got, if that may have left others waiting, or else 0.
-  left_off: u8 = 0,
+  newcomers: Newcomers = Newcomers.new(),
 }
   where settings.share(max(reservation, asked)) <= capacity == settings.capacity()
     and (oversize.count == 0 or asked < oversize.highest_cost <= reservation)
@@ -381,7 +361,9 @@ pub fn Access.hear_control(edit self, now: Time, from: Address, control: Control
     :roll_call(reach) => if @standing is :member and distance(from, @address) <= reach {
       @phase = :answering(from, now + gap)
     }
-    :answer(to) => @hear_answer(from, to)
+    :answer(to) => if edit @phase is :collecting(call) and to == @address {
+      call.hear_answer(from, to)
+    }
   }
 }
 
@@ -440,7 +422,7 @@ fn Access.take_token(edit self, now: Time, from: Address, ledger: Ledger) {
 fn Access.enter_circle(edit self) {
   @standing = :member
   @arrived = none
-  @invitations = :due(0)
+  @newcomers.end_pause()
 }
 
 fn Access.hear_invitation(edit self, now: Time, from: Address, invitation: Invitation) {
@@ -456,20 +438,6 @@ fn Access.hear_invitation(edit self, now: Time, from: Address, invitation: Invit
     @inviter = from
     @successor = invitation.successor
     @phase = :answering(from, now + gap)
-  }
-}
-
-fn Access.hear_answer(edit self, from: Address, to: Address) {
-  if edit @phase is :collecting(call) and to == @address {
-    // On a long cable, several answers can arrive one after another, all undamaged.
-    call.has_several_answers = call.answers is not :silence
-    call.answers = match call.answers {
-      :noise => :noise
-      // Two newcomers share this address, and would both take a token that was sent to it.
-      :nearest(other) if other == from and call.purpose is not :skip_dead => :noise
-      :nearest(other) if distance(to, other) < distance(to, from) => :nearest(other)
-      :nearest(_) | :silence => :nearest(from)
-    }
   }
 }
 
@@ -612,7 +580,7 @@ pub inline fn Access.poll(
       :found_circle => @finish_founding(now, call)
       :skip_dead => @finish_roll_call(now, call)
       :fill_gap => {
-        @finish_invitation(call)
+        if @newcomers.finish_call(call, @address) is some(newcomer) { @successor = newcomer }
         @use_turn(now, urgent, bulk)
       }
     }
@@ -650,7 +618,7 @@ inline fn Access.use_turn(
 
 fn Access.pass_token(edit self, now: Time, attempt: Attempt) -> Action {
   if not @wants_place { @stand_outside(:left) }
-  if @invitations is :admitting { @invitations = :finished }
+  @newcomers.finish_admitting()
   token = Token { to: @successor, ledger: @ledger, is_farewell: @standing is not :member }
   @send(now, :token(token), if token.is_farewell { :idle } else { :passing(attempt) })
 }
@@ -677,27 +645,7 @@ fn Access.finish_roll_call(edit self, now: Time, call: Call) -> Action? {
 
 // Spends spare time on one call of an invitation. A search that runs out of time goes on next turn.
 fn Access.invite(edit self, now: Time) -> Action? {
-  vacancies = addresses_between(@address, @successor)
-  if vacancies == 0 and @left_off == 0 { return none }
-  search = match @invitations {
-    :due(time) if now < time => return none
-    // A newcomer at the next address has stayed, so this search has nobody to ask.
-    :due(_) | :narrowing(_) if vacancies == 0 => {
-      @left_off = 0
-      @invitations = :finished
-      return none
-    }
-    :due(_) => Search.within(vacancies)
-    :narrowing(unfinished) => unfinished
-    // The newcomer isn't in the bookings yet, so the room that they show isn't free.
-    :admitting => return none
-    // The pause starts only now, when there's time for bulk, so that invitations can't take it all.
-    :finished => {
-      @invitations = :due(now + @settings.invite_every * @settings.target)
-      return none
-    }
-  }
-
+  search = try @newcomers.next_search(now, addresses_between(@address, @successor), @settings)
   room = try @ledger.room(@capacity)
   if not @turn.spend_spare(@settings.invitation_cost()) { return none }
   @call(now, @invitation(@successor, search, room), :fill_gap, search)
@@ -706,36 +654,6 @@ fn Access.invite(edit self, now: Time) -> Action? {
 fn Access.invitation(self, successor: Address, search: Search, room: Span) -> Control {
   (cleared, reach) = (search.cleared, search.reach)
   :invitation(Invitation { successor, cleared, reach, room, settings: @settings })
-}
-
-fn Access.finish_invitation(edit self, call: Call) {
-  match @choose_newcomer(call) {
-    :newcomer(newcomer) => {
-      @successor = newcomer
-      @invitations = :admitting
-    }
-    :unfinished(search) => @invitations = :narrowing(search)
-    :nobody => @invitations = :finished
-  }
-}
-
-// A search takes the nearest that answers, which then invites the rest. But if that one has gone
-// again by the next search, it may never have had the time, so those behind it come first.
-fn Access.choose_newcomer(edit self, call: Call) -> Finding {
-  is_crowded = call.answers is :noise or call.has_several_answers
-  if is_crowded and call.search.beyond(@left_off) is some(search) { return :unfinished(search) }
-
-  if call.answers is :nearest(newcomer) {
-    are_others_waiting = is_crowded or not call.search.reaches_end()
-    @left_off = if are_others_waiting { distance(@address, newcomer) } else { 0 }
-    return :newcomer(newcomer)
-  }
-
-  if call.next_search() is some(search) { return :unfinished(search) }
-
-  // If those that it had narrowed down to have stopped answering, there may be others behind them.
-  @left_off = if call.answers is :silence { call.search.nearer_bound() else 0 } else { 0 }
-  :nobody
 }
 
 // An outsider that hears no circle invites the whole cable to form one with it.
@@ -749,7 +667,7 @@ fn Access.found_circle(edit self, now: Time, search: Search) -> Action? {
 
 fn Access.finish_founding(edit self, now: Time, call: Call) -> Action? {
   @phase = :idle
-  match @choose_newcomer(call) {
+  match @newcomers.choose(call, @address) {
     :newcomer(partner) => {
       @enter_circle()
       @successor = partner
@@ -758,15 +676,6 @@ fn Access.finish_founding(edit self, now: Time, call: Call) -> Action? {
     }
     :unfinished(search) => @found_circle(now, search)
     :nobody => none
-  }
-}
-
-// Returns none if the search is over, whether or not it found anyone.
-fn Call.next_search(self) -> Search? {
-  match @answers {
-    :silence => @search.after_silence()
-    :noise => @search.after_noise()
-    :nearest(_) => none
   }
 }
 
@@ -821,7 +730,7 @@ pub spec fn Access.waits_from(self, time: Time) -> Bool {
   @standing is not :member | :invited and @is_idle() and (@silence.wait_start() else time) >= time
 }
 
-pub spec fn Access.is_admitting(self) -> Bool { @phase is :holding and @invitations is :admitting }
+pub spec fn Access.is_admitting(self) -> Bool { @phase is :holding and @newcomers.is_admitting() }
 
 // Whether it's a member's turn, and the cable is free for it.
 pub spec fn Access.can_speak(self) -> Bool {
