@@ -10,7 +10,7 @@ pub module
 // Every index and sum in a station has to be proved safe, whatever comes down the cable.
 must only panic explicitly
 
-import ./link/access { Access, Oversize }
+import ./link/access { Access }
 import ./link/address
 import ./link/frame { header_size, is_frame, is_message }
 import ./link/queue { Entry, Queue, entry_overhead, room_taken }
@@ -58,18 +58,12 @@ pub type Station<urgent_bytes, bulk_bytes> {
 
   claim @link.keeps_to_reservation() and @link.can_stop_if_left()
 
-  // The link knows just which messages a smaller reservation has to wait for.
-  claim @link.oversize.count
-    == @urgent.entries.count(entry => @link.settings.message_cost(entry.payload.size) > @link.asked)
-  claim every entry in @urgent.entries {
-    @link.settings.message_cost(entry.payload.size) <= @link.least_reservation()
-  }
+  // The link knows just how many messages a smaller reservation has to wait for.
+  claim @link.has_counted(@urgent.entries)
 
   // However it came to be outside, it only has more than it asked for if a message needs all of it.
   claim if @link.standing is not :member and @link.reservation > @link.asked {
-    any entry in @urgent.entries {
-      @link.settings.message_cost(entry.payload.size) == @link.reservation
-    }
+    @link.is_all_needed_by(@urgent.entries)
   }
 
   // Nothing that it hears, and no leaving or joining, loses a queued message or adds one.
@@ -308,14 +302,8 @@ pub fn Station.signal_ended(edit self, now: Time, bytes: [u8]) -> Message? {
   }
 
   // Every token and call reaches the protocol, so what's claimed of `hear_control` holds here too.
-  // But a member that's put out may then give up time that its queued messages don't need.
   claim if frame.read(bytes) is some(:control(from, control)) {
-    heard = after_hearing(old @link, now, from, control)
-    identical(@link, heard)
-      or (old @link.standing is :member
-        and heard.standing is not :member
-        and heard.oversize.count > 0
-        and @link.is_trimmed_from(heard))
+    identical(@link, after_hearing(old @link, now, from, control, @urgent))
   }
 
   // Just the list frames that are for this station reach its lists.
@@ -332,11 +320,7 @@ pub fn Station.signal_ended(edit self, now: Time, bytes: [u8]) -> Message? {
   is_skipped = @link.is_idle() and frame.looks_like_message_for_other(bytes, @link.address)
   match if is_skipped { none } else { frame.read(bytes) } {
     none => @link.hear_noise(now)
-    some(:control(from, control)) => {
-      was_member = @link.standing is :member
-      @link.hear_control(now, from, control)
-      if was_member { ask_again_if_outside(edit @link, @urgent) }
-    }
+    some(:control(from, control)) => @link.hear_control(now, from, control, @urgent)
     some(:list(list)) => {
       @link.hear_message(now)
       if list.to == @link.address and edit @lists is some(lists) {
@@ -479,19 +463,9 @@ pub fn Station.poll(edit self, now: Time, edit out: [u8]) -> Size? {
   message_size = @bulk.next_size()
   note_size = if @sent_list_last and message_size is not none { none } else { @next_note_size() }
 
-  // To ask again in one place, ahead of the match, would add about 5 ns to each token.
-  (from, was_member) = (@link.address, @link.standing is :member)
-  action = @link.poll(now, @urgent.next_size(), note_size else message_size) else {
-    if was_member { ask_again_if_outside(edit @link, @urgent) }
-    return none
-  }
-
-  match action {
-    :send(control) => {
-      size = frame.write_control(from, control, edit out)
-      if was_member { ask_again_if_outside(edit @link, @urgent) }
-      size
-    }
+  from = @link.address
+  match try @link.poll(now, @urgent, note_size else message_size) {
+    :send(control) => frame.write_control(from, control, edit out)
     :send_queued(:urgent) => write_next(edit @urgent, from, :urgent, edit out)
     :send_queued(:bulk) => {
       @sent_list_last = note_size is not none
@@ -567,25 +541,7 @@ pub fn Station.ask_for_reservation(edit self, reservation: Span) fails Reservati
       })
   }
 
-  if not ask(edit @link, @urgent, reservation) { fail ReservationTooLarge {} }
-}
-
-fn ask<n>(edit link: Access, urgent: Queue<n>, reservation: Span) -> Bool {
-  proved require all_fit(urgent.entries, link)
-
-  (count, longest) = urgent.count_over(reservation - link.settings.message_cost(0))
-  highest_cost = if count > 0 { link.settings.message_cost(longest) } else { 0 }
-  link.ask(reservation, Oversize { count, highest_cost })
-}
-
-// A member may have sent its longest message since it asked. That only matters once it's outside,
-// so the queue is looked through then, and not after each message.
-fn ask_again_if_outside<n>(edit link: Access, urgent: Queue<n>) {
-  proved require all_fit(urgent.entries, link)
-
-  if link.standing is not :member and link.oversize.count > 0 {
-    _ = ask(edit link, urgent, link.asked)
-  }
+  if not @link.ask(reservation, @urgent) { fail ReservationTooLarge {} }
 }
 
 // The reservation that's in force.
@@ -619,20 +575,20 @@ internal spec fn Station.queued(self, priority: Priority) -> [Entry] {
   }
 }
 
-spec fn all_fit(entries: [Entry], link: Access) -> Bool {
-  every entry in entries {
-    link.settings.message_cost(entry.payload.size) <= link.reservation
-  }
-}
-
 spec fn Station.room_left(self, priority: Priority) -> Int {
   size = if priority is :urgent { urgent_bytes } else { bulk_bytes }
   size - room_taken(@queued(priority))
 }
 
-spec fn after_hearing(before: Access, now: Time, from: Address, control: frame.Control) -> Access {
+spec fn after_hearing<n>(
+  before: Access,
+  now: Time,
+  from: Address,
+  control: frame.Control,
+  urgent: Queue<n>,
+) -> Access {
   var link = before
-  link.hear_control(now, from, control)
+  link.hear_control(now, from, control, urgent)
   link
 }
 

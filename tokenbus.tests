@@ -272,5 +272,5 @@ test "a request looks at every message of a long queue" {
   for _ in 0..21_844 { station.send(:urgent, 2, "") }
   station.send(:urgent, 2, "off")
   station.ask_for_reservation(0)
-  expect station.link.oversize == Oversize { count: 21_845, highest_cost: 15 }
+  expect station.link.oversize_count == 21_845 and station.reservation() == 15
 }

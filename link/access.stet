@@ -6,6 +6,7 @@ import ./call { Call, Purpose }
 import ./frame { Control, Invitation, Priority, Token }
 import ./ledger { Ledger }
 import ./newcomers { Newcomers }
+import ./queue { Entry, Queue }
 import ./search { Search }
 import ./silence { Silence }
 import ./timing { Instant, PayloadSize, Settings, Span, Time, Turn, envelope_size, gap, is_early }
@@ -29,17 +30,14 @@ type Phase =
 
 type Attempt = first | second
 
-// The queued urgent messages that cost more than the reservation that's been asked for. They keep
-// it from coming into force until they've gone. `highest_cost` is as of the request.
-pub data Oversize { count: Size = 0, highest_cost: Span = 0 }
-
 pub type Access {
   pub readonly settings: Settings,
   pub readonly address: Address,
   // The reservation that's in force, and the one that its host last asked for.
   pub readonly reservation: Span,
   pub readonly asked: Span,
-  pub readonly oversize: Oversize = Oversize {},
+  // How many urgent messages cost more than that. This saves looking through them on each turn.
+  pub readonly oversize_count: Size = 0,
   capacity: Span,
   pub readonly standing: Standing = :waiting,
   wants_place: Bool = true,
@@ -54,9 +52,7 @@ pub type Access {
   pub readonly turn: Turn = Turn.empty(),
   pub readonly ledger: Ledger = Ledger {},
   newcomers: Newcomers = Newcomers.new(),
-}
-  where settings.share(max(reservation, asked)) <= capacity == settings.capacity()
-    and (oversize.count == 0 or asked < oversize.highest_cost <= reservation)
+} where settings.share(max(reservation, asked)) <= capacity == settings.capacity()
   // Spare time only comes with a token that has arrived, and doesn't outlast it.
   claim every pub method except [hear_control] {
     if @has_token() and @turn.spare > 0 {
@@ -126,9 +122,14 @@ pub fn Access.new(settings: Settings, address: Address, reservation: Span, now: 
 // A station that's in the circle, is about to be, or holds the token, leaves as it passes that on.
 pub fn Access.leave(edit self) {
   @wants_place = false
-  if @standing is :waiting | :refused | :mismatched and @phase is not :holding {
-    @stand_outside(:left)
+  if @phase is not :holding { @finish_leaving_if_outside() }
+}
+
+fn Access.finish_leaving_if_outside(edit self) {
+  if @standing is :waiting | :refused | :mismatched {
+    @standing = :left
     @phase = :idle
+    @grow_outside()
   }
 }
 
@@ -142,46 +143,59 @@ pub fn Access.rejoin(edit self) {
   }
 }
 
-// A station that wants its place back doesn't take a larger reservation, which might keep it out.
-// One that doesn't has yet to leave while it has a token to pass on.
-fn Access.stand_outside(edit self, reason: Standing) {
+// Every way out of the circle, or out of being invited, comes through here. A station that wants
+// its place back doesn't take a larger reservation, which might keep it out. One that doesn't has
+// yet to leave while it has a token to pass on.
+fn Access.stand_outside<n>(edit self, reason: Standing, urgent: Queue<n>) {
+  // An outsider has already given up all the time that it can.
+  has_time_to_give = @standing is :member and @asked < @reservation
   @standing = if @wants_place or @phase is :holding { reason } else { :left }
-  if @asked < @reservation or @standing is :left { @change_outside() }
+  if has_time_to_give { @shrink_outside(() => urgent.longest()) }
+  if @standing is :left { @grow_outside() }
 }
 
 // Changing the reservation
 
 // Returns false, and changes nothing, if it would overrun the target even on an empty cable.
-pub fn Access.ask(edit self, reservation: Span, oversize: Oversize = Oversize {}) -> Bool {
-  require oversize.count == 0 or reservation < oversize.highest_cost <= @reservation
+pub fn Access.ask<n>(edit self, reservation: Span, urgent: Queue<n>) -> Bool {
   claim result == (@settings.share(reservation) + @settings.overrun() <= @settings.target)
-  claim if result { @asked == reservation and @oversize == oversize } else { self == old self }
+  claim if result {
+    @asked == reservation and @has_counted(urgent.entries)
+  } else {
+    self == old self
+  }
 
   if @settings.share(reservation) > @capacity { return false }
-  self = Access { ..self, asked: reservation, oversize }
+  (count, longest) = urgent.count_over(reservation - @settings.message_cost(0))
+  @asked = reservation
+  @oversize_count = count
+  if @standing is not :member { @shrink_outside(() => longest) }
 
   // An invited station has answered for the reservation that it has, and there may be no more room.
-  if @standing is :member or (@standing is :invited and reservation > @reservation) { return true }
-  @change_outside()
+  if @standing is not :member | :invited { @grow_outside() }
   true
 }
 
 // An outsider can't send what's oversize until it's let in, so it keeps just enough for that.
-fn Access.change_outside(edit self) {
-  next = if @oversize.count > 0 { @oversize.highest_cost } else { @asked }
-  if next < @reservation and @standing is :refused { @standing = :waiting }
+// Finding the size of the longest urgent message may take a pass over the whole queue.
+fn Access.shrink_outside(edit self, find_longest: pure fn() -> PayloadSize) {
+  needed = if @oversize_count > 0 { @settings.message_cost(find_longest()) } else { @asked }
+  if needed >= @reservation { return }
+  @reservation = needed
+  if @standing is :refused { @standing = :waiting }
+}
+
+fn Access.grow_outside(edit self) {
+  if @asked <= @reservation { return }
+  @reservation = @asked
 
   // A founder has offered all the room that its old reservation left.
-  if next > @reservation and @phase is :collecting(call) and call.purpose is :found_circle {
-    @phase = :idle
-  }
-
-  @reservation = next
+  if @phase is :collecting(call) and call.purpose is :found_circle { @phase = :idle }
 }
 
 // These two are for the start of a turn. The time that's given up stays booked until the next lap.
 fn Access.shrink(edit self) {
-  if @asked < @reservation and @oversize.count == 0 { @reservation = @asked }
+  if @asked < @reservation and @oversize_count == 0 { @reservation = @asked }
 }
 
 // More time is booked like a newcomer's share. If there's no room, it's tried again on each turn.
@@ -203,7 +217,9 @@ pub fn Access.signal_began(edit self) {
   @is_cable_busy = true
   if @phase is :passing(_) | :holding {
     @phase = :idle
-    if not @wants_place { @leave() }
+
+    // An outsider that was told to leave was only staying to pass that token on.
+    if not @wants_place { @finish_leaving_if_outside() }
   }
 }
 
@@ -220,7 +236,13 @@ pub fn Access.hear_message(edit self, now: Time) {
   @phase = :idle
 }
 
-pub fn Access.hear_control(edit self, now: Time, from: Address, control: Control) {
+pub fn Access.hear_control<n>(
+  edit self,
+  now: Time,
+  from: Address,
+  control: Control,
+  urgent: Queue<n>,
+) {
   spec is_own_token = control is :token(token) and token.to == (old @address)
 
   // Nothing that it hears starts a turn, or adds to one, but a token that's addressed to it.
@@ -241,7 +263,7 @@ pub fn Access.hear_control(edit self, now: Time, from: Address, control: Control
   }
 
   claim if is_own_token and @standing is :member and @asked < old @reservation {
-    (@reservation == @asked) == (@oversize.count == 0)
+    (@reservation == @asked) == (@oversize_count == 0)
   }
 
   claim if is_own_token and @standing is :member and @asked > old @reservation {
@@ -260,7 +282,9 @@ pub fn Access.hear_control(edit self, now: Time, from: Address, control: Control
   }
 
   // It never gives up time that a queued message needs.
-  claim @reservation >= min(old @reservation, @least_reservation())
+  claim if @reservation < old @reservation and @has_counted(urgent.entries) {
+    @reservation >= @asked and @has_time_for(urgent.entries)
+  }
 
   // A station that's put out, and wants its place back, needs no more room than it had.
   claim if @standing is not :member | :left { @reservation <= old @reservation }
@@ -356,7 +380,7 @@ pub fn Access.hear_control(edit self, now: Time, from: Address, control: Control
   if control is not :answer(_) { @phase = :idle }
 
   match control {
-    :token(token) => @hear_token(now, from, token)
+    :token(token) => @hear_token(now, from, token, urgent)
     :invitation(invitation) => @hear_invitation(now, from, invitation)
     :roll_call(reach) => if @standing is :member and distance(from, @address) <= reach {
       @phase = :answering(from, now + gap)
@@ -372,15 +396,15 @@ fn Access.end_signal(edit self) {
   @is_cable_busy = false
 }
 
-fn Access.hear_token(edit self, now: Time, from: Address, token: Token) {
+fn Access.hear_token<n>(edit self, now: Time, from: Address, token: Token, urgent: Queue<n>) {
   if @standing is not :member | :invited { return }
 
   // The circle goes on without this station, which has to be invited and booked anew.
-  if is_between(from, @address, token.to) { return @stand_outside(:waiting) }
+  if is_between(from, @address, token.to) { return @stand_outside(:waiting, urgent) }
 
   // Another station with this address has got in, and the token that comes back will be for that
   // one.
-  if @standing is :invited and from == @address { return @stand_outside(:waiting) }
+  if @standing is :invited and from == @address { return @stand_outside(:waiting, urgent) }
 
   if token.is_farewell and from == @successor { @successor = token.to }
   if token.to != @address { return }
@@ -389,11 +413,11 @@ fn Access.hear_token(edit self, now: Time, from: Address, token: Token) {
   if @standing is :invited and @inviter != from { return }
 
   // The only other member has left, and a circle needs two.
-  if @successor == @address { return @stand_outside(:waiting) }
-  @take_token(now, from, token.ledger)
+  if @successor == @address { return @stand_outside(:waiting, urgent) }
+  @take_token(now, from, token.ledger, urgent)
 }
 
-fn Access.take_token(edit self, now: Time, from: Address, ledger: Ledger) {
+fn Access.take_token<n>(edit self, now: Time, from: Address, ledger: Ledger, urgent: Queue<n>) {
   @phase = :holding
   @ledger = ledger
   if from > @address { @ledger.start_lap() }
@@ -407,7 +431,8 @@ fn Access.take_token(edit self, now: Time, from: Address, ledger: Ledger) {
   // With no room, it still has to pass the token on, which it does with a farewell.
   if not has_room {
     @stand_outside(
-      if @standing is :invited and not @ledger.is_known() { :waiting } else { :refused }
+      if @standing is :invited and not @ledger.is_known() { :waiting } else { :refused },
+      urgent,
     )
     @turn = Turn.empty()
     return
@@ -467,11 +492,11 @@ pub proof fn waits_differ(a: Access, b: Access) {
   }
 }
 
-// `urgent` and `bulk` are the sizes of the payloads that are first in the queues.
-pub inline fn Access.poll(
+// `bulk` is the size of the next payload that's waiting for spare time.
+pub inline fn Access.poll<n>(
   edit self,
   now: Time,
-  urgent: PayloadSize?,
+  urgent: Queue<n>,
   bulk: PayloadSize?,
 ) -> Action? {
   claim if result == :send_queued(:bulk) { (old self).has_token() and old @turn.spare > 0 }
@@ -480,20 +505,25 @@ pub inline fn Access.poll(
   // reservation.
   claim if (old self).has_token() and (old self).deadline() is some(due) and due <= now {
     (result == :send_queued(:urgent))
-      == (urgent is some(size) and @settings.message_cost(size) <= old @turn.reserved)
+      == (urgent.next_size() is some(size) and @settings.message_cost(size) <= old @turn.reserved)
   }
 
   // All that a holder sends, apart from the token, is charged to its turn.
   claim if (old self).has_token()
       and result is some(action)
       and (bulk else 0) <= @settings.max_payload {
-    charge(@settings, action, urgent, bulk) is some(cost)
+    charge(@settings, action, urgent.next_size(), bulk) is some(cost)
       and @turn.time_left(@settings) + cost <= (old @turn).time_left(@settings)
   }
 
   // Each frame costs the turn just what it takes, so no reserved or spare time is thrown away.
   claim if (old self).has_token() {
-    cost = if result is some(action) { charge(@settings, action, urgent, bulk) else 0 } else { 0 }
+    cost = if result is some(action) {
+      charge(@settings, action, urgent.next_size(), bulk) else 0
+    } else {
+      0
+    }
+
     if result == :send_queued(:urgent) {
       @turn.reserved == old @turn.reserved - cost and @turn.spare == old @turn.spare
     } else {
@@ -551,7 +581,7 @@ pub inline fn Access.poll(
   claim if @standing is :member {
     begins_turn = (old self).is_idle() and result is not none
     @reservation
-      == if begins_turn and old @oversize.count == 0 {
+      == if begins_turn and old @oversize_count == 0 {
         min(@asked, old @reservation)
       } else {
         old @reservation
@@ -571,14 +601,14 @@ pub inline fn Access.poll(
       @replace_lost_token(now)
       @use_turn(now, urgent, bulk)
     }
-    :idle => @found_circle(now, Search.within(255))
+    :idle => @found_circle(now, Search.within(255), urgent)
     :holding => @use_turn(now, urgent, bulk)
-    :passing(:first) => @pass_token(now, :second)
+    :passing(:first) => @pass_token(now, :second, urgent)
     :passing(:second) => @call_roll(now, Search.within(255))
     :answering(caller, _) => @send(now, :answer(caller), :idle)
     :collecting(call) => match call.purpose {
-      :found_circle => @finish_founding(now, call)
-      :skip_dead => @finish_roll_call(now, call)
+      :found_circle => @finish_founding(now, call, urgent)
+      :skip_dead => @finish_roll_call(now, call, urgent)
       :fill_gap => {
         if @newcomers.finish_call(call, @address) is some(newcomer) { @successor = newcomer }
         @use_turn(now, urgent, bulk)
@@ -597,14 +627,9 @@ fn Access.replace_lost_token(edit self, now: Time) {
 
 // Urgent messages go first, then an invitation if one is due, then bulk messages, and then the
 // token. A call to this would add about 2 ns to each frame.
-inline fn Access.use_turn(
-  edit self,
-  now: Time,
-  urgent: PayloadSize?,
-  bulk: PayloadSize?,
-) -> Action {
-  if urgent is some(size) and @turn.spend_reserved(@settings.message_cost(size)) {
-    if @oversize.count > 0 and @settings.message_cost(size) > @asked { @oversize.count -= 1 }
+inline fn Access.use_turn<n>(edit self, now: Time, urgent: Queue<n>, bulk: PayloadSize?) -> Action {
+  if urgent.next_size() is some(size) and @turn.spend_reserved(@settings.message_cost(size)) {
+    if @oversize_count > 0 and @settings.message_cost(size) > @asked { @oversize_count -= 1 }
     return @send_queued(now, :urgent, size)
   }
 
@@ -613,11 +638,11 @@ inline fn Access.use_turn(
     return @send_queued(now, :bulk, size)
   }
 
-  @pass_token(now, :first)
+  @pass_token(now, :first, urgent)
 }
 
-fn Access.pass_token(edit self, now: Time, attempt: Attempt) -> Action {
-  if not @wants_place { @stand_outside(:left) }
+fn Access.pass_token<n>(edit self, now: Time, attempt: Attempt, urgent: Queue<n>) -> Action {
+  if not @wants_place { @stand_outside(:left, urgent) }
   @newcomers.finish_admitting()
   token = Token { to: @successor, ledger: @ledger, is_farewell: @standing is not :member }
   @send(now, :token(token), if token.is_farewell { :idle } else { :passing(attempt) })
@@ -628,14 +653,14 @@ fn Access.call_roll(edit self, now: Time, search: Search) -> Action {
   @call(now, :roll_call(search.reach), :skip_dead, search)
 }
 
-fn Access.finish_roll_call(edit self, now: Time, call: Call) -> Action? {
+fn Access.finish_roll_call<n>(edit self, now: Time, call: Call, urgent: Queue<n>) -> Action? {
   if call.answers is :nearest(survivor) {
     @successor = survivor
-    return @pass_token(now, :first)
+    return @pass_token(now, :first, urgent)
   }
 
   // Every other member is dead, or this station has been cut off from them.
-  if call.answers is :silence and call.search.reach == 255 { @stand_outside(:waiting) }
+  if call.answers is :silence and call.search.reach == 255 { @stand_outside(:waiting, urgent) }
   @phase = :idle
 
   // A roll call skips no address, since a damaged answer would then cost a member its place.
@@ -657,24 +682,24 @@ fn Access.invitation(self, successor: Address, search: Search, room: Span) -> Co
 }
 
 // An outsider that hears no circle invites the whole cable to form one with it.
-fn Access.found_circle(edit self, now: Time, search: Search) -> Action? {
-  if @standing is :invited { @stand_outside(:waiting) }
+fn Access.found_circle<n>(edit self, now: Time, search: Search, urgent: Queue<n>) -> Action? {
+  if @standing is :invited { @stand_outside(:waiting, urgent) }
   if @standing is :left { return none }
 
   @silence.take_founding_turn()
   @call(now, @invitation(@address, search, @capacity - @share()), :found_circle, search)
 }
 
-fn Access.finish_founding(edit self, now: Time, call: Call) -> Action? {
+fn Access.finish_founding<n>(edit self, now: Time, call: Call, urgent: Queue<n>) -> Action? {
   @phase = :idle
   match @newcomers.choose(call, @address) {
     :newcomer(partner) => {
       @enter_circle()
       @successor = partner
       @ledger = Ledger.founded(@share())
-      @pass_token(now, :first)
+      @pass_token(now, :first, urgent)
     }
-    :unfinished(search) => @found_circle(now, search)
+    :unfinished(search) => @found_circle(now, search, urgent)
     :nobody => none
   }
 }
@@ -743,17 +768,26 @@ pub spec fn Access.turn_ends(self) -> Int {
   max(closes, @silence.since + gap) + @turn.time_left(@settings)
 }
 
-// What it has asked for, or more if that's what it takes to send the messages that are queued.
-pub spec fn Access.least_reservation(self) -> Int {
-  if @oversize.count > 0 { @oversize.highest_cost } else { @asked }
+// Whether it knows just how many of these messages a smaller reservation has to wait for.
+pub spec fn Access.has_counted(self, urgent: [Entry]) -> Bool {
+  @oversize_count == urgent.count(entry => @settings.message_cost(entry.payload.size) > @asked)
+}
+
+pub spec fn Access.has_time_for(self, urgent: [Entry]) -> Bool {
+  every entry in urgent { @settings.message_cost(entry.payload.size) <= @reservation }
+}
+
+// Whether one of these messages takes its whole reservation.
+pub spec fn Access.is_all_needed_by(self, urgent: [Entry]) -> Bool {
+  any entry in urgent { @settings.message_cost(entry.payload.size) == @reservation }
 }
 
 // No turn has more time than the reservation in force. An outsider keeps no time that it could give
 // up, and one that has left waits for nothing.
 pub spec fn Access.keeps_to_reservation(self) -> Bool {
   (not @has_token() or @turn.reserved <= if @standing is :member { @reservation } else { 0 })
-    and (@standing is :member or @reservation <= @least_reservation())
-    and (@standing is not :left or @reservation == @least_reservation())
+    and (@standing is :member or @oversize_count > 0 or @reservation <= @asked)
+    and (@standing is not :left or @reservation >= @asked)
 }
 
 pub spec fn Access.has_same_place(self, other: Access) -> Bool {
@@ -763,21 +797,6 @@ pub spec fn Access.has_same_place(self, other: Access) -> Bool {
     and @turn == other.turn
     and @phase == other.phase
     and @ledger == other.ledger
-}
-
-// Whether it's the other with no more of a reservation, and so perhaps no longer refused.
-pub spec fn Access.is_trimmed_from(self, other: Access) -> Bool {
-  @reservation <= other.reservation
-    and (@standing == other.standing
-      or (other.standing is :refused
-        and @standing is :waiting
-        and @reservation < other.reservation))
-    and identical(self, Access {
-      ..other,
-      reservation: @reservation,
-      oversize: @oversize,
-      standing: @standing,
-    })
 }
 
 // The bookings that a token stands for at its receiver, where a new lap may start.

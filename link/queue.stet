@@ -67,6 +67,9 @@ pub fn Queue.count_over(self, limit: Int) -> (Size, PayloadSize) {
   (count, longest)
 }
 
+// The size of the longest payload, or 0 if there's none.
+pub fn Queue.longest(self) -> PayloadSize { @count_over(0).1 }
+
 fn Queue.size_at(self, at: Size) -> PayloadSize {
   require at + entry_overhead <= @ring.used
 
