@@ -11,7 +11,7 @@ import ./search { Search }
 import ./silence { Silence }
 import ./timing { Instant, PayloadSize, Settings, Span, Time, Turn, envelope_size, gap, is_early }
 
-part access/listening, access/reserving, access/speaking, access/terms
+part access/listening, access/promises, access/reserving, access/speaking, access/terms
 
 pub type Standing =
   | waiting     // It's outside the circle, and will answer an invitation.
@@ -77,17 +77,6 @@ pub type Access {
     if (old self).can_stop_if_left() { @can_stop_if_left() }
   }
 
-  // A request stands until the next.
-  claim every pub method except [ask] { @asked == old @asked }
-  claim every pub method {
-    if (old self).keeps_to_reservation() { @keeps_to_reservation() }
-  }
-
-  // Only a token that it hears, or one that it makes, changes a member's reservation.
-  claim every pub method except [poll, hear_control] {
-    if @standing is :member { @reservation == old @reservation }
-  }
-
   // A station wants a place until it's told to leave.
   claim every pub method except [leave] { @wants_place or not old @wants_place }
 
@@ -100,6 +89,19 @@ pub type Access {
   // Noise and messages neither put a station in the circle nor take it out.
   claim every pub method except [poll, hear_control] {
     (@standing is :member) == (old @standing is :member)
+  }
+
+  // A request stands until the next.
+  claim every pub method except [ask] { @asked == old @asked }
+
+  // No turn has more time than the reservation in force.
+  claim every pub method {
+    if (old self).keeps_to_reservation() { @keeps_to_reservation() }
+  }
+
+  // Only a token that it hears, or one that it makes, changes a member's reservation.
+  claim every pub method except [poll, hear_control] {
+    if @standing is :member { @reservation == old @reservation }
   }
 
 // Returns none if the reservation would overrun the target even on an empty cable.

@@ -34,135 +34,25 @@ pub fn Access.hear_control<n>(
   control: Control,
   urgent: Queue<n>,
 ) {
-  spec is_own_token = control is :token(token) and token.to == (old @address)
+  // Promises about turns. promises.stet spells out all that are named here.
+  claim only_own_token_starts_turn(old self, self, control)
+  claim turn_starts_with_its_due(old self, self, now, control)
 
-  // Nothing that it hears starts a turn, or adds to one, but a token that's addressed to it.
-  claim if @has_token() and not is_own_token { (old self).has_token() and @turn == old @turn }
+  // Promises about admission.
+  claim takes_up_fitting_invitation(old self, self, now, from, control)
+  claim answers_only_its_match(old self, self, now, from, control)
+  claim mismatch_is_reported(old self, self, from, control)
+  claim gets_in_if_it_fits(old self, self, from, control)
+  claim gets_in_only_if_booked(old self, self, from, control)
+  claim refusal_has_cause(old self, self, from, control)
+  claim loses_place_only_to_token(old self, self, from, control)
 
-  // A turn has the whole reservation, and has spare time only if the token has come back early.
-  claim if is_own_token and @standing is :member {
-    @has_token()
-      and @arrived == now
-      and @turn.reserved == @reservation
-      and (@turn.spare > 0) == (old @standing is :member and is_early(@settings, old @arrived, now))
-  }
-
-  // A member's reservation only changes as a turn begins, and to what it has asked for. A smaller
-  // one just has to wait for the oversize messages, and a larger one for the token to show room.
-  claim if @standing is :member and @reservation != old @reservation {
-    is_own_token and @reservation == @asked
-  }
-
-  claim if is_own_token and @standing is :member and @asked < old @reservation {
-    (@reservation == @asked) == (@oversize_count == 0)
-  }
-
-  claim if is_own_token and @standing is :member and @asked > old @reservation {
-    added = if old @standing is :member {
-      @asked - old @reservation
-    } else {
-      @settings.share(@asked)
-    }
-
-    (@reservation == @asked)
-      == (control is :token(token)
-        and booked_on_arrival(from, token) is some(booked)
-        and token.ledger.counted is some(counted)
-        and booked + added <= @settings.capacity()
-        and (from > @address or counted + @settings.share(@asked) <= @settings.capacity()))
-  }
-
-  // It never gives up time that a queued message needs.
-  claim if @reservation < old @reservation and @has_counted(urgent.entries) {
-    @reservation >= @asked and @has_time_for(urgent.entries)
-  }
-
-  // A station that's put out, and wants its place back, needs no more room than it had.
+  // Promises about reservations. One that wants its place back needs no more room than it had.
+  claim reservation_changes_only_as_asked(old self, self, control)
+  claim less_waits_for_messages(old self, self, control)
+  claim more_waits_for_room(old self, self, from, control)
+  claim keeps_just_needed_time(old self, self, urgent.entries)
   claim if @standing is not :member | :left { @reservation <= old @reservation }
-
-  // The spare time is all of the time by which the token was early.
-  claim if is_own_token and @standing is :member and @turn.spare > 0 {
-    old @arrived is some(then) and now + @turn.spare == then + @settings.target
-  }
-
-  // A member only loses its place to a token that passes over it, that has no room for it, or that
-  // leaves it alone in the circle.
-  claim if old @standing is :member and @standing is not :member {
-    control is :token(token)
-      and if is_own_token {
-        (token.is_farewell and from == old @successor)
-          or old @successor == @address
-          or (from <= @address
-            and (token.ledger.counted else 0) + @settings.share(old @reservation)
-              > @settings.capacity())
-      } else {
-        is_between(from, @address, token.to)
-      }
-  }
-
-  claim if @has_token() and @standing is not :member and is_own_token { @turn == Turn.empty() }
-
-  // A newcomer gets in only if the bookings, its own share and the longest overrun fit the target.
-  claim if @standing is :member and old @standing is not :member {
-    control is :token(token)
-      and @ledger.booked is some(booked)
-      and booked_on_arrival(from, token) == booked - @settings.share(@reservation)
-      and booked + @settings.overrun() <= @settings.target
-  }
-
-  // It only answers an inviter that has its settings, and only that station's token lets it in.
-  claim if @inviter != old @inviter
-      or (@standing is not :member and @phase is :answering(_, _) and @phase != old @phase) {
-    control is :invitation(invitation)
-      and invitation.settings == @settings
-      and @inviter == from
-      and @phase == :answering(from, now + gap)
-  }
-
-  claim if @standing is :member and old @standing is not :member {
-    old @standing is :invited and old @inviter == from
-  }
-
-  // An outsider that wants a place becomes mismatched just when it's invited with other settings.
-  spec is_mismatch = control is :invitation(invitation)
-    and invitation.settings != (old @settings)
-    and is_between(from, old @address, invitation.successor)
-    and old @standing is not :member
-    and old @wants_place
-
-  claim if is_mismatch { @standing is :mismatched and @is_idle() }
-  claim if @standing is :mismatched and old @standing is not :mismatched { is_mismatch }
-
-  // One that matches and fits answers an invitation that reaches it, and gets in when the token
-  // comes.
-  claim if control is :invitation(invitation)
-      and invitation.settings == @settings
-      and old @standing is not :member
-      and old @wants_place
-      and is_between(from, @address, invitation.successor)
-      and invitation.cleared < (@address - from + 256) % 256 <= invitation.reach
-      and @settings.share(@reservation) <= invitation.room {
-    @standing is :invited
-      and @inviter == from
-      and @successor == invitation.successor
-      and @phase == :answering(from, now + gap)
-  }
-
-  claim if control is :token(token)
-      and is_own_token
-      and old @standing is :invited
-      and old @inviter == from
-      and @successor != @address
-      and token.ledger.is_known()
-      and (old self).keeps_to_reservation()
-      and room_shown(@settings, from, control) is some(room) {
-    (@standing is :member) == (@settings.share(old @reservation) <= room)
-  }
-
-  // A station is only told that it's refused by a frame that shows too little room for it.
-  claim if @standing is :refused and old @standing is not :refused {
-    room_shown(@settings, from, control) is some(room) and room < @settings.share(@reservation)
-  }
 
   @end_signal()
   @silence.hear_control(now, from, control, @settings, @address, @is_idle())

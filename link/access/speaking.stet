@@ -33,99 +33,30 @@ pub inline fn Access.poll<n>(
   urgent: Queue<n>,
   bulk: PayloadSize?,
 ) -> Action? {
-  claim if result == :send_queued(:bulk) { (old self).has_token() and old @turn.spare > 0 }
+  // Promises about turns. promises.stet spells out all that are named here.
+  claim new_token_is_not_early(old self, self, now, result)
+  claim urgent_goes_first(old self, now, urgent.next_size(), result)
+  claim bulk_gets_just_spare_time(old self, bulk, result)
+  claim frame_is_charged_to_turn(old self, self, urgent.next_size(), bulk, result)
 
-  // An urgent message goes ahead of anything else, just when it fits what's left of the
-  // reservation.
-  claim if (old self).has_token() and (old self).deadline() is some(due) and due <= now {
-    (result == :send_queued(:urgent))
-      == (urgent.next_size() is some(size) and @settings.message_cost(size) <= old @turn.reserved)
-  }
+  // Promises about admission. It founds no circle while one with other settings may be running.
+  claim invitation_is_true(old self, self, result)
+  claim answer_is_owed(old self, result)
+  claim founds_only_if_answered(old self, self)
+  claim gives_up_place_only_if_alone(old self, self)
+  claim if (old self).is_giving_way() and (old self).is_idle() { result is none }
 
-  // All that a holder sends, apart from the token, is charged to its turn.
-  claim if (old self).has_token()
-      and result is some(action)
-      and (bulk else 0) <= @settings.max_payload {
-    charge(@settings, action, urgent.next_size(), bulk) is some(cost)
-      and @turn.time_left(@settings) + cost <= (old @turn).time_left(@settings)
-  }
+  // Promises about reservations. Only leaving brings a larger one into force here.
+  claim new_token_allows_only_less(old self, self, result)
+  claim keeps_just_needed_time(old self, self, urgent.entries)
+  claim if @standing is not :left { @reservation <= old @reservation }
 
-  // Each frame costs the turn just what it takes, so no reserved or spare time is thrown away.
-  claim if (old self).has_token() {
-    cost = if result is some(action) {
-      charge(@settings, action, urgent.next_size(), bulk) else 0
-    } else {
-      0
-    }
-
-    if result == :send_queued(:urgent) {
-      @turn.reserved == old @turn.reserved - cost and @turn.spare == old @turn.spare
-    } else {
-      @turn.reserved == old @turn.reserved and @turn.spare == max(old @turn.spare - cost, 0)
-    }
-  }
-
-  // So no frame puts off the time by which the turn has to end, if the host is within its slot.
-  claim if (old self).can_speak()
-      and (old self).deadline() is some(due)
-      and due <= now <= due + @settings.slot
+  // A step that only model/host.stet needs: no frame puts off the time by which a turn has to end.
+  claim if (old self).speaks_in_time(now)
       and (bulk else 0) <= @settings.max_payload
       and @has_token() {
     @turn_ends() <= (old self).turn_ends()
   }
-
-  // A member only gives up its place if it's told to, or if nobody answers its roll call.
-  claim if old @standing is :member and @standing is not :member and @wants_place {
-    old @phase is :collecting(call)
-      and call.purpose is :skip_dead
-      and call.answers is :silence
-      and call.search.reach == 255
-  }
-
-  // A founder's partner is a station that has answered its invitation.
-  claim if @standing is :member and old @standing is not :member {
-    old @phase is :collecting(call)
-      and call.purpose is :found_circle
-      and call.answers == :nearest(@successor)
-  }
-
-  // An invitation shows the station's own settings, and it sends no answer that it doesn't owe.
-  claim if result is some(:send(:invitation(invitation))) { invitation.settings == @settings }
-  claim if result is some(:send(:answer(to))) {
-    old @phase is :answering(caller, _) and caller == to
-  }
-
-  // A holder passes the token with spare time left only if no bulk is waiting.
-  claim if (old self).has_token() and result is some(:send(:token(_))) {
-    bulk is none or @turn.spare == 0
-  }
-
-  // A member's invitation offers all the room that the bookings leave.
-  claim if (old self).has_token() and result is some(:send(:invitation(invitation))) {
-    @ledger.booked is some(booked)
-      and booked + invitation.room + @settings.overrun() == @settings.target
-  }
-
-  // A turn with a new token has no spare time, and the next rotation is measured from its start.
-  claim if (old self).is_idle() and old @standing is :member and result is not none {
-    @arrived == now and @turn.spare == 0
-  }
-
-  // That's the only turn that begins here, and its token shows no room for a larger reservation.
-  claim if @standing is :member {
-    begins_turn = (old self).is_idle() and result is not none
-    @reservation
-      == if begins_turn and old @oversize_count == 0 {
-        min(@asked, old @reservation)
-      } else {
-        old @reservation
-      }
-  }
-
-  claim if @standing is not :left { @reservation <= old @reservation }
-
-  // It doesn't speak while a circle with other settings may be about to replace its token.
-  claim if (old self).is_giving_way() and (old self).is_idle() { result is none }
 
   if now < try @deadline() { return none }
   if @is_idle() and not @silence.may_break(now, @standing is :member) { return none }

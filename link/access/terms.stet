@@ -41,6 +41,11 @@ pub spec fn Access.can_speak(self) -> Bool {
   @has_token() and @standing is :member and not @is_cable_busy
 }
 
+// Whether it can speak, and a poll at this time is neither early nor over a slot late.
+pub spec fn Access.speaks_in_time(self, now: Time) -> Bool {
+  @can_speak() and @deadline() is some(due) and due <= now <= due + @settings.slot
+}
+
 // The latest that a holder's deadline for passing the token can come to be.
 pub spec fn Access.turn_ends(self) -> Int {
   closes = if @phase is :collecting(call) { call.closes } else { 0 }
@@ -76,6 +81,17 @@ pub spec fn Access.has_same_place(self, other: Access) -> Bool {
     and @turn == other.turn
     and @phase == other.phase
     and @ledger == other.ledger
+}
+
+spec fn is_token_for(station: Access, control: Control) -> Bool {
+  control is :token(token) and token.to == station.address
+}
+
+// Whether it's an outsider that wants a place, in the gap that the invitation is for.
+spec fn is_open_to(station: Access, from: Address, invitation: Invitation) -> Bool {
+  station.standing is not :member
+    and station.wants_place
+    and is_between(from, station.address, invitation.successor)
 }
 
 // The bookings that a token stands for at its receiver, where a new lap may start.
