@@ -20,6 +20,8 @@ import ./lists/inbox
 import ./lists/note { NoteLimit }
 import ./lists/outbox
 
+part station_claims
+
 pub type Rotations = timing.Rotations
 
 pub type PayloadSize = timing.PayloadSize
@@ -56,7 +58,8 @@ pub type Station<urgent_bytes, bulk_bytes> {
       and @link.settings.message_cost(entry.payload.size) <= @link.reservation
   }
 
-  claim @link.keeps_to_reservation() and @link.can_stop_if_left()
+  // No turn has more time than the reservation in force.
+  claim @link.keeps_to_reservation()
 
   // The link knows just how many messages a smaller reservation has to wait for.
   claim @link.has_counted(@urgent.entries)
@@ -65,6 +68,9 @@ pub type Station<urgent_bytes, bulk_bytes> {
   claim if @link.standing is not :member and @link.reservation > @link.asked {
     @link.is_all_needed_by(@urgent.entries)
   }
+
+  // One that has left has nothing more to send, so its host can stop.
+  claim @link.can_stop_if_left()
 
   // Nothing that it hears, and no leaving or joining, loses a queued message or adds one.
   claim every pub method except [send, poll] {
@@ -359,103 +365,32 @@ pub fn Station.poll(edit self, now: Time, edit out: [u8]) -> Size? {
   claim terminates
   claim if result is some(size) { timing.envelope_size <= size <= @settings().longest_frame() }
 
-  // A message leaves its queue just when it's written, whole, and the oldest goes first.
-  claim every priority: Priority {
-    before = (old self).queued(priority)
-    if priority_of(out[..result else 0]) == priority {
-      before.size > 0
-        and is_message(out[..result else 0], @address(), before[0].to, priority, before[0].payload)
-        and @queued(priority) == before[1..]
-    } else {
-      @queued(priority) == before
-    }
-  }
-
-  // Bulk is written only in spare time. The oldest urgent message is written just when it fits
-  // what's left of the reservation.
-  claim if priority_of(out[..result else 0]) == :bulk {
-    (old @link).has_token() and old @link.turn.spare > 0
-  }
-
-  claim if (old @link).has_token() and (old @link).deadline() is some(due) and due <= now {
-    (priority_of(out[..result else 0]) == :urgent)
-      == ((old self).queued(:urgent).first() is some(entry)
-        and @settings().message_cost(entry.payload.size) <= old @link.turn.reserved)
-  }
-
-  // So are a list's frames, which are within the largest payload and take no reserved time.
-  claim if is_for_list(out[..result else 0]) {
-    (old @link).has_token()
-      and old @link.turn.spare > 0
-      and @link.turn.reserved == old @link.turn.reserved
-      and (result else 0) <= 7 + @settings().max_payload
-  }
-
-  // Neither lists nor bulk messages get two frames running while the other waits.
-  claim if is_for_list(out[..result else 0]) {
-    @sent_list_last and (not old @sent_list_last or @queued(:bulk).size == 0)
-  } else if priority_of(out[..result else 0]) == :bulk {
-    not @sent_list_last and (old @sent_list_last or @next_note_size() is none)
-  } else {
-    @sent_list_last == old @sent_list_last
-  }
-
-  // A list is `unconfirmed` just when its patience has run out, in the circle or out of it.
-  claim if (old self).list_progress() is :under_way(before) {
-    if before.expires <= now {
-      @list_progress() == :ended(:unconfirmed)
-    } else {
-      @list_progress() is :under_way(after) and after.expires == before.expires
-    }
-  }
-
-  // A turn doesn't end with spare time left and bulk waiting.
-  claim if (old @link).has_token() and not @link.has_token() {
-    (@queued(:bulk).size == 0 and @next_note_size() is none) or @link.turn.spare == 0
-  }
-
-  // A holder keeps its turn and its place until it writes the token, even while it waits for
-  // answers.
-  claim if (old @link).can_speak() and result is some(size) {
-    if @link.can_speak() {
-      not is_token(out[..size]) and @link.is_inviting() == is_invitation(out[..size])
-    } else {
-      frame.is_control(out[..size], @address(), :token(@link.passed_token()))
-    }
-  }
-
-  // Once it has chosen a newcomer, it invites nobody else before it passes the token.
-  claim if (old @link).can_speak()
-      and @link.can_speak()
-      and ((old @link).is_admitting() or @link.successor != old @link.successor) {
-    @link.is_admitting()
-  }
-
-  // A circle's first frame is a token that has booked just its founder.
-  claim if old @link.standing is not :member and @link.standing is :member {
-    result is some(size)
-      and frame.is_control(out[..size], @address(), :token(@link.passed_token()))
-      and @link.ledger.booked == @settings().share(@reservation())
-      and @link.ledger.counted == @link.ledger.booked
-      and @link.silence.since == now + size
-      and @link.arrived is none
-  }
-
-  // No frame of a turn puts off the time by which it has to end, if the host is within its slot.
-  claim if (old @link).can_speak()
-      and (old @link).deadline() is some(due)
-      and due <= now <= due + @settings().slot {
-    result is some(size)
-      and @link.silence.since == now + size
-      and if @link.has_token() { @link.turn_ends() <= (old @link).turn_ends() }
-  }
-
   // To poll early does no harm, and nor does a poll that's only for a list's patience.
   claim if now < ((old self).deadline() else now + 1) {
     result is none and identical(self, old self)
   }
 
   claim if now < ((old @link).deadline() else now + 1) { result is none and @link == old @link }
+
+  // Promises about messages and turns. station_claims.stet spells out all that are named here.
+  claim every priority: Priority {
+    leaves_queue_as_written(old self, self, priority, out[..result else 0])
+  }
+
+  claim urgent_is_written_first(old self, now, out[..result else 0])
+  claim bulk_needs_spare_time(old @link, out[..result else 0])
+  claim spare_time_is_used(old @link, self)
+
+  // Promises about lists.
+  claim list_is_sent_as_bulk(old @link, @link, out[..result else 0])
+  claim lists_and_bulk_take_turns(old self, self, out[..result else 0])
+  claim patience_is_kept((old self).list_progress(), @list_progress(), now)
+
+  // Steps that only the proof of twice the target needs, in model/host.stet and proved.stet.
+  claim turn_lasts_until_token(old @link, @link, out[..result else 0])
+  claim turn_ends_no_later(old @link, @link, now, result)
+  claim admits_one_in_a_turn(old @link, @link)
+  claim first_token_books_founder(old @link, @link, now, out[..result else 0])
 
   if edit @lists is some(lists) { lists.outbox.check_patience(now) }
 
@@ -562,53 +497,5 @@ pub fn Station.has_queued(self, priority: Priority) -> Bool {
   match priority {
     :urgent => @urgent.next_size() is not none
     :bulk => @bulk.next_size() is not none
-  }
-}
-
-// The claims above are written in terms of these definitions, which are never compiled.
-
-// The messages that `send` has taken and `poll` is yet to send, oldest first.
-internal spec fn Station.queued(self, priority: Priority) -> [Entry] {
-  match priority {
-    :urgent => @urgent.entries
-    :bulk => @bulk.entries
-  }
-}
-
-spec fn Station.room_left(self, priority: Priority) -> Int {
-  size = if priority is :urgent { urgent_bytes } else { bulk_bytes }
-  size - room_taken(@queued(priority))
-}
-
-spec fn after_hearing<n>(
-  before: Access,
-  now: Time,
-  from: Address,
-  control: frame.Control,
-  urgent: Queue<n>,
-) -> Access {
-  var link = before
-  link.hear_control(now, from, control, urgent)
-  link
-}
-
-spec fn Station.list_progress(self) -> outbox.Progress { @lists?.outbox.progress else :idle }
-
-spec fn after_note(before: Exchange, now: Time, list: frame.ListFrame, target: Span) -> Exchange {
-  var lists = before
-  lists.hear(now, list.from, list.payload, target)
-  lists
-}
-
-spec fn is_token(bytes: [u8]) -> Bool { bytes.first() is some(3 | 4) }
-spec fn is_invitation(bytes: [u8]) -> Bool { bytes.first() == 5 }
-spec fn is_for_list(bytes: [u8]) -> Bool { bytes.first() == 8 }
-
-// Which kind of message a frame's first byte makes it, if any.
-spec fn priority_of(bytes: [u8]) -> Priority? {
-  match try bytes.first() {
-    1 => :urgent
-    2 => :bulk
-    else => none
   }
 }

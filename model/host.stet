@@ -108,13 +108,20 @@ fn speak(edit station: Node, step: Step) -> Pass? {
   due = station.link.deadline() else panic("a holder has a deadline")
   var out = List.filled(station.settings().longest_frame(), u8(0))
   size = station.poll(due + min(step.lateness, slot), edit out) else panic("a holder speaks")
+
+  // `poll` tells a turn's frames apart by their first bytes, and this model by reading them. These
+  // steps join the two, so that a holder is known to wait after an invitation and stop at a token.
   spec sent = frame.read(out[..size])
   prove if sent is some(:control(_, :invitation(_))) { out[..size].first() == 5 }
   prove if sent is some(:control(_, :token(_))) { out[..size].first() is some(3 | 4) }
+
+  // A turn that's over has written the token, and that reads back as itself. So the match below
+  // can't miss the end of a turn, and returns the bookings that the holder had.
   prove station.link.can_speak()
     or is_control(out[..size], station.address(), :token(station.link.passed_token()))
   prove station.link.can_speak()
     or sent == :control(station.address(), :token(station.link.passed_token()))
+
   match frame.read(out[..size]) {
     some(:control(from, :token(token))) => {
       arrival = due + min(step.lateness + step.delay, slot) + size
