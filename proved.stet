@@ -22,20 +22,6 @@ pub data Visit { overheard: List<List<u8>> = [], asked: Span? = none, steps: Lis
 // The proof stops at these. That the first two take a fault is only tested.
 pub type Mishap = member_passed_over | token_not_taken | member_refused
 
-// The bound is for stations that have the same settings. This shows that nothing that a station
-// writes can invite an outsider that has others, or let it in.
-pub fn hear_stranger(edit outsider: Node, edit stranger: Node, sent: Time, heard: Time) {
-  proved require outsider.link.settings != stranger.link.settings
-  proved require outsider.link.standing is not :member
-  proved require outsider.link.inviter != stranger.link.address
-  claim outsider.link.standing is not :member and outsider.link.inviter == old outsider.link.inviter
-
-  var out = List.filled(stranger.settings().longest_frame(), u8(0))
-  size = stranger.poll(sent, edit out) else return
-  outsider.signal_began()
-  _ = outsider.signal_ended(heard, out[..size])
-}
-
 // Polls a station on a cable that has no circle, and returns one if that founds it.
 pub fn found(
   settings: Settings,

@@ -1,5 +1,5 @@
 // A bad morning in a window factory, on one cable at a megabit a second. Every machine sends an
-// urgent signal every 50 ms, while the office streams cutting lists to the saws.
+// urgent signal every 50 ms, while the office floods the cable with bulk messages for the saws.
 
 import ../simulation { Bus, Event, Machine }
 import ../tokenbus { Address, Settings, everyone }
@@ -19,7 +19,7 @@ table Tool | address: Address | reservation: Size | place: Size {
 
 type Factory { bus: Bus<64, 4096>, is_streaming: Bool = false }
 
-type Tally { longest_rotation: Int = 0, slowest_signal: Int = 0, list_bytes: Int = 0 }
+type Tally { longest_rotation: Int = 0, slowest_signal: Int = 0, bulk_bytes: Int = 0 }
 
 fn main() {
   var factory = Factory { bus: Bus(settings, length: 3) }
@@ -71,14 +71,14 @@ fn Factory.play(edit self, title: Str) {
   var tally = Tally {}
   for tick in 0..100 {
     if tick % 5 == 0 { @send_signals() }
-    if @is_streaming { @send_cutting_lists() }
+    if @is_streaming { @fill_bulk_queue() }
     @bus.run(10 * millisecond, event => tally.note(event))
   }
 
   Console.print("  members: {@bus.members().map(name_of).join(", ")}")
   Console.print(
     "  longest rotation {in_ms(tally.longest_rotation)}, slowest signal {in_ms(tally.slowest_signal)}, "
-      + "cutting lists {tally.list_bytes / 1000} kB/s"
+      + "cutting lists {tally.bulk_bytes / 1000} kB/s"
   )
 }
 
@@ -91,8 +91,9 @@ fn Factory.send_signals(edit self) {
   }
 }
 
-// A list is longer than a frame, so it goes six lines at a time, for as long as the queue has room.
-fn Factory.send_cutting_lists(edit self) {
+// These messages stand in for the cutting lists, and only load the cable, so a fault can lose them.
+// A list that has to arrive goes whole to `send_list`.
+fn Factory.fill_bulk_queue(edit self) {
   lines = "sash;oak 68x78;1180 mm;45/45;order 4711\n".repeat(6)
   edit office = @bus.station(Tool.office.address) else panic("the office is never switched off")
   loop {
@@ -108,7 +109,7 @@ fn Tally.note(edit self, event: Event) {
     :received(message) => match message.priority {
       :urgent =>
         @slowest_signal = max(@slowest_signal, event.time - Int(message.payload.load_le64(0)))
-      :bulk => @list_bytes += message.payload.size
+      :bulk => @bulk_bytes += message.payload.size
     }
     :became(:member) => announce(event, "joins")
     :became(:refused) => announce(event, "is refused")

@@ -1,5 +1,5 @@
 // A queue of messages in a fixed ring of bytes. A message takes only the room that it needs, so one
-// queue holds many short signals or a few long lists.
+// queue holds many short signals or a few long bulk messages.
 
 import ./ring { Ring }
 import ./timing { PayloadSize }

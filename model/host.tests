@@ -17,14 +17,14 @@ fn holder() -> Node {
 test "a full turn with the latest host, worked by hand" {
   var station = holder()
   start = station.last_turn() else panic("it has the token")
-  list = Request.send(:bulk, 1, List.filled(100, 0))
+  bulk = Request.send(:bulk, 1, List.filled(100, 0))
   step = Step {
-    requests: [:send(:urgent, 1, List.filled(38, 0)), list],
+    requests: [:send(:urgent, 1, List.filled(38, 0)), bulk],
     lateness: 9,
     replies: [Reply { bytes: [0] }],
   }
 
-  // The spare time is 968. An invitation leaves 922 of it, so a ninth list can start.
+  // The spare time is 968. An invitation leaves 922 of it, so a ninth bulk message can start.
   pass = hold_token(edit station, [step] + List.filled(20, Step { ..step, replies: [] }))
   expect pass.arrival - start == 50 + 45 + 9 * 112 + 20
   expect pass.token.to == 1 and not pass.token.is_farewell

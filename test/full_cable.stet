@@ -27,8 +27,8 @@ fn main() -> u8 {
   bus.run(10 * target, _ => {})
   members = bus.members().size
 
-  list = List.filled_by(longest_payload, i => u8(i % 251))
-  var longest_rotation = 0, lists_from = Set<u8>(), wrong_lists = 0
+  payload = List.filled_by(longest_payload, i => u8(i % 251))
+  var longest_rotation = 0, bulk_senders = Set<u8>(), wrong_payloads = 0
 
   // The spare time moves on by a station in each rotation, which may take twice the target.
   for round in 0..2 * (stations + 1) {
@@ -38,17 +38,17 @@ fn main() -> u8 {
       if round == stations { station.ask_for_reservation(later_reservation(index)) }
       limit = min(station.reservation(), station.asked_reservation())
       if limit > 0 {
-        station.send(:urgent, to, list[..limit - 12]) catch :queue_full {}
+        station.send(:urgent, to, payload[..limit - 12]) catch :queue_full {}
       }
 
-      station.send(:bulk, to, list) catch :queue_full {}
+      station.send(:bulk, to, payload) catch :queue_full {}
     }
 
     bus.run(target, event => match event.what {
       :got_token(rotation) => longest_rotation = max(longest_rotation, rotation else 0)
       :received(message) => if message.priority is :bulk {
-        lists_from.add(message.from)
-        if message.payload != list { wrong_lists += 1 }
+        bulk_senders.add(message.from)
+        if message.payload != payload { wrong_payloads += 1 }
       }
       :sent(_) | :became(_) | :got_list(_) | :list_ended(_) => {}
     })
@@ -63,8 +63,10 @@ fn main() -> u8 {
   }
 
   Console.print("{changed} members ended with the reservation that they asked for")
-  Console.print("{members} members, of which {lists_from.size} sent lists ({wrong_lists} wrong)")
+  Console.print(
+    "{members} members, of which {bulk_senders.size} sent bulk ({wrong_payloads} wrong)"
+  )
   Console.print("longest rotation {longest_rotation}, with a target of {target}")
-  is_right = members == stations and lists_from.size == stations and wrong_lists == 0
+  is_right = members == stations and bulk_senders.size == stations and wrong_payloads == 0
   if is_right and changed == stations and longest_rotation <= 2 * target { 0 } else { 1 }
 }

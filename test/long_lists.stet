@@ -1,5 +1,5 @@
 // Sends long lists: on the most crowded cable, where 254 machines wait for one receiver, at the
-// least payload, and at a hundred times the size that the owner asked for.
+// least payload, and at a size of 100 MB.
 
 import ../simulation { Bus, Machine }
 import ../tokenbus { Settings, least_list_payload }

@@ -1,5 +1,5 @@
 // Follows each list from its handing over to its outcome, and checks the rules for lists. It works
-// from the owner's words and the frame format, and calls none of the package's code.
+// from NOTES.md and the frame format, and calls none of the package's code.
 
 import ../simulation { Machine }
 import ../tokenbus { Outcome, ReceivedList, Settings }

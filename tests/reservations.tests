@@ -1,4 +1,4 @@
-// The owner's cases for changing a reservation. They need larger queues than a Trial has.
+// Machines among the six change their reservations. These need larger queues than a Trial has.
 
 import ../tokenbus { Outcome, Standing }
 import ./factory { Factory, run_until, six_addresses, station_at, the_six, usual_machine }
@@ -63,7 +63,7 @@ fn Shop.queue_signals(edit self, count: Int) {
   for index in 0..count { station_at(edit @bus, 10).send(:urgent, 30, [u8(index); 8]) }
 }
 
-test "case 1: a larger reservation is in force by the third turn, and nobody's standing changes" {
+test "a larger reservation is in force by the third turn, and nobody's standing changes" {
   var shop = Shop()
   station_at(edit shop.bus, 10).ask_for_reservation(300)
   expect shop.readings(10) == (300, 100)
@@ -75,7 +75,7 @@ test "case 1: a larger reservation is in force by the third turn, and nobody's s
   expect shop.got_by_30.size == 20 and shop.standings == []
 }
 
-test "case 2: a smaller reservation limits each turn, and each urgent message" {
+test "a smaller reservation limits each turn, and each urgent message" {
   var shop = Shop()
   shop.change(40)
   shop.queue_signals(5)
@@ -84,7 +84,7 @@ test "case 2: a smaller reservation limits each turn, and each urgent message" {
   expect station_at(edit shop.bus, 10).send(:urgent, 30, [0; 29]) fails :over_reservation
 }
 
-test "case 2: with a reservation of 0, only bulk messages go" {
+test "with a reservation of 0, only bulk messages go" {
   var shop = Shop()
   shop.change(0)
   expect station_at(edit shop.bus, 10).send(:urgent, 30, "") fails :over_reservation
@@ -93,7 +93,7 @@ test "case 2: with a reservation of 0, only bulk messages go" {
   expect shop.got_by_30 == [copy "sash".bytes]
 }
 
-test "case 3: a message that was over the reservation goes once that has grown" {
+test "a message that was over the reservation goes once that has grown" {
   var shop = Shop()
   message = cutting_list(1, 200)
   expect station_at(edit shop.bus, 10).send(:urgent, 30, message) fails :over_reservation
@@ -102,7 +102,7 @@ test "case 3: a message that was over the reservation goes once that has grown" 
   expect shop.take_turns(1) == [1] and shop.got_by_30 == [message]
 }
 
-test "case 4: a request doesn't change the turn that's under way" {
+test "a request doesn't change the turn that's under way" {
   var shop = Shop()
   shop.queue_signals(10)
   while shop.turns_of_10 != [1] { shop.run(1) }
@@ -113,7 +113,7 @@ test "case 4: a request doesn't change the turn that's under way" {
   expect shop.turns_of_10 == [5, 5]
 }
 
-test "case 5: only the last request counts, and one for what's in force cancels" {
+test "only the last request counts, and one for what's in force cancels" {
   var shop = Shop()
   last = each(60, 100)
   station_at(edit shop.bus, 10).ask_for_reservation(300)
@@ -129,7 +129,7 @@ test "case 5: only the last request counts, and one for what's in force cancels"
   expect shop.take_turns(2) == if last == 60 { [3, 2] } else { [5, 0] }
 }
 
-test "case 6: a list and bulk messages that are under way outlast a change at both ends" {
+test "a list and bulk messages that are under way outlast a change at both ends" {
   var shop = Shop()
   (list, messages) = (cutting_list(0), List.filled_by(20, seed => cutting_list(seed + 1, 256)))
   now = shop.bus.now
@@ -144,7 +144,7 @@ test "case 6: a list and bulk messages that are under way outlast a change at bo
   expect shop.readings(1) == (200, 200) and shop.readings(10) == (200, 200)
 }
 
-test "case 7: a refused machine gets in when it asks for less, or when the others do" {
+test "a refused machine gets in when it asks for less, or when the others do" {
   var shop = Shop()
   shop.bus.switch_on(usual_machine(40, reservation: 1600))
   shop.run(100_000)
@@ -161,7 +161,7 @@ test "case 7: a refused machine gets in when it asks for less, or when the other
   expect shop.bus.members() == six_addresses + [40]
 }
 
-test "case 8: a machine that has left changes at once, and rejoins with that" {
+test "a machine that has left changes at once, and rejoins with that" {
   var shop = Shop()
   station_at(edit shop.bus, 10).leave()
   while station_at(shop.bus, 10).standing() is not :left { shop.run(1) }
@@ -173,7 +173,7 @@ test "case 8: a machine that has left changes at once, and rejoins with that" {
   expect shop.take_turns(2) == [15, 5]
 }
 
-// The cases leave these out. The six shares leave room for 1,512 more.
+// Requests that have to wait. The six shares leave room for 1,512 more.
 
 test "a member that asks for more than there's room for keeps its place, until another makes room" {
   var shop = Shop()
