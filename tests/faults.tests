@@ -4,6 +4,7 @@ import ../simulation { Machine }
 import ../tokenbus { Rotations, Settings }
 import ./factory { station_at }
 import ./fault_log { Symptoms }
+import ./sabotage { Blow }
 import ./trial { Load, Trial }
 
 const settings = Settings { target: 1000, slot: 4, max_payload: 100 }
@@ -42,7 +43,7 @@ test "dead stations are skipped within a rotation, and the others keep their pla
   var trial = workshop()
   run_until_turn(edit trial, 10)
   for index in each([1, 1, 1], [4, 4, 4], [1, 2, 3], [1, 3, 4]) {
-    if trial.running.has(addresses[index]) { trial.switch_off(addresses[index]) }
+    if trial.running.has(addresses[index]) { sabotage.switch_off(edit trial, addresses[index]) }
   }
 
   failed_at = trial.bus.now
@@ -55,7 +56,7 @@ test "dead stations are skipped within a rotation, and the others keep their pla
 test "a machine that restarts before it's missed is admitted anew, with its new reservation" {
   var trial = workshop()
   run_until_turn(edit trial, 10)
-  trial.switch_off(30)
+  sabotage.switch_off(edit trial, 30)
   reservation = each(388, 389)
   trial.switch_on(Machine { address: 30, reservation })
   trial.check_recovery(10, :quiet)
@@ -69,7 +70,7 @@ test "a dead station's share goes to one that was refused" {
   expect trial.bus.members() == addresses
 
   run_until_turn(edit trial, 10)
-  trial.switch_off(50)
+  sabotage.switch_off(edit trial, 50)
   trial.check_recovery(10, :quiet)
   expect trial.bus.members() == [10, 20, 30, 35, 40]
 }
@@ -85,24 +86,23 @@ test "a token that dies with its holder is replaced, and the others keep their p
   run_until_turn(edit trial, victim)
   held_for = each(0, 8)
   trial.watch(held_for)
-  trial.switch_off(victim)
+  sabotage.switch_off(edit trial, victim)
   failed_at = trial.bus.now
   expect_no_change(edit trial, 1000)
 
   // If it died before it began to speak, its predecessor still has the token.
   expect trial.faults.symptoms.replaced_tokens == if held_for == 0 { 0 } else { 1 }
   expect trial.faults.symptoms.roll_calls > 0
-  trial.switch_off(0)
+  sabotage.switch_off(edit trial, 0)
   expect have_all_had_turns_since(trial, failed_at)
   trial.check_recovery(0, :light)
 }
 
 test "a burst of noise at any point in a rotation costs nobody their place" {
   var trial = workshop()
-  trial.referee = none
   trial.watch(each(0..100))
   duration = each(1, 40)
-  trial.jam(1, duration)
+  sabotage.jam(edit trial, 1, duration)
   failed_at = trial.bus.now + 50
   expect_no_change(edit trial, 1000)
   expect have_all_had_turns_since(trial, failed_at)
@@ -114,9 +114,8 @@ test "a burst of noise at any point in a rotation costs nobody their place" {
 test "the shortest burst of noise destroys a token that it falls on, which is sent again" {
   var trial = workshop()
   run_until_turn(edit trial, addresses[each(0..5)])
-  trial.referee = none
   trial.watch(8)
-  trial.jam(1, 1)
+  sabotage.jam(edit trial, 1, 1)
   expect_no_change(edit trial, 1000)
   expect trial.faults.symptoms == Symptoms { repeated_tokens: 1 }
   trial.check_recovery(0, :light)
@@ -124,7 +123,7 @@ test "the shortest burst of noise destroys a token that it falls on, which is se
 
 test "when all but one die, the last waits for company" {
   var trial = workshop()
-  for address in addresses[1..] { trial.switch_off(address) }
+  for address in addresses[1..] { sabotage.switch_off(edit trial, address) }
   trial.run(2, :quiet)
   expect trial.bus.members().is_empty()
 
@@ -138,8 +137,7 @@ test "no damaged message gets through a noisy cable, and the circle outlasts it"
   load: Load,
 ) {
   var trial = workshop()
-  trial.referee = none
-  trial.bus.damage_frames(each(0.01, 0.3), seed)
+  sabotage.damage_frames(edit trial, each(0.01, 0.3), seed)
   trial.run(20, load)
 
   // At the low rate, it can take longer than that for a token to be hit.
@@ -148,14 +146,13 @@ test "no damaged message gets through a noisy cable, and the circle outlasts it"
   }
 
   expect trial.faults.symptoms.repeated_tokens > 0
-  trial.bus.damage_frames(0.0, seed)
+  sabotage.damage_frames(edit trial, 0.0, seed)
   trial.check_recovery(40, load)
 }
 
 test "the two circles of a cut cable become one when it's mended" {
   var trial = workshop()
-  trial.referee = none
-  trial.cut(1)
+  sabotage.cut(edit trial, 1)
   trial.run(3, :quiet)
   failed_at = trial.bus.now
   trial.run(1, :quiet)
@@ -163,15 +160,14 @@ test "the two circles of a cut cable become one when it's mended" {
   expect trial.faults.symptoms.overlaps > 0
 
   trial.watch(each(0..60))
-  trial.mend()
+  sabotage.mend(edit trial)
   trial.check_recovery(10, :quiet)
   expect trial.bus.members() == addresses
 }
 
 test "two full circles that merge refuse what no longer fits" {
   var trial = Trial(settings, 3, 1)
-  trial.referee = none
-  trial.cut(1)
+  sabotage.cut(edit trial, 1)
   for index in 0..4 {
     trial.switch_on(Machine { address: u8(index), reservation: 400, place: 3 * (index % 2) })
   }
@@ -179,39 +175,37 @@ test "two full circles that merge refuse what no longer fits" {
   trial.run(10, :quiet)
   expect trial.bus.members().size == 4 and trial.faults.symptoms.overlaps > 0
   trial.watch(each(0..40))
-  trial.mend()
+  sabotage.mend(edit trial)
   trial.check_recovery(20, each(Load.all))
   expect trial.bus.members().size == 2
 }
 
 test "a station that doesn't hear its successor doubles the token, and one token is left" {
   var trial = workshop()
-  trial.referee = none
   trial.run(2, each(Load.all))
   run_until_turn(edit trial, 20)
-  trial.set_deaf(20, true)
+  sabotage.set_deaf(edit trial, 20, true)
 
   // Under load, a short deafness can be over before the station's turn is, and then does no harm.
   outlasts_turn = each(true, false)
   if outlasts_turn { run_until_turn(edit trial, 30) }
   trial.watch(each(40, 80, 200, 600, 5000))
   if outlasts_turn { expect trial.faults.symptoms.overlaps > 0 }
-  trial.set_deaf(20, false)
+  sabotage.set_deaf(edit trial, 20, false)
   trial.check_recovery(20, :quiet)
   expect trial.bus.members() == addresses
 }
 
 test "a station that stays deaf talks over its successor, and drops out until it can hear" {
   var trial = workshop()
-  trial.referee = none
   trial.run(2, each(Load.all))
   run_until_turn(edit trial, 20)
-  trial.set_deaf(20, true)
+  sabotage.set_deaf(edit trial, 20, true)
   trial.watch(2000)
   expect trial.faults.symptoms.overlaps > 0
   expect trial.bus.station(20)?.standing() == :waiting
 
-  trial.set_deaf(20, false)
+  sabotage.set_deaf(edit trial, 20, false)
   trial.check_recovery(20, :quiet)
   expect trial.bus.members() == addresses
 }
@@ -235,10 +229,9 @@ fn after_short_cut(invite_every: Rotations, cut_at: Int) -> Trial {
   }
 
   trial.watch(cut_at)
-  trial.referee = none
-  trial.cut(200)
+  sabotage.cut(edit trial, 200)
   trial.watch(1900)
-  trial.mend()
+  sabotage.mend(edit trial)
   trial
 }
 
@@ -286,7 +279,7 @@ test "whatever `invite_every` is, a short cut does no harm from 20 rotations aft
 test "founders that start at the same moment sort themselves out" {
   // These are half the circle apart, and each hears the other's whole invitation after its own.
   var trial = Trial(Settings { target: 2000, slot: 30 }, 30, 1)
-  trial.referee = none
+  trial.dismiss_referee()
   trial.switch_on(Machine { address: 128, reservation: 100 })
   trial.watch(128 * 62 + each(-30..=30))
   trial.switch_on(Machine { address: 0, reservation: 100, place: each(0, 5, 30) })
@@ -294,24 +287,16 @@ test "founders that start at the same moment sort themselves out" {
   expect trial.bus.members() == [0, 128]
 }
 
-fn strike(edit trial: Trial) {
-  victim = trial.rng.choice(trial.machines.keys()) else panic("there's a machine")
-  if not trial.running.has(victim) {
-    return trial.switch_on(trial.machines.get(victim) else panic("it was just chosen"))
-  }
-
-  place = trial.rng.between(0, trial.length)
-  match trial.rng.below(8) {
-    0 => trial.switch_off(victim)
-    1 => trial.leave_or_rejoin(victim)
-    2 => trial.jam(place, trial.rng.below(300))
-    3 => trial.cut(place)
-    4 => trial.mend()
-    5 => trial.set_deaf(victim, trial.rng.chance(0.5))
-    6 => trial.bus.damage_frames(0.2 * trial.rng.float(), trial.rng.below(1000))
-    else => trial.switch_on_random()
-  }
-}
+const blows: [Blow] = [
+  :power_cut,
+  :leave_or_rejoin,
+  :jam,
+  :cut,
+  :mend,
+  :deafness(0.5),
+  :damage(0.2),
+  :newcomer,
+]
 
 test "the circle comes back after any run of faults" (seed: u32, load: Load) {
   var trial = Trial.random(seed)
@@ -324,17 +309,14 @@ test "the circle comes back after any run of faults" (seed: u32, load: Load) {
 
   trial.settle(400, load)
 
-  trial.referee = none
   has_requests = each(false, true)
   for _ in 0..trial.rng.between(1, 20) {
     if has_requests { trial.ask_at_random() }
-    strike(edit trial)
+    sabotage.strike(edit trial, blows)
     trial.watch(trial.rng.below(200))
     trial.run(trial.rng.below(if trial.rng.chance(0.2) { 60 } else { 3 }), load)
   }
 
-  trial.mend()
-  trial.bus.damage_frames(0.0, 0)
-  for address in copy trial.running { trial.set_deaf(address, false) }
+  sabotage.end_all(edit trial)
   trial.check_recovery(400, load)
 }

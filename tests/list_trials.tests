@@ -4,6 +4,7 @@
 import random
 import ../simulation { Machine }
 import ../tokenbus { Settings, least_list_payload }
+import ./sabotage { Blow }
 import ./trial { Load, Trial }
 
 const endless = 4_000_000_000
@@ -52,32 +53,14 @@ fn play(edit trial: Trial, patience: Int, load: Load) {
   trial.run(trial.rng.below(if trial.rng.chance(0.2) { 30 } else { 3 }), load)
 }
 
-fn strike(edit trial: Trial, may_restart: Bool) {
-  trial.referee = none
-  victim = trial.rng.choice(trial.running) else panic("there's a machine")
-  place = trial.rng.between(0, trial.length)
-  match trial.rng.below(if may_restart { 9 } else { 6 }) {
-    0 => trial.leave_or_rejoin(victim)
-    1 => trial.jam(place, trial.rng.below(300))
-    2 => trial.cut(place)
-    3 => trial.mend()
-    4 => trial.set_deaf(victim, trial.rng.chance(0.3))
-    5 => trial.bus.damage_frames(0.1 * trial.rng.float(), trial.rng.below(1000))
-    else => {
-      _ = trial.watch_for_news(trial.rng.below(3000))
-      trial.switch_off(victim)
-      trial.switch_on(trial.machines.get(victim) else panic("it was on"))
-    }
-  }
-}
+const disturbances: List<Blow> = [:leave_or_rejoin, :jam, :cut, :mend, :deafness(0.3), :damage(0.1)]
+const with_restarts: List<Blow> = disturbances + [:restart, :restart, :restart]
 
 // Ends all faults, and waits for every outcome.
 fn finish_all(edit trial: Trial, load: Load) {
-  trial.mend()
-  trial.bus.damage_frames(0.0, 0)
+  sabotage.end_all(edit trial)
   trial.hoarders.clear()
   for address in copy trial.running {
-    trial.set_deaf(address, false)
     if trial.absent.has(address) { trial.leave_or_rejoin(address) }
   }
 
@@ -95,7 +78,7 @@ test "whatever the load and the faults, no list is lost while its patience lasts
   var trial = random_factory(seed)
   has_faults = each(false, true)
   for _ in 0..20 {
-    if has_faults { strike(edit trial, may_restart: false) }
+    if has_faults { sabotage.strike(edit trial, disturbances) }
     play(edit trial, endless, load)
   }
 
@@ -122,7 +105,7 @@ test "restarts and short patience never mix lists, repeat one or give a wrong ou
 ) {
   var trial = random_factory(seed)
   for _ in 0..40 {
-    if trial.rng.chance(0.5) { strike(edit trial, may_restart: true) }
+    if trial.rng.chance(0.5) { sabotage.strike(edit trial, with_restarts) }
     play(edit trial, trial.rng.below(trial.settings.target << trial.rng.below(7)), load)
   }
 

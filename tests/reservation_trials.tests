@@ -3,6 +3,7 @@
 import ../simulation { Machine }
 import ../tokenbus { Settings }
 import ./referee { fits }
+import ./sabotage
 import ./trial { Load, Trial }
 
 // The members, as they'd be if these had the reservations that they've asked for.
@@ -91,8 +92,7 @@ test "a member that's put out partway through its long messages keeps time for j
   if each(true, false) {
     trial.leave_or_rejoin(address)
   } else {
-    trial.referee = none
-    trial.set_deaf(address, true)
+    sabotage.set_deaf(edit trial, address, true)
   }
 
   trial.run(10, :quiet)

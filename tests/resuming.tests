@@ -50,7 +50,8 @@ test "a machine whose host had stopped waits to be invited, and destroys no sign
   }
 }
 
-// A station that has left and is deaf gets no calls at all, until its host reports the cable again.
+// A station that has left and isn't listening gets no calls at all, until its host reports the
+// cable again.
 test "machines whose hosts stop and resume at any time keep the rules, and cost nobody a message" (
   seed: u32,
   load: Load,
@@ -64,11 +65,11 @@ test "machines whose hosts stop and resume at any time keep the rules, and cost 
     (copy trial.running[..trial.running.size / 2], copy trial.running[trial.running.size / 2..])
   for _ in 0..12 {
     visitor = trial.rng.choice(visitors) else return
-    trial.set_deaf(visitor, false)
+    trial.set_listening(visitor, true)
     trial.leave_or_rejoin(visitor)
     for _ in 0..trial.rng.below(20) {
       for address in visitors {
-        if trial.bus.station(address)?.standing() == :left { trial.set_deaf(address, true) }
+        if trial.bus.station(address)?.standing() == :left { trial.set_listening(address, false) }
       }
 
       trial.watch(trial.rng.below(100))
@@ -77,6 +78,6 @@ test "machines whose hosts stop and resume at any time keep the rules, and cost 
   }
 
   trial.mail.check_none_lost(since, trial.bus.now - trial.settings.slot - 1, steady)
-  for address in visitors { trial.set_deaf(address, false) }
+  for address in visitors { trial.set_listening(address, true) }
   trial.settle(400, load)
 }

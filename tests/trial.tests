@@ -4,7 +4,7 @@ import random
 import ../simulation { Bus, Machine }
 import ../tokenbus { Priority, Settings }
 import ./factory { station_at, switch_on_twin }
-import ./fault_log { Burst, FaultLog }
+import ./fault_log { FaultLog }
 import ./list_log { ListLog }
 import ./mail { Letter, Mail }
 import ./referee { Referee, fits, travel_time }
@@ -103,9 +103,10 @@ pub fn Trial.switch_on_mismatched(edit self, shortest_slot: Int = 0) {
   }
 }
 
-pub fn Trial.switch_off(edit self, address: u8) {
-  @referee = none
-  expect @bus.switch_off(address)
+pub fn Trial.dismiss_referee(edit self) { @referee = none }
+
+// The machine has lost its power, and with that all that its station held.
+pub fn Trial.forget_station(edit self, address: u8) {
   @running.retain(other => other != address)
   _ = @absent.swap_remove(address)
   _ = @requests.swap_remove(address)
@@ -114,27 +115,11 @@ pub fn Trial.switch_off(edit self, address: u8) {
   @lists.forget_sender(address)
 }
 
-pub fn Trial.jam(edit self, place: Int, duration: Int) {
-  @bus.jam(place, duration)
-  @faults.bursts.push(Burst { place, start: @bus.now, end: @bus.now + duration })
-}
-
-pub fn Trial.cut(edit self, place: Int) {
-  @bus.cut(place)
-  @faults.cut_after = place
-  @faults.rewired_at = @bus.now
-}
-
-pub fn Trial.mend(edit self) {
-  @bus.mend()
-  @faults.cut_after = none
-  @faults.rewired_at = @bus.now
-}
-
-pub fn Trial.set_deaf(edit self, address: u8, is_deaf: Bool) {
-  expect @bus.set_deaf(address, is_deaf)
+// Whether the host tells its station of signals. To stop is a fault, unless the station has left.
+pub fn Trial.set_listening(edit self, address: u8, is_listening: Bool) {
+  expect @bus.set_deaf(address, not is_listening)
   _ = @faults.deaf_since.swap_remove(address)
-  if is_deaf { @faults.deaf_since[address] = @bus.now }
+  if not is_listening { @faults.deaf_since[address] = @bus.now }
 }
 
 pub fn Trial.leave_or_rejoin(edit self, address: u8) {

@@ -3,6 +3,7 @@
 import ../simulation { Bus, Machine }
 import ../tokenbus { Address, Settings, Standing, everyone }
 import ./factory { Factory, empty_factory, station_at, switch_on_twin, usual_settings }
+import ./sabotage
 import ./trial { Load, Trial }
 
 const long_target = Settings { ..usual_settings, target: 25_000 }
@@ -242,7 +243,7 @@ test "two stations found a circle among any shared addresses, even if each has t
   var trial = Trial.random(seed)
   trial =
     Trial(Settings { ..trial.settings, target: 4 * trial.settings.target }, trial.length, seed)
-  trial.referee = none
+  trial.dismiss_referee()
   longest_wait = 800 * trial.settings.reply_time()
 
   first = u8(trial.rng.below(255))
@@ -250,9 +251,9 @@ test "two stations found a circle among any shared addresses, even if each has t
   trial.switch_on(Machine { address: first, reservation: 0 })
   trial.switch_on(Machine { address: second, reservation: 0, place: trial.length })
   if was_cut {
-    trial.cut(0)
+    sabotage.cut(edit trial, 0)
     trial.watch(longest_wait)
-    trial.mend()
+    sabotage.mend(edit trial)
   }
 
   for _ in 0..trial.rng.between(1, 4) {
