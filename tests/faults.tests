@@ -18,7 +18,7 @@ fn workshop() -> Trial {
   }
 
   trial.settle(10, :quiet)
-  expect trial.faults.symptoms == Symptoms {}
+  expect trial.checks.faults.symptoms == Symptoms {}
   trial
 }
 
@@ -30,9 +30,9 @@ fn run_until_turn(edit trial: Trial, address: u8) {
 
 // Runs without traffic, and expects that no station's standing changes.
 fn expect_no_change(edit trial: Trial, duration: Int) {
-  before = trial.standing_changes
+  before = trial.checks.standing_changes
   trial.watch(duration)
-  expect trial.standing_changes == before
+  expect trial.checks.standing_changes == before
 }
 
 fn have_all_had_turns_since(trial: Trial, time: Int) -> Bool {
@@ -48,7 +48,8 @@ test "dead stations are skipped within a rotation, and the others keep their pla
 
   failed_at = trial.bus.now
   expect_no_change(edit trial, 1000)
-  expect trial.faults.symptoms.repeated_tokens > 0 and trial.faults.symptoms.roll_calls > 0
+  expect trial.checks.faults.symptoms.repeated_tokens > 0
+    and trial.checks.faults.symptoms.roll_calls > 0
   expect have_all_had_turns_since(trial, failed_at)
   trial.check_recovery(0, :light)
 }
@@ -91,8 +92,8 @@ test "a token that dies with its holder is replaced, and the others keep their p
   expect_no_change(edit trial, 1000)
 
   // If it died before it began to speak, its predecessor still has the token.
-  expect trial.faults.symptoms.replaced_tokens == if held_for == 0 { 0 } else { 1 }
-  expect trial.faults.symptoms.roll_calls > 0
+  expect trial.checks.faults.symptoms.replaced_tokens == if held_for == 0 { 0 } else { 1 }
+  expect trial.checks.faults.symptoms.roll_calls > 0
   sabotage.switch_off(edit trial, 0)
   expect have_all_had_turns_since(trial, failed_at)
   trial.check_recovery(0, :light)
@@ -108,7 +109,7 @@ test "a burst of noise at any point in a rotation costs nobody their place" {
   expect have_all_had_turns_since(trial, failed_at)
 
   // A short burst may fall between two frames.
-  if duration == 40 { expect trial.faults.symptoms.replaced_tokens == 1 }
+  if duration == 40 { expect trial.checks.faults.symptoms.replaced_tokens == 1 }
 }
 
 test "the shortest burst of noise destroys a token that it falls on, which is sent again" {
@@ -117,7 +118,7 @@ test "the shortest burst of noise destroys a token that it falls on, which is se
   trial.watch(8)
   sabotage.jam(edit trial, 1, 1)
   expect_no_change(edit trial, 1000)
-  expect trial.faults.symptoms == Symptoms { repeated_tokens: 1 }
+  expect trial.checks.faults.symptoms == Symptoms { repeated_tokens: 1 }
   trial.check_recovery(0, :light)
 }
 
@@ -142,10 +143,10 @@ test "no damaged message gets through a noisy cable, and the circle outlasts it"
 
   // At the low rate, it can take longer than that for a token to be hit.
   for _ in 0..1000 {
-    if trial.faults.symptoms.repeated_tokens == 0 { trial.run(1, load) }
+    if trial.checks.faults.symptoms.repeated_tokens == 0 { trial.run(1, load) }
   }
 
-  expect trial.faults.symptoms.repeated_tokens > 0
+  expect trial.checks.faults.symptoms.repeated_tokens > 0
   sabotage.damage_frames(edit trial, 0.0, seed)
   trial.check_recovery(40, load)
 }
@@ -157,7 +158,7 @@ test "the two circles of a cut cable become one when it's mended" {
   failed_at = trial.bus.now
   trial.run(1, :quiet)
   expect have_all_had_turns_since(trial, failed_at)
-  expect trial.faults.symptoms.overlaps > 0
+  expect trial.checks.faults.symptoms.overlaps > 0
 
   trial.watch(each(0..60))
   sabotage.mend(edit trial)
@@ -173,7 +174,7 @@ test "two full circles that merge refuse what no longer fits" {
   }
 
   trial.run(10, :quiet)
-  expect trial.bus.members().size == 4 and trial.faults.symptoms.overlaps > 0
+  expect trial.bus.members().size == 4 and trial.checks.faults.symptoms.overlaps > 0
   trial.watch(each(0..40))
   sabotage.mend(edit trial)
   trial.check_recovery(20, each(Load.all))
@@ -190,7 +191,7 @@ test "a station that doesn't hear its successor doubles the token, and one token
   outlasts_turn = each(true, false)
   if outlasts_turn { run_until_turn(edit trial, 30) }
   trial.watch(each(40, 80, 200, 600, 5000))
-  if outlasts_turn { expect trial.faults.symptoms.overlaps > 0 }
+  if outlasts_turn { expect trial.checks.faults.symptoms.overlaps > 0 }
   sabotage.set_deaf(edit trial, 20, false)
   trial.check_recovery(20, :quiet)
   expect trial.bus.members() == addresses
@@ -202,7 +203,7 @@ test "a station that stays deaf talks over its successor, and drops out until it
   run_until_turn(edit trial, 20)
   sabotage.set_deaf(edit trial, 20, true)
   trial.watch(2000)
-  expect trial.faults.symptoms.overlaps > 0
+  expect trial.checks.faults.symptoms.overlaps > 0
   expect trial.bus.station(20)?.standing() == :waiting
 
   sabotage.set_deaf(edit trial, 20, false)
@@ -279,7 +280,7 @@ test "whatever `invite_every` is, a short cut does no harm from 20 rotations aft
 test "founders that start at the same moment sort themselves out" {
   // These are half the circle apart, and each hears the other's whole invitation after its own.
   var trial = Trial(Settings { target: 2000, slot: 30 }, 30, 1)
-  trial.dismiss_referee()
+  trial.checks.dismiss_referee()
   trial.switch_on(Machine { address: 128, reservation: 100 })
   trial.watch(128 * 62 + each(-30..=30))
   trial.switch_on(Machine { address: 0, reservation: 100, place: each(0, 5, 30) })

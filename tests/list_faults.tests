@@ -12,7 +12,9 @@ fn sending(size: Size = 20_000) -> Trial {
 }
 
 fn run_until_arrival(edit trial: Trial) {
-  expect trial.watch_for_news(40_000) and arrivals(trial) == [true] and trial.lists.is_sending(1)
+  expect trial.watch_for_news(40_000)
+    and arrivals(trial) == [true]
+    and trial.checks.lists.is_sending(1)
 }
 
 test "with one frame in 100 damaged, 200 lists each arrive once, in order and exact" {
@@ -25,7 +27,7 @@ test "with one frame in 100 damaged, 200 lists each arrive once, in order and ex
     expect finish(edit trial, 1, until - trial.bus.now) == :delivered
   }
 
-  expect trial.faults.symptoms.repeated_tokens > 0
+  expect trial.checks.faults.symptoms.repeated_tokens > 0
 }
 
 test "a list survives a cut, and its sender's loss of its place" {
@@ -40,8 +42,8 @@ test "a list survives a cut, and its sender's loss of its place" {
 
 fn run_until_answer(edit trial: Trial) {
   since = trial.bus.now + 50
-  while trial.lists.all[0].answered_at < since {
-    expect trial.lists.is_sending(1)
+  while trial.checks.lists.all[0].answered_at < since {
+    expect trial.checks.lists.is_sending(1)
     trial.watch(1)
   }
 }
@@ -71,7 +73,7 @@ test "a sender that missed the last answer is told again, even after another's l
   sabotage.set_deaf(edit trial, 1, true)
   if each(false, true) { trial.send_list(11, 10, cutting_list(2, 1000), patience) }
   trial.watch(20_000)
-  expect trial.lists.is_sending(1) and not trial.lists.is_sending(11)
+  expect trial.checks.lists.is_sending(1) and not trial.checks.lists.is_sending(11)
   sabotage.set_deaf(edit trial, 1, false)
   expect finish(edit trial, 1, patience) == :delivered
 }

@@ -28,10 +28,12 @@ pub fn cutting_list(seed: Int, size: Size = 20_000) -> List<u8> {
 // Runs until this machine's list has its outcome, which has to happen within `limit`.
 pub fn finish(edit trial: Trial, from: u8, limit: Int) -> Outcome? {
   until = trial.bus.now + limit
-  while trial.lists.is_sending(from) { expect trial.watch_for_news(until - trial.bus.now) }
-  trial.lists.all.last_where(list => list.from == from)?.outcome
+  while trial.checks.lists.is_sending(from) { expect trial.watch_for_news(until - trial.bus.now) }
+  trial.checks.lists.all.last_where(list => list.from == from)?.outcome
 }
 
 // Which of the lists have arrived. The log checks that each did so once, exact, and from its
 // sender.
-pub fn arrivals(trial: Trial) -> List<Bool> { trial.lists.all.map(list => list.got_at is not none) }
+pub fn arrivals(trial: Trial) -> List<Bool> {
+  trial.checks.lists.all.map(list => list.got_at is not none)
+}

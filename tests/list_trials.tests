@@ -36,7 +36,7 @@ fn random_factory(seed: Int) -> Trial {
 fn hand_over_lists(edit trial: Trial, patience: Int) {
   for from in copy trial.running {
     to = trial.rng.choice(trial.machines.keys()) else panic("there's a machine")
-    if to == from or trial.lists.is_sending(from) { continue }
+    if to == from or trial.checks.lists.is_sending(from) { continue }
     size = trial.rng.choice([0, 1, 100, trial.rng.below(250)]) else panic("there's a size")
     if size <= (trial.machines.get(from)?.list_room else 0) {
       trial.send_list(from, to, trial.rng.bytes(size), patience)
@@ -65,10 +65,10 @@ fn finish_all(edit trial: Trial, load: Load) {
   }
 
   for _ in 0..5000 {
-    if not trial.lists.is_quiet() { trial.run(1, load) }
+    if not trial.checks.lists.is_quiet() { trial.run(1, load) }
   }
 
-  expect trial.lists.is_quiet()
+  expect trial.checks.lists.is_quiet()
 }
 
 test "whatever the load and the faults, no list is lost while its patience lasts" (
@@ -83,20 +83,20 @@ test "whatever the load and the faults, no list is lost while its patience lasts
   }
 
   finish_all(edit trial, load)
-  expect trial.lists.all.all(list => list.outcome is some(:delivered | :too_large))
+  expect trial.checks.lists.all.all(list => list.outcome is some(:delivered | :too_large))
 }
 
 test "changing reservations costs no machine its place or its list" (seed: u32, load: Load) {
   var trial = random_factory(seed)
-  before = trial.standing_changes
+  before = trial.checks.standing_changes
   for _ in 0..20 {
     trial.ask_at_random()
     play(edit trial, endless, load)
   }
 
   finish_all(edit trial, load)
-  expect trial.standing_changes == before
-  expect trial.lists.all.all(list => list.outcome is some(:delivered | :too_large))
+  expect trial.checks.standing_changes == before
+  expect trial.checks.lists.all.all(list => list.outcome is some(:delivered | :too_large))
 }
 
 test "restarts and short patience never mix lists, repeat one or give a wrong outcome" (
@@ -114,5 +114,5 @@ test "restarts and short patience never mix lists, repeat one or give a wrong ou
   // Nothing is left behind that stops a later list.
   hand_over_lists(edit trial, endless)
   finish_all(edit trial, load)
-  expect trial.lists.all.all(list => list.patience < endless or list.outcome != :unconfirmed)
+  expect trial.checks.lists.all.all(list => list.patience < endless or list.outcome != :unconfirmed)
 }

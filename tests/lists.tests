@@ -63,7 +63,7 @@ test "a list and a flood of messages don't starve each other, or hold up urgent 
   start = trial.bus.now
   trial.send_list(1, 10, cutting_list(1), patience)
   for elapsed in 0..500_000 by 250 {
-    if not trial.lists.is_sending(1) { break }
+    if not trial.checks.lists.is_sending(1) { break }
     for from in six_addresses {
       if elapsed % 2500 == 0 { expect trial.send(from, :urgent, everyone, [u8(1); 8]) }
       while from != 30 and trial.send(from, :bulk, 30, [u8(2); 256]) {}
@@ -72,14 +72,14 @@ test "a list and a flood of messages don't starve each other, or hold up urgent 
     trial.watch(250)
     if elapsed % 50_000 == 49_750 {
       for index, from in [u8(1), 10] {
-        expect trial.mail.bulk_received(from) > bulk_so_far[index]
-        bulk_so_far[index] = trial.mail.bulk_received(from)
+        expect trial.checks.mail.bulk_received(from) > bulk_so_far[index]
+        bulk_so_far[index] = trial.checks.mail.bulk_received(from)
       }
     }
   }
 
-  expect trial.lists.all[0].outcome == :delivered and bulk_so_far.all(count => count > 0)
-  trial.mail.check_none_lost(start, trial.bus.now - 5, six_addresses)
+  expect trial.checks.lists.all[0].outcome == :delivered and bulk_so_far.all(count => count > 0)
+  trial.checks.mail.check_none_lost(start, trial.bus.now - 5, six_addresses)
 }
 
 test "a sender with list after list doesn't keep another waiting" {
@@ -90,7 +90,7 @@ test "a sender with list after list doesn't keep another waiting" {
     expect finish(edit trial, 1, 100_000) == :delivered
   }
 
-  lists = trial.lists.all
+  lists = trial.checks.lists.all
   expect lists.all(list => list.outcome == :delivered)
   expect (lists[0].got_at else Int.max_value()) < (lists[2].got_at else 0)
 }
@@ -98,10 +98,10 @@ test "a sender with list after list doesn't keep another waiting" {
 test "five senders with list after list take turns at one receiver" {
   var trial = trial_of_the_six()
   senders = six_addresses.filter(address => address != 10)
-  while trial.lists.all.size < 20 {
+  while trial.checks.lists.all.size < 20 {
     for from in senders {
-      if not trial.lists.is_sending(from) {
-        trial.send_list(from, 10, cutting_list(trial.lists.all.size, 5000), patience)
+      if not trial.checks.lists.is_sending(from) {
+        trial.send_list(from, 10, cutting_list(trial.checks.lists.all.size, 5000), patience)
       }
     }
 
@@ -109,7 +109,8 @@ test "five senders with list after list take turns at one receiver" {
   }
 
   for from in senders {
-    expect trial.lists.all.count(list => list.from == from and list.outcome == :delivered) == 3
+    expect trial.checks.lists.all.count(list => list.from == from and list.outcome == :delivered)
+      == 3
   }
 }
 

@@ -46,6 +46,10 @@ pub fn Referee.see_time_given_up(edit self) { @laps_until_free = max(@laps_until
 
 pub fn travel_time(from: Machine, to: Machine) -> Int { max(1, (from.place - to.place).abs()) }
 
+// A message takes a gap of 1, a slot and an envelope of 7, besides its payload. This is negative if
+// the time is too short for any.
+pub fn longest_payload_within(settings: Settings, time: Int) -> Int { time - 1 - settings.slot - 7 }
+
 // `mail` says what's waiting in the sender's queues.
 pub fn Referee.see(edit self, time: Int, bytes: [u8], machines: Map<u8, Machine>, mail: Mail) {
   frame = SeenFrame.of(bytes)

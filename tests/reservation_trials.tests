@@ -105,8 +105,8 @@ test "of two members that ask for the same free time, just one gets it" {
   trial.watch(each(0..60))
 
   // 1000, less 112 for the longest frame, 3 * 20 for the token and 200 for the others.
-  before = trial.standing_changes
+  before = trial.checks.standing_changes
   for address in [u8(10), 30] { trial.ask(address, 628) }
   trial.check_delivery()
-  expect trial.requests.size == 1 and trial.standing_changes == before
+  expect trial.requests.size == 1 and trial.checks.standing_changes == before
 }

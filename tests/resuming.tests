@@ -77,7 +77,7 @@ test "machines whose hosts stop and resume at any time keep the rules, and cost 
     }
   }
 
-  trial.mail.check_none_lost(since, trial.bus.now - trial.settings.slot - 1, steady)
+  trial.checks.mail.check_none_lost(since, trial.bus.now - trial.settings.slot - 1, steady)
   for address in visitors { trial.set_listening(address, true) }
   trial.settle(400, load)
 }

@@ -5,7 +5,7 @@ import ./fault_log { Burst }
 import ./trial { Trial }
 
 pub fn switch_off(edit trial: Trial, address: u8) {
-  trial.dismiss_referee()
+  trial.checks.dismiss_referee()
   expect trial.bus.switch_off(address)
   trial.forget_station(address)
 }
@@ -20,31 +20,35 @@ fn switch_on_again(edit trial: Trial, address: u8) {
 }
 
 pub fn jam(edit trial: Trial, place: Int, duration: Int) {
-  trial.dismiss_referee()
+  trial.checks.dismiss_referee()
   trial.bus.jam(place, duration)
-  trial.faults.bursts.push(Burst { place, start: trial.bus.now, end: trial.bus.now + duration })
+  trial.checks.faults.bursts.push(Burst {
+    place,
+    start: trial.bus.now,
+    end: trial.bus.now + duration,
+  })
 }
 
 pub fn damage_frames(edit trial: Trial, rate: F64, seed: Int) {
-  if rate > 0.0 { trial.dismiss_referee() }
+  if rate > 0.0 { trial.checks.dismiss_referee() }
   trial.bus.damage_frames(rate, seed)
 }
 
 pub fn cut(edit trial: Trial, place: Int) {
-  trial.dismiss_referee()
+  trial.checks.dismiss_referee()
   trial.bus.cut(place)
-  trial.faults.cut_after = place
-  trial.faults.rewired_at = trial.bus.now
+  trial.checks.faults.cut_after = place
+  trial.checks.faults.rewired_at = trial.bus.now
 }
 
 pub fn mend(edit trial: Trial) {
   trial.bus.mend()
-  trial.faults.cut_after = none
-  trial.faults.rewired_at = trial.bus.now
+  trial.checks.faults.cut_after = none
+  trial.checks.faults.rewired_at = trial.bus.now
 }
 
 pub fn set_deaf(edit trial: Trial, address: u8, is_deaf: Bool) {
-  if is_deaf { trial.dismiss_referee() }
+  if is_deaf { trial.checks.dismiss_referee() }
   trial.set_listening(address, not is_deaf)
 }
 
@@ -69,7 +73,7 @@ pub type Blow =
 
 // Deals one of these to a random machine or place. A machine that's off is switched on instead.
 pub fn strike(edit trial: Trial, blows: [Blow]) {
-  trial.dismiss_referee()
+  trial.checks.dismiss_referee()
   victim = trial.rng.choice(trial.machines.keys()) else panic("there's a machine")
   if not trial.running.has(victim) { return switch_on_again(edit trial, victim) }
 

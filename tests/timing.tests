@@ -34,7 +34,7 @@ test "a sudden flood on a fully booked cable comes close to twice the target, bu
     trial.run(15, :quiet)
   }
 
-  expect trial.referee is some(referee) and 1700 < referee.longest_rotation <= 2000
+  expect trial.checks.referee is some(referee) and 1700 < referee.longest_rotation <= 2000
 }
 
 test "a reservation that fills the rotation exactly is admitted, and a byte more is refused" {
@@ -64,11 +64,11 @@ test "a machine that's alone keeps its messages until another comes" {
   var trial = Trial(Settings { target: 1000, slot: 4, max_payload: 100 }, 3, 1)
   trial.switch_on(Machine { address: 10, reservation: 50 })
   trial.run(20, :flood)
-  expect trial.bus.members().is_empty() and trial.mail.backlog(10) > 0
+  expect trial.bus.members().is_empty() and trial.checks.mail.backlog(10) > 0
 
   trial.switch_on(Machine { address: 20, reservation: 50 })
   trial.settle(10, :quiet)
-  expect trial.mail.backlog(10) == 0
+  expect trial.checks.mail.backlog(10) == 0
 }
 
 test "machines that leave and come back at any time keep the rules" (seed: u32, load: Load) {

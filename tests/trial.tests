@@ -1,14 +1,12 @@
 // A simulated factory under random traffic, with the referee and the mail's checks watching it.
 
 import random
-import ../simulation { Bus, Machine }
+import ../simulation { Bus, Happening, Machine }
 import ../tokenbus { Priority, Settings }
+import ./checks { Checks }
 import ./factory { station_at, switch_on_twin }
-import ./fault_log { FaultLog }
-import ./list_log { ListLog }
-import ./mail { Letter, Mail }
-import ./referee { Referee, fits, travel_time }
-import ./reports { Report }
+import ./mail { Letter }
+import ./referee { Referee, fits, longest_payload_within }
 
 pub type Load = quiet | light | flood
 
@@ -25,18 +23,13 @@ pub type Trial {
   pub readonly requests: Map<u8, Int> = Map(),
   // The machines that share an address, by their labels.
   twins: Map<u8, Machine> = Map(),
-  pub mail: Mail = Mail.new(),
-  pub lists: ListLog = ListLog.new(),
   pub hoarders: Set<u8> = Set(),  // Those whose programs don't release their lists.
-  pub faults: FaultLog = FaultLog.new(),
-  pub referee: Referee?,
-  reports: Map<u8, Report> = Map(),
-  pub readonly standing_changes: Int = 0,
+  pub checks: Checks,
 }
 
 pub fn Trial.new(settings: Settings, length: Int, seed: Int) -> Trial {
   bus = Bus<200, 1000>(settings, length)
-  Trial { settings, length, bus, rng: random.new(seed), referee: Referee(settings) }
+  Trial { settings, length, bus, rng: random.new(seed), checks: Checks(settings) }
 }
 
 // The cable is often longer than a token, and the target often too short for all the machines.
@@ -53,7 +46,7 @@ pub fn Trial.switch_on(edit self, machine: Machine) {
   @bus.switch_on(machine)
   @machines[machine.address] = machine
   @running.push(machine.address)
-  @reports[machine.address] = Report()
+  @checks.see_switched_on(machine.address)
 }
 
 // Neighboring addresses, the ends of the cable and the latest hosts are all likely. Returns none if
@@ -103,23 +96,19 @@ pub fn Trial.switch_on_mismatched(edit self, shortest_slot: Int = 0) {
   }
 }
 
-pub fn Trial.dismiss_referee(edit self) { @referee = none }
-
 // The machine has lost its power, and with that all that its station held.
 pub fn Trial.forget_station(edit self, address: u8) {
   @running.retain(other => other != address)
   _ = @absent.swap_remove(address)
   _ = @requests.swap_remove(address)
-  _ = @faults.deaf_since.swap_remove(address)
-  @mail.forget_queues(address)
-  @lists.forget_sender(address)
+  @checks.see_switched_off(address)
 }
 
 // Whether the host tells its station of signals. To stop is a fault, unless the station has left.
 pub fn Trial.set_listening(edit self, address: u8, is_listening: Bool) {
   expect @bus.set_deaf(address, not is_listening)
-  _ = @faults.deaf_since.swap_remove(address)
-  if not is_listening { @faults.deaf_since[address] = @bus.now }
+  _ = @checks.faults.deaf_since.swap_remove(address)
+  if not is_listening { @checks.faults.deaf_since[address] = @bus.now }
 }
 
 pub fn Trial.leave_or_rejoin(edit self, address: u8) {
@@ -132,7 +121,7 @@ pub fn Trial.leave_or_rejoin(edit self, address: u8) {
     station.leave()
   }
 
-  @read_reservations()
+  @check_and_record_reservations()
 }
 
 pub fn Trial.ask(edit self, address: u8, reservation: Int) {
@@ -144,7 +133,7 @@ pub fn Trial.ask(edit self, address: u8, reservation: Int) {
   }
 
   @requests[address] = reservation
-  @read_reservations()
+  @check_and_record_reservations()
 }
 
 // Small requests, and those that fill the circle or overfill it, are all likely.
@@ -155,22 +144,13 @@ pub fn Trial.ask_at_random(edit self) {
 }
 
 // The referee holds each machine to the reservation that it reads as being in force.
-fn Trial.read_reservations(edit self) {
+fn Trial.check_and_record_reservations(edit self) {
   for address, asked in copy @requests {
     station = station_at(@bus, address)
     edit machine = @machines.get(address) else panic("it's running")
-    expect station.asked_reservation() == asked
-    before = replace(edit machine.reservation, station.reservation())
-    if machine.reservation > asked and station.standing() is not :member {
-      expect @mail.longest_size(address, :urgent)
-        == machine.reservation - station.settings().slot - 8
-    }
-
+    @checks.check_request(@bus.now, station, asked, before: machine.reservation)
+    machine.reservation = station.reservation()
     if machine.reservation == asked { _ = @requests.swap_remove(address) }
-    if machine.reservation == before or station.standing() is not :member { continue }
-
-    expect machine.reservation == asked and station.last_turn() == @bus.now
-    if asked < before and edit @referee is some(judge) { judge.see_time_given_up() }
   }
 }
 
@@ -204,7 +184,12 @@ pub fn Trial.offer(edit self, from: u8, priority: Priority) -> Bool {
   in_force = @machines.get(from)?.reservation else 0
   reservation = min(in_force, @requests.get(from) else in_force)
   settings = station_at(@bus, from).settings()
-  longest = if priority is :urgent { min(reservation - settings.slot - 8, 190) } else { 200 }
+  longest = if priority is :urgent {
+    min(longest_payload_within(settings, reservation), 190)
+  } else {
+    200
+  }
+
   if longest < 0 { return false }
   payload = @rng.bytes(@up_to(min(longest, settings.max_payload)))
   to = if @rng.chance(0.3) { 255 } else { @rng.choice(@running) else 255 }
@@ -215,7 +200,7 @@ pub fn Trial.offer(edit self, from: u8, priority: Priority) -> Bool {
 pub fn Trial.send(edit self, from: u8, priority: Priority, to: u8, payload: [u8]) -> Bool {
   edit station = station_at(edit @bus, from)
   station.send(priority, to, payload) catch :queue_full { return false }
-  @mail.queue(from, Letter { priority, to, payload })
+  @checks.mail.queue(from, Letter { priority, to, payload })
   true
 }
 
@@ -223,7 +208,7 @@ pub fn Trial.send_list(edit self, from: u8, to: u8, bytes: [u8], patience: Int) 
   now = @bus.now
   edit station = station_at(edit @bus, from)
   station.send_list(now, to, bytes, patience)
-  @lists.hand_over(now, from, to, bytes, patience)
+  @checks.lists.hand_over(now, from, to, bytes, patience)
 }
 
 pub fn Trial.watch(edit self, duration: Int) {
@@ -231,76 +216,54 @@ pub fn Trial.watch(edit self, duration: Int) {
   while @watch_for_news(until - @bus.now) {}
 }
 
-data News {}
-
 // Stops early, and returns true, when a list arrives or has its outcome, or a reservation may have
 // changed.
 pub fn Trial.watch_for_news(edit self, duration: Int) -> Bool {
-  for address in copy @lists.held.keys() {
+  @release_lists()
+  has_news = @run_until_news(duration)
+  @check_and_record_reservations()
+  if not has_news { @checks.check_end_of_run(@bus) }
+  has_news
+}
+
+fn Trial.release_lists(edit self) {
+  for address in copy @checks.lists.held.keys() {
     edit station = @bus.station(address) else continue
-    @lists.check_held(address, station.received_list())
+    @checks.lists.check_held(address, station.received_list())
     if not @hoarders.has(address) {
       station.release_list()
-      _ = @lists.held.swap_remove(address)
+      _ = @checks.lists.held.swap_remove(address)
     }
   }
+}
 
-  @bus.run(duration, event => match event.what {
-    :sent(frame) => {
-      // One twin can get in, if the others were switched on too late to hear its invitation.
-      if @twins.get(event.station) is some(twin) { @machines[twin.address] = twin }
-      if edit @referee is some(judge) { judge.see(event.time, frame, @machines, @mail) }
+data News {}
 
-      @mail.see_sent(event.time, frame)
-      @lists.see_sent(event.time, frame, @settings)
-      @faults.see_sent(event.time, frame)
+fn Trial.run_until_news(edit self, duration: Int) -> Bool {
+  @bus.run(duration, event => {
+    // Twins are promised nothing, so only what they send is checked. One of them can get in, if the
+    // others were switched on too late to hear its invitation.
+    if @twins.get(event.station) is some(twin) {
+      if event.what is not :sent(_) { return }
+      @machines[twin.address] = twin
     }
-    _ if @twins.has(event.station) => {}
-    :received(message) => {
-      sender = @machines.get(message.from) else panic("only machines send")
-      receiver = @machines.get(event.station) else panic("only machines receive")
-      @mail.see_received(event.time - travel_time(sender, receiver), event.station, message)
-      @faults.check_unhindered(event.time, 7 + message.payload.size, sender, receiver)
-    }
-    :became(standing) => {
-      @standing_changes += 1
-      report_of(edit @reports, event.station).see_standing(standing)
 
-      // The farewell of a machine that has left is yet to be reported, and is part of its last
-      // turn.
-      if @requests.has(event.station) and standing is not :left { fail News {} }
-    }
-    :got_token(rotation) => {
-      report_of(edit @reports, event.station).see_token(event.time, rotation)
-      if @requests.has(event.station) { fail News {} }
-    }
-    :got_list(list) => {
-      @lists.see_got(event.time, event.station, list)
-      fail News {}
-    }
-    :list_ended(outcome) => {
-      @lists.see_outcome(event.time, event.station, outcome, @machines)
-      fail News {}
-    }
+    @checks.see(event, @machines)
+    if is_news(event.what, has_request: @requests.has(event.station)) { fail News {} }
   }) catch News(_) {
-    @read_reservations()
     return true
   }
 
-  @read_reservations()
-  for address, report in @reports {
-    if @bus.station(address) is some(station) {
-      report.check(station.standing(), station.last_turn())
-    }
-  }
-
-  if @referee is some(judge) { judge.check_waits(@bus.now) }
-  @lists.check_waits(@bus.now, @settings)
   false
 }
 
-fn report_of(reports: Map<u8, Report>, address: u8) -> edit Report {
-  reports.get(address) else panic("only machines have events")
+fn is_news(what: Happening, has_request: Bool) -> Bool {
+  match what {
+    :got_list(_) | :list_ended(_) => true
+    // The farewell of a machine that has left is yet to be reported, and is part of its last turn.
+    :sent(_) | :received(_) | :became(:left) => false
+    :became(_) | :got_token(_) => has_request
+  }
 }
 
 // Whether each correctly set machine is either in the circle and getting turns, or refused and too
@@ -352,14 +315,14 @@ pub fn Trial.check_delivery(edit self) {
   // How long the queues take to drain depends on the spare time, but no member may be starved of
   // it. It moves on by at least one station in each rotation, and an invitation may take it first.
   members = @bus.members()
-  while members.any(address => @mail.backlog(address) > 0) {
-    before = members.map(address => @mail.backlog(address))
+  while members.any(address => @checks.mail.backlog(address) > 0) {
+    before = members.map(address => @checks.mail.backlog(address))
     @run(4 * (members.size + 1), :quiet)
-    for index, address in members { expect @mail.backlog(address) < max(before[index], 1) }
+    for index, address in members { expect @checks.mail.backlog(address) < max(before[index], 1) }
   }
 
   @run(1, :quiet)
-  @mail.check_none_lost(since, @bus.now - @settings.slot - 1, @running)
+  @checks.mail.check_none_lost(since, @bus.now - @settings.slot - 1, @running)
 }
 
 pub fn Trial.has_had_turn_since(self, address: u8, time: Int) -> Bool {
@@ -385,6 +348,6 @@ pub fn Trial.check_recovery(edit self, limit: Int, load: Load) {
     arrivals[address] = @bus.station(address)?.last_turn() else panic("each member has had a turn")
   }
 
-  @referee = Referee.resume(@settings, arrivals)
+  @checks.referee = Referee.resume(@settings, arrivals)
   @check_delivery()
 }

@@ -243,7 +243,7 @@ test "two stations found a circle among any shared addresses, even if each has t
   var trial = Trial.random(seed)
   trial =
     Trial(Settings { ..trial.settings, target: 4 * trial.settings.target }, trial.length, seed)
-  trial.dismiss_referee()
+  trial.checks.dismiss_referee()
   longest_wait = 800 * trial.settings.reply_time()
 
   first = u8(trial.rng.below(255))
