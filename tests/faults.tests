@@ -2,10 +2,13 @@
 
 import ../simulation { Machine }
 import ../tokenbus { Rotations, Settings }
+import ./draw
 import ./factory { station_at }
 import ./fault_log { Symptoms }
 import ./sabotage { Blow }
-import ./trial { Load, Trial }
+import ./traffic { Load }
+import ./trial { Trial }
+import ./verdict
 
 const settings = Settings { target: 1000, slot: 4, max_payload: 100 }
 const addresses: [u8] = [10, 20, 30, 40, 50]
@@ -17,7 +20,7 @@ fn workshop() -> Trial {
     trial.switch_on(Machine { address, reservation: 100, place: min(index, 3), lateness: 1 })
   }
 
-  trial.settle(10, :quiet)
+  verdict.settle(edit trial, 10, :quiet)
   expect trial.checks.faults.symptoms == Symptoms {}
   trial
 }
@@ -51,7 +54,7 @@ test "dead stations are skipped within a rotation, and the others keep their pla
   expect trial.checks.faults.symptoms.repeated_tokens > 0
     and trial.checks.faults.symptoms.roll_calls > 0
   expect have_all_had_turns_since(trial, failed_at)
-  trial.check_recovery(0, :light)
+  verdict.check_recovery(edit trial, 0, :light)
 }
 
 test "a machine that restarts before it's missed is admitted anew, with its new reservation" {
@@ -60,19 +63,19 @@ test "a machine that restarts before it's missed is admitted anew, with its new 
   sabotage.switch_off(edit trial, 30)
   reservation = each(388, 389)
   trial.switch_on(Machine { address: 30, reservation })
-  trial.check_recovery(10, :quiet)
+  verdict.check_recovery(edit trial, 10, :quiet)
   expect trial.bus.members().has(30) == (reservation == 388)
 }
 
 test "a dead station's share goes to one that was refused" {
   var trial = workshop()
   trial.switch_on(Machine { address: 35, reservation: 300 })
-  trial.settle(10, :quiet)
+  verdict.settle(edit trial, 10, :quiet)
   expect trial.bus.members() == addresses
 
   run_until_turn(edit trial, 10)
   sabotage.switch_off(edit trial, 50)
-  trial.check_recovery(10, :quiet)
+  verdict.check_recovery(edit trial, 10, :quiet)
   expect trial.bus.members() == [10, 20, 30, 35, 40]
 }
 
@@ -81,7 +84,7 @@ test "a token that dies with its holder is replaced, and the others keep their p
 
   // This one has the lowest address, and would take a place if the circle had to start afresh.
   trial.switch_on(Machine { address: 0, reservation: 700 })
-  trial.settle(10, :quiet)
+  verdict.settle(edit trial, 10, :quiet)
 
   victim = addresses[each(0..5)]
   run_until_turn(edit trial, victim)
@@ -96,7 +99,7 @@ test "a token that dies with its holder is replaced, and the others keep their p
   expect trial.checks.faults.symptoms.roll_calls > 0
   sabotage.switch_off(edit trial, 0)
   expect have_all_had_turns_since(trial, failed_at)
-  trial.check_recovery(0, :light)
+  verdict.check_recovery(edit trial, 0, :light)
 }
 
 test "a burst of noise at any point in a rotation costs nobody their place" {
@@ -119,17 +122,17 @@ test "the shortest burst of noise destroys a token that it falls on, which is se
   sabotage.jam(edit trial, 1, 1)
   expect_no_change(edit trial, 1000)
   expect trial.checks.faults.symptoms == Symptoms { repeated_tokens: 1 }
-  trial.check_recovery(0, :light)
+  verdict.check_recovery(edit trial, 0, :light)
 }
 
 test "when all but one die, the last waits for company" {
   var trial = workshop()
   for address in addresses[1..] { sabotage.switch_off(edit trial, address) }
-  trial.run(2, :quiet)
+  traffic.run(edit trial, 2, :quiet)
   expect trial.bus.members().is_empty()
 
   trial.switch_on(Machine { address: 20, reservation: 100 })
-  trial.check_recovery(10, :light)
+  verdict.check_recovery(edit trial, 10, :light)
   expect trial.bus.members() == [10, 20]
 }
 
@@ -139,30 +142,30 @@ test "no damaged message gets through a noisy cable, and the circle outlasts it"
 ) {
   var trial = workshop()
   sabotage.damage_frames(edit trial, each(0.01, 0.3), seed)
-  trial.run(20, load)
+  traffic.run(edit trial, 20, load)
 
   // At the low rate, it can take longer than that for a token to be hit.
   for _ in 0..1000 {
-    if trial.checks.faults.symptoms.repeated_tokens == 0 { trial.run(1, load) }
+    if trial.checks.faults.symptoms.repeated_tokens == 0 { traffic.run(edit trial, 1, load) }
   }
 
   expect trial.checks.faults.symptoms.repeated_tokens > 0
   sabotage.damage_frames(edit trial, 0.0, seed)
-  trial.check_recovery(40, load)
+  verdict.check_recovery(edit trial, 40, load)
 }
 
 test "the two circles of a cut cable become one when it's mended" {
   var trial = workshop()
   sabotage.cut(edit trial, 1)
-  trial.run(3, :quiet)
+  traffic.run(edit trial, 3, :quiet)
   failed_at = trial.bus.now
-  trial.run(1, :quiet)
+  traffic.run(edit trial, 1, :quiet)
   expect have_all_had_turns_since(trial, failed_at)
   expect trial.checks.faults.symptoms.overlaps > 0
 
   trial.watch(each(0..60))
   sabotage.mend(edit trial)
-  trial.check_recovery(10, :quiet)
+  verdict.check_recovery(edit trial, 10, :quiet)
   expect trial.bus.members() == addresses
 }
 
@@ -173,17 +176,17 @@ test "two full circles that merge refuse what no longer fits" {
     trial.switch_on(Machine { address: u8(index), reservation: 400, place: 3 * (index % 2) })
   }
 
-  trial.run(10, :quiet)
+  traffic.run(edit trial, 10, :quiet)
   expect trial.bus.members().size == 4 and trial.checks.faults.symptoms.overlaps > 0
   trial.watch(each(0..40))
   sabotage.mend(edit trial)
-  trial.check_recovery(20, each(Load.all))
+  verdict.check_recovery(edit trial, 20, each(Load.all))
   expect trial.bus.members().size == 2
 }
 
 test "a station that doesn't hear its successor doubles the token, and one token is left" {
   var trial = workshop()
-  trial.run(2, each(Load.all))
+  traffic.run(edit trial, 2, each(Load.all))
   run_until_turn(edit trial, 20)
   sabotage.set_deaf(edit trial, 20, true)
 
@@ -193,13 +196,13 @@ test "a station that doesn't hear its successor doubles the token, and one token
   trial.watch(each(40, 80, 200, 600, 5000))
   if outlasts_turn { expect trial.checks.faults.symptoms.overlaps > 0 }
   sabotage.set_deaf(edit trial, 20, false)
-  trial.check_recovery(20, :quiet)
+  verdict.check_recovery(edit trial, 20, :quiet)
   expect trial.bus.members() == addresses
 }
 
 test "a station that stays deaf talks over its successor, and drops out until it can hear" {
   var trial = workshop()
-  trial.run(2, each(Load.all))
+  traffic.run(edit trial, 2, each(Load.all))
   run_until_turn(edit trial, 20)
   sabotage.set_deaf(edit trial, 20, true)
   trial.watch(2000)
@@ -207,7 +210,7 @@ test "a station that stays deaf talks over its successor, and drops out until it
   expect trial.bus.station(20)?.standing() == :waiting
 
   sabotage.set_deaf(edit trial, 20, false)
-  trial.check_recovery(20, :quiet)
+  verdict.check_recovery(edit trial, 20, :quiet)
   expect trial.bus.members() == addresses
 }
 
@@ -240,17 +243,17 @@ fn after_short_cut(invite_every: Rotations, cut_at: Int) -> Trial {
 // shorter than the cable, so that takes an invitation, after which it listens.
 test "two tokens that never meet on a long cable are one within `invite_every` rotations" {
   var trial = after_short_cut(16, 200_000)
-  trial.run(2, :quiet)
+  traffic.run(edit trial, 2, :quiet)
   expect sees_two_tokens(trial)
 
-  trial.run(16, :quiet)
+  traffic.run(edit trial, 16, :quiet)
   expect not sees_two_tokens(trial)
-  trial.check_recovery(0, :light)
+  verdict.check_recovery(edit trial, 0, :light)
 }
 
 test "every urgent message arrives from 20 rotations after a short cut" {
   var trial = after_short_cut(16, 200_000)
-  trial.run(20, :quiet)
+  traffic.run(edit trial, 20, :quiet)
   for index in 0..100 {
     expect trial.bus.members() == [0, 1, 2] and not sees_two_tokens(trial)
     (from, to, payload) = (u8(index % 3), u8((index + 1 + index % 2) % 3), [u8(index); 100])
@@ -272,9 +275,9 @@ test "whatever `invite_every` is, a short cut does no harm from 20 rotations aft
   wait: u16,
 ) {
   var trial = after_short_cut(invite_every, 200_000 + Int(wait))
-  trial.run(20, :quiet)
+  traffic.run(edit trial, 20, :quiet)
   expect trial.bus.members() == [0, 1, 2] and not sees_two_tokens(trial)
-  trial.check_recovery(0, :light)
+  verdict.check_recovery(edit trial, 0, :light)
 }
 
 test "founders that start at the same moment sort themselves out" {
@@ -284,7 +287,7 @@ test "founders that start at the same moment sort themselves out" {
   trial.switch_on(Machine { address: 128, reservation: 100 })
   trial.watch(128 * 62 + each(-30..=30))
   trial.switch_on(Machine { address: 0, reservation: 100, place: each(0, 5, 30) })
-  trial.check_recovery(40, :quiet)
+  verdict.check_recovery(edit trial, 40, :quiet)
   expect trial.bus.members() == [0, 128]
 }
 
@@ -300,24 +303,24 @@ const blows: [Blow] = [
 ]
 
 test "the circle comes back after any run of faults" (seed: u32, load: Load) {
-  var trial = Trial.random(seed)
-  for _ in 0..trial.rng.between(2, 8) { trial.switch_on_random() }
+  var trial = draw.random_trial(seed)
+  for _ in 0..trial.rng.between(2, 8) { draw.switch_on_random(edit trial) }
 
   // A shorter slot could make it speak out of turn while a lost token is being replaced.
   if each(false, true) {
-    trial.switch_on_mismatched(shortest_slot: trial.settings.slot)
+    draw.switch_on_mismatched(edit trial, shortest_slot: trial.settings.slot)
   }
 
-  trial.settle(400, load)
+  verdict.settle(edit trial, 400, load)
 
   has_requests = each(false, true)
   for _ in 0..trial.rng.between(1, 20) {
-    if has_requests { trial.ask_at_random() }
+    if has_requests { draw.ask_at_random(edit trial) }
     sabotage.strike(edit trial, blows)
     trial.watch(trial.rng.below(200))
-    trial.run(trial.rng.below(if trial.rng.chance(0.2) { 60 } else { 3 }), load)
+    traffic.run(edit trial, trial.rng.below(if trial.rng.chance(0.2) { 60 } else { 3 }), load)
   }
 
   sabotage.end_all(edit trial)
-  trial.check_recovery(400, load)
+  verdict.check_recovery(edit trial, 400, load)
 }

@@ -4,8 +4,11 @@
 import random
 import ../simulation { Machine }
 import ../tokenbus { Settings, least_list_payload }
+import ./draw
 import ./sabotage { Blow }
-import ./trial { Load, Trial }
+import ./traffic { Load }
+import ./trial { Trial }
+import ./verdict
 
 const endless = 4_000_000_000
 
@@ -28,7 +31,7 @@ fn random_factory(seed: Int) -> Trial {
     })
   }
 
-  trial.settle(400, :quiet)
+  verdict.settle(edit trial, 400, :quiet)
   trial
 }
 
@@ -50,7 +53,7 @@ fn play(edit trial: Trial, patience: Int, load: Load) {
   trial.hoarders =
     Set.of(copy trial.running.filter(address => Int(address) % 3 == trial.bus.now % 5))
   trial.watch(trial.rng.below(200))
-  trial.run(trial.rng.below(if trial.rng.chance(0.2) { 30 } else { 3 }), load)
+  traffic.run(edit trial, trial.rng.below(if trial.rng.chance(0.2) { 30 } else { 3 }), load)
 }
 
 const disturbances: List<Blow> = [:leave_or_rejoin, :jam, :cut, :mend, :deafness(0.3), :damage(0.1)]
@@ -65,7 +68,7 @@ fn finish_all(edit trial: Trial, load: Load) {
   }
 
   for _ in 0..5000 {
-    if not trial.checks.lists.is_quiet() { trial.run(1, load) }
+    if not trial.checks.lists.is_quiet() { traffic.run(edit trial, 1, load) }
   }
 
   expect trial.checks.lists.is_quiet()
@@ -90,7 +93,7 @@ test "changing reservations costs no machine its place or its list" (seed: u32, 
   var trial = random_factory(seed)
   before = trial.checks.standing_changes
   for _ in 0..20 {
-    trial.ask_at_random()
+    draw.ask_at_random(edit trial)
     play(edit trial, endless, load)
   }
 

@@ -2,9 +2,12 @@
 
 import ../simulation { Machine }
 import ../tokenbus { Settings }
+import ./draw
 import ./referee { fits }
 import ./sabotage
-import ./trial { Load, Trial }
+import ./traffic { Load }
+import ./trial { Trial }
+import ./verdict
 
 // The members, as they'd be if these had the reservations that they've asked for.
 fn circle_after(trial: Trial, askers: [u8]) -> List<Machine> {
@@ -19,22 +22,22 @@ test "machines that ask, join and leave at any time keep the rules, and get all 
   seed: u32,
   load: Load,
 ) {
-  var trial = Trial.random(seed)
-  trial.switch_on_random()
+  var trial = draw.random_trial(seed)
+  draw.switch_on_random(edit trial)
   for _ in 0..40 {
     match trial.rng.below(8) {
-      0 => trial.switch_on_random()
+      0 => draw.switch_on_random(edit trial)
       1 => trial.leave_or_rejoin(trial.rng.choice(trial.running) else panic("one machine is on"))
-      else => trial.ask_at_random()
+      else => draw.ask_at_random(edit trial)
     }
 
     trial.watch(trial.rng.below(100))
-    trial.run(trial.rng.below(if trial.rng.chance(0.1) { 20 } else { 2 }), load)
+    traffic.run(edit trial, trial.rng.below(if trial.rng.chance(0.1) { 20 } else { 2 }), load)
   }
 
-  trial.settle(400, load)
-  trial.check_delivery()
-  trial.settle(400, :quiet)
+  verdict.settle(edit trial, 400, load)
+  verdict.check_delivery(edit trial)
+  verdict.settle(edit trial, 400, :quiet)
   for address in trial.bus.members() {
     if trial.requests.has(address) {
       expect not fits(trial.settings, circle_after(trial, [address]))
@@ -43,9 +46,9 @@ test "machines that ask, join and leave at any time keep the rules, and get all 
 }
 
 test "requests that fit together are each in force by the third turn" (seed: u32) {
-  var trial = Trial.random(seed)
-  for _ in 0..trial.rng.between(2, 9) { trial.switch_on_random() }
-  trial.settle(400, :quiet)
+  var trial = draw.random_trial(seed)
+  for _ in 0..trial.rng.between(2, 9) { draw.switch_on_random(edit trial) }
+  verdict.settle(edit trial, 400, :quiet)
   members = trial.bus.members()
   for address in copy trial.running {
     if not members.has(address) { trial.leave_or_rejoin(address) }
@@ -82,11 +85,11 @@ test "requests that fit together are each in force by the third turn" (seed: u32
 test "a member that's put out partway through its long messages keeps time for just the rest" (
   seed: u32,
 ) {
-  var trial = Trial.random(seed)
-  for _ in 0..trial.rng.between(3, 6) { trial.switch_on_random() }
-  trial.settle(400, :quiet)
+  var trial = draw.random_trial(seed)
+  for _ in 0..trial.rng.between(3, 6) { draw.switch_on_random(edit trial) }
+  verdict.settle(edit trial, 400, :quiet)
   address = trial.rng.choice(trial.bus.members()) else return
-  while trial.offer(address, :urgent) {}
+  while traffic.offer(edit trial, address, :urgent) {}
   trial.ask(address, 0)
   trial.watch(trial.rng.below(trial.settings.target))
   if each(true, false) {
@@ -95,18 +98,18 @@ test "a member that's put out partway through its long messages keeps time for j
     sabotage.set_deaf(edit trial, address, true)
   }
 
-  trial.run(10, :quiet)
+  traffic.run(edit trial, 10, :quiet)
 }
 
 test "of two members that ask for the same free time, just one gets it" {
   var trial = Trial(Settings { target: 1000, slot: 4, max_payload: 100 }, 3, 1)
   for address in [u8(10), 20, 30] { trial.switch_on(Machine { address, reservation: 100 }) }
-  trial.settle(10, :quiet)
+  verdict.settle(edit trial, 10, :quiet)
   trial.watch(each(0..60))
 
   // 1000, less 112 for the longest frame, 3 * 20 for the token and 200 for the others.
   before = trial.checks.standing_changes
   for address in [u8(10), 30] { trial.ask(address, 628) }
-  trial.check_delivery()
+  verdict.check_delivery(edit trial)
   expect trial.requests.size == 1 and trial.checks.standing_changes == before
 }

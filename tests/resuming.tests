@@ -1,8 +1,10 @@
 // Hosts that stop once their machine has `left`, and later resume and rejoin.
 
 import ../tokenbus { Address }
+import ./draw
 import ./factory { Factory, run_until, station_at, the_six }
-import ./trial { Load, Trial }
+import ./traffic { Load }
+import ./verdict
 
 // Returns the kinds of the frames that machine 10 sent, and how many signals 30 got meanwhile.
 fn watch(edit bus: Factory, duration: Int) -> (List<u8>, Int) {
@@ -56,9 +58,9 @@ test "machines whose hosts stop and resume at any time keep the rules, and cost 
   seed: u32,
   load: Load,
 ) {
-  var trial = Trial.random(seed)
-  for _ in 0..trial.rng.between(3, 9) { trial.switch_on_random() }
-  trial.settle(400, load)
+  var trial = draw.random_trial(seed)
+  for _ in 0..trial.rng.between(3, 9) { draw.switch_on_random(edit trial) }
+  verdict.settle(edit trial, 400, load)
 
   since = trial.bus.now
   (visitors, steady) =
@@ -73,11 +75,11 @@ test "machines whose hosts stop and resume at any time keep the rules, and cost 
       }
 
       trial.watch(trial.rng.below(100))
-      trial.run(1, load)
+      traffic.run(edit trial, 1, load)
     }
   }
 
   trial.checks.mail.check_none_lost(since, trial.bus.now - trial.settings.slot - 1, steady)
   for address in visitors { trial.set_listening(address, true) }
-  trial.settle(400, load)
+  verdict.settle(edit trial, 400, load)
 }

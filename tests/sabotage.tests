@@ -1,6 +1,7 @@
 // Causes faults in a trial, and ends them. The referee's rules are for a cable without faults, so
 // every fault dismisses it, until `check_recovery` brings it back.
 
+import ./draw
 import ./fault_log { Burst }
 import ./trial { Trial }
 
@@ -90,6 +91,6 @@ pub fn strike(edit trial: Trial, blows: [Blow]) {
     :deafness(chance) => set_deaf(edit trial, victim, trial.rng.chance(chance))
     :damage(most) => damage_frames(edit trial, most * trial.rng.float(), trial.rng.below(1000))
     :leave_or_rejoin => trial.leave_or_rejoin(victim)
-    :newcomer => trial.switch_on_random()
+    :newcomer => draw.switch_on_random(edit trial)
   }
 }

@@ -2,9 +2,12 @@
 
 import ../simulation { Bus, Machine }
 import ../tokenbus { Address, Settings, Standing, everyone }
+import ./draw
 import ./factory { Factory, empty_factory, station_at, switch_on_twin, usual_settings }
 import ./sabotage
-import ./trial { Load, Trial }
+import ./traffic { Load }
+import ./trial { Trial }
+import ./verdict
 
 const long_target = Settings { ..usual_settings, target: 25_000 }
 
@@ -133,14 +136,19 @@ test "machines with any wrong setting stay out, and the rest get in and keep the
   seed: u32,
   load: Load,
 ) {
-  var trial = Trial.random(seed)
+  var trial = draw.random_trial(seed)
   for _ in 0..trial.rng.between(3, 10) {
-    if trial.rng.chance(0.4) { trial.switch_on_mismatched() } else { trial.switch_on_random() }
-    trial.run(trial.rng.below(8), load)
+    if trial.rng.chance(0.4) {
+      draw.switch_on_mismatched(edit trial)
+    } else {
+      draw.switch_on_random(edit trial)
+    }
+
+    traffic.run(edit trial, trial.rng.below(8), load)
   }
 
-  trial.settle(400, load)
-  trial.check_delivery()
+  verdict.settle(edit trial, 400, load)
+  verdict.check_delivery(edit trial)
 }
 
 fn switch_on_pair_at_5_and_machine_9(edit bus: Factory) {
@@ -204,24 +212,24 @@ test "a pair that can't found a circle doesn't take every chance to try" {
 }
 
 fn join_among_wrong_setups(seed: Int, load: Load) {
-  var trial = Trial.random(seed)
+  var trial = draw.random_trial(seed)
   while trial.bus.members().is_empty() {
-    trial.switch_on_random()
-    trial.settle(400, :quiet)
+    draw.switch_on_random(edit trial)
+    verdict.settle(edit trial, 400, :quiet)
   }
 
   for _ in 0..trial.rng.between(2, 8) {
     match trial.rng.below(5) {
-      0 => trial.switch_on_mismatched()
-      1 | 2 => trial.switch_on_twins(trial.rng.below(trial.settings.target / 3))
-      else => trial.switch_on_random()
+      0 => draw.switch_on_mismatched(edit trial)
+      1 | 2 => draw.switch_on_twins(edit trial, trial.rng.below(trial.settings.target / 3))
+      else => draw.switch_on_random(edit trial)
     }
 
-    trial.run(trial.rng.below(4), load)
+    traffic.run(edit trial, trial.rng.below(4), load)
   }
 
-  trial.settle(400, load)
-  trial.run(10, :flood)
+  verdict.settle(edit trial, 400, load)
+  traffic.run(edit trial, 10, :flood)
 }
 
 test "every newcomer that fits gets in, among any shared addresses and wrong settings" (
@@ -240,7 +248,7 @@ test "two stations found a circle among any shared addresses, even if each has t
   seed: u32,
   was_cut: Bool,
 ) {
-  var trial = Trial.random(seed)
+  var trial = draw.random_trial(seed)
   trial =
     Trial(Settings { ..trial.settings, target: 4 * trial.settings.target }, trial.length, seed)
   trial.checks.dismiss_referee()
@@ -257,8 +265,8 @@ test "two stations found a circle among any shared addresses, even if each has t
   }
 
   for _ in 0..trial.rng.between(1, 4) {
-    trial.switch_on_twins(reservation: 0)
-    if trial.rng.chance(0.3) { trial.switch_on_mismatched() }
+    draw.switch_on_twins(edit trial, reservation: 0)
+    if trial.rng.chance(0.3) { draw.switch_on_mismatched(edit trial) }
     if trial.rng.chance(0.3) { trial.watch(trial.rng.below(longest_wait / 10)) }
   }
 
@@ -266,7 +274,7 @@ test "two stations found a circle among any shared addresses, even if each has t
     if trial.bus.members().is_empty() { trial.watch(longest_wait) }
   }
 
-  trial.run(20, :quiet)
+  traffic.run(edit trial, 20, :quiet)
   circle = circle_of(edit trial.bus, trial.settings.target)
   expect circle.has(first) and circle.has(second)
 }
