@@ -65,9 +65,7 @@ pub type Station<urgent_bytes, bulk_bytes> {
   claim @link.has_counted(@urgent.entries)
 
   // However it came to be outside, it only has more than it asked for if a message needs all of it.
-  claim if @link.standing is not :member and @link.reservation > @link.asked {
-    @link.is_all_needed_by(@urgent.entries)
-  }
+  claim @link.needs_all_it_keeps(@urgent.entries)
 
   // One that has left has nothing more to send, so its host can stop.
   claim @link.can_stop_if_left()

@@ -38,7 +38,7 @@ pub type Access {
   // The reservation that's in force, and the one that its host last asked for.
   pub readonly reservation: Span,
   pub readonly asked: Span,
-  // How many urgent messages cost more than that. This saves looking through them on each turn.
+  // How many urgent messages cost more than `asked`, so that no turn has to look through them.
   pub readonly oversize_count: Size = 0,
   capacity: Span,
   pub readonly standing: Standing = :waiting,

@@ -38,13 +38,9 @@ pub fn Silence.new(now: Time) -> Silence { Silence { since: now } }
 
 // Waiting
 
-// When an idle station next has to call `may_break`.
-pub fn Silence.deadline(self, settings: Settings, address: Address, is_member: Bool) -> Int {
-  if @wait_start() is some(start) {
-    start + @wait_length(settings, address, is_member)
-  } else {
-    @since
-  }
+// When an idle station next has to call `may_break`, given its `wait_length`.
+pub fn Silence.deadline(self, length: Size) -> Int {
+  if @wait_start() is some(start) { start + length } else { @since }
 }
 
 // Call this once the deadline has come. It returns false if the station's own wait is yet to run.

@@ -292,8 +292,7 @@ spec fn new_token_allows_only_less(before: Access, after: Access, action: Action
 spec fn keeps_just_needed_time(before: Access, after: Access, urgent: [Entry]) -> Bool {
   if not before.has_counted(urgent) or not before.has_time_for(urgent) { return true }
 
-  is_put_out = before.standing is :member and after.standing is not :member
   after.reservation >= min(before.reservation, before.asked)
     and after.has_time_for(urgent)
-    and if is_put_out and after.reservation > after.asked { after.is_all_needed_by(urgent) }
+    and if before.needs_all_it_keeps(urgent) { after.needs_all_it_keeps(urgent) }
 }

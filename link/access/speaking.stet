@@ -8,12 +8,17 @@ pub fn Access.deadline(self) -> Int? {
     // An answer doesn't give way to another, or the caller might miss the nearest station.
     :answering(_, due) => due
     _ if @is_cable_busy => none
-    :idle if @standing is :left => none
-    :idle => @silence.deadline(@settings, @address, @standing is :member)
+    :idle => @silence.deadline(try @silence_limit())
     :holding => @silence.since + gap
     :passing(_) => @silence.since + @settings.reply_time()
     :collecting(call) => max(call.closes, @silence.since + gap)
   }
+}
+
+// How long the cable has to be silent before this station speaks without the token.
+fn Access.silence_limit(self) -> Int? {
+  if @standing is :left { return none }
+  @silence.wait_length(@settings, @address, @standing is :member)
 }
 
 // Whatever each has heard, two stations never break the same silence together. The later one has

@@ -14,15 +14,6 @@ pub spec fn Access.passed_token(self) -> Token {
   Token { to: @successor, ledger: @ledger, is_farewell: @standing is not :member }
 }
 
-// How long the cable has to be silent before this station speaks without the token.
-spec fn Access.silence_limit(self) -> Int? {
-  if @standing is :left {
-    none
-  } else {
-    @silence.wait_length(@settings, @address, @standing is :member)
-  }
-}
-
 pub spec fn Access.is_giving_way(self) -> Bool {
   @standing is not :member and @silence.knows_of_other_circle()
 }
@@ -61,9 +52,11 @@ pub spec fn Access.has_time_for(self, urgent: [Entry]) -> Bool {
   every entry in urgent { @settings.message_cost(entry.payload.size) <= @reservation }
 }
 
-// Whether one of these messages takes its whole reservation.
-pub spec fn Access.is_all_needed_by(self, urgent: [Entry]) -> Bool {
-  any entry in urgent { @settings.message_cost(entry.payload.size) == @reservation }
+// An outsider only has more than it asked for if one of these messages takes all of that.
+pub spec fn Access.needs_all_it_keeps(self, urgent: [Entry]) -> Bool {
+  if @standing is not :member and @reservation > @asked {
+    any entry in urgent { @settings.message_cost(entry.payload.size) == @reservation }
+  }
 }
 
 // No turn has more time than the reservation in force. An outsider keeps no time that it could give
