@@ -264,7 +264,7 @@ fn morning(seed: Int, stop_rate: Probability) -> List<Text> {
   var log = List<Text>()
   for until in 2500..6000 by 250 {
     now = bus.now
-    edit station = bus.station(u8(plot.below(4))) else panic("it's switched on")
+    edit station = station_at(edit bus, u8(plot.below(4)))
     station.send(tokenbus.Priority.all[plot.below(2)], tokenbus.everyone, [u8(plot.below(256))])
     station.release_list()
     station.send_list(now, u8(plot.below(4)), plot.bytes(plot.below(200)), 1500) catch _ {}
