@@ -416,9 +416,10 @@ fn Station.next_note_size(self) -> PayloadSize? {
   (try @lists).next_size(try @link.arrived, try NoteLimit.of(@link.settings.max_payload))
 }
 
+// `poll` is proved never to reach these panics. As a `require`, they'd stop an importer's release.
 fn Station.write_note(edit self, size: PayloadSize, edit out: [u8]) -> Size {
-  require @next_note_size() == size and timing.envelope_size + size <= out.size
-
+  if @next_note_size() != size { panic("the note that was chosen is no longer next") }
+  if timing.envelope_size + size > out.size { panic("a note is over max_payload") }
   edit lists = @lists else panic("it has a note")
   turn = @link.arrived else panic("it has a note")
   to = lists.pop(turn, @link.settings.max_payload, edit out[header_size..header_size + size])
