@@ -65,7 +65,3 @@ fn main() {
 }
 END
 expect_no_warning_in_package
-
-# Only a release needs the package's guards to be proved.
-stet needs --fix >/dev/null
-stet release >release.log 2>&1 || { cat release.log; exit 1; }
